@@ -1,0 +1,14 @@
+# Notes
+
+## Open questions about the spec
+- **Which way do ties go?** SPEC.md says "by rate and then identifier". Both are taken as ascending, like the values. So two entries that meet are already in the order that they'll have just afterward, and a crossing belongs to the advance that reaches its moment.
+- **Is it an overtaking when a change of rate reorders entries that are level?** It's taken to be one, and `set_rate` reports it. Otherwise the order would change with no report.
+
+## Rules that must always hold
+1. The order is what a fresh sort would give: by value, then by rate, then by identifier.
+2. Every overtaking is reported once, at its exact moment, and nothing else is reported.
+3. One long advance reports the same crossings as many short ones.
+4. Changing an entry's rate never makes its value jump, and doesn't touch any other entry.
+5. The order next changes exactly when the map says it will.
+6. Rank and range queries agree with the order and the values at the current time.
+7. A call that's refused changes nothing.
