@@ -1,0 +1,168 @@
+// Exact fractions of any size, for times, values and rates.
+//
+// A fixed width wouldn't do. Each change of rate at a crossing carries that moment's denominator
+// into the entry's later values, so the numbers can grow without limit.
+
+import big { Integer }
+
+// Its negation is an Int too, and the sum of two products of these fits in an i128.
+type Word = Int where it > Int.min_value()
+
+data Small { numerator: Word, denominator: Word } where denominator > 0
+data Large { numerator: Integer, denominator: Integer } where denominator.sign() > 0
+type Form = small(Small) | large(Frozen<Large>)
+
+// A fraction is kept in lowest terms, and is small whenever it fits, so `==` compares values.
+pub type Fraction { form: Form }
+
+Fraction is Equal
+
+Fraction is Shown {
+  // Writes "7/2", or "3" for a whole number.
+  fn text(self) -> Text {
+    if @denominator().to_int() == 1 { "{@numerator()}" } else { "{@numerator()}/{@denominator()}" }
+  }
+}
+
+// `Fraction(3)` is three, and `Fraction(7, 2)` is three and a half.
+pub fn Fraction.new(numerator: Int, denominator: Int = 1) -> Fraction {
+  require denominator != 0
+
+  reduce(numerator, denominator)
+}
+
+// Makes a fraction of any size. Returns none if the denominator is zero.
+pub fn Fraction.of_integers(numerator: Integer, denominator: Integer) -> Fraction? {
+  if denominator.is_zero() { none } else { reduce_large(numerator, denominator) }
+}
+
+// The numerator in lowest terms, which has the fraction's sign.
+pub fn Fraction.numerator(self) -> Integer {
+  match @form {
+    :small(small) => Integer.from_int(small.numerator)
+    :large(large) => large.numerator
+  }
+}
+
+// The denominator in lowest terms, which is positive.
+pub fn Fraction.denominator(self) -> Integer {
+  match @form {
+    :small(small) => Integer.from_int(small.denominator)
+    :large(large) => large.denominator
+  }
+}
+
+// Returns the nearest float, or none if that would be infinite.
+pub fn Fraction.to_float(self) -> F64? { @numerator().divide_to_float(@denominator()) }
+
+// Returns -1, 0 or 1, as this fraction is less than, equal to or greater than the other.
+pub fn Fraction.compare(self, other: Fraction) -> Int {
+  if @form is :small(a) and other.form is :small(b) {
+    left = i128(a.numerator) * b.denominator
+    right = i128(b.numerator) * a.denominator
+    return if left < right { -1 } else if left == right { 0 } else { 1 }
+  }
+
+  @numerator().mul(other.denominator()).compare(other.numerator().mul(@denominator()))
+}
+
+pub fn Fraction.is_less_than(self, other: Fraction) -> Bool { @compare(other) < 0 }
+
+pub fn Fraction.add(self, other: Fraction) -> Fraction {
+  if @form is :small(a) and other.form is :small(b) {
+    return reduce(
+      i128(a.numerator) * b.denominator + i128(b.numerator) * a.denominator,
+      i128(a.denominator) * b.denominator,
+    )
+  }
+
+  reduce_large(
+    @numerator().mul(other.denominator()).add(other.numerator().mul(@denominator())),
+    @denominator().mul(other.denominator()),
+  )
+}
+
+pub fn Fraction.sub(self, other: Fraction) -> Fraction {
+  if @form is :small(a) and other.form is :small(b) {
+    return reduce(
+      i128(a.numerator) * b.denominator - i128(b.numerator) * a.denominator,
+      i128(a.denominator) * b.denominator,
+    )
+  }
+
+  reduce_large(
+    @numerator().mul(other.denominator()).sub(other.numerator().mul(@denominator())),
+    @denominator().mul(other.denominator()),
+  )
+}
+
+pub fn Fraction.mul(self, other: Fraction) -> Fraction {
+  if @form is :small(a) and other.form is :small(b) {
+    return reduce(i128(a.numerator) * b.numerator, i128(a.denominator) * b.denominator)
+  }
+
+  reduce_large(@numerator().mul(other.numerator()), @denominator().mul(other.denominator()))
+}
+
+// Returns none if the divisor is zero.
+pub fn Fraction.div(self, divisor: Fraction) -> Fraction? {
+  if @form is :small(a) and divisor.form is :small(b) {
+    if b.numerator == 0 { return none }
+    return reduce(i128(a.numerator) * b.denominator, i128(a.denominator) * b.numerator)
+  }
+
+  Fraction.of_integers(
+    @numerator().mul(divisor.denominator()),
+    @denominator().mul(divisor.numerator()),
+  )
+}
+
+fn reduce(numerator: i128, denominator: i128) -> Fraction {
+  require denominator != 0
+
+  if Word.of(numerator) is some(top) and Word.of(denominator) is some(bottom) {
+    return Fraction { form: :small(reduce_small(top, bottom)) }
+  }
+
+  reduce_large(Integer.from_i128(numerator), Integer.from_i128(denominator))
+}
+
+fn reduce_small(numerator: Word, denominator: Word) -> Small {
+  require denominator != 0
+
+  if denominator == 1 { return Small { numerator, denominator } }
+  common = numerator.gcd(denominator)
+  top = numerator / common
+  bottom = denominator / common
+  if bottom < 0 {
+    Small { numerator: -top, denominator: -bottom }
+  } else {
+    Small { numerator: top, denominator: bottom }
+  }
+}
+
+fn reduce_large(numerator: Integer, denominator: Integer) -> Fraction {
+  require not denominator.is_zero()
+
+  // The divisor has the denominator's sign, so that the new denominator is positive.
+  common = Integer.from_sign_and_magnitude(
+    denominator.negative,
+    numerator.magnitude.gcd(denominator.magnitude),
+  )
+  top = divide_exactly(numerator, common)
+  bottom = divide_exactly(denominator, common)
+  if to_word(top) is some(small_top) and to_word(bottom) is some(small_bottom) {
+    return Fraction { form: :small(Small { numerator: small_top, denominator: small_bottom }) }
+  }
+
+  Fraction { form: :large(Frozen.of(Large { numerator: top, denominator: bottom })) }
+}
+
+// The library's gcd is only tested, so this checks that nothing is rounded away.
+fn divide_exactly(number: Integer, divisor: Integer) -> Integer {
+  division = number.div_rem_truncated(divisor) else panic("a common divisor is never zero")
+  if not division.remainder.is_zero() { panic("a common divisor leaves no remainder") }
+  division.quotient
+}
+
+fn to_word(number: Integer) -> Word? { Word.of(try number.to_int()) }
