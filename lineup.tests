@@ -1,0 +1,27 @@
+import ./fraction { Fraction }
+
+fn from_zero(id: Int, value: Int, rate: Int) -> Track<Int> {
+  Track { id, origin: Fraction(value), rate: Fraction(rate) }
+}
+
+test "a prediction follows each change of neighbor" {
+  var lineup = Lineup<Int>.new()
+  lineup.insert(0, from_zero(1, 0, 3))
+  expect lineup.soonest() is none
+
+  lineup.insert(1, from_zero(2, 10, 0))
+  expect lineup.soonest() == Soonest { time: Fraction(10, 3), rank: 0 }
+
+  lineup.insert(1, from_zero(3, 1, 1))
+  expect lineup.soonest() == Soonest { time: Fraction(1, 2), rank: 0 }
+
+  lineup.swap(0)
+  expect lineup.slice(0, 3).map(track => track.id) == [3, 1, 2]
+  expect lineup.soonest() == Soonest { time: Fraction(10, 3), rank: 1 }
+
+  lineup.remove(1)
+  expect lineup.soonest() == Soonest { time: Fraction(9), rank: 0 }
+
+  lineup.remove(1)
+  expect lineup.soonest() is none
+}
