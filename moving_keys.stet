@@ -1,7 +1,105 @@
-// An ordered collection whose keys change steadily with time.
+// An ordered collection whose keys change steadily with time, such as vehicles on a route, or
+// priorities that grow with waiting.
+//
+// Entries are ordered by value, then by rate, then by identifier, all ascending. An entry's *rank*
+// is the number of entries before it. Times, values and rates are exact fractions of any size.
 
 pub module
 
 import ./fraction
+import ./lineup { Lineup }
+import ./track { Track }
 
 pub type Fraction = fraction.Fraction
+
+// An entry as it is at the map's current time. The rate is the change in value per unit of time.
+pub data Entry<Id> { id: Id, value: Fraction, rate: Fraction }
+
+pub data DuplicateId {}
+
+DuplicateId is Shown {
+  fn text(self) -> Text { "the map already has an entry with that identifier" }
+}
+
+// An entry is found in the lineup by searching for its track, so a swap needn't touch `tracks`.
+pub type MovingMap<Id: Key + Ordered + Copy + Owned> {
+  pub readonly now: Fraction,
+  tracks: Map<Id, Track<Id>>,
+  lineup: Lineup<Id>,
+}
+
+// Returns an empty map whose time is `start`.
+pub fn MovingMap.new(start: Fraction = Fraction(0)) -> MovingMap<Id> {
+  MovingMap { now: start, tracks: Map(), lineup: Lineup.new() }
+}
+
+// Adds an entry that has this value now.
+pub fn MovingMap.insert(edit self, id: Id, value: Fraction, rate: Fraction) fails DuplicateId {
+  if @tracks.has(id) { fail DuplicateId {} }
+  track = Track.through(id, @now, value, rate)
+  @lineup.insert(@count_before(track), track)
+  @tracks[id] = track
+}
+
+// Removes an entry and returns it, or returns none if there's no such entry.
+pub fn MovingMap.remove(edit self, id: Id) -> Entry<Id>? {
+  track = try @tracks.get(id)
+  entry = @entry_of(track)
+  @lineup.remove(@count_before(track))
+  _ = @tracks.swap_remove(id)
+  entry
+}
+
+pub fn MovingMap.size(self) -> Size { @lineup.size() }
+
+pub fn MovingMap.has(self, id: Id) -> Bool { @tracks.has(id) }
+
+pub fn MovingMap.get(self, id: Id) -> Entry<Id>? { @entry_of(try @tracks.get(id)) }
+
+// Returns all the entries, in order.
+pub fn MovingMap.entries(self) -> List<Entry<Id>> { @in_ranks(0, @size()) }
+
+// Returns how many entries come before this one, or none if there's no such entry.
+pub fn MovingMap.rank(self, id: Id) -> Size? { @count_before(try @tracks.get(id)) }
+
+// Returns the entry that has this rank, if there is one.
+pub fn MovingMap.at_rank(self, rank: Int) -> Entry<Id>? {
+  if 0 <= rank < @size() { @entry_of(@lineup.get(rank)) } else { none }
+}
+
+// Returns the entries whose ranks are at least `start` and less than `end`, in order.
+pub fn MovingMap.in_ranks(self, start: Int, end: Int) -> List<Entry<Id>> {
+  first = max(start, 0)
+  after_last = min(end, @size())
+  if first >= after_last { return [] }
+  @lineup.slice(first, after_last).map(track => @entry_of(track))
+}
+
+// Returns how many entries have a value that's less than this one.
+pub fn MovingMap.count_below(self, value: Fraction) -> Size {
+  @lineup.partition_point(track => track.value_at(@now).is_less_than(value))
+}
+
+// Returns how many entries have a value that's at most this one.
+pub fn MovingMap.count_at_most(self, value: Fraction) -> Size {
+  @lineup.partition_point(track => not value.is_less_than(track.value_at(@now)))
+}
+
+// Returns the entries whose values are from `low` to `high`, including both, in order.
+pub fn MovingMap.between(self, low: Fraction, high: Fraction) -> List<Entry<Id>> {
+  @in_ranks(@count_below(low), @count_at_most(high))
+}
+
+// Returns how many entries `between` would, without visiting them.
+pub fn MovingMap.count_between(self, low: Fraction, high: Fraction) -> Size {
+  if high.is_less_than(low) { 0 } else { @count_at_most(high) - @count_below(low) }
+}
+
+// Returns the rank that a track has, or would have if it were added.
+fn MovingMap.count_before(self, track: Track<Id>) -> Size {
+  @lineup.partition_point(other => other.precedes(track, @now))
+}
+
+fn MovingMap.entry_of(self, track: Track<Id>) -> Entry<Id> {
+  Entry { id: track.id, value: track.value_at(@now), rate: track.rate }
+}

@@ -1,0 +1,49 @@
+// Makes a map at time 0 from each entry's identifier, value and rate.
+fn map_of(entries: [(Str, Int, Int)]) -> MovingMap<Text> {
+  var map = MovingMap<Text>.new()
+  for (id, value, rate) in entries { map.insert(id, Fraction(value), Fraction(rate)) }
+  map
+}
+
+fn ids(entries: [Entry<Text>]) -> Text { entries.map(entry => entry.id).join(" ") }
+
+test "entries are ordered by value, then rate, then identifier" {
+  map = map_of([("a", 5, 1), ("d", 2, 0), ("b", 2, 7), ("c", 2, 0), ("e", -1, 9)])
+  expect ids(map.entries()) == "e c d b a"
+  expect map.rank("e") == 0 and map.rank("d") == 2 and map.rank("z") is none
+  expect map.at_rank(3) == Entry<Text> { id: "b", value: Fraction(2), rate: Fraction(7) }
+  expect map.at_rank(each(-1, 5, Int.min_value(), Int.max_value())) is none
+}
+
+test "a range of values includes both ends" {
+  map = map_of([("a", 1, 0), ("b", 2, -1), ("c", 2, 1), ("d", 3, 0), ("e", 4, 0)])
+  expect ids(map.between(Fraction(2), Fraction(3))) == "b c d"
+  expect map.count_between(Fraction(2), Fraction(2)) == 2
+  expect map.count_below(Fraction(2)) == 1 and map.count_at_most(Fraction(2)) == 3
+  expect map.between(Fraction(4), Fraction(1)).is_empty()
+  expect map.count_between(Fraction(4), Fraction(1)) == 0
+}
+
+test "a range of ranks may reach past the entries" {
+  map = map_of([("a", 1, 0), ("b", 2, 0), ("c", 3, 0)])
+  expect ids(map.in_ranks(1, 2)) == "b"
+  expect ids(map.in_ranks(map.size() - 10, map.size())) == "a b c"
+  expect ids(map.in_ranks(Int.min_value(), Int.max_value())) == "a b c"
+  expect map.in_ranks(Int.max_value(), Int.min_value()).is_empty()
+}
+
+test "an identifier can't be used twice, until its entry is removed" {
+  var map = map_of([("a", 1, 2), ("b", 1, 2)])
+  expect map.insert("a", Fraction(9), Fraction(9)) fails DuplicateId {}
+  expect map.remove("a") == Entry<Text> { id: "a", value: Fraction(1), rate: Fraction(2) }
+  expect map.remove("a") is none and map.get("a") is none and not map.has("a")
+
+  map.insert("a", Fraction(9), Fraction(9))
+  expect ids(map.entries()) == "b a"
+}
+
+test "a starting value is the value at the map's current time" {
+  var map = MovingMap<Int>.new(Fraction(-7, 2))
+  map.insert(1, Fraction(10), Fraction(3))
+  expect map.get(1)?.value == Fraction(10)
+}
