@@ -15,10 +15,20 @@ pub type Fraction = fraction.Fraction
 // An entry as it is at the map's current time. The rate is the change in value per unit of time.
 pub data Entry<Id> { id: Id, value: Fraction, rate: Fraction }
 
+// One entry passing its neighbor, at a moment when both have this value. The overtaker moves up
+// from `rank` to `rank + 1`, and the overtaken entry moves down to `rank`.
+pub data Crossing<Id> { time: Fraction, value: Fraction, overtaker: Id, overtaken: Id, rank: Size }
+
 pub data DuplicateId {}
 
 DuplicateId is Shown {
   fn text(self) -> Text { "the map already has an entry with that identifier" }
+}
+
+pub data TimeInPast { now: Fraction, requested: Fraction }
+
+TimeInPast is Shown {
+  fn text(self) -> Text { "the map can't go back from time {@now} to {@requested}" }
 }
 
 // An entry is found in the lineup by searching for its track, so a swap needn't touch `tracks`.
@@ -49,6 +59,26 @@ pub fn MovingMap.remove(edit self, id: Id) -> Entry<Id>? {
   _ = @tracks.swap_remove(id)
   entry
 }
+
+// Moves the time forward, and returns the crossings up to and including that time, earliest first.
+// Where several are at one moment, the lowest pair of neighbors that's due always goes next.
+pub fn MovingMap.advance_to(edit self, time: Fraction) -> List<Crossing<Id>> fails TimeInPast {
+  var crossings = List<Crossing<Id>>()
+  @advance_each(time, crossing => crossings.push(crossing))
+  crossings
+}
+
+// Does what `advance_to` does, but hands each crossing to `visit` and keeps none, since n entries
+// can cross n(n - 1)/2 times in one advance.
+pub fn MovingMap.advance_each(edit self, time: Fraction, visit: fn(Crossing<Id>)) fails TimeInPast {
+  if time.is_less_than(@now) { fail TimeInPast { now: @now, requested: time } }
+  while cross_next(edit @lineup, time) is some(crossing) { visit(crossing) }
+  @now = time
+}
+
+// Returns when the order will next change if nothing is edited, which is always later than now.
+// Returns none if it never will.
+pub fn MovingMap.next_change(self) -> Fraction? { @lineup.soonest()?.time }
 
 pub fn MovingMap.size(self) -> Size { @lineup.size() }
 
@@ -102,4 +132,24 @@ fn MovingMap.count_before(self, track: Track<Id>) -> Size {
 
 fn MovingMap.entry_of(self, track: Track<Id>) -> Entry<Id> {
   Entry { id: track.id, value: track.value_at(@now), rate: track.rate }
+}
+
+// Swaps the neighbors that cross first, unless that's later than `until`.
+fn cross_next<Id: Key + Ordered + Copy + Owned>(
+  edit lineup: Lineup<Id>,
+  until: Fraction,
+) -> Crossing<Id>? {
+  next = try lineup.soonest()
+  if until.is_less_than(next.time) { return none }
+  overtaker = lineup.get(next.rank)
+  crossing = Crossing {
+    time: next.time,
+    value: overtaker.value_at(next.time),
+    overtaker: overtaker.id,
+    overtaken: lineup.get(next.rank + 1).id,
+    rank: next.rank,
+  }
+
+  lineup.swap(next.rank)
+  crossing
 }

@@ -47,3 +47,64 @@ test "a starting value is the value at the map's current time" {
   map.insert(1, Fraction(10), Fraction(3))
   expect map.get(1)?.value == Fraction(10)
 }
+
+fn story(crossings: [Crossing<Text>]) -> Text {
+  crossings.map(each => "{each.overtaker}>{each.overtaken} at {each.time}").join(", ")
+}
+
+test "a crossing is reported by the advance that reaches its moment, and by no other" {
+  var map = map_of([("car", 0, 5), ("bus", 10, 2)])
+  expect map.next_change() == Fraction(10, 3)
+  expect map.advance_to(Fraction(3)).is_empty()
+  expect map.advance_to(Fraction(10, 3)) == [
+    Crossing<Text> {
+      time: Fraction(10, 3),
+      value: Fraction(50, 3),
+      overtaker: "car",
+      overtaken: "bus",
+      rank: 0,
+    },
+  ]
+
+  expect ids(map.entries()) == "bus car" and map.next_change() is none
+  expect map.advance_to(Fraction(10, 3)).is_empty() and map.advance_to(Fraction(99)).is_empty()
+  expect map.get("car")?.value == Fraction(495)
+}
+
+test "when several entries meet at one point, each pair crosses once" {
+  var map = map_of([("a", -2, 2), ("b", -1, 1), ("c", 0, 0), ("d", 0, 0)])
+  expect story(map.advance_to(Fraction(1))) == "a>b at 1, a>c at 1, b>c at 1, a>d at 1, b>d at 1"
+  expect ids(map.entries()) == "c d b a"
+}
+
+test "entries that start level, or move in parallel, never cross" {
+  var map = map_of([("a", 0, 2), ("b", 0, 1), ("c", 0, 1), ("d", 5, 2)])
+  expect map.next_change() is none and map.advance_to(Fraction(Int.max_value())).is_empty()
+}
+
+test "an entry that's removed is never overtaken" {
+  var map = map_of([("a", 0, 2), ("b", 1, 1), ("c", 8, 0)])
+  _ = map.remove("b")
+  expect story(map.advance_to(Fraction(100))) == "a>c at 4"
+}
+
+test "crossings that a float couldn't tell apart come in the right order" {
+  most = Int.max_value()
+  var map = map_of([("a", -most, most), ("b", -1, 0), ("c", 1, most - 1), ("d", most - 1, 0)])
+  expect story(map.advance_to(Fraction(1)))
+    == "c>d at {most - 2}/{most - 1}, a>b at {most - 1}/{most}"
+}
+
+test "time can't go back" {
+  var map = map_of([("a", 0, 2), ("b", 1, 1)])
+  _ = map.advance_to(Fraction(2))
+  expect map.advance_to(Fraction(1, 2)) fails refusal
+    and "{refusal}" == "the map can't go back from time 2 to 1/2"
+  expect map.now == Fraction(2) and ids(map.entries()) == "b a"
+}
+
+test "an empty map keeps time" {
+  var map = MovingMap<Int>.new()
+  expect map.advance_to(Fraction(5)).is_empty() and map.now == Fraction(5)
+  expect map.next_change() is none and map.entries().is_empty() and map.at_rank(0) is none
+}
