@@ -25,6 +25,12 @@ DuplicateId is Shown {
   fn text(self) -> Text { "the map already has an entry with that identifier" }
 }
 
+pub data UnknownId {}
+
+UnknownId is Shown {
+  fn text(self) -> Text { "the map has no entry with that identifier" }
+}
+
 pub data TimeInPast { now: Fraction, requested: Fraction }
 
 TimeInPast is Shown {
@@ -58,6 +64,44 @@ pub fn MovingMap.remove(edit self, id: Id) -> Entry<Id>? {
   @lineup.remove(@count_before(track))
   _ = @tracks.swap_remove(id)
   entry
+}
+
+// Changes an entry's rate from now on, and leaves its value as it is. Ties are settled by rate, so
+// the entry may pass others that have the same value. Returns those crossings.
+pub fn MovingMap.set_rate(edit self, id: Id, rate: Fraction) -> List<Crossing<Id>> fails UnknownId {
+  previous = @tracks.get(id) else fail UnknownId {}
+  value = previous.value_at(@now)
+  track = Track.through(id, @now, value, rate)
+  from = @count_before(previous)
+  @lineup.remove(from)
+  to = @count_before(track)
+
+  passed = @lineup.slice(min(from, to), max(from, to))
+  @lineup.insert(to, track)
+  @tracks[id] = track
+
+  var crossings = List<Crossing<Id>>()
+  for rank in from..to {
+    crossings.push(Crossing {
+      time: @now,
+      value,
+      overtaker: id,
+      overtaken: passed[rank - from].id,
+      rank,
+    })
+  }
+
+  for rank in reverse to..from {
+    crossings.push(Crossing {
+      time: @now,
+      value,
+      overtaker: passed[rank - to].id,
+      overtaken: id,
+      rank,
+    })
+  }
+
+  crossings
 }
 
 // Moves the time forward, and returns the crossings up to and including that time, earliest first.

@@ -108,3 +108,46 @@ test "an empty map keeps time" {
   expect map.advance_to(Fraction(5)).is_empty() and map.now == Fraction(5)
   expect map.next_change() is none and map.entries().is_empty() and map.at_rank(0) is none
 }
+
+test "a new rate carries on from the current value, and moves the next crossing" {
+  var map = map_of([("car", 0, 5), ("bus", 10, 2)])
+  _ = map.advance_to(Fraction(1, 3))
+  expect map.set_rate("car", Fraction(11)).is_empty()
+  expect map.get("car") == Entry<Text> { id: "car", value: Fraction(5, 3), rate: Fraction(11) }
+  expect map.next_change() == Fraction(4, 3)
+
+  _ = map.set_rate("bus", Fraction(11))
+  expect map.next_change() is none
+}
+
+test "a new rate that reorders level entries reports the crossings" {
+  var map = map_of([("a", 0, 1), ("b", 0, 2), ("c", 0, 3), ("d", 1, 9)])
+  expect story(map.set_rate("a", Fraction(9))) == "a>b at 0, a>c at 0"
+  expect story(map.set_rate("a", Fraction(2))) == "c>a at 0, b>a at 0"
+  expect map.set_rate("a", Fraction(2)).is_empty()
+  expect ids(map.entries()) == "a b c d" and map.next_change() is none
+}
+
+test "an unknown entry's rate can't be set" {
+  var map = map_of([("a", 0, 1)])
+  expect map.set_rate("b", Fraction(1)) fails UnknownId {}
+  expect ids(map.entries()) == "a"
+}
+
+test "the numbers stay exact when changes of rate make them outgrow 128 bits" {
+  var map = map_of([("dog", 0, 1009), ("home", -1, 0), ("walker", 1, 1)])
+
+  // The dog runs back and forth. Each round trip multiplies the walker's distance from home by
+  // (1009 + 1) / (1009 - 1), and they first meet at a distance of 2 + 1/1008.
+  var distance = Fraction(2017, 1008)
+  for _ in 0..40 {
+    expect story(map.advance_to(distance.sub(Fraction(2)))) == "dog>walker at {map.now}"
+    expect story(map.set_rate("dog", Fraction(-1009))) == "walker>dog at {map.now}"
+    _ = map.advance_to(map.next_change() else panic("the dog is running home"))
+    expect map.get("dog")?.value == Fraction(-1)
+    _ = map.set_rate("dog", Fraction(1009))
+    distance = distance.mul(Fraction(1010, 1008))
+  }
+
+  expect map.now.denominator().magnitude.bit_length() > 300
+}
