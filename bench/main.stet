@@ -1,0 +1,54 @@
+// Times each operation on a large map, and checks the order that results.
+// The argument is the number of entries.
+
+import moving_keys { Fraction, MovingMap }
+import random
+
+data Unsorted { rank: Int }
+
+fn main() -> u8 {
+  [argument] = Env.args() else return usage()
+  size = argument.to_int() else return usage()
+  if size < 1 { return usage() }
+
+  var map = MovingMap<Int>.new(), rng = random.new(1), began = Clock.monotonic()
+  for id in 0..size {
+    map.insert(id, Fraction(rng.below(size * 100)), Fraction(rng.below(1000)))
+  }
+
+  report("insert", size, edit began)
+
+  var crossings = 0
+  map.advance_each(Fraction(4, 3), _ => crossings += 1)
+  report("crossing", crossings, edit began)
+
+  for _ in 0..size { _ = map.set_rate(rng.below(size), Fraction(rng.below(1000))) }
+  report("set_rate", size, edit began)
+
+  var previous = (Fraction(-1), Fraction(0), 0)
+  for rank, entry in map.entries() {
+    is_sorted = (previous.0.compare(entry.value), previous.1.compare(entry.rate), previous.2)
+      < (0, 0, entry.id)
+    if not is_sorted or map.rank(entry.id) != rank { fail Unsorted { rank } }
+    previous = (entry.value, entry.rate, entry.id)
+  }
+
+  report("rank", size, edit began)
+
+  for id in 0..size { _ = map.remove(id) }
+  report("remove", size, edit began)
+  0
+}
+
+fn report(operation: Str, count: Int, edit began: MonotonicTime) {
+  now = Clock.monotonic()
+  Console.print(
+    "{operation}: {count} in {now - began}, {(now - began).micros() * 1000 / max(count, 1)} ns each"
+  )
+  began = now
+}
+
+fn usage() -> u8 {
+  Log.line("usage: bench ENTRIES")
+  2
+}
