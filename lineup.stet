@@ -8,7 +8,7 @@ pub type Lineup<Id: Key + Ordered + Copy + Owned> { tree: Tree<Track<Id>> }
 
 pub fn Lineup.new() -> Lineup<Id> { Lineup { tree: Tree.new() } }
 
-pub fn Lineup.size(self) -> Size { @tree.size() }
+pub fn Lineup.size(self) -> Size { @tree.size }
 
 pub fn Lineup.get(self, rank: Int) -> read Track<Id> { @tree.get(rank) }
 
@@ -21,7 +21,7 @@ pub fn Lineup.partition_point(self, passes: fn(Track<Id>) -> Bool) -> Size {
 }
 
 // Returns the first overtaking to come, with the rank of the track that overtakes.
-pub fn Lineup.soonest(self) -> Soonest? { @tree.soonest() }
+pub fn Lineup.soonest(self) -> Soonest? { @tree.soonest }
 
 pub fn Lineup.insert(edit self, rank: Int, take track: Track<Id>) {
   @tree.insert(rank, slot_behind(@tree, track, rank))
@@ -48,7 +48,7 @@ fn slot_behind<Id: Key + Ordered + Copy + Owned>(
   take track: Track<Id>,
   rank: Int,
 ) -> Slot<Track<Id>> {
-  due = if rank < tree.size() { track.overtakes_at(tree.get(rank)) } else { none }
+  due = if rank < tree.size { track.overtakes_at(tree.get(rank)) } else { none }
   Slot { item: track, due }
 }
 

@@ -10,38 +10,29 @@ pub data Slot<Item: Copy + Owned> { item: Item, due: Fraction? }
 // The slot that's due first. Of several that are due together, it's the one with the lowest rank.
 pub data Soonest { time: Fraction, rank: Size }
 
-pub type Tree<Item: Copy + Owned> { root: Box<Node<Item>>? }
-
-// The size and the soonest slot are those of the whole subtree.
-type Node<Item: Copy + Owned> {
-  left: Tree<Item>,
-  right: Tree<Item>,
-  size: Size,
-  soonest: Soonest?,
-  slot: Slot<Item>,
+// The size and the soonest slot are kept outside the box, so that an edit reads only the nodes on
+// its path, and not their siblings.
+pub type Tree<Item: Copy + Owned> {
+  pub readonly size: Size,
+  pub readonly soonest: Soonest?,
+  root: Box<Node<Item>>?,
 }
 
-pub fn Tree.new() -> Tree<Item> { Tree { root: none } }
+type Node<Item: Copy + Owned> { left: Tree<Item>, right: Tree<Item>, slot: Slot<Item> }
 
-pub fn Tree.size(self) -> Size {
-  if @root is some(node) { node.size } else { 0 }
-}
-
-pub fn Tree.soonest(self) -> Soonest? {
-  if @root is some(node) { node.soonest } else { none }
-}
+pub fn Tree.new() -> Tree<Item> { Tree { size: 0, soonest: none, root: none } }
 
 pub fn Tree.get(self, rank: Int) -> read Item {
   node = @root else panic("the rank is in the tree")
-  middle = node.left.size()
+  middle = node.left.size
   if rank < middle { return node.left.get(rank) }
   if rank > middle { return node.right.get(rank - middle - 1) }
   node.slot.item
 }
 
 pub fn Tree.set(edit self, rank: Int, take slot: Slot<Item>) {
-  edit node = @root else panic("the rank is in the tree")
-  middle = node.left.size()
+  var node = @take_root()
+  middle = node.left.size
   if rank < middle {
     node.left.set(rank, slot)
   } else if rank > middle {
@@ -50,34 +41,32 @@ pub fn Tree.set(edit self, rank: Int, take slot: Slot<Item>) {
     node.slot = slot
   }
 
-  node.refresh()
+  self = Tree.of(node)
 }
 
 pub fn Tree.insert(edit self, rank: Int, take slot: Slot<Item>) {
-  edit node = @root else {
-    var leaf = Node { left: Tree.new(), right: Tree.new(), size: 0, soonest: none, slot }
-    leaf.refresh()
-    @root = Box.of(leaf)
+  if @size == 0 {
+    self = Tree.of(Box.of(Node { left: Tree.new(), right: Tree.new(), slot }))
     return
   }
 
-  middle = node.left.size()
+  var node = @take_root()
+  middle = node.left.size
   if rank <= middle {
     node.left.insert(rank, slot)
   } else {
     node.right.insert(rank - middle - 1, slot)
   }
 
-  node.rebalance()
+  self = Tree.balanced(node)
 }
 
 pub fn Tree.remove(edit self, rank: Int) -> Slot<Item> {
-  edit node = @root else panic("the rank is in the tree")
-  middle = node.left.size()
-  if rank == middle and node.right.size() == 0 {
-    removed = copy node.slot
+  var node = @take_root()
+  middle = node.left.size
+  if rank == middle and node.right.size == 0 {
     self = replace(edit node.left, Tree.new())
-    return removed
+    return node.slot
   }
 
   removed = if rank < middle {
@@ -88,7 +77,7 @@ pub fn Tree.remove(edit self, rank: Int) -> Slot<Item> {
     replace(edit node.slot, node.right.remove(0))
   }
 
-  node.rebalance()
+  self = Tree.balanced(node)
   removed
 }
 
@@ -96,7 +85,7 @@ pub fn Tree.remove(edit self, rank: Int) -> Slot<Item> {
 pub fn Tree.partition_point(self, passes: fn(Item) -> Bool) -> Size {
   node = @root else return 0
   if passes(node.slot.item) {
-    node.left.size() + 1 + node.right.partition_point(passes)
+    node.left.size + 1 + node.right.partition_point(passes)
   } else {
     node.left.partition_point(passes)
   }
@@ -111,7 +100,7 @@ pub fn Tree.slice(self, start: Int, end: Int) -> List<Item> {
 
 fn Tree.collect(self, start: Int, end: Int, edit items: List<Item>) {
   node = @root else return
-  middle = node.left.size()
+  middle = node.left.size
   if start < middle { node.left.collect(start, min(end, middle), edit items) }
   if start <= middle < end { items.push(node.slot.item) }
   if end > middle + 1 {
@@ -119,64 +108,69 @@ fn Tree.collect(self, start: Int, end: Int, edit items: List<Item>) {
   }
 }
 
-// Works out the size and the soonest slot again, from the children's.
-fn Node.refresh(edit self) {
-  middle = @left.size()
-  @size = middle + 1 + @right.size()
-  var soonest = @left.soonest()
-  if @slot.due is some(time) and is_sooner(time, soonest) {
+// Leaves the tree empty.
+fn Tree.take_root(edit self) -> Box<Node<Item>> {
+  @size = 0
+  @soonest = none
+  @root.take() else panic("an empty tree has no root")
+}
+
+// Makes a tree of a node, by working out the size and the soonest slot from its children's.
+fn Tree.of(take node: Box<Node<Item>>) -> Tree<Item> {
+  middle = node.left.size
+  var soonest = copy node.left.soonest
+  if node.slot.due is some(time) and is_sooner(time, soonest) {
     soonest = Soonest { time, rank: middle }
   }
 
-  if @right.soonest() is some(other) and is_sooner(other.time, soonest) {
+  if node.right.soonest is some(other) and is_sooner(other.time, soonest) {
     soonest = Soonest { time: other.time, rank: middle + 1 + other.rank }
   }
 
-  @soonest = soonest
+  Tree { size: middle + 1 + node.right.size, soonest, root: node }
 }
 
 fn is_sooner(time: Fraction, soonest: Soonest?) -> Bool {
   if soonest is some(other) { time.is_less_than(other.time) } else { true }
 }
 
-// Restores the balance after one insertion or removal. The factors 3 and 2 are the only whole
-// numbers for which that always works (Hirai and Yamamoto, "Balancing weight-balanced trees").
-fn Node.rebalance(edit self) {
-  if @right.weight() > 3 * @left.weight() {
-    if edit @right.root is some(heavy) and heavy.left.weight() >= 2 * heavy.right.weight() {
-      heavy.rotate_right()
+// Makes a balanced tree of a node that has had one insertion or removal. The factors 3 and 2 are
+// the only whole numbers for which that always works (Hirai and Yamamoto, "Balancing
+// weight-balanced trees").
+fn Tree.balanced(take node: Box<Node<Item>>) -> Tree<Item> {
+  if node.right.weight() > 3 * node.left.weight() {
+    if node.right.root is some(heavy) and heavy.left.weight() >= 2 * heavy.right.weight() {
+      node.right = Tree.rotated_right(node.right.take_root())
     }
 
-    @rotate_left()
-  } else if @left.weight() > 3 * @right.weight() {
-    if edit @left.root is some(heavy) and heavy.right.weight() >= 2 * heavy.left.weight() {
-      heavy.rotate_left()
-    }
-
-    @rotate_right()
-  } else {
-    @refresh()
+    return Tree.rotated_left(node)
   }
+
+  if node.left.weight() > 3 * node.right.weight() {
+    if node.left.root is some(heavy) and heavy.right.weight() >= 2 * heavy.left.weight() {
+      node.left = Tree.rotated_left(node.left.take_root())
+    }
+
+    return Tree.rotated_right(node)
+  }
+
+  Tree.of(node)
 }
 
-fn Tree.weight(self) -> Int { @size() + 1 }
+fn Tree.weight(self) -> Int { @size + 1 }
 
-// The right child takes this node's place.
-fn Node.rotate_left(edit self) {
-  var other = @right.root.take() else panic("the heavier side has a node")
-  swap(edit @right, edit other.left)
-  @refresh()
-  swap(edit self, edit other.value)
-  @left.root = other
-  @refresh()
+// The node's right child takes its place.
+fn Tree.rotated_left(take node: Box<Node<Item>>) -> Tree<Item> {
+  var top = node.right.take_root()
+  swap(edit node.right, edit top.left)
+  top.left = Tree.of(node)
+  Tree.of(top)
 }
 
-// The left child takes this node's place.
-fn Node.rotate_right(edit self) {
-  var other = @left.root.take() else panic("the heavier side has a node")
-  swap(edit @left, edit other.right)
-  @refresh()
-  swap(edit self, edit other.value)
-  @right.root = other
-  @refresh()
+// The node's left child takes its place.
+fn Tree.rotated_right(take node: Box<Node<Item>>) -> Tree<Item> {
+  var top = node.left.take_root()
+  swap(edit node.left, edit top.right)
+  top.right = Tree.of(node)
+  Tree.of(top)
 }

@@ -44,8 +44,8 @@ test "a tree agrees with a plain list, and stays balanced" (start: List<Time?>, 
       }
     }
 
-    expect tree.size() == model.size and tree.is_balanced()
-    expect tree.soonest() == first_due(model)
+    expect tree.size == model.size and tree.is_balanced()
+    expect tree.soonest == first_due(model)
     expect List.filled_by(model.size, rank => copy tree.get(rank)) == model.map(slot => slot.item)
   }
 }
@@ -73,5 +73,5 @@ test "a large tree stays balanced, wherever it's edited" {
     _ = tree.remove(last * quarter / 4)
   }
 
-  expect tree.size() == 0
+  expect tree.size == 0
 }
