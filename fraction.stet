@@ -9,7 +9,10 @@ import big { Integer }
 type Word = Int where it > Int.min_value()
 
 data Small { numerator: Word, denominator: Word } where denominator > 0
-data Large { numerator: Integer, denominator: Integer } where denominator.sign() > 0
+
+data Large { numerator: Integer, denominator: Integer }
+  where not denominator.negative and not denominator.is_zero()
+
 type Form = small(Small) | large(Frozen<Large>)
 
 // A fraction is kept in lowest terms, and is small whenever it fits, so `==` compares values.
@@ -27,17 +30,23 @@ Fraction is Shown {
 // `Fraction(3)` is three, and `Fraction(7, 2)` is three and a half.
 pub fn Fraction.new(numerator: Int, denominator: Int = 1) -> Fraction {
   require denominator != 0
+  claim result.is_ratio(numerator, denominator)
 
   reduce(numerator, denominator)
 }
 
 // Makes a fraction of any size. Returns none if the denominator is zero.
 pub fn Fraction.of_integers(numerator: Integer, denominator: Integer) -> Fraction? {
+  claim (result is none) == (denominator.value() == 0)
+  claim if result is some(fraction) { fraction.is_ratio(numerator.value(), denominator.value()) }
+
   if denominator.is_zero() { none } else { reduce_large(numerator, denominator) }
 }
 
 // The numerator in lowest terms, which has the fraction's sign.
 pub fn Fraction.numerator(self) -> Integer {
+  claim result.value() == @top()
+
   match @form {
     :small(small) => Integer.from_int(small.numerator)
     :large(large) => large.numerator
@@ -46,6 +55,8 @@ pub fn Fraction.numerator(self) -> Integer {
 
 // The denominator in lowest terms, which is positive.
 pub fn Fraction.denominator(self) -> Integer {
+  claim result.value() == @bottom()
+
   match @form {
     :small(small) => Integer.from_int(small.denominator)
     :large(large) => large.denominator
@@ -57,6 +68,8 @@ pub fn Fraction.to_float(self) -> F64? { @numerator().divide_to_float(@denominat
 
 // Returns -1, 0 or 1, as this fraction is less than, equal to or greater than the other.
 pub fn Fraction.compare(self, other: Fraction) -> Int {
+  claim result == if @is_below(other) { -1 } else if other.is_below(self) { 1 } else { 0 }
+
   if @form is :small(a) and other.form is :small(b) {
     left = i128(a.numerator) * b.denominator
     right = i128(b.numerator) * a.denominator
@@ -66,9 +79,18 @@ pub fn Fraction.compare(self, other: Fraction) -> Int {
   @numerator().mul(other.denominator()).compare(other.numerator().mul(@denominator()))
 }
 
-pub fn Fraction.is_less_than(self, other: Fraction) -> Bool { @compare(other) < 0 }
+pub fn Fraction.is_less_than(self, other: Fraction) -> Bool {
+  claim result == @is_below(other)
+
+  @compare(other) < 0
+}
 
 pub fn Fraction.add(self, other: Fraction) -> Fraction {
+  claim result.is_ratio(
+    @top() * other.bottom() + other.top() * @bottom(),
+    @bottom() * other.bottom(),
+  )
+
   if @form is :small(a) and other.form is :small(b) {
     return reduce(
       i128(a.numerator) * b.denominator + i128(b.numerator) * a.denominator,
@@ -83,6 +105,11 @@ pub fn Fraction.add(self, other: Fraction) -> Fraction {
 }
 
 pub fn Fraction.sub(self, other: Fraction) -> Fraction {
+  claim result.is_ratio(
+    @top() * other.bottom() - other.top() * @bottom(),
+    @bottom() * other.bottom(),
+  )
+
   if @form is :small(a) and other.form is :small(b) {
     return reduce(
       i128(a.numerator) * b.denominator - i128(b.numerator) * a.denominator,
@@ -97,6 +124,8 @@ pub fn Fraction.sub(self, other: Fraction) -> Fraction {
 }
 
 pub fn Fraction.mul(self, other: Fraction) -> Fraction {
+  claim result.is_ratio(@top() * other.top(), @bottom() * other.bottom())
+
   if @form is :small(a) and other.form is :small(b) {
     return reduce(i128(a.numerator) * b.numerator, i128(a.denominator) * b.denominator)
   }
@@ -106,6 +135,11 @@ pub fn Fraction.mul(self, other: Fraction) -> Fraction {
 
 // Returns none if the divisor is zero.
 pub fn Fraction.div(self, divisor: Fraction) -> Fraction? {
+  claim (result is none) == (divisor.top() == 0)
+  claim if result is some(quotient) {
+    quotient.is_ratio(@top() * divisor.bottom(), @bottom() * divisor.top())
+  }
+
   if @form is :small(a) and divisor.form is :small(b) {
     if b.numerator == 0 { return none }
     return reduce(i128(a.numerator) * b.denominator, i128(a.denominator) * b.numerator)
@@ -119,6 +153,7 @@ pub fn Fraction.div(self, divisor: Fraction) -> Fraction? {
 
 fn reduce(numerator: i128, denominator: i128) -> Fraction {
   require denominator != 0
+  claim result.is_ratio(numerator, denominator)
 
   if Word.of(numerator) is some(top) and Word.of(denominator) is some(bottom) {
     return Fraction { form: :small(reduce_small(top, bottom)) }
@@ -129,6 +164,7 @@ fn reduce(numerator: i128, denominator: i128) -> Fraction {
 
 fn reduce_small(numerator: Word, denominator: Word) -> Small {
   require denominator != 0
+  claim result.numerator * denominator == numerator * result.denominator
 
   if denominator == 1 { return Small { numerator, denominator } }
   common = numerator.gcd(denominator)
@@ -143,6 +179,7 @@ fn reduce_small(numerator: Word, denominator: Word) -> Small {
 
 fn reduce_large(numerator: Integer, denominator: Integer) -> Fraction {
   require not denominator.is_zero()
+  claim result.is_ratio(numerator.value(), denominator.value())
 
   // The divisor has the denominator's sign, so that the new denominator is positive.
   common = Integer.from_sign_and_magnitude(
@@ -160,9 +197,45 @@ fn reduce_large(numerator: Integer, denominator: Integer) -> Fraction {
 
 // The library's gcd is only tested, so this checks that nothing is rounded away.
 fn divide_exactly(number: Integer, divisor: Integer) -> Integer {
+  claim result.value() * divisor.value() == number.value()
+
   division = number.div_rem_truncated(divisor) else panic("a common divisor is never zero")
   if not division.remainder.is_zero() { panic("a common divisor leaves no remainder") }
   division.quotient
 }
 
 fn to_word(number: Integer) -> Word? { Word.of(try number.to_int()) }
+
+// The claims are written in terms of these definitions, whose arithmetic has no limit.
+
+pub spec fn Fraction.top(self) -> Int {
+  match @form {
+    :small(small) => small.numerator
+    :large(large) => large.numerator.value()
+  }
+}
+
+pub spec fn Fraction.bottom(self) -> Int {
+  claim result > 0
+
+  match @form {
+    :small(small) => small.denominator
+    :large(large) => large.denominator.value()
+  }
+}
+
+// Whether the fraction is exactly numerator / denominator.
+pub spec fn Fraction.is_ratio(self, numerator: Int, denominator: Int) -> Bool {
+  @top() * denominator == numerator * @bottom()
+}
+
+pub spec fn Fraction.is_below(self, other: Fraction) -> Bool {
+  @top() * other.bottom() < other.top() * @bottom()
+}
+
+// If a is at most b and b is at most c, then a is at most c, and is less if either step is.
+pub proof fn order_is_transitive(a: Fraction, b: Fraction, c: Fraction) {
+  claim if not b.is_below(a) and not c.is_below(b) {
+    not c.is_below(a) and a.is_below(c) == (a.is_below(b) or b.is_below(c))
+  }
+}
