@@ -229,6 +229,11 @@ pub spec fn Fraction.is_ratio(self, numerator: Int, denominator: Int) -> Bool {
   @top() * denominator == numerator * @bottom()
 }
 
+// The numerator of the difference between two fractions, over the product of their denominators.
+pub spec fn Fraction.excess_over(self, other: Fraction) -> Int {
+  @top() * other.bottom() - other.top() * @bottom()
+}
+
 pub spec fn Fraction.is_below(self, other: Fraction) -> Bool {
   @top() * other.bottom() < other.top() * @bottom()
 }
