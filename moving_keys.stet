@@ -8,6 +8,7 @@ pub module
 
 import ./fraction
 import ./lineup { Lineup }
+import ./order { Level, is_sorted }
 import ./track { Track }
 
 pub type Fraction = fraction.Fraction
@@ -43,6 +44,10 @@ pub type MovingMap<Id: Key + Ordered + Copy + Owned> {
   tracks: Map<Id, Track<Id>>,
   lineup: Lineup<Id>,
 }
+  // The order is always that of a fresh sort, and has each entry once.
+  claim is_sorted(@lineup.tracks(), @now)
+  claim every track in @lineup.tracks() { @tracks.get(track.id) == track }
+  claim every id, track in @tracks { track.id == id and @lineup.tracks().has(track) }
 
 // Returns an empty map whose time is `start`.
 pub fn MovingMap.new(start: Fraction = Fraction(0)) -> MovingMap<Id> {
@@ -53,7 +58,7 @@ pub fn MovingMap.new(start: Fraction = Fraction(0)) -> MovingMap<Id> {
 pub fn MovingMap.insert(edit self, id: Id, value: Fraction, rate: Fraction) fails DuplicateId {
   if @tracks.has(id) { fail DuplicateId {} }
   track = Track.through(id, @now, value, rate)
-  @lineup.insert(@count_before(track), track)
+  _ = order.insert(edit @lineup, track, @now)
   @tracks[id] = track
 }
 
@@ -61,7 +66,7 @@ pub fn MovingMap.insert(edit self, id: Id, value: Fraction, rate: Fraction) fail
 pub fn MovingMap.remove(edit self, id: Id) -> Entry<Id>? {
   track = try @tracks.get(id)
   entry = @entry_of(track)
-  @lineup.remove(@count_before(track))
+  _ = order.remove(edit @lineup, track, @now)
   _ = @tracks.swap_remove(id)
   entry
 }
@@ -72,12 +77,8 @@ pub fn MovingMap.set_rate(edit self, id: Id, rate: Fraction) -> List<Crossing<Id
   previous = @tracks.get(id) else fail UnknownId {}
   value = previous.value_at(@now)
   track = Track.through(id, @now, value, rate)
-  from = @count_before(previous)
-  @lineup.remove(from)
-  to = @count_before(track)
-
-  passed = @lineup.slice(min(from, to), max(from, to))
-  @lineup.insert(to, track)
+  from = order.remove(edit @lineup, previous, @now)
+  to = order.insert(edit @lineup, track, @now)
   @tracks[id] = track
 
   var crossings = List<Crossing<Id>>()
@@ -86,7 +87,7 @@ pub fn MovingMap.set_rate(edit self, id: Id, rate: Fraction) -> List<Crossing<Id
       time: @now,
       value,
       overtaker: id,
-      overtaken: passed[rank - from].id,
+      overtaken: @lineup.get(rank).id,
       rank,
     })
   }
@@ -95,7 +96,7 @@ pub fn MovingMap.set_rate(edit self, id: Id, rate: Fraction) -> List<Crossing<Id
     crossings.push(Crossing {
       time: @now,
       value,
-      overtaker: passed[rank - to].id,
+      overtaker: @lineup.get(rank + 1).id,
       overtaken: id,
       rank,
     })
@@ -116,7 +117,14 @@ pub fn MovingMap.advance_to(edit self, time: Fraction) -> List<Crossing<Id>> fai
 // can cross n(n - 1)/2 times in one advance.
 pub fn MovingMap.advance_each(edit self, time: Fraction, visit: fn(Crossing<Id>)) fails TimeInPast {
   if time.is_less_than(@now) { fail TimeInPast { now: @now, requested: time } }
-  while cross_next(edit @lineup, time) is some(crossing) { visit(crossing) }
+  while cross_next(edit @lineup, time) is some(crossing) {
+    invariant order.is_between(@lineup.tracks(), @now, time)
+    invariant is_permutation(@lineup.tracks(), (old @lineup).tracks())
+
+    visit(crossing)
+  }
+
+  proof order.arrives_sorted(@lineup, @now, time)
   @now = time
 }
 
@@ -134,7 +142,7 @@ pub fn MovingMap.get(self, id: Id) -> Entry<Id>? { @entry_of(try @tracks.get(id)
 pub fn MovingMap.entries(self) -> List<Entry<Id>> { @in_ranks(0, @size()) }
 
 // Returns how many entries come before this one, or none if there's no such entry.
-pub fn MovingMap.rank(self, id: Id) -> Size? { @count_before(try @tracks.get(id)) }
+pub fn MovingMap.rank(self, id: Id) -> Size? { order.rank_of(@lineup, try @tracks.get(id), @now) }
 
 // Returns the entry that has this rank, if there is one.
 pub fn MovingMap.at_rank(self, rank: Int) -> Entry<Id>? {
@@ -151,12 +159,12 @@ pub fn MovingMap.in_ranks(self, start: Int, end: Int) -> List<Entry<Id>> {
 
 // Returns how many entries have a value that's less than this one.
 pub fn MovingMap.count_below(self, value: Fraction) -> Size {
-  @lineup.partition_point(track => track.value_at(@now).is_less_than(value))
+  @lineup.count_before(Level<Id> { value, time: @now, is_above: false })
 }
 
 // Returns how many entries have a value that's at most this one.
 pub fn MovingMap.count_at_most(self, value: Fraction) -> Size {
-  @lineup.partition_point(track => not value.is_less_than(track.value_at(@now)))
+  @lineup.count_before(Level<Id> { value, time: @now, is_above: true })
 }
 
 // Returns the entries whose values are from `low` to `high`, including both, in order.
@@ -169,11 +177,6 @@ pub fn MovingMap.count_between(self, low: Fraction, high: Fraction) -> Size {
   if high.is_less_than(low) { 0 } else { @count_at_most(high) - @count_below(low) }
 }
 
-// Returns the rank that a track has, or would have if it were added.
-fn MovingMap.count_before(self, track: Track<Id>) -> Size {
-  @lineup.partition_point(other => other.precedes(track, @now))
-}
-
 fn MovingMap.entry_of(self, track: Track<Id>) -> Entry<Id> {
   Entry { id: track.id, value: track.value_at(@now), rate: track.rate }
 }
@@ -183,6 +186,16 @@ fn cross_next<Id: Key + Ordered + Copy + Owned>(
   edit lineup: Lineup<Id>,
   until: Fraction,
 ) -> Crossing<Id>? {
+  spec before = (old lineup).tracks()
+  claim is_permutation(lineup.tracks(), before)
+  claim if result is none {
+    order.is_clear_until(lineup, until) and identical(lineup, old lineup)
+  }
+
+  claim every start: Fraction {
+    if order.is_between(before, start, until) { order.is_between(lineup.tracks(), start, until) }
+  }
+
   next = try lineup.soonest()
   if until.is_less_than(next.time) { return none }
   overtaker = lineup.get(next.rank)
@@ -195,5 +208,11 @@ fn cross_next<Id: Key + Ordered + Copy + Owned>(
   }
 
   lineup.swap(next.rank)
+  prove every start: Fraction {
+    if order.is_between(before, start, until) { order.is_between(lineup.tracks(), start, until) }
+  } by {
+    order.swap_stays_between(before, crossing.rank, crossing.time, start, until)
+  }
+
   crossing
 }

@@ -39,6 +39,16 @@ pub fn Track.precedes(self, other: Track<Id>, time: Fraction) -> Bool {
   if by_rate != 0 { by_rate < 0 } else { @id < other.id }
 }
 
+// Returns -1, 0 or 1, as the track is below, at or above this value at that time.
+pub fn Track.compare_value(self, level: Fraction, time: Fraction) -> Int {
+  claim (result < 0) == (@height_over(level, time) < 0)
+    and (result > 0) == (@height_over(level, time) > 0)
+
+  value = @value_at(time)
+  proof height_compares_values(self, time, value, level)
+  value.compare(level)
+}
+
 // Returns the moment from which this track no longer precedes the one ahead. Returns none if it
 // isn't the faster of the two.
 pub fn Track.overtakes_at(self, ahead: Track<Id>) -> Fraction? {
@@ -69,6 +79,12 @@ pub spec fn Track.scale(self) -> Int {
 pub spec fn Track.has_value(self, time: Fraction, value: Fraction) -> Bool {
   opaque
   value.is_ratio(@top_at(time), @scale() * time.bottom())
+}
+
+// This has the sign of the track's value minus the level.
+pub spec fn Track.height_over(self, level: Fraction, time: Fraction) -> Int {
+  opaque
+  @top_at(time) * level.bottom() - level.top() * (@scale() * time.bottom())
 }
 
 // This has the sign of the other track's value minus this one's.

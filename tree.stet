@@ -3,12 +3,19 @@
 //
 // It's a weight-balanced tree, since ranks need each subtree's size anyway.
 
-import ./fraction { Fraction }
+import ./fraction { Fraction, order_is_transitive }
 
 pub data Slot<Item: Copy + Owned> { item: Item, due: Fraction? }
 
 // The slot that's due first. Of several that are due together, it's the one with the lowest rank.
 pub data Soonest { time: Fraction, rank: Size }
+
+// A place between two items, to search for. Unlike a closure, it can tell a proof what it means.
+pub trait Boundary<Item> {
+  spec lies_after(self, item: Item) -> Bool
+  is_after(self, item: Item) -> Bool
+    claim result == @lies_after(item)
+}
 
 // The size and the soonest slot are kept outside the box, so that an edit reads only the nodes on
 // its path, and not their siblings.
@@ -17,12 +24,21 @@ pub type Tree<Item: Copy + Owned> {
   pub readonly soonest: Soonest?,
   root: Box<Node<Item>>?,
 }
+  claim @size == slots_under(@root).size
+  claim is_soonest(@soonest, slots_under(@root))
 
 type Node<Item: Copy + Owned> { left: Tree<Item>, right: Tree<Item>, slot: Slot<Item> }
 
-pub fn Tree.new() -> Tree<Item> { Tree { size: 0, soonest: none, root: none } }
+pub fn Tree.new() -> Tree<Item> {
+  claim result.slots().size == 0
+
+  Tree { size: 0, soonest: none, root: none }
+}
 
 pub fn Tree.get(self, rank: Int) -> read Item {
+  proved require 0 <= rank < @size
+  claim identical(result, @slots()[rank].item)
+
   node = @root else panic("the rank is in the tree")
   middle = node.left.size
   if rank < middle { return node.left.get(rank) }
@@ -31,6 +47,9 @@ pub fn Tree.get(self, rank: Int) -> read Item {
 }
 
 pub fn Tree.set(edit self, rank: Int, take slot: Slot<Item>) {
+  proved require 0 <= rank < @size
+  claim identical(@slots(), (old self).slots().with_item_at(rank, old slot))
+
   var node = @take_root()
   middle = node.left.size
   if rank < middle {
@@ -45,6 +64,10 @@ pub fn Tree.set(edit self, rank: Int, take slot: Slot<Item>) {
 }
 
 pub fn Tree.insert(edit self, rank: Int, take slot: Slot<Item>) {
+  spec before = (old self).slots()
+  proved require 0 <= rank <= @size
+  claim identical(@slots(), before[..rank] + [old slot] + before[rank..])
+
   if @size == 0 {
     self = Tree.of(Box.of(Node { left: Tree.new(), right: Tree.new(), slot }))
     return
@@ -62,6 +85,10 @@ pub fn Tree.insert(edit self, rank: Int, take slot: Slot<Item>) {
 }
 
 pub fn Tree.remove(edit self, rank: Int) -> Slot<Item> {
+  spec before = (old self).slots()
+  proved require 0 <= rank < @size
+  claim identical(@slots(), before.without(rank)) and identical(result, before[rank])
+
   var node = @take_root()
   middle = node.left.size
   if rank == middle and node.right.size == 0 {
@@ -81,24 +108,34 @@ pub fn Tree.remove(edit self, rank: Int) -> Slot<Item> {
   removed
 }
 
-// Counts the items that pass a test, which all have to come before those that don't.
-pub fn Tree.partition_point(self, passes: fn(Item) -> Bool) -> Size {
+// Counts the items before a boundary, which all have to come before those that aren't.
+pub fn Tree.count_before(self, boundary: any Boundary<Item>) -> Size {
+  claim result <= @size
+  claim result == 0 or boundary.lies_after(@slots()[result - 1].item)
+  claim result == @size or not boundary.lies_after(@slots()[result].item)
+
   node = @root else return 0
-  if passes(node.slot.item) {
-    node.left.size + 1 + node.right.partition_point(passes)
+  if boundary.is_after(node.slot.item) {
+    node.left.size + 1 + node.right.count_before(boundary)
   } else {
-    node.left.partition_point(passes)
+    node.left.count_before(boundary)
   }
 }
 
 // Returns the items whose ranks are at least `start` and less than `end`.
 pub fn Tree.slice(self, start: Int, end: Int) -> List<Item> {
+  proved require 0 <= start <= end <= @size
+  claim identical(result, @slots()[start..end].map(slot => slot.item))
+
   var items = List<Item>()
   @collect(start, end, edit items)
   items
 }
 
 fn Tree.collect(self, start: Int, end: Int, edit items: List<Item>) {
+  proved require 0 <= start <= end <= @size
+  claim identical(items, old items + @slots()[start..end].map(slot => slot.item))
+
   node = @root else return
   middle = node.left.size
   if start < middle { node.left.collect(start, min(end, middle), edit items) }
@@ -110,22 +147,40 @@ fn Tree.collect(self, start: Int, end: Int, edit items: List<Item>) {
 
 // Leaves the tree empty.
 fn Tree.take_root(edit self) -> Box<Node<Item>> {
-  @size = 0
-  @soonest = none
-  @root.take() else panic("an empty tree has no root")
+  claim identical(result.slots(), (old self).slots())
+
+  replace(edit self, Tree.new()).root else panic("an empty tree has no root")
 }
 
 // Makes a tree of a node, by working out the size and the soonest slot from its children's.
 fn Tree.of(take node: Box<Node<Item>>) -> Tree<Item> {
+  claim identical(result.slots(), (old node).slots())
+
   middle = node.left.size
   var soonest = copy node.left.soonest
   if node.slot.due is some(time) and is_sooner(time, soonest) {
     soonest = Soonest { time, rank: middle }
   }
 
+  spec so_far = soonest
+  proof soonest_of_join(
+    node.left.soonest,
+    node.left.slots(),
+    alone(node.slot),
+    [node.slot],
+    soonest,
+  )
   if node.right.soonest is some(other) and is_sooner(other.time, soonest) {
     soonest = Soonest { time: other.time, rank: middle + 1 + other.rank }
   }
+
+  proof soonest_of_join(
+    so_far,
+    node.left.slots() + [node.slot],
+    node.right.soonest,
+    node.right.slots(),
+    soonest,
+  )
 
   Tree { size: middle + 1 + node.right.size, soonest, root: node }
 }
@@ -138,6 +193,8 @@ fn is_sooner(time: Fraction, soonest: Soonest?) -> Bool {
 // the only whole numbers for which that always works (Hirai and Yamamoto, "Balancing
 // weight-balanced trees").
 fn Tree.balanced(take node: Box<Node<Item>>) -> Tree<Item> {
+  claim identical(result.slots(), (old node).slots())
+
   if node.right.weight() > 3 * node.left.weight() {
     if node.right.root is some(heavy) and heavy.left.weight() >= 2 * heavy.right.weight() {
       node.right = Tree.rotated_right(node.right.take_root())
@@ -161,6 +218,8 @@ fn Tree.weight(self) -> Int { @size + 1 }
 
 // The node's right child takes its place.
 fn Tree.rotated_left(take node: Box<Node<Item>>) -> Tree<Item> {
+  claim identical(result.slots(), (old node).slots())
+
   var top = node.right.take_root()
   swap(edit node.right, edit top.left)
   top.left = Tree.of(node)
@@ -169,8 +228,63 @@ fn Tree.rotated_left(take node: Box<Node<Item>>) -> Tree<Item> {
 
 // The node's left child takes its place.
 fn Tree.rotated_right(take node: Box<Node<Item>>) -> Tree<Item> {
+  claim identical(result.slots(), (old node).slots())
+
   var top = node.left.take_root()
   swap(edit node.left, edit top.right)
   top.right = Tree.of(node)
   Tree.of(top)
+}
+
+// The claims are written in terms of these definitions.
+
+// The list that the tree stands for.
+pub spec fn Tree.slots(self) -> [Slot<Item>] { slots_under(@root) }
+
+spec fn Node.slots(self) -> [Slot<Item>] { @left.slots() + [@slot] + @right.slots() }
+
+spec fn slots_under<Item: Copy + Owned>(root: Box<Node<Item>>?) -> [Slot<Item>] {
+  node = root else return []
+  slots_under(node.left.root) + [node.slot] + slots_under(node.right.root)
+}
+
+// No slot is due before the soonest one, and there's none only if no slot is ever due.
+pub spec fn is_soonest<Item: Copy + Owned>(soonest: Soonest?, slots: [Slot<Item>]) -> Bool {
+  first = soonest else return every slot in slots { slot.due is none }
+  first.rank < slots.size and slots[first.rank].due == first.time and every slot in slots {
+    if slot.due is some(time) { not time.is_below(first.time) }
+  }
+}
+
+spec fn alone<Item: Copy + Owned>(slot: Slot<Item>) -> Soonest? {
+  Soonest { time: try slot.due, rank: 0 }
+}
+
+// The soonest slot of two lists is the sooner of their own.
+proof fn soonest_of_join<Item: Copy + Owned>(
+  left: Soonest?,
+  lefts: [Slot<Item>],
+  right: Soonest?,
+  rights: [Slot<Item>],
+  both: Soonest?,
+) {
+  require is_soonest(left, lefts), is_soonest(right, rights)
+  require if right is some(b) and (left is none or (left is some(a) and b.time.is_below(a.time))) {
+    both is some(first) and first.time == b.time and first.rank == lefts.size + b.rank
+  } else {
+    both == left
+  }
+
+  claim is_soonest(both, lefts + rights)
+
+  if left is some(a) and right is some(b) {
+    prove every slot in lefts + rights {
+      if slot.due is some(time) and both is some(first) { not time.is_below(first.time) }
+    } by {
+      if slot.due is some(time) {
+        order_is_transitive(a.time, b.time, time)
+        order_is_transitive(b.time, a.time, time)
+      }
+    }
+  }
 }

@@ -56,12 +56,19 @@ fn counting_to(size: Int) -> Tree<Int> {
   tree
 }
 
-test "every slice and partition point of a small tree is right" {
+data Limit { end: Int }
+
+Limit is Boundary<Int> {
+  spec fn lies_after(self, item: Int) -> Bool { item < @end }
+  fn is_after(self, item: Int) -> Bool { item < @end }
+}
+
+test "every slice and boundary of a small tree is right" {
   tree = counting_to(12)
   end = each(0..=12)
   start = each(0..=end)
   expect tree.slice(start, end) == List.filled_by(end - start, offset => start + offset)
-  expect tree.partition_point(item => item < end) == end
+  expect tree.count_before(Limit { end }) == end
 }
 
 test "a large tree stays balanced, wherever it's edited" {

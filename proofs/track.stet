@@ -183,3 +183,21 @@ pub proof fn gap_compares_values<Id: Key + Ordered + Copy + Owned>(
   unfold a.gap_to(b, time)
   algebra.same_sign(a.gap_to(b, time), r * q - p * s, time.bottom(), 1)
 }
+
+// The height has the sign of the difference between the track's value and the level.
+pub proof fn height_compares_values<Id: Key + Ordered + Copy + Owned>(
+  track: Track<Id>,
+  time: Fraction,
+  value: Fraction,
+  level: Fraction,
+) {
+  require track.has_value(time, value)
+  claim (track.height_over(level, time) < 0) == value.is_below(level)
+  claim (track.height_over(level, time) > 0) == level.is_below(value)
+
+  unfold track.has_value(time, value)
+  unfold track.height_over(level, time)
+  (p, q) = (track.top_at(time), track.scale() * time.bottom())
+  (r, s) = (level.top(), level.bottom())
+  algebra.substitute_in_comparison(value.top(), value.bottom(), r, s, p, q, r, s)
+}
