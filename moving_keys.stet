@@ -9,7 +9,7 @@ pub module
 import ./fraction
 import ./lineup { Lineup }
 import ./order { Level, is_sorted }
-import ./track { Track }
+import ./track { Track, gap_compares_values }
 
 pub type Fraction = fraction.Fraction
 
@@ -51,11 +51,20 @@ pub type MovingMap<Id: Key + Ordered + Copy + Owned> {
 
 // Returns an empty map whose time is `start`.
 pub fn MovingMap.new(start: Fraction = Fraction(0)) -> MovingMap<Id> {
+  claim result.now == start and result.order().size == 0
+
   MovingMap { now: start, tracks: Map(), lineup: Lineup.new() }
 }
 
 // Adds an entry that has this value now.
 pub fn MovingMap.insert(edit self, id: Id, value: Fraction, rate: Fraction) fails DuplicateId {
+  claim fails == (old self).has(id)
+  claim if succeeds {
+    @tracks.get(id) is some(track) and track.has_value(@now, value) and track.rate == rate
+  }
+
+  claim if succeeds { @differs_only_in(id, old self) } else { identical(self, old self) }
+
   if @tracks.has(id) { fail DuplicateId {} }
   track = Track.through(id, @now, value, rate)
   _ = order.insert(edit @lineup, track, @now)
@@ -64,6 +73,14 @@ pub fn MovingMap.insert(edit self, id: Id, value: Fraction, rate: Fraction) fail
 
 // Removes an entry and returns it, or returns none if there's no such entry.
 pub fn MovingMap.remove(edit self, id: Id) -> Entry<Id>? {
+  claim if (old @tracks).get(id) is some(track) {
+    result is some(entry) and @shows(entry, track)
+  } else {
+    result is none
+  }
+
+  claim not @has(id) and @differs_only_in(id, old self)
+
   track = try @tracks.get(id)
   entry = @entry_of(track)
   _ = order.remove(edit @lineup, track, @now)
@@ -74,9 +91,19 @@ pub fn MovingMap.remove(edit self, id: Id) -> Entry<Id>? {
 // Changes an entry's rate from now on, and leaves its value as it is. Ties are settled by rate, so
 // the entry may pass others that have the same value. Returns those crossings.
 pub fn MovingMap.set_rate(edit self, id: Id, rate: Fraction) -> List<Crossing<Id>> fails UnknownId {
+  claim fails == not (old self).has(id)
+
+  // The old and the new track have the same value now.
+  claim if (old @tracks).get(id) is some(before) {
+    @tracks.get(id) is some(after) and after.meets(before, @now) and after.rate == rate
+  }
+
+  claim if succeeds { @differs_only_in(id, old self) } else { identical(self, old self) }
+
   previous = @tracks.get(id) else fail UnknownId {}
   value = previous.value_at(@now)
   track = Track.through(id, @now, value, rate)
+  proof gap_compares_values(track, previous, @now, value, value)
   from = order.remove(edit @lineup, previous, @now)
   to = order.insert(edit @lineup, track, @now)
   @tracks[id] = track
@@ -132,25 +159,52 @@ pub fn MovingMap.advance_each(edit self, time: Fraction, visit: fn(Crossing<Id>)
 // Returns none if it never will.
 pub fn MovingMap.next_change(self) -> Fraction? { @lineup.soonest()?.time }
 
-pub fn MovingMap.size(self) -> Size { @lineup.size() }
+pub fn MovingMap.size(self) -> Size {
+  claim result == @order().size
+
+  @lineup.size()
+}
 
 pub fn MovingMap.has(self, id: Id) -> Bool { @tracks.has(id) }
 
-pub fn MovingMap.get(self, id: Id) -> Entry<Id>? { @entry_of(try @tracks.get(id)) }
+pub fn MovingMap.get(self, id: Id) -> Entry<Id>? {
+  claim if @tracks.get(id) is some(track) {
+    result is some(entry) and @shows(entry, track)
+  } else {
+    result is none
+  }
+
+  @entry_of(try @tracks.get(id))
+}
 
 // Returns all the entries, in order.
-pub fn MovingMap.entries(self) -> List<Entry<Id>> { @in_ranks(0, @size()) }
+pub fn MovingMap.entries(self) -> List<Entry<Id>> {
+  claim result.size == @size() and every rank, entry in result { @shows(entry, @order()[rank]) }
+
+  @in_ranks(0, @size())
+}
 
 // Returns how many entries come before this one, or none if there's no such entry.
-pub fn MovingMap.rank(self, id: Id) -> Size? { order.rank_of(@lineup, try @tracks.get(id), @now) }
+pub fn MovingMap.rank(self, id: Id) -> Size? {
+  claim (result is not none) == @has(id)
+  claim if result is some(rank) { rank < @size() and @order()[rank].id == id }
+
+  order.rank_of(@lineup, try @tracks.get(id), @now)
+}
 
 // Returns the entry that has this rank, if there is one.
 pub fn MovingMap.at_rank(self, rank: Int) -> Entry<Id>? {
+  claim (result is not none) == (0 <= rank < @size())
+  claim if result is some(entry) { @shows(entry, @order()[rank]) }
+
   if 0 <= rank < @size() { @entry_of(@lineup.get(rank)) } else { none }
 }
 
 // Returns the entries whose ranks are at least `start` and less than `end`, in order.
 pub fn MovingMap.in_ranks(self, start: Int, end: Int) -> List<Entry<Id>> {
+  claim result.size == max(min(end, @size()) - max(start, 0), 0)
+  claim every at, entry in result { @shows(entry, @order()[max(start, 0) + at]) }
+
   first = max(start, 0)
   after_last = min(end, @size())
   if first >= after_last { return [] }
@@ -159,25 +213,55 @@ pub fn MovingMap.in_ranks(self, start: Int, end: Int) -> List<Entry<Id>> {
 
 // Returns how many entries have a value that's less than this one.
 pub fn MovingMap.count_below(self, value: Fraction) -> Size {
-  @lineup.count_before(Level<Id> { value, time: @now, is_above: false })
+  claim result <= @size()
+  claim every rank, track in @order() { (rank < result) == (track.height_over(value, @now) < 0) }
+
+  order.count_before(@lineup, Level<Id> { value, time: @now, is_above: false })
 }
 
 // Returns how many entries have a value that's at most this one.
 pub fn MovingMap.count_at_most(self, value: Fraction) -> Size {
-  @lineup.count_before(Level<Id> { value, time: @now, is_above: true })
+  claim result <= @size()
+  claim every rank, track in @order() { (rank < result) == (track.height_over(value, @now) <= 0) }
+
+  order.count_before(@lineup, Level<Id> { value, time: @now, is_above: true })
 }
 
 // Returns the entries whose values are from `low` to `high`, including both, in order.
 pub fn MovingMap.between(self, low: Fraction, high: Fraction) -> List<Entry<Id>> {
-  @in_ranks(@count_below(low), @count_at_most(high))
+  spec inside = @order().filter(track => @is_within(track, low, high))
+  claim result.size == inside.size and every at, entry in result { @shows(entry, inside[at]) }
+
+  (start, end) = @ranks_between(low, high)
+  @in_ranks(start, end)
 }
 
 // Returns how many entries `between` would, without visiting them.
 pub fn MovingMap.count_between(self, low: Fraction, high: Fraction) -> Size {
-  if high.is_less_than(low) { 0 } else { @count_at_most(high) - @count_below(low) }
+  claim result == @order().filter(track => @is_within(track, low, high)).size
+
+  (start, end) = @ranks_between(low, high)
+  end - start
+}
+
+fn MovingMap.ranks_between(self, low: Fraction, high: Fraction) -> (Size, Size) {
+  claim result.0 <= result.1 <= @size()
+  claim @order().filter(track => @is_within(track, low, high)) == @order()[result.0..result.1]
+
+  // The range is empty if `high` is less than `low`.
+  start = @count_below(low)
+  end = max(start, @count_at_most(high))
+  prove every n in 0..=@size() {
+    @order()[..n].filter(track => @is_within(track, low, high))
+      == @order()[min(start, n)..min(end, n)]
+  }
+
+  (start, end)
 }
 
 fn MovingMap.entry_of(self, track: Track<Id>) -> Entry<Id> {
+  claim @shows(result, track)
+
   Entry { id: track.id, value: track.value_at(@now), rate: track.rate }
 }
 
@@ -215,4 +299,23 @@ fn cross_next<Id: Key + Ordered + Copy + Owned>(
   }
 
   crossing
+}
+
+// The claims above are written in terms of these definitions, which are never compiled.
+
+spec fn MovingMap.order(self) -> [Track<Id>] { @lineup.tracks() }
+
+// Whether this entry is that track, as of now.
+spec fn MovingMap.shows(self, entry: Entry<Id>, track: Track<Id>) -> Bool {
+  entry.id == track.id and entry.rate == track.rate and track.has_value(@now, entry.value)
+}
+
+spec fn MovingMap.is_within(self, track: Track<Id>, low: Fraction, high: Fraction) -> Bool {
+  track.height_over(low, @now) >= 0 and track.height_over(high, @now) <= 0
+}
+
+spec fn MovingMap.differs_only_in(self, id: Id, before: MovingMap<Id>) -> Bool {
+  @now == before.now and every other: Id {
+    other == id or @tracks.get(other) == before.tracks.get(other)
+  }
 }

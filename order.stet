@@ -47,6 +47,28 @@ pub fn rank_of<Id: Key + Ordered + Copy + Owned>(
   rank
 }
 
+// Returns how many tracks are before a level.
+pub fn count_before<Id: Key + Ordered + Copy + Owned>(
+  lineup: Lineup<Id>,
+  level: Level<Id>,
+) -> Size {
+  spec tracks = lineup.tracks()
+  proved require is_sorted(tracks, level.time)
+  claim result <= tracks.size
+  claim every rank, track in tracks { level.lies_after(track) == (rank < result) }
+
+  count = lineup.count_before(level)
+  prove every i in 0..count - 1 { level.lies_after(tracks[i]) } by {
+    heights_keep_order(tracks[i], tracks[count - 1], level.value, level.time)
+  }
+
+  prove every i in count + 1..tracks.size { not level.lies_after(tracks[i]) } by {
+    heights_keep_order(tracks[count], tracks[i], level.value, level.time)
+  }
+
+  count
+}
+
 // Adds a track where it belongs, and returns its rank.
 pub fn insert<Id: Key + Ordered + Copy + Owned>(
   edit lineup: Lineup<Id>,

@@ -3,7 +3,9 @@
 part of order
 
 import ../lineup { is_closing }
-import ../track { before_is_transitive, order_is_total, passes_when_they_meet, stays_behind }
+import ../track {
+  before_is_transitive, heights_keep_order, order_is_total, passes_when_they_meet, stays_behind,
+}
 
 // A binary search only looks at the tracks on each side of its answer, but that settles the rest.
 proof fn splits_at<Id: Key + Ordered + Copy + Owned>(

@@ -201,3 +201,22 @@ pub proof fn height_compares_values<Id: Key + Ordered + Copy + Owned>(
   (r, s) = (level.top(), level.bottom())
   algebra.substitute_in_comparison(value.top(), value.bottom(), r, s, p, q, r, s)
 }
+
+// A track that comes later is at least as high.
+pub proof fn heights_keep_order<Id: Key + Ordered + Copy + Owned>(
+  a: Track<Id>,
+  b: Track<Id>,
+  level: Fraction,
+  time: Fraction,
+) {
+  require a.is_before(b, time)
+  claim if a.height_over(level, time) >= 0 { b.height_over(level, time) >= 0 }
+  claim if a.height_over(level, time) > 0 { b.height_over(level, time) > 0 }
+
+  prove b.height_over(level, time) * a.scale() - a.height_over(level, time) * b.scale()
+    == a.gap_to(b, time) * level.bottom()
+
+  mul_nonnegative(a.gap_to(b, time), level.bottom())
+  algebra.sign_of_product(a.height_over(level, time), b.scale())
+  algebra.sign_of_product(b.height_over(level, time), a.scale())
+}
