@@ -6,6 +6,8 @@
 
 pub module
 
+part proofs/crossings
+
 import ./fraction
 import ./lineup { Lineup }
 import ./order { Level, is_sorted }
@@ -135,15 +137,45 @@ pub fn MovingMap.set_rate(edit self, id: Id, rate: Fraction) -> List<Crossing<Id
 // Moves the time forward, and returns the crossings up to and including that time, earliest first.
 // Where several are at one moment, the lowest pair of neighbors that's due always goes next.
 pub fn MovingMap.advance_to(edit self, time: Fraction) -> List<Crossing<Id>> fails TimeInPast {
+  claim fails == time.is_below(old @now)
+  claim if succeeds { @is_advanced_from(old self, time) } else { identical(self, old self) }
+  claim if succeeds {
+    @is_full_report(result, old @now) and is_chronological(result)
+  }
+
+  @check_not_past(time)
   var crossings = List<Crossing<Id>>()
-  @advance_each(time, crossing => crossings.push(crossing))
+  spec var before = @lineup.tracks()
+  proof starts_with_no_swaps(crossings, before, @now)
+  while cross_next(edit @lineup, time) is some(crossing) {
+    invariant before == @lineup.tracks()
+    invariant order.is_between(before, @now, time)
+    invariant is_permutation(before, (old @lineup).tracks())
+    invariant every each in crossings { is_real(each, @tracks, @now, time) }
+    invariant counts_each_swap(crossings, before, @now)
+    invariant is_chronological(crossings)
+      and order.has_rising_values(before, last_time(crossings, @now))
+
+    proof swap_is_real(crossing, before, @tracks, @now, time)
+    proof swap_is_counted(crossing, crossings, before, @now, time)
+    proof swap_is_latest(crossing, crossings, before, @now)
+    crossings.push(crossing)
+    spec before = @lineup.tracks()
+  }
+
+  proof order.arrives_sorted(@lineup, @now, time)
+  proof counts_are_complete(crossings, before, @now, time)
+  @now = time
   crossings
 }
 
 // Does what `advance_to` does, but hands each crossing to `visit` and keeps none, since n entries
 // can cross n(n - 1)/2 times in one advance.
 pub fn MovingMap.advance_each(edit self, time: Fraction, visit: fn(Crossing<Id>)) fails TimeInPast {
-  if time.is_less_than(@now) { fail TimeInPast { now: @now, requested: time } }
+  claim fails == time.is_below(old @now)
+  claim if succeeds { @is_advanced_from(old self, time) } else { identical(self, old self) }
+
+  @check_not_past(time)
   while cross_next(edit @lineup, time) is some(crossing) {
     invariant order.is_between(@lineup.tracks(), @now, time)
     invariant is_permutation(@lineup.tracks(), (old @lineup).tracks())
@@ -157,7 +189,21 @@ pub fn MovingMap.advance_each(edit self, time: Fraction, visit: fn(Crossing<Id>)
 
 // Returns when the order will next change if nothing is edited, which is always later than now.
 // Returns none if it never will.
-pub fn MovingMap.next_change(self) -> Fraction? { @lineup.soonest()?.time }
+pub fn MovingMap.next_change(self) -> Fraction? {
+  claim every time: Fraction {
+    time.is_below(@now)
+      or is_sorted(@order(), time)
+        == if result is some(change) { time.is_below(change) } else { true }
+  }
+
+  prove every time: Fraction {
+    time.is_below(@now) or is_sorted(@order(), time) == order.is_clear_until(@lineup, time)
+  } by {
+    order.stays_sorted_while_clear(@lineup, @now, time)
+  }
+
+  @lineup.soonest()?.time
+}
 
 pub fn MovingMap.size(self) -> Size {
   claim result == @order().size
@@ -259,6 +305,10 @@ fn MovingMap.ranks_between(self, low: Fraction, high: Fraction) -> (Size, Size) 
   (start, end)
 }
 
+fn MovingMap.check_not_past(self, time: Fraction) {
+  if time.is_less_than(@now) { fail TimeInPast { now: @now, requested: time } }
+}
+
 fn MovingMap.entry_of(self, track: Track<Id>) -> Entry<Id> {
   claim @shows(result, track)
 
@@ -276,12 +326,19 @@ fn cross_next<Id: Key + Ordered + Copy + Owned>(
     order.is_clear_until(lineup, until) and identical(lineup, old lineup)
   }
 
+  claim if result is some(crossing) {
+    is_next_swap(crossing, before)
+      and not until.is_below(crossing.time)
+      and lineup.tracks() == order.swapped(before, crossing.rank)
+  }
+
   claim every start: Fraction {
     if order.is_between(before, start, until) { order.is_between(lineup.tracks(), start, until) }
   }
 
   next = try lineup.soonest()
   if until.is_less_than(next.time) { return none }
+  proof order.soonest_is_first(lineup)
   overtaker = lineup.get(next.rank)
   crossing = Crossing {
     time: next.time,
@@ -318,4 +375,52 @@ spec fn MovingMap.differs_only_in(self, id: Id, before: MovingMap<Id>) -> Bool {
   @now == before.now and every other: Id {
     other == id or @tracks.get(other) == before.tracks.get(other)
   }
+}
+
+internal spec fn MovingMap.is_advanced_from(self, before: MovingMap<Id>, time: Fraction) -> Bool {
+  @now == time and identical(@tracks, before.tracks)
+}
+
+// Each crossing is real, and each pair that has changed order since the start is reported once.
+internal spec fn MovingMap.is_full_report(
+  self,
+  crossings: [Crossing<Id>],
+  start: Fraction,
+) -> Bool {
+  (every crossing in crossings { is_real(crossing, @tracks, start, @now) })
+    and every _, a in @tracks {
+      every _, b in @tracks {
+        times_passed(crossings, a.id, b.id)
+          == if a.is_before(b, start) and b.is_before(a, @now) { 1 } else { 0 }
+      }
+    }
+}
+
+// The overtaker is the faster of two entries that both have the crossing's value at its time, and
+// that time is after the start and no later than the end.
+spec fn is_real<Id: Key + Ordered + Copy + Owned>(
+  crossing: Crossing<Id>,
+  tracks: Map<Id, Track<Id>>,
+  start: Fraction,
+  end: Fraction,
+) -> Bool {
+  tracks.get(crossing.overtaker) is some(a)
+    and tracks.get(crossing.overtaken) is some(b)
+    and b.rate.is_below(a.rate)
+    and a.meets(b, crossing.time)
+    and a.has_value(crossing.time, crossing.value)
+    and start.is_below(crossing.time)
+    and not end.is_below(crossing.time)
+}
+
+internal spec fn times_passed<Id: Key + Ordered + Copy + Owned>(
+  crossings: [Crossing<Id>],
+  overtaker: Id,
+  overtaken: Id,
+) -> Int {
+  crossings.count(crossing => crossing.overtaker == overtaker and crossing.overtaken == overtaken)
+}
+
+spec fn is_chronological<Id: Key + Ordered + Copy + Owned>(crossings: [Crossing<Id>]) -> Bool {
+  every i in 1..crossings.size { not crossings[i].time.is_below(crossings[i - 1].time) }
 }

@@ -148,3 +148,33 @@ pub spec fn is_clear_until<Id: Key + Ordered + Copy + Owned>(
 ) -> Bool {
   if lineup.soonest() is some(next) { time.is_below(next.time) } else { true }
 }
+
+// The track at this rank reaches the next at this moment, and no others have crossed before then.
+pub spec fn is_first_crossing<Id: Key + Ordered + Copy + Owned>(
+  tracks: [Track<Id>],
+  rank: Int,
+  moment: Fraction,
+) -> Bool {
+  is_closing(tracks, rank)
+    and tracks[rank].meets(tracks[rank + 1], moment)
+    and every i in 0..tracks.size - 1 {
+      not is_closing(tracks, i) or tracks[i].gap_to(tracks[i + 1], moment) >= 0
+    }
+}
+
+// The tracks are sorted by value, though ties may be in any order.
+pub spec fn has_rising_values<Id: Key + Ordered + Copy + Owned>(
+  tracks: [Track<Id>],
+  time: Fraction,
+) -> Bool {
+  every i in 0..tracks.size - 1 { tracks[i].gap_to(tracks[i + 1], time) >= 0 }
+}
+
+pub spec fn swapped<Id: Key + Ordered + Copy + Owned>(
+  tracks: [Track<Id>],
+  rank: Int,
+) -> [Track<Id>] {
+  require 0 <= rank < tracks.size - 1
+
+  tracks.with_item_at(rank, tracks[rank + 1]).with_item_at(rank + 1, tracks[rank])
+}

@@ -4,7 +4,8 @@ part of order
 
 import ../lineup { is_closing }
 import ../track {
-  before_is_transitive, heights_keep_order, order_is_total, passes_when_they_meet, stays_behind,
+  before_is_transitive, gap_is_reversed, gaps_add_up, heights_keep_order, order_is_total,
+  passes_when_they_meet, stays_behind,
 }
 
 // A binary search only looks at the tracks on each side of its answer, but that settles the rest.
@@ -61,13 +62,7 @@ pub proof fn swap_stays_between<Id: Key + Ordered + Copy + Owned>(
   require is_closing(tracks, rank),
     tracks[rank].meets(tracks[rank + 1], moment),
     not end.is_below(moment)
-  claim if is_between(tracks, start, end) {
-    is_between(
-      tracks.with_item_at(rank, tracks[rank + 1]).with_item_at(rank + 1, tracks[rank]),
-      start,
-      end,
-    )
-  }
+  claim if is_between(tracks, start, end) { is_between(swapped(tracks, rank), start, end) }
 
   passes_when_they_meet(tracks[rank], tracks[rank + 1], moment, end)
   order_is_total(tracks[rank], tracks[rank + 1], end)
@@ -98,4 +93,57 @@ pub proof fn arrives_sorted<Id: Key + Ordered + Copy + Owned>(
   } by {
     neighbors_suffice(tracks, i, j, end)
   }
+}
+
+// A sorted lineup stays sorted until its soonest crossing, and no longer.
+pub proof fn stays_sorted_while_clear<Id: Key + Ordered + Copy + Owned>(
+  lineup: Lineup<Id>,
+  start: Fraction,
+  end: Fraction,
+) {
+  spec tracks = lineup.tracks()
+
+  require is_sorted(tracks, start)
+
+  claim end.is_below(start) or is_sorted(tracks, end) == is_clear_until(lineup, end)
+
+  if is_clear_until(lineup, end) {
+    if not end.is_below(start) { arrives_sorted(lineup, start, end) }
+  } else if lineup.soonest() is some(next) {
+    passes_when_they_meet(tracks[next.rank], tracks[next.rank + 1], next.time, end)
+  }
+}
+
+pub proof fn soonest_is_first<Id: Key + Ordered + Copy + Owned>(lineup: Lineup<Id>) {
+  spec tracks = lineup.tracks()
+  claim if lineup.soonest() is some(next) { is_first_crossing(tracks, next.rank, next.time) }
+
+  if lineup.soonest() is some(next) {
+    prove every i in 0..tracks.size - 1 {
+      if is_closing(tracks, i) { tracks[i].gap_to(tracks[i + 1], next.time) >= 0 }
+    } by {
+      lineup.nothing_is_sooner(i, next.time)
+    }
+  }
+}
+
+// The first crossing can't be in the past, and the two tracks that it swaps are level.
+pub proof fn swap_keeps_values_rising<Id: Key + Ordered + Copy + Owned>(
+  tracks: [Track<Id>],
+  rank: Int,
+  clock: Fraction,
+  moment: Fraction,
+) {
+  require is_first_crossing(tracks, rank, moment), has_rising_values(tracks, clock)
+  claim not moment.is_below(clock) and has_rising_values(swapped(tracks, rank), moment)
+
+  (a, b) = (tracks[rank], tracks[rank + 1])
+  passes_when_they_meet(a, b, moment, clock)
+  prove every i in 0..tracks.size - 1 { tracks[i].gap_to(tracks[i + 1], moment) >= 0 } by {
+    if not is_closing(tracks, i) { stays_behind(tracks[i], tracks[i + 1], clock, moment) }
+  }
+
+  gap_is_reversed(a, b, moment)
+  if rank > 0 { gaps_add_up(tracks[rank - 1], a, b, moment) }
+  if rank + 2 < tracks.size { gaps_add_up(a, b, tracks[rank + 2], moment) }
 }

@@ -1,0 +1,129 @@
+// Why an advance reports each overtaking once, and in order of time.
+
+part of moving_keys
+
+import ../lineup { is_closing }
+import ../track { order_is_total, passes_when_they_meet }
+
+spec fn is_next_swap<Id: Key + Ordered + Copy + Owned>(
+  crossing: Crossing<Id>,
+  tracks: [Track<Id>],
+) -> Bool {
+  order.is_first_crossing(tracks, crossing.rank, crossing.time)
+    and crossing.overtaker == tracks[crossing.rank].id
+    and crossing.overtaken == tracks[crossing.rank + 1].id
+    and tracks[crossing.rank].has_value(crossing.time, crossing.value)
+}
+
+// The crossings so far are those of the pairs that are no longer in their starting order.
+spec fn counts_each_swap<Id: Key + Ordered + Copy + Owned>(
+  crossings: [Crossing<Id>],
+  tracks: [Track<Id>],
+  start: Fraction,
+) -> Bool {
+  opaque
+  every i in 0..tracks.size {
+    every j in 0..tracks.size {
+      times_passed(crossings, tracks[i].id, tracks[j].id)
+        == if j < i and tracks[i].is_before(tracks[j], start) { 1 } else { 0 }
+    }
+  }
+}
+
+spec fn last_time<Id: Key + Ordered + Copy + Owned>(
+  crossings: [Crossing<Id>],
+  start: Fraction,
+) -> Fraction {
+  if crossings.size == 0 { start } else { crossings[crossings.size - 1].time }
+}
+
+proof fn starts_with_no_swaps<Id: Key + Ordered + Copy + Owned>(
+  crossings: [Crossing<Id>],
+  tracks: [Track<Id>],
+  start: Fraction,
+) {
+  require is_sorted(tracks, start), crossings.size == 0
+  claim counts_each_swap(crossings, tracks, start) and order.has_rising_values(tracks, start)
+
+  prove every i in 0..tracks.size {
+    every j in 0..i { not tracks[i].is_before(tracks[j], start) }
+  } by {
+    order_is_total(tracks[i], tracks[j], start)
+  }
+
+  unfold counts_each_swap(crossings, tracks, start)
+}
+
+proof fn swap_is_real<Id: Key + Ordered + Copy + Owned>(
+  crossing: Crossing<Id>,
+  tracks: [Track<Id>],
+  by_id: Map<Id, Track<Id>>,
+  start: Fraction,
+  end: Fraction,
+) {
+  require is_next_swap(crossing, tracks),
+    not end.is_below(crossing.time),
+    order.is_between(tracks, start, end)
+  require every track in tracks { by_id.get(track.id) == track }
+  claim is_real(crossing, by_id, start, end)
+
+  passes_when_they_meet(tracks[crossing.rank], tracks[crossing.rank + 1], crossing.time, start)
+  passes_when_they_meet(tracks[crossing.rank], tracks[crossing.rank + 1], crossing.time, end)
+}
+
+proof fn swap_is_counted<Id: Key + Ordered + Copy + Owned>(
+  crossing: Crossing<Id>,
+  earlier: [Crossing<Id>],
+  tracks: [Track<Id>],
+  start: Fraction,
+  end: Fraction,
+) {
+  require is_next_swap(crossing, tracks),
+    not end.is_below(crossing.time),
+    order.is_between(tracks, start, end)
+  require counts_each_swap(earlier, tracks, start)
+  claim counts_each_swap(earlier + [crossing], order.swapped(tracks, crossing.rank), start)
+
+  passes_when_they_meet(tracks[crossing.rank], tracks[crossing.rank + 1], crossing.time, end)
+  order_is_total(tracks[crossing.rank], tracks[crossing.rank + 1], start)
+  unfold counts_each_swap(earlier, tracks, start)
+  unfold counts_each_swap(earlier + [crossing], order.swapped(tracks, crossing.rank), start)
+}
+
+proof fn swap_is_latest<Id: Key + Ordered + Copy + Owned>(
+  crossing: Crossing<Id>,
+  earlier: [Crossing<Id>],
+  tracks: [Track<Id>],
+  start: Fraction,
+) {
+  require is_next_swap(crossing, tracks),
+    is_chronological(earlier),
+    order.has_rising_values(tracks, last_time(earlier, start))
+  claim is_chronological(earlier + [crossing])
+  claim order.has_rising_values(order.swapped(tracks, crossing.rank), crossing.time)
+
+  order.swap_keeps_values_rising(tracks, crossing.rank, last_time(earlier, start), crossing.time)
+}
+
+proof fn counts_are_complete<Id: Key + Ordered + Copy + Owned>(
+  crossings: [Crossing<Id>],
+  tracks: [Track<Id>],
+  start: Fraction,
+  end: Fraction,
+) {
+  require counts_each_swap(crossings, tracks, start), is_sorted(tracks, end)
+  claim every a in tracks {
+    every b in tracks {
+      times_passed(crossings, a.id, b.id)
+        == if a.is_before(b, start) and b.is_before(a, end) { 1 } else { 0 }
+    }
+  }
+
+  prove every i in 0..tracks.size {
+    every j in 0..tracks.size { tracks[j].is_before(tracks[i], end) == (j < i) }
+  } by {
+    order_is_total(tracks[i], tracks[j], end)
+  }
+
+  unfold counts_each_swap(crossings, tracks, start)
+}
