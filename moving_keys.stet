@@ -413,7 +413,7 @@ spec fn is_real<Id: Key + Ordered + Copy + Owned>(
     and not end.is_below(crossing.time)
 }
 
-internal spec fn times_passed<Id: Key + Ordered + Copy + Owned>(
+spec fn times_passed<Id: Key + Ordered + Copy + Owned>(
   crossings: [Crossing<Id>],
   overtaker: Id,
   overtaken: Id,

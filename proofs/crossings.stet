@@ -3,7 +3,8 @@
 part of moving_keys
 
 import ../lineup { is_closing }
-import ../track { order_is_total, passes_when_they_meet }
+import ../fraction { order_is_transitive }
+import ../track { order_changes_once, order_is_total, passes_when_they_meet }
 
 spec fn is_next_swap<Id: Key + Ordered + Copy + Owned>(
   crossing: Crossing<Id>,
@@ -126,4 +127,53 @@ proof fn counts_are_complete<Id: Key + Ordered + Copy + Owned>(
   }
 
   unfold counts_each_swap(crossings, tracks, start)
+}
+
+// The reports of two advances in a row make a full report of both.
+internal proof fn reports_join<Id: Key + Ordered + Copy + Owned>(
+  start: Fraction,
+  first: [Crossing<Id>],
+  midway: MovingMap<Id>,
+  second: [Crossing<Id>],
+  map: MovingMap<Id>,
+) {
+  require not midway.now.is_below(start), midway.is_full_report(first, start)
+  require not map.now.is_below(midway.now),
+    map.is_advanced_from(midway, map.now),
+    map.is_full_report(second, midway.now)
+  claim map.is_full_report(first + second, start) and not map.now.is_below(start)
+
+  order_is_transitive(start, midway.now, map.now)
+  prove every crossing in first + second { is_real(crossing, map.tracks, start, map.now) } by {
+    order_is_transitive(crossing.time, midway.now, map.now)
+    order_is_transitive(start, midway.now, crossing.time)
+  }
+
+  prove every _, a in map.tracks {
+    every _, b in map.tracks {
+      times_passed(first + second, a.id, b.id)
+        == if a.is_before(b, start) and b.is_before(a, map.now) { 1 } else { 0 }
+    }
+  } by {
+    order_changes_once(a, b, start, midway.now, map.now)
+    order_changes_once(b, a, start, midway.now, map.now)
+    order_is_total(a, b, start)
+    order_is_total(a, b, midway.now)
+    order_is_total(a, b, map.now)
+  }
+}
+
+// Before any time has passed, there's nothing to report.
+internal proof fn empty_report_is_full<Id: Key + Ordered + Copy + Owned>(
+  crossings: [Crossing<Id>],
+  map: MovingMap<Id>,
+) {
+  require crossings.size == 0
+  claim map.is_full_report(crossings, map.now)
+
+  prove every _, a in map.tracks {
+    every _, b in map.tracks { not (a.is_before(b, map.now) and b.is_before(a, map.now)) }
+  } by {
+    order_is_total(a, b, map.now)
+  }
 }

@@ -220,3 +220,22 @@ pub proof fn heights_keep_order<Id: Key + Ordered + Copy + Owned>(
   algebra.sign_of_product(a.height_over(level, time), b.scale())
   algebra.sign_of_product(b.height_over(level, time), a.scale())
 }
+
+// A track that has been overtaken doesn't get ahead again.
+pub proof fn order_changes_once<Id: Key + Ordered + Copy + Owned>(
+  a: Track<Id>,
+  b: Track<Id>,
+  start: Fraction,
+  middle: Fraction,
+  end: Fraction,
+) {
+  require not middle.is_below(start), not end.is_below(middle)
+  claim if a.is_before(b, start) and b.is_before(a, middle) { b.is_before(a, end) }
+
+  order_is_total(a, b, middle)
+  if b.rate.is_below(a.rate) {
+    stays_behind(b, a, middle, end)
+  } else {
+    stays_behind(a, b, start, middle)
+  }
+}
