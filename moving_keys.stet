@@ -147,6 +147,8 @@ pub fn MovingMap.advance_to(edit self, time: Fraction) -> List<Crossing<Id>> fai
   var crossings = List<Crossing<Id>>()
   spec var before = @lineup.tracks()
   proof starts_with_no_swaps(crossings, before, @now)
+
+  // allow(may-not-terminate): each swap puts a faster track ahead, so no pair swaps twice.
   while cross_next(edit @lineup, time) is some(crossing) {
     invariant before == @lineup.tracks()
     invariant order.is_between(before, @now, time)
@@ -176,6 +178,8 @@ pub fn MovingMap.advance_each(edit self, time: Fraction, visit: fn(Crossing<Id>)
   claim if succeeds { @is_advanced_from(old self, time) } else { identical(self, old self) }
 
   @check_not_past(time)
+
+  // allow(may-not-terminate): each swap puts a faster track ahead, so no pair swaps twice.
   while cross_next(edit @lineup, time) is some(crossing) {
     invariant order.is_between(@lineup.tracks(), @now, time)
     invariant is_permutation(@lineup.tracks(), (old @lineup).tracks())

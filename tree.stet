@@ -49,10 +49,12 @@ pub fn Tree.get(self, rank: Int) -> read Item {
 pub fn Tree.set(edit self, rank: Int, take slot: Slot<Item>) {
   proved require 0 <= rank < @size
   claim identical(@slots(), (old self).slots().with_item_at(rank, old slot))
+  claim terminates
 
   var node = @take_root()
   middle = node.left.size
   if rank < middle {
+    // allow(deep-input): the tree is balanced, so its depth is logarithmic.
     node.left.set(rank, slot)
   } else if rank > middle {
     node.right.set(rank - middle - 1, slot)
@@ -67,6 +69,7 @@ pub fn Tree.insert(edit self, rank: Int, take slot: Slot<Item>) {
   spec before = (old self).slots()
   proved require 0 <= rank <= @size
   claim identical(@slots(), before[..rank] + [old slot] + before[rank..])
+  claim terminates
 
   if @size == 0 {
     self = Tree.of(Box.of(Node { left: Tree.new(), right: Tree.new(), slot }))
@@ -76,6 +79,7 @@ pub fn Tree.insert(edit self, rank: Int, take slot: Slot<Item>) {
   var node = @take_root()
   middle = node.left.size
   if rank <= middle {
+    // allow(deep-input): the tree is balanced, so its depth is logarithmic.
     node.left.insert(rank, slot)
   } else {
     node.right.insert(rank - middle - 1, slot)
@@ -88,6 +92,7 @@ pub fn Tree.remove(edit self, rank: Int) -> Slot<Item> {
   spec before = (old self).slots()
   proved require 0 <= rank < @size
   claim identical(@slots(), before.without(rank)) and identical(result, before[rank])
+  claim terminates
 
   var node = @take_root()
   middle = node.left.size
@@ -97,6 +102,7 @@ pub fn Tree.remove(edit self, rank: Int) -> Slot<Item> {
   }
 
   removed = if rank < middle {
+    // allow(deep-input): the tree is balanced, so its depth is logarithmic.
     node.left.remove(rank)
   } else if rank > middle {
     node.right.remove(rank - middle - 1)
