@@ -1,0 +1,42 @@
+// Runs the worst shapes of map at a size that generated tests never reach.
+
+import moving_keys { Fraction, MovingMap }
+
+data Wrong { what: Text }
+
+fn check(holds: Bool, what: Str) {
+  if not holds { fail Wrong { what } }
+}
+
+// The entries arrive in order, which would turn an unbalanced tree into a chain. Then one fast
+// entry passes them all.
+fn pass_a_long_queue(size: Int) {
+  var map = MovingMap<Int>.new()
+  for id in 1..=size { map.insert(id, Fraction(id), Fraction(0)) }
+  map.insert(0, Fraction(0), Fraction(7))
+
+  for rank, crossing in map.advance_to(Fraction(size)) {
+    check(crossing.overtaken == rank + 1 and crossing.time == Fraction(rank + 1, 7), "a crossing")
+  }
+
+  check(map.rank(0) == size and map.next_change() is none, "the order after the queue")
+  for id in 1..=size {
+    check(map.remove(id)?.value == Fraction(id), "a removed entry")
+  }
+}
+
+// Every pair crosses at the same moment.
+fn meet_at_one_point(size: Int) {
+  var map = MovingMap<Int>.new(), crossings = 0
+  for id in 0..size { map.insert(id, Fraction(-id), Fraction(3 * id)) }
+  map.advance_each(Fraction(1, 3), _ => crossings += 1)
+
+  check(crossings == size * (size - 1) / 2, "the number of crossings")
+  check(map.count_between(Fraction(0), Fraction(0)) == size, "the values at the meeting")
+  for rank, entry in map.entries() { check(entry.id == rank, "the order at the meeting") }
+}
+
+fn main() {
+  pass_a_long_queue(200_000)
+  meet_at_one_point(1000)
+}
