@@ -162,10 +162,7 @@ pub proof fn Lineup.nothing_is_sooner(self, rank: Int, time: Fraction) {
     and (next.time.is_below(time) or tracks[rank].gap_to(tracks[rank + 1], time) >= 0)
     and (not time.is_below(next.time) or tracks[rank].is_before(tracks[rank + 1], time))
 
-  prove is_predicted(@tree.slots(), rank)
-  unfold predicts(@tree.slots()[rank], tracks[rank + 1])
   if @tree.slots()[rank].due is some(due) and @soonest() is some(next) {
     passes_when_they_meet(tracks[rank], tracks[rank + 1], due, time)
-    order_is_transitive(time, next.time, due)
   }
 }

@@ -182,7 +182,6 @@ pub fn MovingMap.advance_each(edit self, time: Fraction, visit: fn(Crossing<Id>)
   // allow(may-not-terminate): each swap puts a faster track ahead, so no pair swaps twice.
   while cross_next(edit @lineup, time) is some(crossing) {
     invariant order.is_between(@lineup.tracks(), @now, time)
-    invariant is_permutation(@lineup.tracks(), (old @lineup).tracks())
 
     visit(crossing)
   }

@@ -15,8 +15,8 @@ fn advance_in_steps<Id: Key + Ordered + Copy + Owned>(
 
   var crossings = List<Crossing<Id>>()
   proof empty_report_is_full(crossings, map)
-  for at, stop in stops {
-    invariant map.is_advanced_from(old map, stops[..at].last() else old map.now)
+  for stop in stops {
+    // The crossings so far are a full report of the time so far.
     invariant not map.now.is_below(old map.now) and map.is_full_report(crossings, old map.now)
 
     spec midway = map

@@ -169,13 +169,6 @@ fn Tree.of(take node: Box<Node<Item>>) -> Tree<Item> {
   }
 
   spec so_far = soonest
-  proof soonest_of_join(
-    node.left.soonest,
-    node.left.slots(),
-    alone(node.slot),
-    [node.slot],
-    soonest,
-  )
   if node.right.soonest is some(other) and is_sooner(other.time, soonest) {
     soonest = Soonest { time: other.time, rank: middle + 1 + other.rank }
   }
@@ -262,10 +255,6 @@ pub spec fn is_soonest<Item: Copy + Owned>(soonest: Soonest?, slots: [Slot<Item>
   }
 }
 
-spec fn alone<Item: Copy + Owned>(slot: Slot<Item>) -> Soonest? {
-  Soonest { time: try slot.due, rank: 0 }
-}
-
 // The soonest slot of two lists is the sooner of their own.
 proof fn soonest_of_join<Item: Copy + Owned>(
   left: Soonest?,
@@ -287,10 +276,7 @@ proof fn soonest_of_join<Item: Copy + Owned>(
     prove every slot in lefts + rights {
       if slot.due is some(time) and both is some(first) { not time.is_below(first.time) }
     } by {
-      if slot.due is some(time) {
-        order_is_transitive(a.time, b.time, time)
-        order_is_transitive(b.time, a.time, time)
-      }
+      if slot.due is some(time) { order_is_transitive(b.time, a.time, time) }
     }
   }
 }

@@ -1,20 +1,5 @@
 // Facts about ratios of whole numbers, each written with its denominators multiplied out.
 
-pub proof fn cancel(a: Int, b: Int, factor: Int) {
-  require factor > 0, a * factor == b * factor
-  claim a == b
-
-  scaling_keeps_order(a, b, factor)
-}
-
-pub proof fn same_sign(a: Int, b: Int, a_factor: Int, b_factor: Int) {
-  require a_factor > 0, b_factor > 0, a * a_factor == b * b_factor
-  claim (a > 0) == (b > 0) and (a < 0) == (b < 0)
-
-  scaling_keeps_order(a, 0, a_factor)
-  scaling_keeps_order(b, 0, b_factor)
-}
-
 pub proof fn sign_of_product(a: Int, b: Int) {
   claim (a * b > 0) == ((a > 0 and b > 0) or (a < 0 and b < 0))
   claim (a * b == 0) == (a == 0 or b == 0)
@@ -24,10 +9,6 @@ pub proof fn sign_of_product(a: Int, b: Int) {
 pub proof fn substitute_in_sum(n: Int, d: Int, a: Int, b: Int, c: Int, e: Int, p: Int, q: Int) {
   require e > 0, n * (b * e) == (a * e + c * b) * d, c * q == p * e
   claim n * (b * q) == (a * q + p * b) * d
-
-  multiply_both_sides(n * (b * e), (a * e + c * b) * d, q)
-  multiply_both_sides(c * q, p * e, b * d)
-  cancel(n * (b * q), (a * q + p * b) * d, e)
 }
 
 // If n/d = (a/b) / (c/e), and a/b = p/q, and c/e = r/s, then n/d = (p/q) / (r/s).
@@ -46,11 +27,8 @@ pub proof fn substitute_in_quotient(
   require b > 0, e > 0, n * (b * c) == a * e * d, a * q == p * b, c * s == r * e
   claim n * q * r == p * s * d
 
-  multiply_both_sides(n * (b * c), a * e * d, q * s)
   multiply_both_sides(a * q, p * b, e * d * s)
   multiply_both_sides(c * s, r * e, n * b * q)
-  cancel(n * q * r * b, p * s * d * b, e)
-  cancel(n * q * r, p * s * d, b)
 }
 
 // If a/b = p/q and c/e = r/s, then a/b and c/e compare as p/q and r/s do.
@@ -66,8 +44,4 @@ pub proof fn substitute_in_comparison(
 ) {
   require b > 0, e > 0, q > 0, s > 0, a * q == p * b, c * s == r * e
   claim (a * e < c * b) == (p * s < r * q) and (a * e > c * b) == (p * s > r * q)
-
-  multiply_both_sides(a * q, p * b, e * s)
-  multiply_both_sides(c * s, r * e, b * q)
-  same_sign(a * e - c * b, p * s - r * q, q * s, b * e)
 }

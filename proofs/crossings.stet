@@ -51,8 +51,6 @@ proof fn starts_with_no_swaps<Id: Key + Ordered + Copy + Owned>(
   } by {
     order_is_total(tracks[i], tracks[j], start)
   }
-
-  unfold counts_each_swap(crossings, tracks, start)
 }
 
 proof fn swap_is_real<Id: Key + Ordered + Copy + Owned>(
@@ -88,7 +86,6 @@ proof fn swap_is_counted<Id: Key + Ordered + Copy + Owned>(
   passes_when_they_meet(tracks[crossing.rank], tracks[crossing.rank + 1], crossing.time, end)
   order_is_total(tracks[crossing.rank], tracks[crossing.rank + 1], start)
   unfold counts_each_swap(earlier, tracks, start)
-  unfold counts_each_swap(earlier + [crossing], order.swapped(tracks, crossing.rank), start)
 }
 
 proof fn swap_is_latest<Id: Key + Ordered + Copy + Owned>(
@@ -125,8 +122,6 @@ proof fn counts_are_complete<Id: Key + Ordered + Copy + Owned>(
   } by {
     order_is_total(tracks[i], tracks[j], end)
   }
-
-  unfold counts_each_swap(crossings, tracks, start)
 }
 
 // The reports of two advances in a row make a full report of both.
@@ -143,10 +138,8 @@ internal proof fn reports_join<Id: Key + Ordered + Copy + Owned>(
     map.is_full_report(second, midway.now)
   claim map.is_full_report(first + second, start) and not map.now.is_below(start)
 
-  order_is_transitive(start, midway.now, map.now)
   prove every crossing in first + second { is_real(crossing, map.tracks, start, map.now) } by {
     order_is_transitive(crossing.time, midway.now, map.now)
-    order_is_transitive(start, midway.now, crossing.time)
   }
 
   prove every _, a in map.tracks {
@@ -157,9 +150,7 @@ internal proof fn reports_join<Id: Key + Ordered + Copy + Owned>(
   } by {
     order_changes_once(a, b, start, midway.now, map.now)
     order_changes_once(b, a, start, midway.now, map.now)
-    order_is_total(a, b, start)
     order_is_total(a, b, midway.now)
-    order_is_total(a, b, map.now)
   }
 }
 
@@ -170,10 +161,4 @@ internal proof fn empty_report_is_full<Id: Key + Ordered + Copy + Owned>(
 ) {
   require crossings.size == 0
   claim map.is_full_report(crossings, map.now)
-
-  prove every _, a in map.tracks {
-    every _, b in map.tracks { not (a.is_before(b, map.now) and b.is_before(a, map.now)) }
-  } by {
-    order_is_total(a, b, map.now)
-  }
 }

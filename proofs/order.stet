@@ -4,8 +4,8 @@ part of order
 
 import ../lineup { is_closing }
 import ../track {
-  before_is_transitive, gap_is_reversed, gaps_add_up, heights_keep_order, order_is_total,
-  passes_when_they_meet, stays_behind,
+  before_is_transitive, gaps_add_up, heights_keep_order, order_is_total, passes_when_they_meet,
+  stays_behind,
 }
 
 // A binary search only looks at the tracks on each side of its answer, but that settles the rest.
@@ -23,10 +23,6 @@ proof fn splits_at<Id: Key + Ordered + Copy + Owned>(
 
   prove every i in 0..rank { tracks[i].is_before(track, time) } by {
     before_is_transitive(tracks[i], tracks[rank - 1], track, time)
-  }
-
-  prove every i in rank..tracks.size { not tracks[i].is_before(track, time) } by {
-    before_is_transitive(tracks[rank], tracks[i], track, time)
   }
 
   order_is_total(track, track, time)
@@ -143,7 +139,6 @@ pub proof fn swap_keeps_values_rising<Id: Key + Ordered + Copy + Owned>(
     if not is_closing(tracks, i) { stays_behind(tracks[i], tracks[i + 1], clock, moment) }
   }
 
-  gap_is_reversed(a, b, moment)
   if rank > 0 { gaps_add_up(tracks[rank - 1], a, b, moment) }
   if rank + 2 < tracks.size { gaps_add_up(a, b, tracks[rank + 2], moment) }
 }

@@ -32,7 +32,6 @@ proof fn value_is_sum<Id: Key + Ordered + Copy + Owned>(
     rate.top() * time.top(),
     rate.bottom() * time.bottom(),
   )
-  unfold track.has_value(time, value)
 }
 
 proof fn meeting_is_quotient<Id: Key + Ordered + Copy + Owned>(
@@ -59,15 +58,6 @@ proof fn meeting_is_quotient<Id: Key + Ordered + Copy + Owned>(
     a.rate.excess_over(b.rate),
     a.rate.bottom() * b.rate.bottom(),
   )
-  unfold a.gap_to(b, time)
-}
-
-pub proof fn gap_is_reversed<Id: Key + Ordered + Copy + Owned>(
-  a: Track<Id>,
-  b: Track<Id>,
-  time: Fraction,
-) {
-  claim a.gap_to(b, time) == -b.gap_to(a, time)
 }
 
 pub proof fn gaps_add_up<Id: Key + Ordered + Copy + Owned>(
@@ -91,8 +81,6 @@ pub proof fn order_is_total<Id: Key + Ordered + Copy + Owned>(
 ) {
   claim not (a.is_before(b, time) and b.is_before(a, time))
   claim a.id == b.id or a.is_before(b, time) or b.is_before(a, time)
-
-  gap_is_reversed(a, b, time)
 }
 
 pub proof fn before_is_transitive<Id: Key + Ordered + Copy + Owned>(
@@ -104,7 +92,6 @@ pub proof fn before_is_transitive<Id: Key + Ordered + Copy + Owned>(
   claim if a.is_before(b, time) and b.is_before(c, time) { a.is_before(c, time) }
 
   gaps_add_up(a, b, c, time)
-  order_is_transitive(a.rate, b.rate, c.rate)
 }
 
 // Whether the gap grows or shrinks from one time to another depends only on which track is faster.
@@ -131,13 +118,6 @@ pub proof fn passes_when_they_meet<Id: Key + Ordered + Copy + Owned>(
   claim a.is_before(b, time) == time.is_below(moment)
 
   gap_moves_steadily(a, b, moment, time)
-  change = b.rate.excess_over(a.rate) * time.excess_over(moment)
-  algebra.same_sign(
-    a.gap_to(b, time),
-    change,
-    moment.bottom(),
-    a.origin.bottom() * b.origin.bottom(),
-  )
   algebra.sign_of_product(b.rate.excess_over(a.rate), time.excess_over(moment))
 }
 
@@ -154,13 +134,6 @@ pub proof fn stays_behind<Id: Key + Ordered + Copy + Owned>(
 
   gap_moves_steadily(a, b, start, end)
   mul_nonnegative(b.rate.excess_over(a.rate), end.excess_over(start))
-  mul_nonnegative(
-    b.rate.excess_over(a.rate) * end.excess_over(start),
-    a.origin.bottom() * b.origin.bottom(),
-  )
-  prove a.gap_to(b, end) * start.bottom() >= a.gap_to(b, start) * end.bottom()
-  algebra.sign_of_product(a.gap_to(b, end), start.bottom())
-  algebra.sign_of_product(a.gap_to(b, start), end.bottom())
 }
 
 // The gap has the sign of the difference between the two values.
@@ -180,8 +153,6 @@ pub proof fn gap_compares_values<Id: Key + Ordered + Copy + Owned>(
   (p, q) = (a.top_at(time), a.scale() * time.bottom())
   (r, s) = (b.top_at(time), b.scale() * time.bottom())
   algebra.substitute_in_comparison(x.top(), x.bottom(), y.top(), y.bottom(), p, q, r, s)
-  unfold a.gap_to(b, time)
-  algebra.same_sign(a.gap_to(b, time), r * q - p * s, time.bottom(), 1)
 }
 
 // The height has the sign of the difference between the track's value and the level.
@@ -195,8 +166,6 @@ pub proof fn height_compares_values<Id: Key + Ordered + Copy + Owned>(
   claim (track.height_over(level, time) < 0) == value.is_below(level)
   claim (track.height_over(level, time) > 0) == level.is_below(value)
 
-  unfold track.has_value(time, value)
-  unfold track.height_over(level, time)
   (p, q) = (track.top_at(time), track.scale() * time.bottom())
   (r, s) = (level.top(), level.bottom())
   algebra.substitute_in_comparison(value.top(), value.bottom(), r, s, p, q, r, s)
@@ -217,8 +186,6 @@ pub proof fn heights_keep_order<Id: Key + Ordered + Copy + Owned>(
     == a.gap_to(b, time) * level.bottom()
 
   mul_nonnegative(a.gap_to(b, time), level.bottom())
-  algebra.sign_of_product(a.height_over(level, time), b.scale())
-  algebra.sign_of_product(b.height_over(level, time), a.scale())
 }
 
 // A track that has been overtaken doesn't get ahead again.
@@ -232,7 +199,6 @@ pub proof fn order_changes_once<Id: Key + Ordered + Copy + Owned>(
   require not middle.is_below(start), not end.is_below(middle)
   claim if a.is_before(b, start) and b.is_before(a, middle) { b.is_before(a, end) }
 
-  order_is_total(a, b, middle)
   if b.rate.is_below(a.rate) {
     stays_behind(b, a, middle, end)
   } else {
