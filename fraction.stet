@@ -173,7 +173,7 @@ fn reduce_small(numerator: Word, denominator: Word) -> Small {
   if bottom < 0 {
     Small { numerator: -top, denominator: -bottom }
   } else {
-    // allow(unproved): `common` divides the denominator, so `bottom` isn't zero.
+    // `common` divides the denominator, so `bottom` isn't zero.
     Small { numerator: top, denominator: bottom }
   }
 }
