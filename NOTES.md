@@ -12,3 +12,10 @@
 5. The order next changes exactly when the map says it will.
 6. Rank and range queries agree with the order and the values at the current time.
 7. A call that's refused changes nothing.
+
+## Other rules that a user would notice
+- Of the crossings at one moment, the lowest pair of neighbors that's out of order always swaps next. So their sequence doesn't depend on how the map was built.
+- Inserting or removing an entry reports no crossing, even if it's level with others.
+- Advancing to the current time is allowed, and reports nothing.
+- Times, values and rates may be negative. The overtaker is the entry with the greater rate, even if both are falling.
+- A range whose low end is above its high end is empty, and a range of ranks may reach past the entries.
