@@ -64,3 +64,58 @@ test "each operation gives the schoolbook answer, in lowest terms" (first: Sampl
   expect x.compare(y) == a.mul(d).sub(c.mul(b)).sign() * b.sign() * d.sign()
   expect x.add(y).sub(y) == x
 }
+
+fn two_to_the(power: Int) -> Fraction {
+  one = Integer.from_int(1)
+  Fraction.of_integers(one.shl(max(power, 0)), one.shl(max(-power, 0))) else panic("it isn't zero")
+}
+
+test "a float is found even if no float holds the numerator or the denominator" {
+  nearly_one = Fraction(1).add(two_to_the(-1300))
+  expect nearly_one.mul(Fraction(7, 2)).to_float() == 3.5
+  expect nearly_one.mul(Fraction(-1, 3)).to_float() == -1.0 / 3.0
+
+  // Rounding the numerator to a float first would give 1.
+  expect Fraction(2.pow(53) + 1, 2.pow(53) - 1).to_float() == 1.0 + F64.epsilon()
+  expect Fraction(2.pow(53), 2.pow(53) + 1).to_float() == 1.0 - F64.epsilon() / 2.0
+}
+
+test "a fraction that's halfway between two floats goes to the even one" {
+  halfway = Fraction(1).add(two_to_the(-53))
+  expect halfway.to_float() == 1.0
+  expect halfway.add(two_to_the(-1300)).to_float() == 1.0 + F64.epsilon()
+  expect halfway.add(two_to_the(-52)).to_float() == 1.0 + 2.0 * F64.epsilon()
+}
+
+test "a fraction has no float only if it's too large" {
+  limit = two_to_the(1024).sub(two_to_the(970))
+  expect limit.sub(Fraction(1, 3)).to_float() == F64.max_value()
+  expect limit.mul(Fraction(each(1, -1))).to_float() is none
+  expect two_to_the(-1074).to_float() == F64.from_bits(1)
+  expect each(Fraction(0), two_to_the(-1075), two_to_the(-5000)).to_float() == 0.0
+}
+
+// The exact value of the float that has these bits, and no sign.
+fn value_of_bits(bits: Int) -> Fraction {
+  (exponent, digits) = (bits / 2.pow(52), bits % 2.pow(52))
+  if exponent == 0 { return Fraction(digits).mul(two_to_the(-1074)) }
+  Fraction(2.pow(52) + digits).mul(two_to_the(exponent - 1075))
+}
+
+type Positive = Int where it > 0
+
+// With a ratio of two Ints, this reaches from below the least float to just under the greatest.
+type Scale = Int where -1200 <= it <= 960
+
+test "no float is nearer than a fraction's own" (top: Positive, bottom: Positive, scale: Scale) {
+  nudge = each(Fraction(1), Fraction(1).add(two_to_the(-1300)))
+  fraction = Fraction(top, bottom).mul(two_to_the(scale)).mul(nudge)
+  float = fraction.to_float() else panic("it's less than 2^1024")
+  expect Fraction(0).sub(fraction).to_float() == -float
+
+  // The fraction is between the two points that are halfway to the float's neighbors.
+  bits = Int(float.bits())
+  doubled = fraction.add(fraction)
+  expect doubled.compare(value_of_bits(bits).add(value_of_bits(bits + 1))) <= 0
+  expect bits == 0 or doubled.compare(value_of_bits(bits).add(value_of_bits(bits - 1))) >= 0
+}

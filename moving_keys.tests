@@ -134,13 +134,14 @@ test "an unknown entry's rate can't be set" {
   expect ids(map.entries()) == "a"
 }
 
-test "the numbers stay exact when changes of rate make them outgrow 128 bits" {
+test "the numbers stay exact when changes of rate make them outgrow a float" {
+  trips = 150
   var map = map_of([("dog", 0, 1009), ("home", -1, 0), ("walker", 1, 1)])
 
   // The dog runs back and forth. Each round trip multiplies the walker's distance from home by
   // (1009 + 1) / (1009 - 1), and they first meet at a distance of 2 + 1/1008.
   var distance = Fraction(2017, 1008)
-  for _ in 0..40 {
+  for _ in 0..trips {
     expect story(map.advance_to(distance.sub(Fraction(2)))) == "dog>walker at {map.now}"
     expect story(map.set_rate("dog", Fraction(-1009))) == "walker>dog at {map.now}"
     _ = map.advance_to(map.next_change() else panic("the dog is running home"))
@@ -149,5 +150,10 @@ test "the numbers stay exact when changes of rate make them outgrow 128 bits" {
     distance = distance.mul(Fraction(1010, 1008))
   }
 
-  expect map.now.denominator().magnitude.bit_length() > 300
+  expect map.now.denominator().magnitude.bit_length() > 1200
+
+  // The dog is home again, having run back from the last meeting.
+  last_meeting = 2017.0 / 1008.0 * (1010.0 / 1008.0).powi(trips - 1)
+  expect map.now.to_float() is some(now)
+    and (now - (last_meeting - 2.0 + last_meeting / 1009.0)).abs() < 1e-12
 }
