@@ -1,0 +1,124 @@
+// Why Euclid's definition gives the greatest common divisor, and why Lehmer's leaps keep it.
+
+part of divisor
+
+pub proof fn order_is_ignored(a: Int, b: Int) {
+  require a >= 0, b >= 0
+  claim gcd(a, b) == gcd(b, a)
+}
+
+pub proof fn gcd_scales(factor: Int, a: Int, b: Int) {
+  require factor > 0, a >= 0, b >= 0
+  decreases b
+  claim gcd(factor * a, factor * b) == factor * gcd(a, b)
+
+  if b > 0 {
+    division_is_unique(factor * a, factor * b, a / b, factor * (a % b))
+    gcd_scales(factor, b, a % b)
+  }
+}
+
+pub proof fn gcd_divides_both(a: Int, b: Int) {
+  require a >= 0, b >= 0, a > 0 or b > 0
+  decreases b
+  claim a % gcd(a, b) == 0 and b % gcd(a, b) == 0
+
+  if b > 0 {
+    gcd_divides_both(b, a % b)
+    divides_combination(gcd(a, b), a / b, b, 1, a % b, a)
+  }
+}
+
+pub proof fn gcd_is_greatest(common: Int, a: Int, b: Int) {
+  require common > 0, a >= 0, b >= 0, a > 0 or b > 0, a % common == 0, b % common == 0
+  claim common <= gcd(a, b)
+
+  gcd_scales(common, a / common, b / common)
+}
+
+proof fn divides_combination(common: Int, p: Int, a: Int, q: Int, b: Int, sum: Int) {
+  require common > 0, a >= 0, b >= 0, a % common == 0, b % common == 0
+  require sum == p * a + q * b, sum >= 0
+  claim sum % common == 0
+
+  division_is_unique(sum, common, p * (a / common) + q * (b / common), 0)
+}
+
+pub proof fn int_gcd_agrees(a: Int, b: Int) {
+  require Int.min_value() < a <= Int.max_value(), Int.min_value() < b <= Int.max_value()
+  claim a.gcd(b) == gcd(max(a, -a), max(b, -b))
+
+  if a != 0 or b != 0 {
+    (x, y) = (max(a, -a), max(b, -b))
+    gcd_divides_both(x, y)
+    gcd_is_greatest(a.gcd(b), x, y)
+    prove a % gcd(x, y) == 0 and b % gcd(x, y) == 0
+    prove gcd(x, y) <= max(x, y)
+    prove a.gcd(b) % gcd(x, y) == 0
+  }
+}
+
+// Whatever divides a and b divides both combinations.
+proof fn combining_keeps_divisors(p: Int, q: Int, r: Int, s: Int, a: Int, b: Int, c: Int, d: Int) {
+  require a >= 0, b >= 0, c >= 0, d >= 0, c == p * a + q * b, d == r * a + s * b
+  claim (c == 0 and d == 0) or 0 < gcd(a, b) <= gcd(c, d)
+
+  if c > 0 or d > 0 {
+    gcd_divides_both(a, b)
+    divides_combination(gcd(a, b), p, a, q, b, c)
+    divides_combination(gcd(a, b), r, a, s, b, d)
+    gcd_is_greatest(gcd(a, b), c, d)
+  }
+}
+
+proof fn steps_keep_gcd(steps: Steps, a: Int, b: Int, c: Int, d: Int) {
+  require a >= 0, b >= 0, c >= 0, d >= 0
+  require c == steps.p * a + steps.q * b, d == steps.r * a + steps.s * b
+  claim gcd(c, d) == gcd(a, b)
+
+  combining_keeps_divisors(steps.p, steps.q, steps.r, steps.s, a, b, c, d)
+  if steps.p * steps.s - steps.q * steps.r == 1 {
+    combining_keeps_divisors(steps.s, -steps.q, -steps.r, steps.p, c, d, a, b)
+  } else {
+    combining_keeps_divisors(-steps.s, steps.q, steps.r, -steps.p, c, d, a, b)
+  }
+}
+
+// The value of a number's lowest limbs.
+spec fn value_below(number: Nat, end: Int) -> Int {
+  limbs_value(number.limbs[..min(max(end, 0), number.limbs.size)])
+}
+
+proof fn value_gains_a_limb(number: Nat, at: Int) {
+  require at >= 0
+  claim value_below(number, at + 1)
+    == value_below(number, at) + place_value(2 * at) * (number.limbs.get(at) else 0)
+
+  if at < number.limbs.size { big.prefix_value_step(number.limbs, at) }
+}
+
+proof fn sum_gains_a_limb(
+  p: Int,
+  a: Nat,
+  q: Int,
+  b: Nat,
+  limbs: [u64],
+  carried: Int,
+  next: u64,
+  carry: Int,
+) {
+  spec at = limbs.size
+  spec total = p * (a.limbs.get(at) else 0) + q * (b.limbs.get(at) else 0) + carried
+
+  require limbs_value(limbs) + place_value(2 * at) * carried
+    == p * value_below(a, at) + q * value_below(b, at)
+  require next + (carry << 64) == total
+
+  claim limbs_value(limbs + [next]) + place_value(2 * at + 2) * carry
+    == p * value_below(a, at + 1) + q * value_below(b, at + 1)
+
+  value_gains_a_limb(a, at)
+  value_gains_a_limb(b, at)
+  big.value_after_push(limbs, next)
+  big.limb_and_carry_value(at, next, carry, total)
+}
