@@ -3,6 +3,8 @@
 // `Nat.gcd` gives the same answers, but it's only tested, so no proof of lowest terms could rest on
 // it. This is Lehmer's method, since Euclid's alone is several times slower on long numbers.
 
+must only panic explicitly
+
 part proofs/divisor
 
 import big { Nat, limbs_value, place_value }
@@ -33,6 +35,7 @@ fn shrink(take a: Nat, take b: Nat) -> Nat {
       return Nat.from_u64(u64(x.gcd(y)))
     }
 
+    // A division always makes progress, so it's used whenever a leap doesn't.
     if leap(a, b) is some((c, d)) and d.compare(b) < 0 {
       a = c
       b = d
@@ -44,80 +47,102 @@ fn shrink(take a: Nat, take b: Nat) -> Nat {
   }
 }
 
-// Turns a and b into `p * a + q * b` and `r * a + s * b`. That can be undone in whole numbers, so
+// Turns a and b into `p * a - q * b` and `s * b - r * a`. That can be undone in whole numbers, so
 // it keeps their common divisors.
-type Steps { p: i32, q: i32, r: i32, s: i32 }
-  claim @p * @s - @q * @r == 1 or @p * @s - @q * @r == -1
+type Steps { p: u32, q: u32, r: u32, s: u32 }
+  claim @p * @s - @q * @r == 1
 
-// Takes many of Euclid's steps at once, by guessing them from the leading bits. A poor guess costs
-// time, but can't change the answer.
+// Takes many of Euclid's steps at a time, for as long as they can be guessed from the leading bits.
+// A poor guess costs time, but can't change the answer.
 fn leap(a: Nat, b: Nat) -> (Nat, Nat)? {
   claim if result is some((c, d)) { gcd(c.value(), d.value()) == gcd(a.value(), b.value()) }
+  claim terminates
 
-  shift = max(a.bit_length() - 63, 0)
-  steps = guess_steps(bits_from(a, shift), bits_from(b, shift))
-  if steps.q == 0 { return none }
-  c = try combine(steps.p, a, steps.q, b)
-  d = try combine(steps.r, a, steps.s, b)
-  proof steps_keep_gcd(steps, a.value(), b.value(), c.value(), d.value())
-  (c, d)
+  if a.limbs.size < 2 or a.limbs.size != b.limbs.size { return none }
+  var xs = copy a.limbs, ys = copy b.limbs
+
+  // A pass takes about 30 bits off both numbers, so this limit is only here to show that it ends.
+  for _ in 0..a.bit_length() {
+    invariant xs.size == ys.size and xs.size >= 2
+    invariant gcd(limbs_value(xs), limbs_value(ys)) == gcd(a.value(), b.value())
+
+    top = xs.size - 1
+    shift = (xs[top] | ys[top]).leading_zeros()
+    steps = guess_steps(leading_bits(xs, shift), leading_bits(ys, shift))
+    if steps.q == 0 and steps.r == 0 { break }
+    spec (x, y) = (limbs_value(xs), limbs_value(ys))
+    if not apply(steps, edit xs, edit ys) { return none }
+    proof steps_keep_gcd(steps, x, y, limbs_value(xs), limbs_value(ys))
+    if xs[top] == 0 and ys[top] == 0 {
+      if top == 1 { break }
+      proof big.prefix_value_step(xs, top)
+      proof big.prefix_value_step(ys, top)
+      xs.truncate(top)
+      ys.truncate(top)
+    }
+  }
+
+  (Nat.from_limbs(xs), Nat.from_limbs(ys))
+}
+
+// Returns the top 64 bits of some limbs, after shifting them left.
+fn leading_bits(limbs: [u64], shift: Int) -> u64 {
+  require limbs.size >= 2, 0 <= shift <= 64
+
+  (high, low) = (limbs[limbs.size - 1], limbs[limbs.size - 2])
+  u64.wrap(((i128(high) <<% 64) | i128(low)) >> (64 - shift))
 }
 
 // Runs Euclid's method until half of the bits are used up. After that, the lower bits that were
 // left out would matter.
 fn guess_steps(take a: u64, take b: u64) -> Steps {
-  var steps = Steps { p: 1, q: 0, r: 0, s: 1 }
-  while b > 0 and a % b >= 1 << 32 {
-    decreases b
+  var p: u32 = 1, q: u32 = 0, r: u32 = 0, s: u32 = 1
+  while min(a, b) >= 1 << 32 {
+    invariant p * s - q * r == 1
+    decreases a + b
 
-    quotient = i32.of(a / b) else break
-    r = i32.of(Int(steps.p) - Int(quotient) * steps.r) else break
-    s = i32.of(Int(steps.q) - Int(quotient) * steps.s) else break
-    steps = Steps { p: steps.r, q: steps.s, r, s }
-    (a, b) = (b, a % b)
+    if a >= b {
+      times = a / b
+      a -= times * b
+      if a < 1 << 32 { break }
+      (p, q) = (u32.of(times * r + p) else break, u32.of(times * s + q) else break)
+    } else {
+      times = b / a
+      b -= times * a
+      if b < 1 << 32 { break }
+      (r, s) = (u32.of(times * p + r) else break, u32.of(times * q + s) else break)
+    }
   }
 
-  steps
+  Steps { p, q, r, s }
 }
 
-// Returns `p * a + q * b`, or none if that's negative or is longer than both.
-fn combine(p: i32, a: Nat, q: i32, b: Nat) -> Nat? {
-  claim if result is some(sum) { sum.value() == p * a.value() + q * b.value() }
-
-  var limbs = List.filled(max(a.limbs.size, b.limbs.size), u64(0)), carry = 0
-  for at in 0..limbs.size {
-    invariant limbs.size == max(a.limbs.size, b.limbs.size)
-    invariant limbs_value(limbs[..at]) + place_value(2 * at) * carry
-      == p * value_below(a, at) + q * value_below(b, at)
-
-    total = i128(limb(a, at)) * p + i128(limb(b, at)) * q + carry
-    spec before = limbs[..at]
-    spec carried = carry
-    limbs[at] = u64.wrap(total)
-    carry = Int(total >> 64)
-    prove limbs[..at + 1] == before + [limbs[at]]
-    proof sum_gains_a_limb(p, a, q, b, before, carried, limbs[at], carry)
+// Returns false, and leaves the limbs meaningless, if either result is negative or doesn't fit.
+fn apply(steps: Steps, edit xs: [u64], edit ys: [u64]) -> Bool {
+  require xs.size == ys.size
+  claim if result {
+    limbs_value(xs) == steps.p * limbs_value(old xs) - steps.q * limbs_value(old ys)
+      and limbs_value(ys) == steps.s * limbs_value(old ys) - steps.r * limbs_value(old xs)
   }
 
-  if carry != 0 { return none }
-  while limbs.last() == 0 {
-    invariant limbs_value(limbs) == p * a.value() + q * b.value()
+  var x_carry = 0, y_carry = 0
+  for at in 0..xs.size {
+    invariant xs.size == (old xs).size and ys.size == xs.size
+    invariant xs[at..] == (old xs)[at..] and ys[at..] == (old ys)[at..]
+    invariant is_difference(xs[..at], x_carry, steps.p, old xs, steps.q, old ys)
+    invariant is_difference(ys[..at], y_carry, steps.s, old ys, steps.r, old xs)
 
-    proof big.prefix_value_step(limbs, limbs.size - 1)
-    _ = limbs.pop()
+    x = i128(xs[at]) * steps.p - i128(ys[at]) * steps.q + x_carry
+    y = i128(ys[at]) * steps.s - i128(xs[at]) * steps.r + y_carry
+    proof difference_gains_a_limb(xs[..at], x_carry, steps.p, old xs, steps.q, old ys, x)
+    proof difference_gains_a_limb(ys[..at], y_carry, steps.s, old ys, steps.r, old xs, y)
+    spec (low_xs, low_ys) = (xs[..at], ys[..at])
+    (xs[at], x_carry) = (u64.wrap(x), Int(x >> 64))
+    (ys[at], y_carry) = (u64.wrap(y), Int(y >> 64))
+    prove xs[..at + 1] == low_xs + [u64.wrap(x)] and ys[..at + 1] == low_ys + [u64.wrap(y)]
   }
 
-  Nat { limbs }
-}
-
-// A number's digit in base 2^64. Those above its highest are zero.
-fn limb(number: Nat, at: Size) -> u64 { number.limbs.get(at) else 0 }
-
-// Returns the 64 bits of a number that start at this one.
-fn bits_from(number: Nat, start: Size) -> u64 {
-  (at, offset) = (start / 64, start % 64)
-  low = limb(number, at) >> offset
-  if offset == 0 { low } else { low | (limb(number, at + 1) <<% (64 - offset)) }
+  x_carry == 0 and y_carry == 0
 }
 
 fn remainder(a: Nat, b: Nat) -> Nat? { (try a.div_rem(b)).remainder }

@@ -17,8 +17,10 @@ test "Fibonacci numbers, which take the most steps, share a Fibonacci number" {
 }
 
 // The answers would still be right without leaps, but slow.
-test "a leap takes about 30 bits off both numbers, wherever their leading bits are" {
+test "one leap takes long numbers down to a limb, wherever their leading bits are" {
   n = each(1000..1100)
   (a, b) = (fibonacci(n + 1), fibonacci(n))
-  expect leap(a, b) is some((c, d)) and d.compare(c) < 0 and c.bit_length() <= a.bit_length() - 28
+  if a.limbs.size == b.limbs.size {
+    expect leap(a, b) is some((c, d)) and max(c.bit_length(), d.bit_length()) <= 64
+  }
 }

@@ -3,7 +3,12 @@
 // A fixed width wouldn't do. Each change of rate at a crossing carries that moment's denominator
 // into the entry's later values, so the numbers can grow without limit.
 
+must only panic explicitly
+
+part proofs/fraction
+
 import big { Integer }
+import ./divisor
 
 // Its negation is an Int too, and the sum of two products of these fits in an i128.
 type Word = Int where it > Int.min_value()
@@ -17,6 +22,7 @@ type Form = small(Small) | large(Frozen<Large>)
 
 // A fraction is kept in lowest terms, and is small whenever it fits, so `==` compares values.
 pub type Fraction { form: Form }
+  claim is_canonical(@form)
 
 Fraction is Equal
 
@@ -165,15 +171,18 @@ fn reduce(numerator: i128, denominator: i128) -> Fraction {
 fn reduce_small(numerator: Word, denominator: Word) -> Small {
   require denominator != 0
   claim result.numerator * denominator == numerator * result.denominator
+  claim is_coprime(result.numerator, result.denominator)
 
   if denominator == 1 { return Small { numerator, denominator } }
   common = numerator.gcd(denominator)
   top = numerator / common
   bottom = denominator / common
+  proof divisor.int_gcd_agrees(numerator, denominator)
+  proof quotients_are_coprime(numerator, denominator, common, top, bottom)
+  prove bottom != 0
   if bottom < 0 {
     Small { numerator: -top, denominator: -bottom }
   } else {
-    // `common` divides the denominator, so `bottom` isn't zero.
     Small { numerator: top, denominator: bottom }
   }
 }
@@ -185,10 +194,18 @@ fn reduce_large(numerator: Integer, denominator: Integer) -> Fraction {
   // The divisor has the denominator's sign, so that the new denominator is positive.
   common = Integer.from_sign_and_magnitude(
     denominator.negative,
-    numerator.magnitude.gcd(denominator.magnitude),
+    divisor.greatest(numerator.magnitude, denominator.magnitude),
   )
+  proof divisor.gcd_divides_both(numerator.magnitude.value(), denominator.magnitude.value())
   top = divide_exactly(numerator, common)
   bottom = divide_exactly(denominator, common)
+  proof quotients_are_coprime(
+    numerator.value(),
+    denominator.value(),
+    common.value(),
+    top.value(),
+    bottom.value(),
+  )
   if to_word(top) is some(small_top) and to_word(bottom) is some(small_bottom) {
     return Fraction { form: :small(Small { numerator: small_top, denominator: small_bottom }) }
   }
@@ -196,13 +213,13 @@ fn reduce_large(numerator: Integer, denominator: Integer) -> Fraction {
   Fraction { form: :large(Frozen.of(Large { numerator: top, denominator: bottom })) }
 }
 
-// The library's gcd is only tested, so this checks that nothing is rounded away.
-fn divide_exactly(number: Integer, divisor: Integer) -> Integer {
-  claim result.value() * divisor.value() == number.value()
+fn divide_exactly(number: Integer, factor: Integer) -> Integer {
+  proved require not factor.is_zero(), number.magnitude.value() % factor.magnitude.value() == 0
+  claim result.value() * factor.value() == number.value()
 
-  division = number.div_rem_truncated(divisor) else panic("a common divisor is never zero")
-  if not division.remainder.is_zero() { panic("a common divisor leaves no remainder") }
-  division.quotient
+  if factor.to_int() == 1 { return number }
+  division = number.magnitude.div_rem(factor.magnitude) else panic("the factor isn't zero")
+  Integer.from_sign_and_magnitude(number.negative != factor.negative, division.quotient)
 }
 
 fn to_word(number: Integer) -> Word? { Word.of(try number.to_int()) }
@@ -237,6 +254,43 @@ pub spec fn Fraction.excess_over(self, other: Fraction) -> Int {
 
 pub spec fn Fraction.is_below(self, other: Fraction) -> Bool {
   @top() * other.bottom() < other.top() * @bottom()
+}
+
+// Each value has just one form: its lowest terms, as Ints if they fit.
+spec fn is_canonical(form: Form) -> Bool {
+  opaque
+  match form {
+    :small(small) => is_coprime(small.numerator, small.denominator)
+    :large(large) => {
+      (top, bottom) = (large.numerator.value(), large.denominator.value())
+      is_coprime(top, bottom) and max(max(top, -top), bottom) > Int.max_value()
+    }
+  }
+}
+
+spec fn is_coprime(a: Int, b: Int) -> Bool { divisor.gcd(max(a, -a), max(b, -b)) == 1 }
+
+// No number above 1 divides both the numerator and the denominator.
+pub proof fn has_no_common_factor(fraction: Fraction, common: Int) {
+  require common > 1
+  claim fraction.top() % common != 0 or fraction.bottom() % common != 0
+
+  if fraction.top() % common == 0 and fraction.bottom() % common == 0 {
+    divisor.gcd_is_greatest(common, max(fraction.top(), -fraction.top()), fraction.bottom())
+  }
+}
+
+// Two fractions are `==` exactly when neither is less than the other, however they were made.
+pub proof fn equality_is_by_value(a: Fraction, b: Fraction) {
+  claim (a == b) == (not a.is_below(b) and not b.is_below(a))
+
+  if a.excess_over(b) == 0 {
+    lowest_terms_are_unique(a.top(), a.bottom(), b.top(), b.bottom())
+    if a.form is :large(x) and b.form is :large(y) {
+      x.numerator.equals_by_value(y.numerator)
+      x.denominator.equals_by_value(y.denominator)
+    }
+  }
 }
 
 // If a is at most b and b is at most c, then a is at most c, and is less if either step is.

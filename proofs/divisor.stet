@@ -73,52 +73,39 @@ proof fn combining_keeps_divisors(p: Int, q: Int, r: Int, s: Int, a: Int, b: Int
 
 proof fn steps_keep_gcd(steps: Steps, a: Int, b: Int, c: Int, d: Int) {
   require a >= 0, b >= 0, c >= 0, d >= 0
-  require c == steps.p * a + steps.q * b, d == steps.r * a + steps.s * b
+  require c == steps.p * a - steps.q * b, d == steps.s * b - steps.r * a
   claim gcd(c, d) == gcd(a, b)
 
-  combining_keeps_divisors(steps.p, steps.q, steps.r, steps.s, a, b, c, d)
-  if steps.p * steps.s - steps.q * steps.r == 1 {
-    combining_keeps_divisors(steps.s, -steps.q, -steps.r, steps.p, c, d, a, b)
-  } else {
-    combining_keeps_divisors(-steps.s, steps.q, steps.r, -steps.p, c, d, a, b)
-  }
+  combining_keeps_divisors(steps.p, -steps.q, -steps.r, steps.s, a, b, c, d)
+  combining_keeps_divisors(steps.s, steps.q, steps.r, steps.p, c, d, a, b)
 }
 
-// The value of a number's lowest limbs.
-spec fn value_below(number: Nat, end: Int) -> Int {
-  limbs_value(number.limbs[..min(max(end, 0), number.limbs.size)])
+// These limbs and the carry above them are `p * a - q * b`, for as many limbs of a and b.
+spec fn is_difference(limbs: [u64], carry: Int, p: Int, a: [u64], q: Int, b: [u64]) -> Bool {
+  opaque
+  limbs.size <= min(a.size, b.size)
+    and limbs_value(limbs) + place_value(2 * limbs.size) * carry
+      == p * limbs_value(a[..limbs.size]) - q * limbs_value(b[..limbs.size])
 }
 
-proof fn value_gains_a_limb(number: Nat, at: Int) {
-  require at >= 0
-  claim value_below(number, at + 1)
-    == value_below(number, at) + place_value(2 * at) * (number.limbs.get(at) else 0)
-
-  if at < number.limbs.size { big.prefix_value_step(number.limbs, at) }
-}
-
-proof fn sum_gains_a_limb(
-  p: Int,
-  a: Nat,
-  q: Int,
-  b: Nat,
+proof fn difference_gains_a_limb(
   limbs: [u64],
-  carried: Int,
-  next: u64,
   carry: Int,
+  p: Int,
+  a: [u64],
+  q: Int,
+  b: [u64],
+  total: i128,
 ) {
   spec at = limbs.size
-  spec total = p * (a.limbs.get(at) else 0) + q * (b.limbs.get(at) else 0) + carried
 
-  require limbs_value(limbs) + place_value(2 * at) * carried
-    == p * value_below(a, at) + q * value_below(b, at)
-  require next + (carry << 64) == total
+  require is_difference(limbs, carry, p, a, q, b), at < min(a.size, b.size)
+  require total == a[at] * p - b[at] * q + carry
 
-  claim limbs_value(limbs + [next]) + place_value(2 * at + 2) * carry
-    == p * value_below(a, at + 1) + q * value_below(b, at + 1)
+  claim is_difference(limbs + [u64.wrap(total)], total >> 64, p, a, q, b)
 
-  value_gains_a_limb(a, at)
-  value_gains_a_limb(b, at)
-  big.value_after_push(limbs, next)
-  big.limb_and_carry_value(at, next, carry, total)
+  big.prefix_value_step(a, at)
+  big.prefix_value_step(b, at)
+  big.value_after_push(limbs, u64.wrap(total))
+  big.limb_and_carry_value(at, u64.wrap(total), total >> 64, total)
 }
