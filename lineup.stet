@@ -152,7 +152,8 @@ spec fn is_predicted<Id: Key + Ordered + Copy + Owned>(
   }
 }
 
-// A track doesn't reach the one after it before the soonest crossing.
+// A track doesn't reach the one after it before the soonest crossing, or along with it if its rank
+// is lower.
 pub proof fn Lineup.nothing_is_sooner(self, rank: Int, time: Fraction) {
   spec tracks = @tracks()
 
@@ -161,8 +162,12 @@ pub proof fn Lineup.nothing_is_sooner(self, rank: Int, time: Fraction) {
   claim @soonest() is some(next)
     and (next.time.is_below(time) or tracks[rank].gap_to(tracks[rank + 1], time) >= 0)
     and (not time.is_below(next.time) or tracks[rank].is_before(tracks[rank + 1], time))
+  claim if @soonest() is some(next) and rank < next.rank {
+    tracks[rank].gap_to(tracks[rank + 1], next.time) > 0
+  }
 
   if @tree.slots()[rank].due is some(due) and @soonest() is some(next) {
     passes_when_they_meet(tracks[rank], tracks[rank + 1], due, time)
+    passes_when_they_meet(tracks[rank], tracks[rank + 1], due, next.time)
   }
 }

@@ -6,7 +6,7 @@
 
 pub module
 
-part proofs/crossings
+part proofs/crossings, proofs/sequence
 
 import ./fraction
 import ./lineup { Lineup }
@@ -143,6 +143,11 @@ pub fn MovingMap.advance_to(edit self, time: Fraction) -> List<Crossing<Id>> fai
     @is_full_report(result, old @now) and is_chronological(result)
   }
 
+  claim if succeeds { is_sequence(result, (old self).order(), @order()) }
+  claim if succeeds {
+    keeps_in_step(result, ids_of((old self).order()), ids_of(@order()))
+  }
+
   @check_not_past(time)
   var crossings = List<Crossing<Id>>()
   spec var before = @lineup.tracks()
@@ -155,18 +160,21 @@ pub fn MovingMap.advance_to(edit self, time: Fraction) -> List<Crossing<Id>> fai
     invariant is_permutation(before, (old @lineup).tracks())
     invariant every each in crossings { is_real(each, @tracks, @now, time) }
     invariant counts_each_swap(crossings, before, @now)
+    invariant is_sequence(crossings, (old @lineup).tracks(), before)
     invariant is_chronological(crossings)
       and order.has_rising_values(before, last_time(crossings, @now))
 
     proof swap_is_real(crossing, before, @tracks, @now, time)
     proof swap_is_counted(crossing, crossings, before, @now, time)
     proof swap_is_latest(crossing, crossings, before, @now)
+    proof sequence_gains_a_swap(crossings, crossing, (old @lineup).tracks(), before)
     crossings.push(crossing)
     spec before = @lineup.tracks()
   }
 
   proof order.arrives_sorted(@lineup, @now, time)
   proof counts_are_complete(crossings, before, @now, time)
+  proof sequence_keeps_in_step(crossings, (old @lineup).tracks(), before)
   @now = time
   crossings
 }
@@ -426,4 +434,49 @@ spec fn times_passed<Id: Key + Ordered + Copy + Owned>(
 
 spec fn is_chronological<Id: Key + Ordered + Copy + Owned>(crossings: [Crossing<Id>]) -> Bool {
   every i in 1..crossings.size { not crossings[i].time.is_below(crossings[i - 1].time) }
+}
+
+// Each crossing in turn is the one that's due next, and together they turn one order into the
+// other.
+internal spec fn is_sequence<Id: Key + Ordered + Copy + Owned>(
+  crossings: [Crossing<Id>],
+  before: [Track<Id>],
+  after: [Track<Id>],
+) -> Bool {
+  first = crossings.first() else return before == after
+  is_next_swap(first, before)
+    and is_sequence(crossings[1..], order.swapped(before, first.rank), after)
+}
+
+spec fn is_next_swap<Id: Key + Ordered + Copy + Owned>(
+  crossing: Crossing<Id>,
+  tracks: [Track<Id>],
+) -> Bool {
+  order.is_first_crossing(tracks, crossing.rank, crossing.time)
+    and crossing.overtaker == tracks[crossing.rank].id
+    and crossing.overtaken == tracks[crossing.rank + 1].id
+    and tracks[crossing.rank].has_value(crossing.time, crossing.value)
+}
+
+// A caller who swaps the items at `rank` and `rank + 1` for each crossing finds the two that it
+// names there, and ends up with the new order.
+spec fn keeps_in_step<Id: Key + Ordered + Copy + Owned>(
+  crossings: [Crossing<Id>],
+  before: [Id],
+  after: [Id],
+) -> Bool {
+  first = crossings.first() else return before == after
+  rank = first.rank
+  rank + 1 < before.size
+    and before[rank] == first.overtaker
+    and before[rank + 1] == first.overtaken
+    and keeps_in_step(
+      crossings[1..],
+      before.with_item_at(rank, first.overtaken).with_item_at(rank + 1, first.overtaker),
+      after,
+    )
+}
+
+spec fn ids_of<Id: Key + Ordered + Copy + Owned>(tracks: [Track<Id>]) -> [Id] {
+  tracks.map(track => track.id)
 }

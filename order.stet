@@ -150,6 +150,7 @@ pub spec fn is_clear_until<Id: Key + Ordered + Copy + Owned>(
 }
 
 // The track at this rank reaches the next at this moment, and no others have crossed before then.
+// No lower pair is due at the same moment.
 pub spec fn is_first_crossing<Id: Key + Ordered + Copy + Owned>(
   tracks: [Track<Id>],
   rank: Int,
@@ -158,7 +159,8 @@ pub spec fn is_first_crossing<Id: Key + Ordered + Copy + Owned>(
   is_closing(tracks, rank)
     and tracks[rank].meets(tracks[rank + 1], moment)
     and every i in 0..tracks.size - 1 {
-      not is_closing(tracks, i) or tracks[i].gap_to(tracks[i + 1], moment) >= 0
+      not is_closing(tracks, i)
+        or tracks[i].gap_to(tracks[i + 1], moment) >= if i < rank { 1 } else { 0 }
     }
 }
 

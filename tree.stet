@@ -247,12 +247,17 @@ spec fn slots_under<Item: Copy + Owned>(root: Box<Node<Item>>?) -> [Slot<Item>] 
   slots_under(node.left.root) + [node.slot] + slots_under(node.right.root)
 }
 
-// No slot is due before the soonest one, and there's none only if no slot is ever due.
+// No slot is due before the soonest one, and none of a lower rank is due with it. There's none only
+// if no slot is ever due.
 pub spec fn is_soonest<Item: Copy + Owned>(soonest: Soonest?, slots: [Slot<Item>]) -> Bool {
   first = soonest else return every slot in slots { slot.due is none }
-  first.rank < slots.size and slots[first.rank].due == first.time and every slot in slots {
-    if slot.due is some(time) { not time.is_below(first.time) }
+  first.rank < slots.size and slots[first.rank].due == first.time and every rank, slot in slots {
+    if slot.due is some(time) { is_no_sooner(time, rank, first) }
   }
+}
+
+pub spec fn is_no_sooner(time: Fraction, rank: Int, first: Soonest) -> Bool {
+  if rank < first.rank { first.time.is_below(time) } else { not time.is_below(first.time) }
 }
 
 // The soonest slot of two lists is the sooner of their own.
@@ -273,10 +278,13 @@ proof fn soonest_of_join<Item: Copy + Owned>(
   claim is_soonest(both, lefts + rights)
 
   if left is some(a) and right is some(b) {
-    prove every slot in lefts + rights {
-      if slot.due is some(time) and both is some(first) { not time.is_below(first.time) }
+    prove every rank, slot in lefts + rights {
+      if slot.due is some(time) and both is some(first) { is_no_sooner(time, rank, first) }
     } by {
-      if slot.due is some(time) { order_is_transitive(b.time, a.time, time) }
+      if slot.due is some(time) {
+        order_is_transitive(b.time, a.time, time)
+        order_is_transitive(a.time, b.time, time)
+      }
     }
   }
 }

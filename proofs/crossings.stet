@@ -6,16 +6,6 @@ import ../lineup { is_closing }
 import ../fraction { order_is_transitive }
 import ../track { order_changes_once, order_is_total, passes_when_they_meet }
 
-spec fn is_next_swap<Id: Key + Ordered + Copy + Owned>(
-  crossing: Crossing<Id>,
-  tracks: [Track<Id>],
-) -> Bool {
-  order.is_first_crossing(tracks, crossing.rank, crossing.time)
-    and crossing.overtaker == tracks[crossing.rank].id
-    and crossing.overtaken == tracks[crossing.rank + 1].id
-    and tracks[crossing.rank].has_value(crossing.time, crossing.value)
-}
-
 // The crossings so far are those of the pairs that are no longer in their starting order.
 spec fn counts_each_swap<Id: Key + Ordered + Copy + Owned>(
   crossings: [Crossing<Id>],

@@ -116,7 +116,9 @@ pub proof fn soonest_is_first<Id: Key + Ordered + Copy + Owned>(lineup: Lineup<I
 
   if lineup.soonest() is some(next) {
     prove every i in 0..tracks.size - 1 {
-      if is_closing(tracks, i) { tracks[i].gap_to(tracks[i + 1], next.time) >= 0 }
+      if is_closing(tracks, i) {
+        tracks[i].gap_to(tracks[i + 1], next.time) >= if i < next.rank { 1 } else { 0 }
+      }
     } by {
       lineup.nothing_is_sooner(i, next.time)
     }
