@@ -371,7 +371,7 @@ fn cross_next<Id: Key + Ordered + Copy + Owned>(
 
 // The claims above are written in terms of these definitions, which are never compiled.
 
-spec fn MovingMap.order(self) -> [Track<Id>] { @lineup.tracks() }
+internal spec fn MovingMap.order(self) -> [Track<Id>] { @lineup.tracks() }
 
 // Whether this entry is that track, as of now.
 spec fn MovingMap.shows(self, entry: Entry<Id>, track: Track<Id>) -> Bool {

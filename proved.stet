@@ -1,6 +1,30 @@
 // This file is only here for its proofs, and the package's users can't import it.
 
-import ./moving_keys { Crossing, Fraction, MovingMap, empty_report_is_full, reports_join }
+import ./moving_keys {
+  Crossing, Fraction, MovingMap, empty_report_is_full, is_sequence, report_is_unique, reports_join,
+  sequences_join,
+}
+
+// One long advance returns the very list that many short ones add up to, and leaves the same order.
+fn leap_agrees_with_steps<Id: Key + Ordered + Copy + Owned>(
+  map: MovingMap<Id>,
+  stops: [Fraction],
+) -> ProofOnly<Bool> {
+  claim if succeeds { result }
+  claim fails == not is_rising(map.now, stops)
+
+  var stepped = copy map, leaped = copy map
+  in_steps = advance_in_steps(edit stepped, stops)
+  at_once = leaped.advance_to(stepped.now)
+  proof report_is_unique(map, in_steps, stepped, at_once, leaped)
+  proof_only(at_once == in_steps and leaped.order() == stepped.order())
+}
+
+spec fn is_rising(start: Fraction, stops: [Fraction]) -> Bool {
+  every at, stop in stops {
+    not stop.is_below(if at == 0 { start } else { stops[at - 1] })
+  }
+}
 
 // However an advance is cut into short ones, their crossings add up to a full report, which is what
 // `advance_to` claims of one long advance.
@@ -10,18 +34,24 @@ fn advance_in_steps<Id: Key + Ordered + Copy + Owned>(
 ) -> List<Crossing<Id>> {
   claim if succeeds {
     map.is_advanced_from(old map, stops.last() else old map.now)
+      and not map.now.is_below(old map.now)
       and map.is_full_report(result, old map.now)
+      and is_sequence(result, (old map).order(), map.order())
   }
+
+  claim fails == not is_rising(old map.now, stops)
 
   var crossings = List<Crossing<Id>>()
   proof empty_report_is_full(crossings, map)
   for stop in stops {
     // The crossings so far are a full report of the time so far.
     invariant not map.now.is_below(old map.now) and map.is_full_report(crossings, old map.now)
+    invariant is_sequence(crossings, (old map).order(), map.order())
 
     spec midway = map
     latest = map.advance_to(stop)
     proof reports_join(old map.now, crossings, midway, latest, map)
+    proof sequences_join(crossings, latest, (old map).order(), midway.order(), map.order())
     crossings.append(latest)
   }
 
@@ -30,19 +60,24 @@ fn advance_in_steps<Id: Key + Ordered + Copy + Owned>(
 
 // A generic function is proved for the types that it's given, so these call each one with both
 // kinds of identifier that the README names.
-pub fn use_with_ints(edit map: MovingMap<Int>, id: Int, number: Fraction) {
-  use_all(edit map, id, number)
+pub fn use_with_ints(edit map: MovingMap<Int>, id: Int, number: Fraction, stops: [Fraction]) {
+  use_all(edit map, id, number, stops)
 }
 
-pub fn use_with_texts(edit map: MovingMap<Text>, id: Text, number: Fraction) {
-  use_all(edit map, id, number)
+pub fn use_with_texts(edit map: MovingMap<Text>, id: Text, number: Fraction, stops: [Fraction]) {
+  use_all(edit map, id, number, stops)
 }
 
-fn use_all<Id: Key + Ordered + Copy + Owned>(edit map: MovingMap<Id>, id: Id, number: Fraction) {
+fn use_all<Id: Key + Ordered + Copy + Owned>(
+  edit map: MovingMap<Id>,
+  id: Id,
+  number: Fraction,
+  stops: [Fraction],
+) {
   _ = MovingMap<Id>.new(number)
   map.insert(id, number, number)
   _ = map.set_rate(id, number)
-  _ = advance_in_steps(edit map, [number])
+  _ = leap_agrees_with_steps(map, stops)
   map.advance_each(number, _ => {})
   _ = (map.next_change(), map.has(id), map.get(id), map.rank(id), map.at_rank(0), map.entries())
   _ = (map.between(number, number), map.count_between(number, number))
