@@ -6,7 +6,7 @@
 
 pub module
 
-part proofs/crossings, proofs/sequence
+part proofs/advance, proofs/crossings, proofs/sequence
 
 import ./fraction
 import ./lineup { Lineup }
@@ -139,44 +139,9 @@ pub fn MovingMap.set_rate(edit self, id: Id, rate: Fraction) -> List<Crossing<Id
 pub fn MovingMap.advance_to(edit self, time: Fraction) -> List<Crossing<Id>> fails TimeInPast {
   claim fails == time.is_below(old @now)
   claim if succeeds { @is_advanced_from(old self, time) } else { identical(self, old self) }
-  claim if succeeds {
-    @is_full_report(result, old @now) and is_chronological(result)
-  }
+  claim if succeeds { @is_report_since(result, old self) }
 
-  claim if succeeds { is_sequence(result, (old self).order(), @order()) }
-  claim if succeeds {
-    keeps_in_step(result, ids_of((old self).order()), ids_of(@order()))
-  }
-
-  @check_not_past(time)
-  var crossings = List<Crossing<Id>>()
-  spec var before = @lineup.tracks()
-  proof starts_with_no_swaps(crossings, before, @now)
-
-  // allow(may-not-terminate): each swap puts a faster track ahead, so no pair swaps twice.
-  while cross_next(edit @lineup, time) is some(crossing) {
-    invariant before == @lineup.tracks()
-    invariant order.is_between(before, @now, time)
-    invariant is_permutation(before, (old @lineup).tracks())
-    invariant every each in crossings { is_real(each, @tracks, @now, time) }
-    invariant counts_each_swap(crossings, before, @now)
-    invariant is_sequence(crossings, (old @lineup).tracks(), before)
-    invariant is_chronological(crossings)
-      and order.has_rising_values(before, last_time(crossings, @now))
-
-    proof swap_is_real(crossing, before, @tracks, @now, time)
-    proof swap_is_counted(crossing, crossings, before, @now, time)
-    proof swap_is_latest(crossing, crossings, before, @now)
-    proof sequence_gains_a_swap(crossings, crossing, (old @lineup).tracks(), before)
-    crossings.push(crossing)
-    spec before = @lineup.tracks()
-  }
-
-  proof order.arrives_sorted(@lineup, @now, time)
-  proof counts_are_complete(crossings, before, @now, time)
-  proof sequence_keeps_in_step(crossings, (old @lineup).tracks(), before)
-  @now = time
-  crossings
+  @advance(time, keeps_list: true, _ => {})
 }
 
 // Does what `advance_to` does, but hands each crossing to `visit` and keeps none, since n entries
@@ -184,18 +149,58 @@ pub fn MovingMap.advance_to(edit self, time: Fraction) -> List<Crossing<Id>> fai
 pub fn MovingMap.advance_each(edit self, time: Fraction, visit: fn(Crossing<Id>)) fails TimeInPast {
   claim fails == time.is_below(old @now)
   claim if succeeds { @is_advanced_from(old self, time) } else { identical(self, old self) }
+  claim if succeeds {
+    @is_report_since(handed_over<Id>(), old self)
+  } else {
+    handed_over<Id>().size == 0
+  } except [visit]
 
-  @check_not_past(time)
+  _ = @advance(time, keeps_list: false, visit)
+}
+
+// The loop of both advances. If `advance_to` collected its list through `visit`, a caller's proofs
+// couldn't use its claims.
+fn MovingMap.advance(
+  edit self,
+  time: Fraction,
+  keeps_list: Bool,
+  visit: fn(Crossing<Id>),
+) -> List<Crossing<Id>> fails TimeInPast {
+  claim fails == time.is_below(old @now)
+  claim if succeeds { @is_advanced_from(old self, time) } else { identical(self, old self) }
+  claim if succeeds {
+    if keeps_list { @is_report_since(result, old self) } else { result.is_empty() }
+  }
+
+  claim if succeeds {
+    @is_report_since(handed_over<Id>(), old self)
+  } else {
+    handed_over<Id>().size == 0
+  } except [visit]
+
+  if time.is_less_than(@now) { fail TimeInPast { now: @now, requested: time } }
+  spec var before = @lineup.tracks()
+  var kept = List<Crossing<Id>>()
+  spec var crossings = List<Crossing<Id>>()
+  proof advance_starts(crossings, old self, time)
 
   // allow(may-not-terminate): each swap puts a faster track ahead, so no pair swaps twice.
   while cross_next(edit @lineup, time) is some(crossing) {
-    invariant order.is_between(@lineup.tracks(), @now, time)
+    invariant before == @lineup.tracks()
+    invariant crossings == handed_over<Id>()
+    invariant if keeps_list { kept == crossings } else { kept.is_empty() }
+    invariant is_partway(crossings, old self, before, time)
 
-    visit(crossing)
+    proof advance_goes_on(crossings, crossing, old self, before, time)
+    spec crossings = crossings + [crossing]
+    _ = hand_over(crossing, visit)
+    if keeps_list { kept.push(crossing) }
+    spec before = @lineup.tracks()
   }
 
-  proof order.arrives_sorted(@lineup, @now, time)
+  proof advance_ends(crossings, old self, @lineup, time)
   @now = time
+  kept
 }
 
 // Returns when the order will next change if nothing is edited, which is always later than now.
@@ -316,10 +321,6 @@ fn MovingMap.ranks_between(self, low: Fraction, high: Fraction) -> (Size, Size) 
   (start, end)
 }
 
-fn MovingMap.check_not_past(self, time: Fraction) {
-  if time.is_less_than(@now) { fail TimeInPast { now: @now, requested: time } }
-}
-
 fn MovingMap.entry_of(self, track: Track<Id>) -> Entry<Id> {
   claim @shows(result, track)
 
@@ -332,7 +333,6 @@ fn cross_next<Id: Key + Ordered + Copy + Owned>(
   until: Fraction,
 ) -> Crossing<Id>? {
   spec before = (old lineup).tracks()
-  claim is_permutation(lineup.tracks(), before)
   claim if result is none {
     order.is_clear_until(lineup, until) and identical(lineup, old lineup)
   }
@@ -341,10 +341,6 @@ fn cross_next<Id: Key + Ordered + Copy + Owned>(
     is_next_swap(crossing, before)
       and not until.is_below(crossing.time)
       and lineup.tracks() == order.swapped(before, crossing.rank)
-  }
-
-  claim every start: Fraction {
-    if order.is_between(before, start, until) { order.is_between(lineup.tracks(), start, until) }
   }
 
   next = try lineup.soonest()
@@ -360,13 +356,17 @@ fn cross_next<Id: Key + Ordered + Copy + Owned>(
   }
 
   lineup.swap(next.rank)
-  prove every start: Fraction {
-    if order.is_between(before, start, until) { order.is_between(lineup.tracks(), start, until) }
-  } by {
-    order.swap_stays_between(before, crossing.rank, crossing.time, start, until)
-  }
-
   crossing
+}
+
+// A claim can't name the calls of a callback, but it can name this function's, and read
+// their results.
+fn hand_over<Id: Key + Ordered + Copy + Owned>(
+  crossing: Crossing<Id>,
+  visit: fn(Crossing<Id>),
+) -> ProofOnly<Crossing<Id>> {
+  visit(crossing)
+  proof_only(crossing)
 }
 
 // The claims above are written in terms of these definitions, which are never compiled.
@@ -390,6 +390,19 @@ spec fn MovingMap.differs_only_in(self, id: Id, before: MovingMap<Id>) -> Bool {
 
 internal spec fn MovingMap.is_advanced_from(self, before: MovingMap<Id>, time: Fraction) -> Bool {
   @now == time and identical(@tracks, before.tracks)
+}
+
+spec fn handed_over<Id: Key + Ordered + Copy + Owned>() -> [Crossing<Id>] {
+  hand_over<Id>.calls.filter_map(call => call.result)
+}
+
+// All that's promised of an advance's crossings.
+spec fn MovingMap.is_report_since(self, crossings: [Crossing<Id>], before: MovingMap<Id>) -> Bool {
+  opaque
+  @is_full_report(crossings, before.now)
+    and is_chronological(crossings)
+    and is_sequence(crossings, before.order(), @order())
+    and keeps_in_step(crossings, ids_of(before.order()), ids_of(@order()))
 }
 
 // Each crossing is real, and each pair that has changed order since the start is reported once.

@@ -103,6 +103,17 @@ test "time can't go back" {
   expect map.now == Fraction(2) and ids(map.entries()) == "b a"
 }
 
+test "a visit gets each crossing in turn, and none if the advance is refused" {
+  var map = map_of([("a", -2, 2), ("b", -1, 1), ("c", 0, 0), ("d", 6, -1)])
+  var visited = List<Crossing<Text>>()
+  expect map.advance_each(Fraction(-1), crossing => visited.push(crossing)) fails TimeInPast { .. }
+  expect visited.is_empty()
+
+  map.advance_each(Fraction(3), crossing => visited.push(crossing))
+  expect story(visited) == "a>b at 1, a>c at 1, b>c at 1, a>d at 8/3"
+  expect visited.map(crossing => crossing.rank) == [0, 1, 0, 2]
+}
+
 test "an empty map keeps time" {
   var map = MovingMap<Int>.new()
   expect map.advance_to(Fraction(5)).is_empty() and map.now == Fraction(5)
