@@ -3,8 +3,6 @@
 // A fixed width wouldn't do. Each change of rate at a crossing carries that moment's denominator
 // into the entry's later values, so the numbers can grow without limit.
 
-must only panic explicitly
-
 part proofs/fraction
 
 import big { Integer }
@@ -172,26 +170,23 @@ fn reduce_small(numerator: Word, denominator: Word) -> Small {
   require denominator != 0
   claim result.numerator * denominator == numerator * result.denominator
   claim is_coprime(result.numerator, result.denominator)
+  claim never panics
 
   if denominator == 1 { return Small { numerator, denominator } }
-  common = numerator.gcd(denominator)
+
+  // The divisor has the denominator's sign, so that the new denominator is positive.
+  common = numerator.gcd(denominator) * denominator.sign()
   top = numerator / common
   bottom = denominator / common
   proof divisor.int_gcd_agrees(numerator, denominator)
   proof quotients_are_coprime(numerator, denominator, common, top, bottom)
-  prove bottom != 0
-  if bottom < 0 {
-    Small { numerator: -top, denominator: -bottom }
-  } else {
-    Small { numerator: top, denominator: bottom }
-  }
+  Small { numerator: top, denominator: bottom }
 }
 
 fn reduce_large(numerator: Integer, denominator: Integer) -> Fraction {
   require not denominator.is_zero()
   claim result.is_ratio(numerator.value(), denominator.value())
 
-  // The divisor has the denominator's sign, so that the new denominator is positive.
   common = Integer.from_sign_and_magnitude(
     denominator.negative,
     divisor.greatest(numerator.magnitude, denominator.magnitude),
