@@ -6,7 +6,7 @@
 
 pub module
 
-part proofs/advance, proofs/crossings, proofs/sequence
+part proofs/advance, proofs/crossings, proofs/rate, proofs/sequence
 
 import ./fraction
 import ./lineup { Lineup }
@@ -101,17 +101,25 @@ pub fn MovingMap.set_rate(edit self, id: Id, rate: Fraction) -> List<Crossing<Id
   }
 
   claim if succeeds { @differs_only_in(id, old self) } else { identical(self, old self) }
+  claim if succeeds { @is_report_of_edit(result, id, old self) }
+  claim if succeeds {
+    keeps_in_step(result, ids_of((old self).order()), ids_of(@order()))
+  }
 
   previous = @tracks.get(id) else fail UnknownId {}
   value = previous.value_at(@now)
   track = Track.through(id, @now, value, rate)
   proof gap_compares_values(track, previous, @now, value, value)
+  spec (old_track, new_track) = (previous, track)
   from = order.remove(edit @lineup, previous, @now)
+  spec others = @lineup.tracks()
   to = order.insert(edit @lineup, track, @now)
   @tracks[id] = track
 
   var crossings = List<Crossing<Id>>()
   for rank in from..to {
+    invariant is_slide(crossings, id, others, from, rank, @now, value)
+
     crossings.push(Crossing {
       time: @now,
       value,
@@ -122,6 +130,8 @@ pub fn MovingMap.set_rate(edit self, id: Id, rate: Fraction) -> List<Crossing<Id
   }
 
   for rank in reverse to..from {
+    invariant is_slide(crossings, id, others, from, if from < to { to } else { rank }, @now, value)
+
     crossings.push(Crossing {
       time: @now,
       value,
@@ -131,6 +141,8 @@ pub fn MovingMap.set_rate(edit self, id: Id, rate: Fraction) -> List<Crossing<Id
     })
   }
 
+  proof slide_is_report(crossings, old self, self, others, old_track, new_track, from, to, value)
+  proof slide_keeps_in_step(crossings, others, old_track, new_track, from, to, @now, value)
   crossings
 }
 
@@ -418,6 +430,35 @@ internal spec fn MovingMap.is_full_report(
           == if a.is_before(b, start) and b.is_before(a, @now) { 1 } else { 0 }
       }
     }
+}
+
+// The crossings are between the edited entry and those that are level with it, here and now. Each
+// pair that the edit reordered is reported once, and no other.
+spec fn MovingMap.is_report_of_edit(
+  self,
+  crossings: [Crossing<Id>],
+  id: Id,
+  before: MovingMap<Id>,
+) -> Bool {
+  (every crossing in crossings {
+    crossing.time == @now
+      and (crossing.overtaker == id or crossing.overtaken == id)
+      and @tracks.get(crossing.overtaker) is some(a)
+      and @tracks.get(crossing.overtaken) is some(b)
+      and a.meets(b, @now)
+      and @tracks.get(id) is some(edited)
+      and edited.has_value(@now, crossing.value)
+  })
+    and every _, a in @tracks {
+      every _, b in @tracks {
+        times_passed(crossings, a.id, b.id)
+          == if before.is_behind(a.id, b.id) and @is_behind(b.id, a.id) { 1 } else { 0 }
+      }
+    }
+}
+
+spec fn MovingMap.is_behind(self, id: Id, other: Id) -> Bool {
+  @tracks.get(id) is some(a) and @tracks.get(other) is some(b) and a.is_before(b, @now)
 }
 
 // The overtaker is the faster of two entries that both have the crossing's value at its time, and

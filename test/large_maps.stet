@@ -36,7 +36,26 @@ fn meet_at_one_point(size: Int) {
   for rank, entry in map.entries() { check(entry.id == rank, "the order at the meeting") }
 }
 
+// Every entry is level, and a new rate takes one of them past all the rest, and then back.
+fn cross_a_level_group(size: Int) {
+  var map = MovingMap<Int>.new(), mirror = List.filled_by(size, id => id)
+  for id in 0..size { map.insert(id, Fraction(5), Fraction(id)) }
+
+  for rate in [size, -1] {
+    crossings = map.set_rate(0, Fraction(rate))
+    check(crossings.size == size - 1, "the number of crossings in the group")
+    for crossing in crossings {
+      rank = crossing.rank
+      check(mirror[rank] == crossing.overtaker and mirror[rank + 1] == crossing.overtaken, "a rank")
+      mirror.swap(rank, rank + 1)
+    }
+
+    check(mirror == map.entries().map(entry => entry.id), "the order in the group")
+  }
+}
+
 fn main() {
   pass_a_long_queue(200_000)
   meet_at_one_point(1000)
+  cross_a_level_group(100_000)
 }

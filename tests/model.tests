@@ -204,3 +204,29 @@ test "every small world agrees with the model" {
     }
   }
 }
+
+type CrowdId = Int where 0 <= it < 60
+type CrowdRate = Int where -10 <= it <= 10
+
+test "new rates in a large group of level entries agree with the model" (
+  changes: [(CrowdId, CrowdRate)],
+) {
+  var map = MovingMap<Int>.new(Fraction(1, 3)), model = Model { now: Fraction(1, 3), entries: [] }
+
+  // Fifty are level, and the other ten mustn't be passed.
+  for id in 0..60 {
+    value = Fraction(if id < 5 { -1 } else if id < 55 { 0 } else { 1 })
+    map.insert(id, value, Fraction(id % 13 - 6))
+    model.entries.push(Entry { id, value, rate: Fraction(id % 13 - 6) })
+  }
+
+  model.entries.sort_with(is_before)
+
+  // One entry goes to the front of the group and then to its back, whatever is generated.
+  for (id, rate) in [(13, 10), (13, -10)] + changes.map(((id, rate)) => (Int(id), Int(rate))) {
+    rank = model.entries.find_where(entry => entry.id == id) else panic("none is removed")
+    model.entries[rank].rate = Fraction(rate)
+    expect map.set_rate(id, Fraction(rate)) == model.settle()
+    expect map.entries() == model.entries
+  }
+}

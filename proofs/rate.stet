@@ -1,0 +1,190 @@
+// Why a change of rate reports each entry that it moves past.
+
+part of moving_keys
+
+import ../track { gaps_add_up }
+
+// The crossings of one entry that moves a rank at a time, among others that keep their order.
+spec fn is_slide<Id: Key + Ordered + Copy + Owned>(
+  crossings: [Crossing<Id>],
+  id: Id,
+  others: [Track<Id>],
+  from: Int,
+  to: Int,
+  time: Fraction,
+  value: Fraction,
+) -> Bool {
+  0 <= from <= others.size
+    and 0 <= to <= others.size
+    and crossings.size == max(to - from, from - to)
+    and every at, crossing in crossings {
+      crossing.time == time
+        and crossing.value == value
+        and if from < to {
+          crossing.rank == from + at
+            and crossing.overtaker == id
+            and crossing.overtaken == others[from + at].id
+        } else {
+          crossing.rank == from - 1 - at
+            and crossing.overtaken == id
+            and crossing.overtaker == others[from - 1 - at].id
+        }
+    }
+}
+
+spec fn placed<Id: Key + Ordered + Copy + Owned>(
+  others: [Track<Id>],
+  rank: Int,
+  track: Track<Id>,
+) -> [Track<Id>] {
+  require 0 <= rank <= others.size
+
+  others[..rank] + [track] + others[rank..]
+}
+
+proof fn slide_keeps_in_step<Id: Key + Ordered + Copy + Owned>(
+  crossings: [Crossing<Id>],
+  others: [Track<Id>],
+  previous: Track<Id>,
+  track: Track<Id>,
+  from: Int,
+  to: Int,
+  time: Fraction,
+  value: Fraction,
+) {
+  require is_slide(crossings, track.id, others, from, to, time, value), previous.id == track.id
+  decreases crossings.size
+  claim keeps_in_step(
+    crossings,
+    ids_of(placed(others, from, previous)),
+    ids_of(placed(others, to, track)),
+  )
+
+  if crossings.first() is some(first) {
+    next = if from < to { from + 1 } else { from - 1 }
+    slide_keeps_in_step(crossings[1..], others, previous, track, next, to, time, value)
+    prove ids_of(placed(others, next, previous))
+      == ids_of(placed(others, from, previous))
+        .with_item_at(first.rank, first.overtaken)
+        .with_item_at(first.rank + 1, first.overtaker)
+  }
+}
+
+// The entry passes, or is passed by, each of those between its two ranks once.
+proof fn slide_is_counted<Id: Key + Ordered + Copy + Owned>(
+  crossings: [Crossing<Id>],
+  id: Id,
+  others: [Track<Id>],
+  from: Int,
+  to: Int,
+  time: Fraction,
+  value: Fraction,
+  rank: Int,
+) {
+  require is_slide(crossings, id, others, from, to, time, value), 0 <= rank < others.size
+  require is_sorted(others, time), every other in others { other.id != id }
+  decreases crossings.size
+  claim times_passed(crossings, id, others[rank].id) == if from <= rank < to { 1 } else { 0 }
+  claim times_passed(crossings, others[rank].id, id) == if to <= rank < from { 1 } else { 0 }
+
+  if crossings.size > 0 {
+    next = if from < to { from + 1 } else { from - 1 }
+    slide_is_counted(crossings[1..], id, others, next, to, time, value, rank)
+    prove crossings == [crossings[0]] + crossings[1..]
+  }
+}
+
+// Where a track is placed in a sorted list says how it compares with each of the others.
+proof fn rank_settles_order<Id: Key + Ordered + Copy + Owned>(
+  others: [Track<Id>],
+  rank: Int,
+  track: Track<Id>,
+  time: Fraction,
+  at: Int,
+) {
+  require 0 <= rank <= others.size,
+    0 <= at < others.size,
+    is_sorted(placed(others, rank, track), time)
+  claim others[at].id != track.id
+  claim others[at].is_before(track, time) == (at < rank)
+    and track.is_before(others[at], time) == (rank <= at)
+
+  order_is_total(others[at], track, time)
+  prove placed(others, rank, track)[rank] == track
+  prove placed(others, rank, track)[if at < rank { at } else { at + 1 }] == others[at]
+}
+
+// A track that comes between two level ones is level with them.
+proof fn between_is_level<Id: Key + Ordered + Copy + Owned>(
+  a: Track<Id>,
+  b: Track<Id>,
+  c: Track<Id>,
+  time: Fraction,
+) {
+  require a.meets(c, time) or c.meets(a, time)
+  claim if a.is_before(b, time) and b.is_before(c, time) {
+    a.meets(b, time) and b.meets(a, time) and b.meets(c, time) and c.meets(b, time)
+  }
+
+  gaps_add_up(a, b, c, time)
+}
+
+proof fn slide_is_report<Id: Key + Ordered + Copy + Owned>(
+  crossings: [Crossing<Id>],
+  before: MovingMap<Id>,
+  map: MovingMap<Id>,
+  others: [Track<Id>],
+  previous: Track<Id>,
+  track: Track<Id>,
+  from: Int,
+  to: Int,
+  value: Fraction,
+) {
+  spec (id, now) = (track.id, map.now)
+
+  require is_slide(crossings, id, others, from, to, now, value), is_sorted(others, now)
+  require before.order() == placed(others, from, previous), map.order() == placed(others, to, track)
+  require map.differs_only_in(id, before),
+    before.tracks.get(id) == previous,
+    map.tracks.get(id) == track
+  require track.meets(previous, now), track.has_value(now, value)
+
+  claim map.is_report_of_edit(crossings, id, before)
+
+  prove every at, other in others {
+    other.id != id
+      and map.tracks.get(other.id) == other
+      and other.is_before(previous, now) == (at < from)
+      and previous.is_before(other, now) == (from <= at)
+      and other.is_before(track, now) == (at < to)
+      and track.is_before(other, now) == (to <= at)
+      and if min(from, to) <= at < max(from, to) {
+        other.meets(track, now) and track.meets(other, now)
+      }
+  } by {
+    rank_settles_order(others, from, previous, now, at)
+    rank_settles_order(others, to, track, now, at)
+    between_is_level(previous, other, track, now)
+    between_is_level(track, other, previous, now)
+    prove map.order()[if at < to { at } else { at + 1 }] == other
+  }
+
+  prove every at, other in others {
+    times_passed(crossings, id, other.id) == (if from <= at < to { 1 } else { 0 })
+      and times_passed(crossings, other.id, id) == (if to <= at < from { 1 } else { 0 })
+  } by {
+    slide_is_counted(crossings, id, others, from, to, now, value, at)
+  }
+
+  prove every _, a in map.tracks {
+    every _, b in map.tracks {
+      times_passed(crossings, a.id, b.id)
+        == if before.is_behind(a.id, b.id) and map.is_behind(b.id, a.id) { 1 } else { 0 }
+    }
+  } by {
+    order_is_total(a, b, now)
+    prove a == track or others.has(a)
+    prove b == track or others.has(b)
+    prove if (a == track) == (b == track) { times_passed(crossings, a.id, b.id) == 0 }
+  }
+}
