@@ -404,7 +404,7 @@ internal spec fn MovingMap.is_advanced_from(self, before: MovingMap<Id>, time: F
   @now == time and identical(@tracks, before.tracks)
 }
 
-spec fn handed_over<Id: Key + Ordered + Copy + Owned>() -> [Crossing<Id>] {
+internal spec fn handed_over<Id: Key + Ordered + Copy + Owned>() -> [Crossing<Id>] {
   hand_over<Id>.calls.filter_map(call => call.result)
 }
 

@@ -1,8 +1,8 @@
 // This file is only here for its proofs, and the package's users can't import it.
 
 import ./moving_keys {
-  Crossing, Fraction, MovingMap, empty_report_is_full, is_sequence, report_is_unique, reports_join,
-  sequences_join,
+  Crossing, Fraction, MovingMap, empty_report_is_full, handed_over, is_sequence, report_is_unique,
+  reports_join, sequences_join,
 }
 
 // One long advance returns the very list that many short ones add up to, and leaves the same order.
@@ -58,6 +58,19 @@ fn advance_in_steps<Id: Key + Ordered + Copy + Owned>(
   crossings
 }
 
+// The claim on `advance_each` is about the calls of its helper. This says that those are what
+// `visit` gets.
+fn collect_visits<Id: Key + Ordered + Copy + Owned>(
+  edit map: MovingMap<Id>,
+  time: Fraction,
+) -> List<Crossing<Id>> {
+  claim if succeeds { result == handed_over<Id>() }
+
+  var visited = List<Crossing<Id>>()
+  map.advance_each(time, crossing => visited.push(crossing))
+  visited
+}
+
 // A generic function is proved for the types that it's given, so these call each one with both
 // kinds of identifier that the README names.
 pub fn use_with_ints(edit map: MovingMap<Int>, id: Int, number: Fraction, stops: [Fraction]) {
@@ -78,7 +91,7 @@ fn use_all<Id: Key + Ordered + Copy + Owned>(
   map.insert(id, number, number)
   _ = map.set_rate(id, number)
   _ = leap_agrees_with_steps(map, stops)
-  map.advance_each(number, _ => {})
+  _ = collect_visits(edit map, number)
   _ = (map.next_change(), map.has(id), map.get(id), map.rank(id), map.at_rank(0), map.entries())
   _ = (map.between(number, number), map.count_between(number, number))
   _ = map.remove(id)
