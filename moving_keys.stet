@@ -66,6 +66,7 @@ pub fn MovingMap.insert(edit self, id: Id, value: Fraction, rate: Fraction) fail
   }
 
   claim if succeeds { @differs_only_in(id, old self) } else { identical(self, old self) }
+  claim terminates
 
   if @tracks.has(id) { fail DuplicateId {} }
   track = Track.through(id, @now, value, rate)
@@ -82,6 +83,7 @@ pub fn MovingMap.remove(edit self, id: Id) -> Entry<Id>? {
   }
 
   claim not @has(id) and @differs_only_in(id, old self)
+  claim terminates
 
   track = try @tracks.get(id)
   entry = @entry_of(track)
@@ -105,6 +107,8 @@ pub fn MovingMap.set_rate(edit self, id: Id, rate: Fraction) -> List<Crossing<Id
   claim if succeeds {
     keeps_in_step(result, ids_of((old self).order()), ids_of(@order()))
   }
+
+  claim terminates
 
   previous = @tracks.get(id) else fail UnknownId {}
   value = previous.value_at(@now)
@@ -152,6 +156,7 @@ pub fn MovingMap.advance_to(edit self, time: Fraction) -> List<Crossing<Id>> fai
   claim fails == time.is_below(old @now)
   claim if succeeds { @is_advanced_from(old self, time) } else { identical(self, old self) }
   claim if succeeds { @is_report_since(result, old self) }
+  claim terminates
 
   @advance(time, keeps_list: true, _ => {})
 }
@@ -166,6 +171,8 @@ pub fn MovingMap.advance_each(edit self, time: Fraction, visit: fn(Crossing<Id>)
   } else {
     handed_over<Id>().size == 0
   } except [visit]
+
+  claim terminates
 
   _ = @advance(time, keeps_list: false, visit)
 }
@@ -196,14 +203,15 @@ fn MovingMap.advance(
   spec var crossings = List<Crossing<Id>>()
   proof advance_starts(crossings, old self, time)
 
-  // allow(may-not-terminate): each swap puts a faster track ahead, so no pair swaps twice.
   while cross_next(edit @lineup, time) is some(crossing) {
     invariant before == @lineup.tracks()
     invariant crossings == handed_over<Id>()
     invariant if keeps_list { kept == crossings } else { kept.is_empty() }
     invariant is_partway(crossings, old self, before, time)
+    decreases closing_pairs(before)
 
     proof advance_goes_on(crossings, crossing, old self, before, time)
+    proof swap_settles_a_pair(before, crossing.rank)
     spec crossings = crossings + [crossing]
     _ = hand_over(crossing, visit)
     if keeps_list { kept.push(crossing) }

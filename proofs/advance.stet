@@ -68,3 +68,28 @@ proof fn advance_ends<Id: Key + Ordered + Copy + Owned>(
   counts_are_complete(crossings, tracks, start.now, end)
   sequence_keeps_in_step(crossings, start.order(), tracks)
 }
+
+// Counts the pairs, neighbors or not, in which the faster track is still behind.
+spec fn closing_pairs<Id: Key + Ordered + Copy + Owned>(tracks: [Track<Id>]) -> Int {
+  claim result >= 0
+
+  first = tracks.first() else return 0
+  tracks[1..].count(other => other.rate.is_below(first.rate)) + closing_pairs(tracks[1..])
+}
+
+// Each swap puts a faster track ahead, so an advance can't go on forever.
+proof fn swap_settles_a_pair<Id: Key + Ordered + Copy + Owned>(tracks: [Track<Id>], rank: Int) {
+  require is_closing(tracks, rank)
+  decreases rank
+  claim closing_pairs(order.swapped(tracks, rank)) == closing_pairs(tracks) - 1
+
+  after = order.swapped(tracks, rank)
+  if rank > 0 {
+    swap_settles_a_pair(tracks[1..], rank - 1)
+    prove after[1..] == order.swapped(tracks[1..], rank - 1)
+  } else {
+    prove after[1..] == [tracks[0]] + tracks[2..] and tracks[1..] == [tracks[1]] + tracks[2..]
+    unfold closing_pairs(tracks) 2
+    unfold closing_pairs(after) 2
+  }
+}
