@@ -7,6 +7,7 @@ import ./tree { Boundary, Slot, Soonest, Tree }
 
 pub type Lineup<Id: Key + Ordered + Copy + Owned> { tree: Tree<Track<Id>> }
   claim every rank in 0..@tree.size { is_predicted(@tree.slots(), rank) }
+  claim @tree.has_balance()
 
 pub fn Lineup.new() -> Lineup<Id> {
   claim result.tracks().size == 0
@@ -115,6 +116,7 @@ fn predict_behind<Id: Key + Ordered + Copy + Owned>(edit tree: Tree<Track<Id>>, 
 
   claim every other in 0..tree.size { is_predicted(tree.slots(), other) }
   claim identical(tree.slots().map(slot => slot.item), (old tree).slots().map(slot => slot.item))
+  claim if (old tree).has_balance() { tree.has_balance() }
 
   if rank > 0 {
     tree.set(rank - 1, slot_behind(tree, tree.get(rank - 1), rank))

@@ -30,7 +30,7 @@ pub type Tree<Item: Copy + Owned> {
 type Node<Item: Copy + Owned> { left: Tree<Item>, right: Tree<Item>, slot: Slot<Item> }
 
 pub fn Tree.new() -> Tree<Item> {
-  claim result.slots().size == 0
+  claim result.slots().size == 0 and result.has_balance()
 
   Tree { size: 0, soonest: none, root: none }
 }
@@ -49,6 +49,7 @@ pub fn Tree.get(self, rank: Int) -> read Item {
 pub fn Tree.set(edit self, rank: Int, take slot: Slot<Item>) {
   proved require 0 <= rank < @size
   claim identical(@slots(), (old self).slots().with_item_at(rank, old slot))
+  claim if (old self).has_balance() { @has_balance() }
   claim terminates
 
   var node = @take_root()
@@ -69,6 +70,7 @@ pub fn Tree.insert(edit self, rank: Int, take slot: Slot<Item>) {
   spec before = (old self).slots()
   proved require 0 <= rank <= @size
   claim identical(@slots(), before[..rank] + [old slot] + before[rank..])
+  claim if (old self).has_balance() { @has_balance() }
   claim terminates
 
   if @size == 0 {
@@ -92,6 +94,7 @@ pub fn Tree.remove(edit self, rank: Int) -> Slot<Item> {
   spec before = (old self).slots()
   proved require 0 <= rank < @size
   claim identical(@slots(), before.without(rank)) and identical(result, before[rank])
+  claim if (old self).has_balance() { @has_balance() }
   claim terminates
 
   var node = @take_root()
@@ -161,6 +164,7 @@ fn Tree.take_root(edit self) -> Box<Node<Item>> {
 // Makes a tree of a node, by working out the size and the soonest slot from its children's.
 fn Tree.of(take node: Box<Node<Item>>) -> Tree<Item> {
   claim identical(result.slots(), (old node).slots())
+  claim result.root is some(root) and identical(root, old node)
 
   middle = node.left.size
   var soonest = copy node.left.soonest
@@ -193,6 +197,7 @@ fn is_sooner(time: Fraction, soonest: Soonest?) -> Bool {
 // weight-balanced trees").
 fn Tree.balanced(take node: Box<Node<Item>>) -> Tree<Item> {
   claim identical(result.slots(), (old node).slots())
+  claim if (old node).is_one_off_balance() { result.has_balance() }
 
   if node.right.weight() > 3 * node.left.weight() {
     if node.right.root is some(heavy) and heavy.left.weight() >= 2 * heavy.right.weight() {
@@ -245,6 +250,29 @@ spec fn Node.slots(self) -> [Slot<Item>] { @left.slots() + [@slot] + @right.slot
 spec fn slots_under<Item: Copy + Owned>(root: Box<Node<Item>>?) -> [Slot<Item>] {
   node = root else return []
   slots_under(node.left.root) + [node.slot] + slots_under(node.right.root)
+}
+
+// At every node, neither side weighs more than three times the other.
+pub spec fn Tree.has_balance(self) -> Bool {
+  node = @root else return true
+  are_in_proportion(node.left.size, node.right.size)
+    and node.left.has_balance()
+    and node.right.has_balance()
+}
+
+spec fn are_in_proportion(left_size: Int, right_size: Int) -> Bool {
+  left_size + 1 <= 3 * (right_size + 1) and right_size + 1 <= 3 * (left_size + 1)
+}
+
+// Both sides are balanced, and were in proportion until one of them gained or lost a slot.
+spec fn Node.is_one_off_balance(self) -> Bool {
+  (left, right) = (@left.size, @right.size)
+  @left.has_balance()
+    and @right.has_balance()
+    and (are_in_proportion(left - 1, right)
+      or are_in_proportion(left + 1, right)
+      or are_in_proportion(left, right - 1)
+      or are_in_proportion(left, right + 1))
 }
 
 // No slot is due before the soonest one, and none of a lower rank is due with it. There's none only
