@@ -24,3 +24,8 @@ test "one leap takes long numbers down to a limb, wherever their leading bits ar
     expect leap(a, b) is some((c, d)) and max(c.bit_length(), d.bit_length()) <= 64
   }
 }
+
+test "steps that would make a number negative are refused" {
+  var xs: List<u64> = [5, 1], ys: List<u64> = [6, 1]
+  expect not apply(Steps { p: 1, q: 1, r: 0, s: 1 }, edit xs, edit ys)
+}

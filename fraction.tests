@@ -2,6 +2,7 @@ test "a fraction is written in lowest terms, with its sign on top" {
   expect "{Fraction(6, -4)}" == "-3/2"
   expect "{Fraction(-6, -3)}" == "2"
   expect "{Fraction(0, -5)}" == "0"
+  expect "{Fraction(-3, 2).mul(two_to_the(-64))}" == "-3/36893488147419103232"
   expect Fraction(2, 4) == Fraction(-1, -2)
 }
 

@@ -34,7 +34,8 @@ test "a range of ranks may reach past the entries" {
 
 test "an identifier can't be used twice, until its entry is removed" {
   var map = map_of([("a", 1, 2), ("b", 1, 2)])
-  expect map.insert("a", Fraction(9), Fraction(9)) fails DuplicateId {}
+  expect map.insert("a", Fraction(9), Fraction(9)) fails refusal
+    and "{refusal}" == "the map already has an entry with that identifier"
   expect map.remove("a") == Entry<Text> { id: "a", value: Fraction(1), rate: Fraction(2) }
   expect map.remove("a") is none and map.get("a") is none and not map.has("a")
 
@@ -141,7 +142,8 @@ test "a new rate that reorders level entries reports the crossings" {
 
 test "an unknown entry's rate can't be set" {
   var map = map_of([("a", 0, 1)])
-  expect map.set_rate("b", Fraction(1)) fails UnknownId {}
+  expect map.set_rate("b", Fraction(1)) fails refusal
+    and "{refusal}" == "the map has no entry with that identifier"
   expect ids(map.entries()) == "a"
 }
 
