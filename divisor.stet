@@ -15,7 +15,6 @@ pub fn greatest(first: Nat, second: Nat) -> Nat {
 
   // Most fractions have a short side, and then this one division is all the long work.
   if first.compare(second) < 0 {
-    proof order_is_ignored(first.value(), second.value())
     shrink(first, remainder(second, first) else return second)
   } else {
     shrink(second, remainder(first, second) else return first)
@@ -63,7 +62,6 @@ fn leap(a: Nat, b: Nat) -> (Nat, Nat)? {
 
   // A pass takes about 30 bits off both numbers, so this limit is only here to show that it ends.
   for _ in 0..a.bit_length() {
-    invariant xs.size == ys.size and xs.size >= 2
     invariant gcd(limbs_value(xs), limbs_value(ys)) == gcd(a.value(), b.value())
 
     top = xs.size - 1
@@ -98,6 +96,7 @@ fn leading_bits(limbs: [u64], shift: Int) -> u64 {
 fn guess_steps(take a: u64, take b: u64) -> Steps {
   var p: u32 = 1, q: u32 = 0, r: u32 = 0, s: u32 = 1
   while min(a, b) >= 1 << 32 {
+    // Adding a multiple of one row to the other keeps the determinant.
     invariant p * s - q * r == 1
     decreases a + b
 
@@ -127,19 +126,16 @@ fn apply(steps: Steps, edit xs: [u64], edit ys: [u64]) -> Bool {
 
   var x_carry = 0, y_carry = 0
   for at in 0..xs.size {
-    invariant xs.size == (old xs).size and ys.size == xs.size
-    invariant xs[at..] == (old xs)[at..] and ys[at..] == (old ys)[at..]
+    // The limbs so far, with their carries, are the answer for that much of each number.
     invariant is_difference(xs[..at], x_carry, steps.p, old xs, steps.q, old ys)
-    invariant is_difference(ys[..at], y_carry, steps.s, old ys, steps.r, old xs)
+      and is_difference(ys[..at], y_carry, steps.s, old ys, steps.r, old xs)
 
     x = i128(xs[at]) * steps.p - i128(ys[at]) * steps.q + x_carry
     y = i128(ys[at]) * steps.s - i128(xs[at]) * steps.r + y_carry
     proof difference_gains_a_limb(xs[..at], x_carry, steps.p, old xs, steps.q, old ys, x)
     proof difference_gains_a_limb(ys[..at], y_carry, steps.s, old ys, steps.r, old xs, y)
-    spec (low_xs, low_ys) = (xs[..at], ys[..at])
     (xs[at], x_carry) = (u64.wrap(x), Int(x >> 64))
     (ys[at], y_carry) = (u64.wrap(y), Int(y >> 64))
-    prove xs[..at + 1] == low_xs + [u64.wrap(x)] and ys[..at + 1] == low_ys + [u64.wrap(y)]
   }
 
   x_carry == 0 and y_carry == 0

@@ -46,7 +46,6 @@ fn advance_in_steps<Id: Key + Ordered + Copy + Owned>(
   for stop in stops {
     // The crossings so far are a full report of the time so far.
     invariant not map.now.is_below(old map.now) and map.is_full_report(crossings, old map.now)
-    invariant is_sequence(crossings, (old map).order(), map.order())
 
     spec midway = map
     latest = map.advance_to(stop)

@@ -309,10 +309,7 @@ proof fn soonest_of_join<Item: Copy + Owned>(
     prove every rank, slot in lefts + rights {
       if slot.due is some(time) and both is some(first) { is_no_sooner(time, rank, first) }
     } by {
-      if slot.due is some(time) {
-        order_is_transitive(b.time, a.time, time)
-        order_is_transitive(a.time, b.time, time)
-      }
+      if slot.due is some(time) { order_is_transitive(b.time, a.time, time) }
     }
   }
 }

@@ -63,7 +63,6 @@ proof fn advance_ends<Id: Key + Ordered + Copy + Owned>(
   claim is_sorted(tracks, end) and is_permutation(tracks, start.order())
   claim MovingMap { now: end, tracks: start.tracks, lineup }.is_report_since(crossings, start)
 
-  unfold is_partway(crossings, start, tracks, end)
   order.arrives_sorted(lineup, start.now, end)
   counts_are_complete(crossings, tracks, start.now, end)
   sequence_keeps_in_step(crossings, start.order(), tracks)
@@ -89,7 +88,5 @@ proof fn swap_settles_a_pair<Id: Key + Ordered + Copy + Owned>(tracks: [Track<Id
     prove after[1..] == order.swapped(tracks[1..], rank - 1)
   } else {
     prove after[1..] == [tracks[0]] + tracks[2..] and tracks[1..] == [tracks[1]] + tracks[2..]
-    unfold closing_pairs(tracks) 2
-    unfold closing_pairs(after) 2
   }
 }

@@ -128,10 +128,6 @@ internal proof fn reports_join<Id: Key + Ordered + Copy + Owned>(
     map.is_full_report(second, midway.now)
   claim map.is_full_report(first + second, start) and not map.now.is_below(start)
 
-  prove every crossing in first + second { is_real(crossing, map.tracks, start, map.now) } by {
-    order_is_transitive(crossing.time, midway.now, map.now)
-  }
-
   prove every _, a in map.tracks {
     every _, b in map.tracks {
       times_passed(first + second, a.id, b.id)

@@ -2,20 +2,12 @@
 
 part of divisor
 
-pub proof fn order_is_ignored(a: Int, b: Int) {
-  require a >= 0, b >= 0
-  claim gcd(a, b) == gcd(b, a)
-}
-
 pub proof fn gcd_scales(factor: Int, a: Int, b: Int) {
   require factor > 0, a >= 0, b >= 0
   decreases b
   claim gcd(factor * a, factor * b) == factor * gcd(a, b)
 
-  if b > 0 {
-    division_is_unique(factor * a, factor * b, a / b, factor * (a % b))
-    gcd_scales(factor, b, a % b)
-  }
+  if b > 0 { gcd_scales(factor, b, a % b) }
 }
 
 pub proof fn gcd_divides_both(a: Int, b: Int) {
@@ -23,25 +15,15 @@ pub proof fn gcd_divides_both(a: Int, b: Int) {
   decreases b
   claim a % gcd(a, b) == 0 and b % gcd(a, b) == 0
 
-  if b > 0 {
-    gcd_divides_both(b, a % b)
-    divides_combination(gcd(a, b), a / b, b, 1, a % b, a)
-  }
+  if b > 0 { gcd_divides_both(b, a % b) }
 }
 
 pub proof fn gcd_is_greatest(common: Int, a: Int, b: Int) {
   require common > 0, a >= 0, b >= 0, a > 0 or b > 0, a % common == 0, b % common == 0
   claim common <= gcd(a, b)
 
+  // The gcd is a multiple of any common divisor.
   gcd_scales(common, a / common, b / common)
-}
-
-proof fn divides_combination(common: Int, p: Int, a: Int, q: Int, b: Int, sum: Int) {
-  require common > 0, a >= 0, b >= 0, a % common == 0, b % common == 0
-  require sum == p * a + q * b, sum >= 0
-  claim sum % common == 0
-
-  division_is_unique(sum, common, p * (a / common) + q * (b / common), 0)
 }
 
 pub proof fn int_gcd_agrees(a: Int, b: Int) {
@@ -53,8 +35,6 @@ pub proof fn int_gcd_agrees(a: Int, b: Int) {
     gcd_divides_both(x, y)
     gcd_is_greatest(a.gcd(b), x, y)
     prove a % gcd(x, y) == 0 and b % gcd(x, y) == 0
-    prove gcd(x, y) <= max(x, y)
-    prove a.gcd(b) % gcd(x, y) == 0
   }
 }
 
@@ -65,8 +45,6 @@ proof fn combining_keeps_divisors(p: Int, q: Int, r: Int, s: Int, a: Int, b: Int
 
   if c > 0 or d > 0 {
     gcd_divides_both(a, b)
-    divides_combination(gcd(a, b), p, a, q, b, c)
-    divides_combination(gcd(a, b), r, a, s, b, d)
     gcd_is_greatest(gcd(a, b), c, d)
   }
 }
@@ -105,7 +83,6 @@ proof fn difference_gains_a_limb(
   claim is_difference(limbs + [u64.wrap(total)], total >> 64, p, a, q, b)
 
   big.prefix_value_step(a, at)
-  big.prefix_value_step(b, at)
   big.value_after_push(limbs, u64.wrap(total))
   big.limb_and_carry_value(at, u64.wrap(total), total >> 64, total)
 }

@@ -63,10 +63,6 @@ proof fn slide_keeps_in_step<Id: Key + Ordered + Copy + Owned>(
   if crossings.first() is some(first) {
     next = if from < to { from + 1 } else { from - 1 }
     slide_keeps_in_step(crossings[1..], others, previous, track, next, to, time, value)
-    prove ids_of(placed(others, next, previous))
-      == ids_of(placed(others, from, previous))
-        .with_item_at(first.rank, first.overtaken)
-        .with_item_at(first.rank + 1, first.overtaker)
   }
 }
 
@@ -90,7 +86,6 @@ proof fn slide_is_counted<Id: Key + Ordered + Copy + Owned>(
   if crossings.size > 0 {
     next = if from < to { from + 1 } else { from - 1 }
     slide_is_counted(crossings[1..], id, others, next, to, time, value, rank)
-    prove crossings == [crossings[0]] + crossings[1..]
   }
 }
 
@@ -110,8 +105,6 @@ proof fn rank_settles_order<Id: Key + Ordered + Copy + Owned>(
     and track.is_before(others[at], time) == (rank <= at)
 
   order_is_total(others[at], track, time)
-  prove placed(others, rank, track)[rank] == track
-  prove placed(others, rank, track)[if at < rank { at } else { at + 1 }] == others[at]
 }
 
 // A track that comes between two level ones is level with them.
@@ -166,7 +159,6 @@ proof fn slide_is_report<Id: Key + Ordered + Copy + Owned>(
     rank_settles_order(others, to, track, now, at)
     between_is_level(previous, other, track, now)
     between_is_level(track, other, previous, now)
-    prove map.order()[if at < to { at } else { at + 1 }] == other
   }
 
   prove every at, other in others {
@@ -185,6 +177,5 @@ proof fn slide_is_report<Id: Key + Ordered + Copy + Owned>(
     order_is_total(a, b, now)
     prove a == track or others.has(a)
     prove b == track or others.has(b)
-    prove if (a == track) == (b == track) { times_passed(crossings, a.id, b.id) == 0 }
   }
 }

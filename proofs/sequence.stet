@@ -15,7 +15,6 @@ internal proof fn sequences_join<Id: Key + Ordered + Copy + Owned>(
 
   if first.size > 0 {
     sequences_join(first[1..], second, order.swapped(before, first[0].rank), midway, after)
-    prove (first + second)[1..] == first[1..] + second
   }
 }
 
@@ -27,8 +26,6 @@ proof fn sequence_gains_a_swap<Id: Key + Ordered + Copy + Owned>(
 ) {
   require is_sequence(earlier, before, tracks), is_next_swap(crossing, tracks)
   claim is_sequence(earlier + [crossing], before, order.swapped(tracks, crossing.rank))
-
-  sequences_join(earlier, [crossing], before, tracks, order.swapped(tracks, crossing.rank))
 }
 
 proof fn sequence_keeps_in_step<Id: Key + Ordered + Copy + Owned>(
@@ -43,9 +40,6 @@ proof fn sequence_keeps_in_step<Id: Key + Ordered + Copy + Owned>(
   if crossings.first() is some(first) {
     next = order.swapped(before, first.rank)
     sequence_keeps_in_step(crossings[1..], next, after)
-    prove ids_of(next) == ids_of(before)
-      .with_item_at(first.rank, first.overtaken)
-      .with_item_at(first.rank + 1, first.overtaker)
   }
 }
 
@@ -61,8 +55,9 @@ proof fn next_swap_is_unique<Id: Key + Ordered + Copy + Owned>(
   passes_when_they_meet(tracks[a.rank], tracks[a.rank + 1], a.time, b.time)
   passes_when_they_meet(tracks[b.rank], tracks[b.rank + 1], b.time, a.time)
   fraction.equality_is_by_value(a.time, b.time)
-  prove a.time == b.time and a.rank == b.rank
   gap_compares_values(tracks[a.rank], tracks[a.rank], a.time, a.value, b.value)
+
+  // The values are `==` too, since both are in lowest terms.
   fraction.equality_is_by_value(a.value, b.value)
 }
 

@@ -149,7 +149,6 @@ pub proof fn gap_compares_values<Id: Key + Ordered + Copy + Owned>(
   claim (a.gap_to(b, time) < 0) == y.is_below(x)
 
   unfold a.has_value(time, x)
-  unfold b.has_value(time, y)
   (p, q) = (a.top_at(time), a.scale() * time.bottom())
   (r, s) = (b.top_at(time), b.scale() * time.bottom())
   algebra.substitute_in_comparison(x.top(), x.bottom(), y.top(), y.bottom(), p, q, r, s)
