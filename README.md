@@ -48,18 +48,30 @@ A `Crossing` has its `time`, the `value` where the two meet, the `overtaker`, th
 Each edit, query and crossing takes O(log n) operations on fractions, plus a few for each entry or crossing that it returns. Time in which nothing crosses costs nothing. bench/main.stet measured 1 to 4 µs a call with a thousand entries, and 3 to 15 µs with a million, in about 400 MB. Numbers that outgrow 64 bits are slower, and they can keep growing if you keep changing rates at the moments of crossings.
 
 ## What's proved
-These are proved for identifiers of Int and of Text, for calls that return.
+These are proved for identifiers of Int and of Text.
 - After any advance or edit, the order is that of a fresh sort, and has each entry once.
-- `advance_to` reports each pair that changed order exactly once, and no other, earliest first, with the exact time and value at which they met.
-- Many short advances report the same overtakings, at the same times, as one long one.
-- `set_rate` sets the rate and keeps the value. An edit changes no other entry, and an advance changes no entry's motion.
+- `advance_to` and `advance_each` report each pair that changed order exactly once, and no other, earliest first, with the exact time and value at which they met. Of the crossings that share a moment, the lowest pair that's due always goes next.
+- One long `advance_to` returns the very list that many short ones add up to, in the same sequence and with the same ranks, and leaves the same order.
+- `set_rate` sets the rate and keeps the value. It reports each pair that it reordered exactly once, and no other, with the current time and the value that the two share.
+- If you swap the items at `rank` and `rank + 1` of your own list for each crossing of an advance or of `set_rate`, those are the two entries that it names, and your list ends up in the map's order.
+- An edit changes no other entry, and an advance changes no entry's motion.
 - The order stays as it is until `next_change()`, and is different at that moment.
 - The rank and range queries give the entries that the current order and values call for.
-- A call fails exactly when the table says so, and then changes nothing.
-- Arithmetic and comparison of fractions are exact. When a number outgrows 64 bits, that relies on a check on every call that the common divisor leaves no remainder.
+- A call fails exactly when the table says so, and then changes nothing and hands over no crossing.
+- Every edit and advance comes to an end, and the tree that holds the entries stays balanced.
+- Arithmetic and comparison of fractions are exact. Every fraction is in lowest terms, and two are `==` exactly when they have the same value.
 
-These are only tested, most of them against a plain model that sorts afresh:
-- the order of crossings that share a moment, which is also the same for long and short advances
-- a crossing's `rank`, the crossings that `set_rate` returns, and those that `advance_each` hands over
-- that fractions are in lowest terms, which `==` relies on, and their text and floats
-- that the tree stays balanced, and that calls end without a panic
+Where the proofs stop:
+- They cover calls that return or fail, so they don't rule out a panic, or running out of memory.
+- They assume the claims of Stet's own libraries, such as those on `big`'s arithmetic.
+- What's proved of `advance_each` leaves out what your `visit` does, and supposes that it returns.
+- Other types of identifier run the same code, which needs a `<` that puts any two different identifiers in one consistent order.
+
+Indexes and sums that the compiler couldn't prove safe are checked at run time, as is the denominator in `Fraction(n, d)`. A check that fails panics.
+
+These are only tested:
+- that `to_float` gives the nearest float, even when no float holds the numerator or the denominator
+- the text of a fraction or a failure, and the two times in a `TimeInPast`
+- that calls don't panic, on generated steps against a plain model that sorts afresh, and on maps of up to 200,000 entries
+
+The times under Speed are only measured.
