@@ -1,3 +1,5 @@
+import tasks
+
 // Makes a map at time 0 from each entry's identifier, value and rate.
 fn map_of(entries: [(Str, Int, Int)]) -> MovingMap<Text> {
   var map = MovingMap<Text>.new()
@@ -113,6 +115,19 @@ test "a visit gets each crossing in turn, and none if the advance is refused" {
   map.advance_each(Fraction(3), crossing => visited.push(crossing))
   expect story(visited) == "a>b at 1, a>c at 1, b>c at 1, a>d at 8/3"
   expect visited.map(crossing => crossing.rank) == [0, 1, 0, 2]
+}
+
+// As a list, these crossings would take several times the limit.
+test "crossings that are handed to a visit take up no memory" {
+  size = 300
+  count = tasks.isolated(limits: tasks.Limits { memory: 1 << 20 }, () => {
+    var map = MovingMap<Int>.new(), visits = 0
+    for id in 0..size { map.insert(id, Fraction(-id), Fraction(id)) }
+    map.advance_each(Fraction(1), _ => visits += 1)
+    visits
+  })
+
+  expect count == size * (size - 1) / 2
 }
 
 test "an empty map keeps time" {
