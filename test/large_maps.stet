@@ -1,6 +1,7 @@
 // Runs the worst shapes of map at a size that generated tests never reach.
 
 import moving_keys { Fraction, MovingMap }
+import tasks
 
 data Wrong { what: Text }
 
@@ -54,8 +55,33 @@ fn cross_a_level_group(size: Int) {
   }
 }
 
+// Each entry in turn is queried in every way, given a new rate, and moved too little to cross.
+fn call_for_each_entry(size: Int) {
+  var map = MovingMap<Int>.new()
+  for id in 0..size { map.insert(id, Fraction(id), Fraction(0)) }
+
+  for id in 0..size {
+    entry = map.get(id) else fail Wrong { what: "a missing entry" }
+    check(map.rank(id) == id and map.at_rank(id) == entry, "an entry's rank")
+    check(map.in_ranks(id, id + 1) == [entry], "a range of ranks")
+
+    value = Fraction(id)
+    check(map.between(value, value) == [entry], "a range of values")
+    check(map.count_below(value) == id and map.count_at_most(value) == id + 1, "a count")
+    check(map.count_between(value, Fraction(size)) == size - id, "the count of a range")
+
+    check(map.set_rate(id, Fraction(1)).is_empty(), "the crossings of a new rate")
+    check(map.advance_to(Fraction(id + 1, size)).is_empty(), "the crossings of a short advance")
+    check(id == size - 1 or map.next_change() == map.now.add(Fraction(size - 1, size)), "a change")
+  }
+}
+
 fn main() {
-  pass_a_long_queue(200_000)
-  meet_at_one_point(1000)
-  cross_a_level_group(100_000)
+  // This takes a few seconds. It would take many minutes if any call walked the whole map.
+  tasks.isolated(limits: tasks.Limits { cpu: :total(2m) }, () => {
+    pass_a_long_queue(200_000)
+    meet_at_one_point(1000)
+    cross_a_level_group(100_000)
+    call_for_each_entry(200_000)
+  })
 }
