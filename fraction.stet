@@ -2,6 +2,8 @@
 //
 // A fixed width wouldn't do. Each change of rate at a crossing carries that moment's denominator
 // into the entry's later values, so the numbers can grow without limit.
+//
+// The claims on panics leave out deep recursion, since `big` multiplies and divides by halves.
 
 part proofs/fraction
 
@@ -35,6 +37,7 @@ Fraction is Shown {
 pub fn Fraction.new(numerator: Int, denominator: Int = 1) -> Fraction {
   require denominator != 0
   claim result.is_ratio(numerator, denominator)
+  claim never panics except ["deep recursion"]
 
   reduce(numerator, denominator)
 }
@@ -43,6 +46,7 @@ pub fn Fraction.new(numerator: Int, denominator: Int = 1) -> Fraction {
 pub fn Fraction.of_integers(numerator: Integer, denominator: Integer) -> Fraction? {
   claim (result is none) == (denominator.value() == 0)
   claim if result is some(fraction) { fraction.is_ratio(numerator.value(), denominator.value()) }
+  claim never panics except ["deep recursion"]
 
   if denominator.is_zero() { none } else { reduce_large(numerator, denominator) }
 }
@@ -68,11 +72,16 @@ pub fn Fraction.denominator(self) -> Integer {
 }
 
 // Returns the nearest float, or none if that would be infinite.
-pub fn Fraction.to_float(self) -> F64? { @numerator().divide_to_float(@denominator()) }
+pub fn Fraction.to_float(self) -> F64? {
+  claim never panics except ["deep recursion"]
+
+  @numerator().divide_to_float(@denominator())
+}
 
 // Returns -1, 0 or 1, as this fraction is less than, equal to or greater than the other.
 pub fn Fraction.compare(self, other: Fraction) -> Int {
   claim result == if @is_below(other) { -1 } else if other.is_below(self) { 1 } else { 0 }
+  claim never panics except ["deep recursion"]
 
   if @form is :small(a) and other.form is :small(b) {
     left = i128(a.numerator) * b.denominator
@@ -94,6 +103,7 @@ pub fn Fraction.add(self, other: Fraction) -> Fraction {
     @top() * other.bottom() + other.top() * @bottom(),
     @bottom() * other.bottom(),
   )
+  claim never panics except ["deep recursion"]
 
   if @form is :small(a) and other.form is :small(b) {
     return reduce(
@@ -113,6 +123,7 @@ pub fn Fraction.sub(self, other: Fraction) -> Fraction {
     @top() * other.bottom() - other.top() * @bottom(),
     @bottom() * other.bottom(),
   )
+  claim never panics except ["deep recursion"]
 
   if @form is :small(a) and other.form is :small(b) {
     return reduce(
@@ -129,6 +140,7 @@ pub fn Fraction.sub(self, other: Fraction) -> Fraction {
 
 pub fn Fraction.mul(self, other: Fraction) -> Fraction {
   claim result.is_ratio(@top() * other.top(), @bottom() * other.bottom())
+  claim never panics except ["deep recursion"]
 
   if @form is :small(a) and other.form is :small(b) {
     return reduce(i128(a.numerator) * b.numerator, i128(a.denominator) * b.denominator)
@@ -143,6 +155,8 @@ pub fn Fraction.div(self, divisor: Fraction) -> Fraction? {
   claim if result is some(quotient) {
     quotient.is_ratio(@top() * divisor.bottom(), @bottom() * divisor.top())
   }
+
+  claim never panics except ["deep recursion"]
 
   if @form is :small(a) and divisor.form is :small(b) {
     if b.numerator == 0 { return none }
