@@ -12,6 +12,7 @@ import ./fraction
 import ./lineup { Lineup }
 import ./order { Level, is_sorted }
 import ./track { Track, gap_compares_values }
+import ./tree
 
 pub type Fraction = fraction.Fraction
 
@@ -67,6 +68,7 @@ pub fn MovingMap.insert(edit self, id: Id, value: Fraction, rate: Fraction) fail
 
   claim if succeeds { @differs_only_in(id, old self) } else { identical(self, old self) }
   claim terminates
+  claim never panics except ["deep recursion", tree.too_many_slots]
 
   if @tracks.has(id) { fail DuplicateId {} }
   track = Track.through(id, @now, value, rate)
@@ -84,6 +86,7 @@ pub fn MovingMap.remove(edit self, id: Id) -> Entry<Id>? {
 
   claim not @has(id) and @differs_only_in(id, old self)
   claim terminates
+  claim never panics except ["deep recursion", tree.too_many_slots]
 
   track = try @tracks.get(id)
   entry = @entry_of(track)
@@ -109,6 +112,7 @@ pub fn MovingMap.set_rate(edit self, id: Id, rate: Fraction) -> List<Crossing<Id
   }
 
   claim terminates
+  claim never panics except ["deep recursion", tree.too_many_slots]
 
   previous = @tracks.get(id) else fail UnknownId {}
   value = previous.value_at(@now)
@@ -157,6 +161,7 @@ pub fn MovingMap.advance_to(edit self, time: Fraction) -> List<Crossing<Id>> fai
   claim if succeeds { @is_advanced_from(old self, time) } else { identical(self, old self) }
   claim if succeeds { @is_report_since(result, old self) }
   claim terminates
+  claim never panics except ["deep recursion"]
 
   @advance(time, keeps_list: true, _ => {})
 }

@@ -58,16 +58,35 @@ fn advance_in_steps<Id: Key + Ordered + Copy + Owned>(
 }
 
 // The claim on `advance_each` is about the calls of its helper. This says that those are what
-// `visit` gets.
+// `visit` gets, and that the advance has no panic of its own.
 fn collect_visits<Id: Key + Ordered + Copy + Owned>(
   edit map: MovingMap<Id>,
   time: Fraction,
 ) -> List<Crossing<Id>> {
   claim if succeeds { result == handed_over<Id>() }
+  claim never panics except ["deep recursion"]
 
   var visited = List<Crossing<Id>>()
   map.advance_each(time, crossing => visited.push(crossing))
   visited
+}
+
+// Whatever the map and the arguments, every query gives an answer.
+fn query_all<Id: Key + Ordered + Copy + Owned>(
+  map: MovingMap<Id>,
+  id: Id,
+  low: Fraction,
+  high: Fraction,
+  start: Int,
+  end: Int,
+) {
+  claim terminates
+  claim never panics except ["deep recursion"]
+
+  _ = (map.next_change(), map.size(), map.has(id), map.get(id), map.entries())
+  _ = (map.rank(id), map.at_rank(start), map.in_ranks(start, end))
+  _ = (map.between(low, high), map.count_between(low, high))
+  _ = (map.count_below(low), map.count_at_most(high))
 }
 
 // A generic function is proved for the types that it's given, so these call each one with both
@@ -91,7 +110,6 @@ fn use_all<Id: Key + Ordered + Copy + Owned>(
   _ = map.set_rate(id, number)
   _ = leap_agrees_with_steps(map, stops)
   _ = collect_visits(edit map, number)
-  _ = (map.next_change(), map.has(id), map.get(id), map.rank(id), map.at_rank(0), map.entries())
-  _ = (map.between(number, number), map.count_between(number, number))
+  query_all(map, id, number, number, 0, 0)
   _ = map.remove(id)
 }

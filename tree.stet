@@ -156,6 +156,7 @@ fn Tree.collect(self, start: Int, end: Int, edit items: List<Item>) {
 
 // Leaves the tree empty.
 fn Tree.take_root(edit self) -> Box<Node<Item>> {
+  proved require @size > 0
   claim identical(result.slots(), (old self).slots())
 
   replace(edit self, Tree.new()).root else panic("an empty tree has no root")
@@ -167,6 +168,7 @@ fn Tree.of(take node: Box<Node<Item>>) -> Tree<Item> {
   claim result.root is some(root) and identical(root, old node)
 
   middle = node.left.size
+  size = Size.of(middle + 1 + node.right.size) else too_many_slots()
   var soonest = copy node.left.soonest
   if node.slot.due is some(time) and is_sooner(time, soonest) {
     soonest = Soonest { time, rank: middle }
@@ -185,8 +187,11 @@ fn Tree.of(take node: Box<Node<Item>>) -> Tree<Item> {
     soonest,
   )
 
-  Tree { size: middle + 1 + node.right.size, soonest, root: node }
+  Tree { size, soonest, root: node }
 }
+
+// This has a name so that a claim can allow this one panic.
+pub fn too_many_slots() -> never { panic("no memory holds more slots than a Size can count") }
 
 fn is_sooner(time: Fraction, soonest: Soonest?) -> Bool {
   if soonest is some(other) { time.is_less_than(other.time) } else { true }
@@ -222,6 +227,7 @@ fn Tree.weight(self) -> Int { @size + 1 }
 
 // The node's right child takes its place.
 fn Tree.rotated_left(take node: Box<Node<Item>>) -> Tree<Item> {
+  proved require node.right.size > 0
   claim identical(result.slots(), (old node).slots())
 
   var top = node.right.take_root()
@@ -232,6 +238,7 @@ fn Tree.rotated_left(take node: Box<Node<Item>>) -> Tree<Item> {
 
 // The node's left child takes its place.
 fn Tree.rotated_right(take node: Box<Node<Item>>) -> Tree<Item> {
+  proved require node.left.size > 0
   claim identical(result.slots(), (old node).slots())
 
   var top = node.left.take_root()
