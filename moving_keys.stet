@@ -158,6 +158,7 @@ pub fn MovingMap.set_rate(edit self, id: Id, rate: Fraction) -> List<Crossing<Id
 // Where several are at one moment, the lowest pair of neighbors that's due always goes next.
 pub fn MovingMap.advance_to(edit self, time: Fraction) -> List<Crossing<Id>> fails TimeInPast {
   claim fails == time.is_below(old @now)
+  claim if fails refusal { refusal.now == @now and refusal.requested == time }
   claim if succeeds { @is_advanced_from(old self, time) } else { identical(self, old self) }
   claim if succeeds { @is_report_since(result, old self) }
   claim terminates
@@ -170,6 +171,7 @@ pub fn MovingMap.advance_to(edit self, time: Fraction) -> List<Crossing<Id>> fai
 // can cross n(n - 1)/2 times in one advance.
 pub fn MovingMap.advance_each(edit self, time: Fraction, visit: fn(Crossing<Id>)) fails TimeInPast {
   claim fails == time.is_below(old @now)
+  claim if fails refusal { refusal.now == @now and refusal.requested == time }
   claim if succeeds { @is_advanced_from(old self, time) } else { identical(self, old self) }
   claim if succeeds {
     @is_report_since(handed_over<Id>(), old self)
@@ -191,6 +193,7 @@ fn MovingMap.advance(
   visit: fn(Crossing<Id>),
 ) -> List<Crossing<Id>> fails TimeInPast {
   claim fails == time.is_below(old @now)
+  claim if fails refusal { refusal.now == @now and refusal.requested == time }
   claim if succeeds { @is_advanced_from(old self, time) } else { identical(self, old self) }
   claim if succeeds {
     if keeps_list { @is_report_since(result, old self) } else { result.is_empty() }
