@@ -105,6 +105,9 @@ pub fn MovingMap.set_rate(edit self, id: Id, rate: Fraction) -> List<Crossing<Id
     @tracks.get(id) is some(after) and after.meets(before, @now) and after.rate == rate
   }
 
+  // No caller sees the value jump.
+  claim @get(id)?.value == (old self).get(id)?.value
+
   claim if succeeds { @differs_only_in(id, old self) } else { identical(self, old self) }
   claim if succeeds { @is_report_of_edit(result, id, old self) }
   claim if succeeds {
@@ -151,6 +154,11 @@ pub fn MovingMap.set_rate(edit self, id: Id, rate: Fraction) -> List<Crossing<Id
 
   proof slide_is_report(crossings, old self, self, others, old_track, new_track, from, to, value)
   proof slide_keeps_in_step(crossings, others, old_track, new_track, from, to, @now, value)
+  proof if (old self).get(id) is some(before) and @get(id) is some(after) {
+    gap_compares_values(new_track, old_track, @now, after.value, before.value)
+    fraction.equality_is_by_value(after.value, before.value)
+  }
+
   crossings
 }
 
