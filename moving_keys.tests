@@ -17,6 +17,24 @@ test "entries are ordered by value, then rate, then identifier" {
   expect map.at_rank(each(-1, 5, Int.min_value(), Int.max_value())) is none
 }
 
+data Plate { region: Text, number: u32 }
+
+Plate is Ordered
+
+test "a record can be an identifier, and its fields settle ties" {
+  plates = [("", 7), ("Z", 2), ("Z", 10), ("a", 1), ("é", 0)].map(((region, number)) => Plate {
+    region,
+    number: u32(number),
+  })
+
+  var map = MovingMap<Plate>.new()
+  for at in [3, 0, 4, 2, 1] { map.insert(plates[at], Fraction(0), Fraction(1)) }
+  expect map.entries().map(entry => entry.id) == plates
+
+  expect map.set_rate(plates[1], Fraction(2)).map(crossing => crossing.overtaken) == plates[2..]
+  expect map.remove(plates[2])?.id == plates[2] and map.rank(plates[1]) == 3
+}
+
 test "a range of values includes both ends" {
   map = map_of([("a", 1, 0), ("b", 2, -1), ("c", 2, 1), ("d", 3, 0), ("e", 4, 0)])
   expect ids(map.between(Fraction(2), Fraction(3))) == "b c d"

@@ -89,13 +89,22 @@ fn query_all<Id: Key + Ordered + Copy + Owned>(
   _ = (map.count_below(low), map.count_at_most(high))
 }
 
-// A generic function is proved for the types that it's given, so these call each one with both
-// kinds of identifier that the README names.
+// A generic function is proved for the types that it's given, so these call each one with every
+// kind of identifier that the README names.
 pub fn use_with_ints(edit map: MovingMap<Int>, id: Int, number: Fraction, stops: [Fraction]) {
   use_all(edit map, id, number, stops)
 }
 
 pub fn use_with_texts(edit map: MovingMap<Text>, id: Text, number: Fraction, stops: [Fraction]) {
+  use_all(edit map, id, number, stops)
+}
+
+pub fn use_with_pairs(
+  edit map: MovingMap<(Text, Int)>,
+  id: (Text, Int),
+  number: Fraction,
+  stops: [Fraction],
+) {
   use_all(edit map, id, number, stops)
 }
 
