@@ -62,6 +62,7 @@ fn leap(a: Nat, b: Nat) -> (Nat, Nat)? {
 
   // A pass takes about 30 bits off both numbers, so this limit is only here to show that it ends.
   for _ in 0..a.bit_length() {
+    // Each pass keeps the greatest common divisor.
     invariant gcd(limbs_value(xs), limbs_value(ys)) == gcd(a.value(), b.value())
 
     top = xs.size - 1
