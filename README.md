@@ -33,7 +33,7 @@ Entries are ordered by value, then by rate, then by identifier, all ascending. A
 | `remove(id)` | Takes an entry out and returns it, if it's there. |
 | `set_rate(id, rate)` | Changes the rate and keeps the value. If that reorders entries with the same value, it returns those crossings. Fails with `UnknownId` if there's no such entry. |
 | `advance_to(time)` | Returns the crossings up to and including that time, earliest first. Fails with `TimeInPast` if the time is before `now`. |
-| `advance_each(time, visit)` | The same, but hands over one crossing at a time. Use it if there may be too many to keep: n entries can cross n(n − 1)/2 times. |
+| `advance_each(time, visit)` | The same, but hands over one crossing at a time. Use it if there may be too many to keep: n entries can cross n(n − 1)/2 times. `visit` can't fail or stop the advance. If you need to, call `advance_to` with each `next_change()` in turn. |
 | `next_change()` | Says when the order will next change, if it ever will. |
 | `size()`, `has(id)`, `get(id)`, `entries()` | Read the entries. An `Entry` has an `id`, its current `value` and its `rate`. |
 | `rank(id)`, `at_rank(rank)`, `in_ranks(start, end)` | Query by rank. `end` is left out. |
@@ -48,7 +48,7 @@ A `Crossing` has its `time`, the `value` where the two meet, the `overtaker`, th
 Each edit, query and crossing takes O(log n) operations on fractions, plus a few for each entry or crossing that it returns. Time in which nothing crosses costs nothing. bench/main.stet measured 1 to 4 µs a call with a thousand entries, and 3 to 15 µs with a million, in about 400 MB. Numbers that outgrow 64 bits are slower, and they can keep growing if you keep changing rates at the moments of crossings.
 
 ## What's proved
-These are proved for identifiers of Int and of Text.
+These are proved for identifiers of Int, of Text and of `(Text, Int)`.
 - After any advance or edit, the order is that of a fresh sort, and has each entry once.
 - `advance_to` and `advance_each` report each pair that changed order exactly once, and no other, earliest first, with the exact time and value at which they met. Of the crossings that share a moment, the lowest pair that's due always goes next.
 - One long `advance_to` returns the very list that many short ones add up to, in the same sequence and with the same ranks, and leaves the same order.
@@ -57,21 +57,22 @@ These are proved for identifiers of Int and of Text.
 - An edit changes no other entry, and an advance changes no entry's motion.
 - The order stays as it is until `next_change()`, and is different at that moment.
 - The rank and range queries give the entries that the current order and values call for.
-- A call fails exactly when the table says so, and then changes nothing and hands over no crossing.
-- Every edit and advance comes to an end, and the tree that holds the entries stays balanced.
+- A call fails exactly when the table says so, and then changes nothing and hands over no crossing. A `TimeInPast` has the map's time and the one that you asked for.
+- Every edit, advance and query comes to an end, and the tree that holds the entries stays balanced.
+- No edit, advance or query panics, and nor does making, comparing or computing with fractions, or `to_float`. The exceptions are below.
 - Arithmetic and comparison of fractions are exact. Every fraction is in lowest terms, and two are `==` exactly when they have the same value.
 
 Where the proofs stop:
-- They cover calls that return or fail, so they don't rule out a panic, or running out of memory.
+- `Fraction(n, 0)` panics, and so would a map of more than 2^56 entries.
+- They don't rule out running out of memory or stack. The tree and `big` both use recursion, so a program that says `must not panic` can't use this package. One that says `must only panic explicitly` can.
 - They assume the claims of Stet's own libraries, such as those on `big`'s arithmetic.
-- What's proved of `advance_each` leaves out what your `visit` does, and supposes that it returns.
-- Other types of identifier run the same code, which needs a `<` that puts any two different identifiers in one consistent order.
-
-Indexes and sums that the compiler couldn't prove safe are checked at run time, as is the denominator in `Fraction(n, d)`. A check that fails panics.
+- What's proved of `advance_each` leaves out what your `visit` does, and supposes that it returns. That it doesn't panic is proved with a `visit` that fills a list.
 
 These are only tested:
 - that `to_float` gives the nearest float, even when no float holds the numerator or the denominator
-- the text of a fraction or a failure, and the two times in a `TimeInPast`
-- that calls don't panic, on generated steps against a plain model that sorts afresh, and on maps of up to 200,000 entries
+- the text of a fraction or a failure
+- identifiers that are records, which run the same code as the others
+- that `advance_each` keeps no crossings in memory
+- that calls stay fast, and within the stack, on maps of up to 200,000 entries
 
-The times under Speed are only measured.
+The map is also tested on generated steps, against a plain model that sorts afresh. The times under Speed are only measured.
