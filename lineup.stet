@@ -129,7 +129,7 @@ pub spec fn Lineup.tracks(self) -> [Track<Id>] { @tree.slots().map(slot => slot.
 
 // Whether the track at this rank is faster than the one after it.
 pub spec fn is_closing<Id: Key + Ordered + Copy + Owned>(tracks: [Track<Id>], rank: Int) -> Bool {
-  0 <= rank < tracks.size - 1 and tracks[rank + 1].rate.is_below(tracks[rank].rate)
+  0 <= rank < tracks.size - 1 and tracks[rank + 1].line.rate.is_below(tracks[rank].line.rate)
 }
 
 spec fn predicts<Id: Key + Ordered + Copy + Owned>(
@@ -137,7 +137,7 @@ spec fn predicts<Id: Key + Ordered + Copy + Owned>(
   ahead: Track<Id>,
 ) -> Bool {
   opaque
-  is_faster = ahead.rate.is_below(slot.item.rate)
+  is_faster = ahead.line.rate.is_below(slot.item.line.rate)
   if slot.due is some(time) { is_faster and slot.item.meets(ahead, time) } else { not is_faster }
 }
 

@@ -1,7 +1,7 @@
 import ./fraction { Fraction }
 
 fn from_zero(id: Int, value: Int, rate: Int) -> Track<Int> {
-  Track { id, origin: Fraction(value), rate: Fraction(rate) }
+  Track.through(id, Fraction(0), Fraction(value), Fraction(rate))
 }
 
 test "a prediction follows each change of neighbor" {

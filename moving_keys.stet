@@ -63,7 +63,7 @@ pub fn MovingMap.new(start: Fraction = Fraction(0)) -> MovingMap<Id> {
 pub fn MovingMap.insert(edit self, id: Id, value: Fraction, rate: Fraction) fails DuplicateId {
   claim fails == (old self).has(id)
   claim if succeeds {
-    @tracks.get(id) is some(track) and track.has_value(@now, value) and track.rate == rate
+    @tracks.get(id) is some(track) and track.has_value(@now, value) and track.line.rate == rate
   }
 
   claim if succeeds { @differs_only_in(id, old self) } else { identical(self, old self) }
@@ -102,7 +102,7 @@ pub fn MovingMap.set_rate(edit self, id: Id, rate: Fraction) -> List<Crossing<Id
 
   // The old and the new track have the same value now.
   claim if (old @tracks).get(id) is some(before) {
-    @tracks.get(id) is some(after) and after.meets(before, @now) and after.rate == rate
+    @tracks.get(id) is some(after) and after.meets(before, @now) and after.line.rate == rate
   }
 
   // No caller sees the value jump.
@@ -360,7 +360,7 @@ fn MovingMap.ranks_between(self, low: Fraction, high: Fraction) -> (Size, Size) 
 fn MovingMap.entry_of(self, track: Track<Id>) -> Entry<Id> {
   claim @shows(result, track)
 
-  Entry { id: track.id, value: track.value_at(@now), rate: track.rate }
+  Entry { id: track.id, value: track.value_at(@now), rate: track.line.rate }
 }
 
 // Swaps the neighbors that cross first, unless that's later than `until`.
@@ -411,7 +411,7 @@ internal spec fn MovingMap.order(self) -> [Track<Id>] { @lineup.tracks() }
 
 // Whether this entry is that track, as of now.
 spec fn MovingMap.shows(self, entry: Entry<Id>, track: Track<Id>) -> Bool {
-  entry.id == track.id and entry.rate == track.rate and track.has_value(@now, entry.value)
+  entry.id == track.id and entry.rate == track.line.rate and track.has_value(@now, entry.value)
 }
 
 spec fn MovingMap.is_within(self, track: Track<Id>, low: Fraction, high: Fraction) -> Bool {
@@ -495,7 +495,7 @@ spec fn is_real<Id: Key + Ordered + Copy + Owned>(
 ) -> Bool {
   tracks.get(crossing.overtaker) is some(a)
     and tracks.get(crossing.overtaken) is some(b)
-    and b.rate.is_below(a.rate)
+    and b.line.rate.is_below(a.line.rate)
     and a.meets(b, crossing.time)
     and a.has_value(crossing.time, crossing.value)
     and start.is_below(crossing.time)

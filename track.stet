@@ -3,27 +3,21 @@
 part proofs/track
 
 import ./fraction { Fraction }
+import ./line { Line }
 
-// An entry's value at any time is `origin + rate * time`.
-pub data Track<Id: Key + Ordered + Copy + Owned> { id: Id, origin: Fraction, rate: Fraction }
+pub data Track<Id: Key + Ordered + Copy + Owned> { id: Id, line: Line }
 
 // Returns the track that has this value at this time.
 pub fn Track.through(id: Id, time: Fraction, value: Fraction, rate: Fraction) -> Track<Id> {
-  claim result.id == id and result.rate == rate and result.has_value(time, value)
+  claim result.id == id and result.line.rate == rate and result.has_value(time, value)
 
-  travel = rate.mul(time)
-  track = Track { id, origin: value.sub(travel), rate }
-  proof value_is_sum(track, time, travel, value)
-  track
+  Track { id, line: Line.through(time, value, rate) }
 }
 
 pub fn Track.value_at(self, time: Fraction) -> Fraction {
   claim @has_value(time, result)
 
-  travel = @rate.mul(time)
-  value = @origin.add(travel)
-  proof value_is_sum(self, time, travel, value)
-  value
+  @line.value_at(time)
 }
 
 // Whether this track comes first at that time: by value, then by rate, then by identifier.
@@ -35,7 +29,7 @@ pub fn Track.precedes(self, other: Track<Id>, time: Fraction) -> Bool {
   proof gap_compares_values(self, other, time, value, other_value)
   by_value = value.compare(other_value)
   if by_value != 0 { return by_value < 0 }
-  by_rate = @rate.compare(other.rate)
+  by_rate = @line.rate.compare(other.line.rate)
   if by_rate != 0 { by_rate < 0 } else { @id < other.id }
 }
 
@@ -45,52 +39,33 @@ pub fn Track.compare_value(self, level: Fraction, time: Fraction) -> Int {
     and (result > 0) == (@height_over(level, time) > 0)
 
   value = @value_at(time)
-  proof height_compares_values(self, time, value, level)
+  proof line.height_compares_values(@line, time, value, level)
   value.compare(level)
 }
 
 // Returns the moment from which this track no longer precedes the one ahead. Returns none if it
 // isn't the faster of the two.
 pub fn Track.overtakes_at(self, ahead: Track<Id>) -> Fraction? {
-  claim (result is not none) == ahead.rate.is_below(@rate)
+  claim (result is not none) == ahead.line.rate.is_below(@line.rate)
   claim if result is some(time) { @meets(ahead, time) }
 
-  if not ahead.rate.is_less_than(@rate) { return none }
-  gap = ahead.origin.sub(@origin)
-  closing_rate = @rate.sub(ahead.rate)
-  time = gap.div(closing_rate)
-  proof if time is some(moment) { meeting_is_quotient(self, ahead, gap, closing_rate, moment) }
-  time
+  @line.catches_at(ahead.line)
 }
 
 // The claims are written in terms of these definitions.
 
-// The value `origin + rate * time` is `top_at(time) / (scale() * time.bottom())`.
-pub spec fn Track.top_at(self, time: Fraction) -> Int {
-  @origin.top() * @rate.bottom() * time.bottom() + @rate.top() * time.top() * @origin.bottom()
-}
-
-pub spec fn Track.scale(self) -> Int {
-  claim result > 0
-
-  @origin.bottom() * @rate.bottom()
-}
-
 pub spec fn Track.has_value(self, time: Fraction, value: Fraction) -> Bool {
-  opaque
-  value.is_ratio(@top_at(time), @scale() * time.bottom())
+  @line.has_value(time, value)
 }
 
 // This has the sign of the track's value minus the level.
 pub spec fn Track.height_over(self, level: Fraction, time: Fraction) -> Int {
-  opaque
-  @top_at(time) * level.bottom() - level.top() * (@scale() * time.bottom())
+  @line.height_over(level, time)
 }
 
 // This has the sign of the other track's value minus this one's.
 pub spec fn Track.gap_to(self, other: Track<Id>, time: Fraction) -> Int {
-  opaque
-  other.top_at(time) * @scale() - @top_at(time) * other.scale()
+  @line.gap_to(other.line, time)
 }
 
 pub spec fn Track.meets(self, other: Track<Id>, time: Fraction) -> Bool {
@@ -101,5 +76,6 @@ pub spec fn Track.meets(self, other: Track<Id>, time: Fraction) -> Bool {
 pub spec fn Track.is_before(self, other: Track<Id>, time: Fraction) -> Bool {
   opaque
   if not @meets(other, time) { return @gap_to(other, time) > 0 }
-  @rate.is_below(other.rate) or (not other.rate.is_below(@rate) and @id < other.id)
+  @line.rate.is_below(other.line.rate)
+    or (not other.line.rate.is_below(@line.rate) and @id < other.id)
 }

@@ -73,7 +73,7 @@ spec fn closing_pairs<Id: Key + Ordered + Copy + Owned>(tracks: [Track<Id>]) -> 
   claim result >= 0
 
   first = tracks.first() else return 0
-  tracks[1..].count(other => other.rate.is_below(first.rate)) + closing_pairs(tracks[1..])
+  tracks[1..].count(other => other.line.rate.is_below(first.line.rate)) + closing_pairs(tracks[1..])
 }
 
 // Each swap puts a faster track ahead, so an advance can't go on forever.

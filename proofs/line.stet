@@ -1,0 +1,125 @@
+// The algebra of lines: how their values compare, and how the gap between two of them changes.
+
+part of line
+
+import ./algebra
+
+proof fn value_is_sum(line: Line, time: Fraction, travel: Fraction, value: Fraction) {
+  spec origin = line.origin
+  spec rate = line.rate
+
+  require travel.is_ratio(rate.top() * time.top(), rate.bottom() * time.bottom())
+  require value.is_ratio(
+    origin.top() * travel.bottom() + travel.top() * origin.bottom(),
+    origin.bottom() * travel.bottom(),
+  )
+
+  claim line.has_value(time, value)
+
+  algebra.substitute_in_sum(
+    value.top(),
+    value.bottom(),
+    origin.top(),
+    origin.bottom(),
+    travel.top(),
+    travel.bottom(),
+    rate.top() * time.top(),
+    rate.bottom() * time.bottom(),
+  )
+}
+
+proof fn meeting_is_quotient(
+  a: Line,
+  b: Line,
+  gap: Fraction,
+  closing_rate: Fraction,
+  time: Fraction,
+) {
+  require gap.is_ratio(b.origin.excess_over(a.origin), b.origin.bottom() * a.origin.bottom())
+  require closing_rate.is_ratio(a.rate.excess_over(b.rate), a.rate.bottom() * b.rate.bottom())
+  require time.is_ratio(gap.top() * closing_rate.bottom(), gap.bottom() * closing_rate.top())
+  claim a.meets(b, time)
+
+  algebra.substitute_in_quotient(
+    time.top(),
+    time.bottom(),
+    gap.top(),
+    gap.bottom(),
+    closing_rate.top(),
+    closing_rate.bottom(),
+    b.origin.excess_over(a.origin),
+    b.origin.bottom() * a.origin.bottom(),
+    a.rate.excess_over(b.rate),
+    a.rate.bottom() * b.rate.bottom(),
+  )
+}
+
+pub proof fn gaps_add_up(a: Line, b: Line, c: Line, time: Fraction) {
+  claim if a.gap_to(b, time) >= 0 and b.gap_to(c, time) >= 0 {
+    a.gap_to(c, time) >= 0 and a.meets(c, time) == (a.meets(b, time) and b.meets(c, time))
+  }
+
+  prove a.gap_to(c, time) * b.scale()
+    == a.gap_to(b, time) * c.scale() + b.gap_to(c, time) * a.scale()
+}
+
+// Whether the gap grows or shrinks from one time to another depends only on which line is faster.
+pub proof fn gap_moves_steadily(a: Line, b: Line, start: Fraction, end: Fraction) {
+  claim a.gap_to(b, end) * start.bottom() - a.gap_to(b, start) * end.bottom()
+    == b.rate.excess_over(a.rate) * end.excess_over(start) * (a.origin.bottom() * b.origin.bottom())
+}
+
+// A faster line is behind until the moment that the two meet, and ahead afterward.
+pub proof fn passes_when_they_meet(a: Line, b: Line, moment: Fraction, time: Fraction) {
+  require b.rate.is_below(a.rate), a.meets(b, moment)
+  claim (a.gap_to(b, time) > 0) == time.is_below(moment)
+  claim (a.gap_to(b, time) < 0) == moment.is_below(time)
+
+  gap_moves_steadily(a, b, moment, time)
+  algebra.sign_of_product(b.rate.excess_over(a.rate), time.excess_over(moment))
+}
+
+// A line that isn't faster stays behind.
+pub proof fn stays_behind(a: Line, b: Line, start: Fraction, end: Fraction) {
+  require not b.rate.is_below(a.rate), not end.is_below(start)
+  claim if a.gap_to(b, start) >= 0 { a.gap_to(b, end) >= 0 }
+  claim if a.gap_to(b, start) > 0 { a.gap_to(b, end) > 0 }
+
+  gap_moves_steadily(a, b, start, end)
+  mul_nonnegative(b.rate.excess_over(a.rate), end.excess_over(start))
+}
+
+// The gap has the sign of the difference between the two values.
+pub proof fn gap_compares_values(a: Line, b: Line, time: Fraction, x: Fraction, y: Fraction) {
+  require a.has_value(time, x), b.has_value(time, y)
+  claim (a.gap_to(b, time) > 0) == x.is_below(y)
+  claim (a.gap_to(b, time) < 0) == y.is_below(x)
+
+  unfold a.has_value(time, x)
+  (p, q) = (a.top_at(time), a.scale() * time.bottom())
+  (r, s) = (b.top_at(time), b.scale() * time.bottom())
+  algebra.substitute_in_comparison(x.top(), x.bottom(), y.top(), y.bottom(), p, q, r, s)
+}
+
+// The height has the sign of the difference between the line's value and the level.
+pub proof fn height_compares_values(line: Line, time: Fraction, value: Fraction, level: Fraction) {
+  require line.has_value(time, value)
+  claim (line.height_over(level, time) < 0) == value.is_below(level)
+  claim (line.height_over(level, time) > 0) == level.is_below(value)
+
+  (p, q) = (line.top_at(time), line.scale() * time.bottom())
+  (r, s) = (level.top(), level.bottom())
+  algebra.substitute_in_comparison(value.top(), value.bottom(), r, s, p, q, r, s)
+}
+
+// A line that's at least as high as another is above any level that the other is above.
+pub proof fn heights_keep_order(a: Line, b: Line, level: Fraction, time: Fraction) {
+  require a.gap_to(b, time) >= 0
+  claim if a.height_over(level, time) >= 0 { b.height_over(level, time) >= 0 }
+  claim if a.height_over(level, time) > 0 { b.height_over(level, time) > 0 }
+
+  prove b.height_over(level, time) * a.scale() - a.height_over(level, time) * b.scale()
+    == a.gap_to(b, time) * level.bottom()
+
+  mul_nonnegative(a.gap_to(b, time), level.bottom())
+}
