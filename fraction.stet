@@ -265,6 +265,11 @@ pub spec fn Fraction.is_below(self, other: Fraction) -> Bool {
   @top() * other.bottom() < other.top() * @bottom()
 }
 
+// Whether this is at least `start` and less than `end`. With no end, the span goes on forever.
+pub spec fn Fraction.is_in_span(self, start: Fraction, end: Fraction?) -> Bool {
+  not @is_below(start) and if end is some(limit) { @is_below(limit) } else { true }
+}
+
 // Each value has just one form: its lowest terms, as Ints if they fit.
 spec fn is_canonical(form: Form) -> Bool {
   opaque

@@ -40,6 +40,18 @@ pub fn Line.catches_at(self, ahead: Line) -> Fraction? {
   time
 }
 
+// Returns the first moment, no earlier than `start`, at which the line has this value.
+pub fn Line.reaches(self, value: Fraction, start: Fraction) -> Fraction? {
+  claim if result is some(time) { @has_value(time, value) and not time.is_below(start) }
+  claim every time: Fraction {
+    if time.is_in_span(start, result) { not @has_value(time, value) }
+  }
+
+  if @value_at(start) == value { return start }
+  time = try value.sub(@origin).div(@rate)
+  if time.is_less_than(start) { none } else { time }
+}
+
 // The claims are written in terms of these definitions.
 
 // The value `origin + rate * time` is `top_at(time) / (scale() * time.bottom())`.

@@ -1,0 +1,108 @@
+// The steps of a plan, and when each one is taken.
+//
+// A trigger depends only on the time and on its own entry's value. So a whole plan can be worked
+// out when it's given, and nothing but an edit of that entry can change the outcome.
+
+import ./fraction { Fraction }
+import ./line { Line }
+
+// A step is taken at the first moment, from when it became live, at which its trigger holds.
+pub type Trigger =
+  | at_value(Fraction)    // The entry has exactly this value, from either direction.
+  | at_time(Fraction)     // The time is this or later.
+  | after_wait(Fraction)  // This long has passed since the step became live.
+
+// Taking a step sets the entry's rate, and keeps its value.
+pub data Step { trigger: Trigger, rate: Fraction }
+
+// The stretch from one step to the next.
+pub data Leg { start: Fraction, line: Line }
+
+// A plan that has been worked out. Step i is live during leg i, and taking it starts leg i + 1. If
+// a value is never reached, the legs end there.
+pub type Timetable { pub readonly steps: List<Step>, pub readonly legs: List<Leg> }
+  claim 1 <= @legs.size <= @steps.size + 1 and has_no_negative_wait(@steps)
+  claim every at in 1..@legs.size { takes(@steps[at - 1], @legs[at - 1], @legs[at]) }
+  claim @legs.size > @steps.size
+    or waits_until(@steps[@legs.size - 1].trigger, @legs[@legs.size - 1], none)
+
+pub fn Timetable.new(first: Leg, steps: [Step]) -> Timetable {
+  proved require has_no_negative_wait(steps)
+  claim result.steps == steps and result.legs[0] == first
+
+  var legs: List<Leg> = [first]
+  for step in steps {
+    leg = legs[legs.size - 1]
+    start = step.trigger.first_moment(leg) else break
+    legs.push(Leg { start, line: Line.through(start, leg.line.value_at(start), step.rate) })
+  }
+
+  Timetable { steps, legs }
+}
+
+// Counts the steps that are taken up to and including this time.
+pub fn Timetable.count_taken(self, time: Fraction) -> Size {
+  @legs[1..].partition_point(leg => not time.is_less_than(leg.start))
+}
+
+// Returns the steps that are left at this time. A wait that's running becomes the time when it
+// ends, so they mean the same as a plan that's given afresh.
+pub fn Timetable.steps_left(self, time: Fraction) -> List<Step> {
+  taken = @count_taken(time)
+  var left = copy @steps[taken..]
+  if left.first() is some(live) and live.trigger is :after_wait(_) {
+    left[0].trigger = :at_time(@legs[taken + 1].start)
+  }
+
+  left
+}
+
+pub fn Step.has_negative_wait(self) -> Bool {
+  claim result == (@trigger is :after_wait(wait) and wait.top() < 0)
+
+  @trigger is :after_wait(wait) and wait.is_less_than(Fraction(0))
+}
+
+// Returns when a step that's live during this leg is taken, if it ever is.
+fn Trigger.first_moment(self, leg: Leg) -> Fraction? {
+  match self {
+    :at_value(value) => leg.line.reaches(value, leg.start)
+    :at_time(time) => if time.is_less_than(leg.start) { leg.start } else { time }
+    :after_wait(wait) => leg.start.add(wait)
+  }
+}
+
+// The claims are written in terms of these definitions.
+
+pub spec fn has_no_negative_wait(steps: [Step]) -> Bool {
+  every step in steps {
+    if step.trigger is :after_wait(wait) { wait.top() >= 0 }
+  }
+}
+
+// Whether the trigger of a step that became live at the start of this leg holds at that time.
+pub spec fn Trigger.holds(self, leg: Leg, time: Fraction) -> Bool {
+  match self {
+    :at_value(value) => leg.line.has_value(time, value)
+    :at_time(due) => not time.is_below(due)
+    :after_wait(wait) => time.excess_over(leg.start) * wait.bottom()
+      >= wait.top() * (time.bottom() * leg.start.bottom())
+  }
+}
+
+// The trigger doesn't hold from the start of the leg until just before `end`.
+pub spec fn waits_until(trigger: Trigger, leg: Leg, end: Fraction?) -> Bool {
+  every time: Fraction {
+    if time.is_in_span(leg.start, end) { not trigger.holds(leg, time) }
+  }
+}
+
+// The next leg starts at the first moment at which the step's trigger holds, with the step's rate
+// and with no jump in value.
+pub spec fn takes(step: Step, leg: Leg, next: Leg) -> Bool {
+  not next.start.is_below(leg.start)
+    and waits_until(step.trigger, leg, next.start)
+    and step.trigger.holds(leg, next.start)
+    and next.line.rate == step.rate
+    and next.line.meets(leg.line, next.start)
+}
