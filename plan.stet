@@ -42,6 +42,8 @@ pub fn Timetable.new(first: Leg, steps: [Step]) -> Timetable {
 
 // Counts the steps that are taken up to and including this time.
 pub fn Timetable.count_taken(self, time: Fraction) -> Size {
+  claim result == @taken_by(time)
+
   @legs[1..].partition_point(leg => not time.is_less_than(leg.start))
 }
 
@@ -78,6 +80,16 @@ pub spec fn has_no_negative_wait(steps: [Step]) -> Bool {
   every step in steps {
     if step.trigger is :after_wait(wait) { wait.top() >= 0 }
   }
+}
+
+pub spec fn Timetable.taken_by(self, time: Fraction) -> Int {
+  opaque
+
+  claim 0 <= result < @legs.size
+  claim result == 0 or not time.is_below(@legs[result].start)
+  claim result + 1 == @legs.size or time.is_below(@legs[result + 1].start)
+
+  @legs[1..].find_where(leg => time.is_below(leg.start)) else (@legs.size - 1)
 }
 
 // Whether the trigger of a step that became live at the start of this leg holds at that time.

@@ -1,0 +1,57 @@
+// A value at every time to come, with or without a plan.
+//
+// A motion doesn't change as time passes. Which steps have been taken follows from the time.
+
+import ./fraction { Fraction }
+import ./line { Line }
+import ./plan { Leg, Step, Timetable, has_no_negative_wait }
+
+// A timetable is shared, since a track is copied at each of its crossings.
+pub type Motion = steady(Line) | planned(Frozen<Timetable>)
+
+// Returns the motion that has this value and rate at this time, and then follows these steps.
+pub fn Motion.through(time: Fraction, value: Fraction, rate: Fraction, steps: [Step]) -> Motion {
+  proved require has_no_negative_wait(steps)
+
+  line = Line.through(time, value, rate)
+  if steps.is_empty() { return :steady(line) }
+  :planned(Frozen.of(Timetable.new(Leg { start: time, line }, steps)))
+}
+
+// Returns the line that's followed from this time on, after any steps that are due then.
+pub fn Motion.line_at(self, time: Fraction) -> read Line {
+  from self
+  claim result == @line(time)
+
+  match self {
+    :steady(line) => line
+    :planned(plan) => plan.legs[plan.count_taken(time)].line
+  }
+}
+
+// Returns when the first step that's later than this time is taken, if one ever is.
+pub fn Motion.step_after(self, time: Fraction) -> Fraction? {
+  :planned(plan) = self else return none
+  plan.legs.get(plan.count_taken(time) + 1)?.start
+}
+
+pub fn Motion.steps_left(self, time: Fraction) -> List<Step> {
+  if self is :planned(plan) { plan.steps_left(time) } else { [] }
+}
+
+// The claims are written in terms of these definitions.
+
+pub spec fn Motion.line(self, time: Fraction) -> Line {
+  opaque
+  match self {
+    :steady(line) => line
+    :planned(plan) => plan.legs[plan.taken_by(time)].line
+  }
+}
+
+// Counts the steps that will be taken after this time.
+pub spec fn Motion.steps_to_come(self, time: Fraction) -> Int {
+  claim result >= 0
+
+  if self is :planned(plan) { plan.legs.size - 1 - plan.taken_by(time) } else { 0 }
+}
