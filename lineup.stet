@@ -2,17 +2,22 @@
 // a prediction, since two tracks have to be neighbors before they can change places.
 
 import ./fraction { Fraction, order_is_transitive }
-import ./track { Track, passes_when_they_meet }
+import ./track { Track }
 import ./tree { Boundary, Slot, Soonest, Tree }
 
-pub type Lineup<Id: Key + Ordered + Copy + Owned> { tree: Tree<Track<Id>> }
-  claim every rank in 0..@tree.size { is_predicted(@tree.slots(), rank) }
+pub type Lineup<Id: Key + Ordered + Copy + Owned> {
+  // Two tracks may cross several times, so a prediction is of their first crossing from this time
+  // on.
+  pub readonly now: Fraction,
+  tree: Tree<Track<Id>>,
+}
+  claim every rank in 0..@tree.size { is_predicted(@tree.slots(), rank, @now) }
   claim @tree.has_balance()
 
-pub fn Lineup.new() -> Lineup<Id> {
-  claim result.tracks().size == 0
+pub fn Lineup.new(now: Fraction) -> Lineup<Id> {
+  claim result.now == now and result.tracks().size == 0
 
-  Lineup { tree: Tree.new() }
+  Lineup { now, tree: Tree.new() }
 }
 
 pub fn Lineup.size(self) -> Size {
@@ -48,45 +53,55 @@ pub fn Lineup.count_before(self, boundary: any Boundary<Track<Id>>) -> Size {
 // Returns the first overtaking to come, with the rank of the track that overtakes.
 pub fn Lineup.soonest(self) -> Soonest? {
   claim if result is some(next) {
-    next.rank + 1 < @size()
-      and is_closing(@tracks(), next.rank)
-      and @tracks()[next.rank].meets(@tracks()[next.rank + 1], next.time)
+    is_first_crossing(@tracks(), next.rank, @now, next.time)
+  } else {
+    stays_in_order(@tracks(), @now, none)
   }
 
   @tree.soonest
 }
 
+// Moves the time forward, but not past the soonest crossing.
+pub fn Lineup.move_to(edit self, time: Fraction) {
+  proved require not time.is_below(@now)
+  proved require if @soonest() is some(next) { not next.time.is_below(time) }
+  claim @now == time and identical(@tracks(), (old self).tracks())
+  claim @soonest() == (old self).soonest()
+
+  @now = time
+}
+
 pub fn Lineup.insert(edit self, rank: Int, take track: Track<Id>) {
   spec before = (old self).tracks()
   proved require 0 <= rank <= @size()
-  claim identical(@tracks(), before[..rank] + [old track] + before[rank..])
+  proved require rank == 0 or @tracks()[rank - 1].gap_to(track, @now) >= 0
+  proved require rank == @size() or track.gap_to(@tracks()[rank], @now) >= 0
+  claim @now == old @now and identical(@tracks(), before[..rank] + [old track] + before[rank..])
 
-  @tree.insert(rank, slot_behind(@tree, track, rank))
-  predict_behind(edit @tree, rank)
+  @tree.insert(rank, slot_behind(@tree, track, rank, @now))
+  predict_behind(edit @tree, rank, @now)
 }
 
 pub fn Lineup.remove(edit self, rank: Int) {
   proved require 0 <= rank < @size()
-  claim identical(@tracks(), (old self).tracks().without(rank))
+  claim @now == old @now and identical(@tracks(), (old self).tracks().without(rank))
 
   _ = @tree.remove(rank)
-  predict_behind(edit @tree, rank)
+  predict_behind(edit @tree, rank, @now)
 }
 
-// Swaps the track at this rank with the one after it.
+// Swaps the track at this rank with the one after it, which is level with it.
 pub fn Lineup.swap(edit self, rank: Int) {
   spec before = (old self).tracks()
-  proved require 0 <= rank < @size() - 1
-  claim identical(
-    @tracks(),
-    before.with_item_at(rank, before[rank + 1]).with_item_at(rank + 1, before[rank]),
-  )
+  proved require 0 <= rank < @size() - 1, @tracks()[rank].meets(@tracks()[rank + 1], @now)
+  claim @now == old @now
+  claim identical(@tracks(), swapped(before, rank))
 
   first = copy @tree.get(rank)
   second = copy @tree.get(rank + 1)
-  @tree.set(rank + 1, slot_behind(@tree, first, rank + 2))
-  @tree.set(rank, slot_behind(@tree, second, rank + 1))
-  predict_behind(edit @tree, rank)
+  @tree.set(rank + 1, slot_behind(@tree, first, rank + 2, @now))
+  @tree.set(rank, slot_behind(@tree, second, rank + 1, @now))
+  predict_behind(edit @tree, rank, @now)
 }
 
 // Makes a slot for a track that will be just behind the one that has this rank, if there is one.
@@ -94,32 +109,41 @@ fn slot_behind<Id: Key + Ordered + Copy + Owned>(
   tree: Tree<Track<Id>>,
   take track: Track<Id>,
   rank: Int,
+  now: Fraction,
 ) -> Slot<Track<Id>> {
-  proved require 0 <= rank
+  proved require 0 <= rank, rank >= tree.size or track.gap_to(tree.slots()[rank].item, now) >= 0
   claim identical(result.item, old track)
   claim if rank < tree.size {
-    predicts(result, tree.slots()[rank].item)
+    result.item.trails_just_until(tree.slots()[rank].item, now, result.due)
   } else {
     result.due is none
   }
 
-  due = if rank < tree.size { track.overtakes_at(tree.get(rank)) } else { none }
+  due = if rank < tree.size { track.overtakes_at(tree.get(rank), now) } else { none }
   Slot { item: track, due }
 }
 
 // Renews the prediction of the track that's just behind this rank, since it has a new neighbor.
-fn predict_behind<Id: Key + Ordered + Copy + Owned>(edit tree: Tree<Track<Id>>, rank: Int) {
+fn predict_behind<Id: Key + Ordered + Copy + Owned>(
+  edit tree: Tree<Track<Id>>,
+  rank: Int,
+  now: Fraction,
+) {
   proved require 0 <= rank <= tree.size
-  proved require every other in 0..tree.size {
-    other == rank - 1 or is_predicted(tree.slots(), other)
+  proved require if 0 < rank < tree.size {
+    tree.slots()[rank - 1].item.gap_to(tree.slots()[rank].item, now) >= 0
   }
 
-  claim every other in 0..tree.size { is_predicted(tree.slots(), other) }
+  proved require every other in 0..tree.size {
+    other == rank - 1 or is_predicted(tree.slots(), other, now)
+  }
+
+  claim every other in 0..tree.size { is_predicted(tree.slots(), other, now) }
   claim identical(tree.slots().map(slot => slot.item), (old tree).slots().map(slot => slot.item))
   claim if (old tree).has_balance() { tree.has_balance() }
 
   if rank > 0 {
-    tree.set(rank - 1, slot_behind(tree, tree.get(rank - 1), rank))
+    tree.set(rank - 1, slot_behind(tree, tree.get(rank - 1), rank, now))
   }
 }
 
@@ -127,49 +151,50 @@ fn predict_behind<Id: Key + Ordered + Copy + Owned>(edit tree: Tree<Track<Id>>, 
 
 pub spec fn Lineup.tracks(self) -> [Track<Id>] { @tree.slots().map(slot => slot.item) }
 
-// Whether the track at this rank is faster than the one after it.
-pub spec fn is_closing<Id: Key + Ordered + Copy + Owned>(tracks: [Track<Id>], rank: Int) -> Bool {
-  0 <= rank < tracks.size - 1 and tracks[rank + 1].line.rate.is_below(tracks[rank].line.rate)
+// Each track trails the next from `start` until just before `end`, or forever if there's no end.
+pub spec fn stays_in_order<Id: Key + Ordered + Copy + Owned>(
+  tracks: [Track<Id>],
+  start: Fraction,
+  end: Fraction?,
+) -> Bool {
+  (if end is some(last) { not last.is_below(start) })
+    and every rank in 0..tracks.size - 1 { tracks[rank].trails(tracks[rank + 1], start, end) }
 }
 
-spec fn predicts<Id: Key + Ordered + Copy + Owned>(
-  slot: Slot<Track<Id>>,
-  ahead: Track<Id>,
+// The order holds from `start` until this moment. Then the track at this rank and the next are the
+// lowest pair that's out of order.
+pub spec fn is_first_crossing<Id: Key + Ordered + Copy + Owned>(
+  tracks: [Track<Id>],
+  rank: Int,
+  start: Fraction,
+  moment: Fraction,
 ) -> Bool {
-  opaque
-  is_faster = ahead.line.rate.is_below(slot.item.line.rate)
-  if slot.due is some(time) { is_faster and slot.item.meets(ahead, time) } else { not is_faster }
+  0 <= rank < tracks.size - 1
+    and stays_in_order(tracks, start, moment)
+    and tracks[rank].meets(tracks[rank + 1], moment)
+    and not tracks[rank].is_before(tracks[rank + 1], moment)
+    and every lower in 0..rank { tracks[lower].is_before(tracks[lower + 1], moment) }
+}
+
+pub spec fn swapped<Id: Key + Ordered + Copy + Owned>(
+  tracks: [Track<Id>],
+  rank: Int,
+) -> [Track<Id>] {
+  require 0 <= rank < tracks.size - 1
+
+  tracks.with_item_at(rank, tracks[rank + 1]).with_item_at(rank + 1, tracks[rank])
 }
 
 spec fn is_predicted<Id: Key + Ordered + Copy + Owned>(
   slots: [Slot<Track<Id>>],
   rank: Int,
+  now: Fraction,
 ) -> Bool {
   require 0 <= rank < slots.size
 
   if rank + 1 < slots.size {
-    predicts(slots[rank], slots[rank + 1].item)
+    slots[rank].item.trails_just_until(slots[rank + 1].item, now, slots[rank].due)
   } else {
     slots[rank].due is none
-  }
-}
-
-// A track doesn't reach the one after it before the soonest crossing, or along with it if its rank
-// is lower.
-pub proof fn Lineup.nothing_is_sooner(self, rank: Int, time: Fraction) {
-  spec tracks = @tracks()
-
-  require is_closing(tracks, rank)
-
-  claim @soonest() is some(next)
-    and (next.time.is_below(time) or tracks[rank].gap_to(tracks[rank + 1], time) >= 0)
-    and (not time.is_below(next.time) or tracks[rank].is_before(tracks[rank + 1], time))
-  claim if @soonest() is some(next) and rank < next.rank {
-    tracks[rank].gap_to(tracks[rank + 1], next.time) > 0
-  }
-
-  if @tree.slots()[rank].due is some(due) and @soonest() is some(next) {
-    passes_when_they_meet(tracks[rank], tracks[rank + 1], due, time)
-    passes_when_they_meet(tracks[rank], tracks[rank + 1], due, next.time)
   }
 }

@@ -1,11 +1,12 @@
 import ./fraction { Fraction }
+import ./motion { Motion }
 
 fn from_zero(id: Int, value: Int, rate: Int) -> Track<Int> {
-  Track.through(id, Fraction(0), Fraction(value), Fraction(rate))
+  Track { id, motion: Motion.through(Fraction(0), Fraction(value), Fraction(rate), []) }
 }
 
 test "a prediction follows each change of neighbor" {
-  var lineup = Lineup<Int>.new()
+  var lineup = Lineup<Int>.new(Fraction(0))
   lineup.insert(0, from_zero(1, 0, 3))
   expect lineup.soonest() is none
 
@@ -15,6 +16,7 @@ test "a prediction follows each change of neighbor" {
   lineup.insert(1, from_zero(3, 1, 1))
   expect lineup.soonest() == Soonest { time: Fraction(1, 2), rank: 0 }
 
+  lineup.move_to(Fraction(1, 2))
   lineup.swap(0)
   expect lineup.slice(0, 3).map(track => track.id) == [3, 1, 2]
   expect lineup.soonest() == Soonest { time: Fraction(10, 3), rank: 1 }

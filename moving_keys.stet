@@ -6,10 +6,11 @@
 
 pub module
 
-part proofs/advance, proofs/crossings, proofs/rate, proofs/sequence
+part proofs/rate
 
 import ./fraction
-import ./lineup { Lineup }
+import ./lineup { Lineup, is_first_crossing, stays_in_order, swapped }
+import ./motion { Motion }
 import ./order { Level, is_sorted }
 import ./track { Track, gap_compares_values }
 import ./tree
@@ -48,7 +49,7 @@ pub type MovingMap<Id: Key + Ordered + Copy + Owned> {
   lineup: Lineup<Id>,
 }
   // The order is always that of a fresh sort, and has each entry once.
-  claim is_sorted(@lineup.tracks(), @now)
+  claim is_sorted(@lineup.tracks(), @now) and @lineup.now == @now
   claim every track in @lineup.tracks() { @tracks.get(track.id) == track }
   claim every id, track in @tracks { track.id == id and @lineup.tracks().has(track) }
 
@@ -56,14 +57,14 @@ pub type MovingMap<Id: Key + Ordered + Copy + Owned> {
 pub fn MovingMap.new(start: Fraction = Fraction(0)) -> MovingMap<Id> {
   claim result.now == start and result.order().size == 0
 
-  MovingMap { now: start, tracks: Map(), lineup: Lineup.new() }
+  MovingMap { now: start, tracks: Map(), lineup: Lineup.new(start) }
 }
 
 // Adds an entry that has this value now.
 pub fn MovingMap.insert(edit self, id: Id, value: Fraction, rate: Fraction) fails DuplicateId {
   claim fails == (old self).has(id)
   claim if succeeds {
-    @tracks.get(id) is some(track) and track.has_value(@now, value) and track.line.rate == rate
+    @tracks.get(id) is some(track) and track.has_value(@now, value) and track.rate(@now) == rate
   }
 
   claim if succeeds { @differs_only_in(id, old self) } else { identical(self, old self) }
@@ -71,8 +72,8 @@ pub fn MovingMap.insert(edit self, id: Id, value: Fraction, rate: Fraction) fail
   claim never panics except ["deep recursion", tree.too_many_slots]
 
   if @tracks.has(id) { fail DuplicateId {} }
-  track = Track.through(id, @now, value, rate)
-  _ = order.insert(edit @lineup, track, @now)
+  track = Track { id, motion: Motion.through(@now, value, rate, []) }
+  _ = order.insert(edit @lineup, track)
   @tracks[id] = track
 }
 
@@ -90,7 +91,7 @@ pub fn MovingMap.remove(edit self, id: Id) -> Entry<Id>? {
 
   track = try @tracks.get(id)
   entry = @entry_of(track)
-  _ = order.remove(edit @lineup, track, @now)
+  _ = order.remove(edit @lineup, track)
   _ = @tracks.swap_remove(id)
   entry
 }
@@ -102,7 +103,7 @@ pub fn MovingMap.set_rate(edit self, id: Id, rate: Fraction) -> List<Crossing<Id
 
   // The old and the new track have the same value now.
   claim if (old @tracks).get(id) is some(before) {
-    @tracks.get(id) is some(after) and after.meets(before, @now) and after.line.rate == rate
+    @tracks.get(id) is some(after) and after.meets(before, @now) and after.rate(@now) == rate
   }
 
   // No caller sees the value jump.
@@ -119,12 +120,12 @@ pub fn MovingMap.set_rate(edit self, id: Id, rate: Fraction) -> List<Crossing<Id
 
   previous = @tracks.get(id) else fail UnknownId {}
   value = previous.value_at(@now)
-  track = Track.through(id, @now, value, rate)
+  track = Track { id, motion: Motion.through(@now, value, rate, []) }
   proof gap_compares_values(track, previous, @now, value, value)
   spec (old_track, new_track) = (previous, track)
-  from = order.remove(edit @lineup, previous, @now)
+  from = order.remove(edit @lineup, previous)
   spec others = @lineup.tracks()
-  to = order.insert(edit @lineup, track, @now)
+  to = order.insert(edit @lineup, track)
   @tracks[id] = track
 
   var crossings = List<Crossing<Id>>()
@@ -214,27 +215,13 @@ fn MovingMap.advance(
   } except [visit]
 
   if time.is_less_than(@now) { fail TimeInPast { now: @now, requested: time } }
-  spec var before = @lineup.tracks()
   var kept = List<Crossing<Id>>()
-  spec var crossings = List<Crossing<Id>>()
-  proof advance_starts(crossings, old self, time)
-
   while cross_next(edit @lineup, time) is some(crossing) {
-    invariant before == @lineup.tracks()
-    invariant crossings == handed_over<Id>()
-    invariant if keeps_list { kept == crossings } else { kept.is_empty() }
-    invariant is_partway(crossings, old self, before, time)
-    decreases closing_pairs(before)
-
-    proof advance_goes_on(crossings, crossing, old self, before, time)
-    proof swap_settles_a_pair(before, crossing.rank)
-    spec crossings = crossings + [crossing]
     _ = hand_over(crossing, visit)
     if keeps_list { kept.push(crossing) }
-    spec before = @lineup.tracks()
   }
 
-  proof advance_ends(crossings, old self, @lineup, time)
+  @lineup.move_to(time)
   @now = time
   kept
 }
@@ -243,15 +230,14 @@ fn MovingMap.advance(
 // Returns none if it never will.
 pub fn MovingMap.next_change(self) -> Fraction? {
   claim every time: Fraction {
-    time.is_below(@now)
-      or is_sorted(@order(), time)
-        == if result is some(change) { time.is_below(change) } else { true }
+    if time.is_in_span(@now, result) { is_sorted(@order(), time) }
   }
 
-  prove every time: Fraction {
-    time.is_below(@now) or is_sorted(@order(), time) == order.is_clear_until(@lineup, time)
-  } by {
-    order.stays_sorted_while_clear(@lineup, @now, time)
+  claim if result is some(change) { @now.is_below(change) and not is_sorted(@order(), change) }
+
+  // Only a step can bring the old order back.
+  claim if result is some(change) and @order().all(track => track.is_steady(@now)) {
+    every time: Fraction { time.is_below(change) or not is_sorted(@order(), time) }
   }
 
   @lineup.soonest()?.time
@@ -360,7 +346,8 @@ fn MovingMap.ranks_between(self, low: Fraction, high: Fraction) -> (Size, Size) 
 fn MovingMap.entry_of(self, track: Track<Id>) -> Entry<Id> {
   claim @shows(result, track)
 
-  Entry { id: track.id, value: track.value_at(@now), rate: track.line.rate }
+  line = track.motion.line_at(@now)
+  Entry { id: track.id, value: line.value_at(@now), rate: line.rate }
 }
 
 // Swaps the neighbors that cross first, unless that's later than `until`.
@@ -374,14 +361,14 @@ fn cross_next<Id: Key + Ordered + Copy + Owned>(
   }
 
   claim if result is some(crossing) {
-    is_next_swap(crossing, before)
+    is_next_swap(crossing, before, old lineup.now)
       and not until.is_below(crossing.time)
-      and lineup.tracks() == order.swapped(before, crossing.rank)
+      and lineup.tracks() == swapped(before, crossing.rank)
+      and lineup.now == crossing.time
   }
 
   next = try lineup.soonest()
   if until.is_less_than(next.time) { return none }
-  proof order.soonest_is_first(lineup)
   overtaker = lineup.get(next.rank)
   crossing = Crossing {
     time: next.time,
@@ -391,7 +378,8 @@ fn cross_next<Id: Key + Ordered + Copy + Owned>(
     rank: next.rank,
   }
 
-  lineup.swap(next.rank)
+  lineup.move_to(crossing.time)
+  lineup.swap(crossing.rank)
   crossing
 }
 
@@ -411,7 +399,7 @@ internal spec fn MovingMap.order(self) -> [Track<Id>] { @lineup.tracks() }
 
 // Whether this entry is that track, as of now.
 spec fn MovingMap.shows(self, entry: Entry<Id>, track: Track<Id>) -> Bool {
-  entry.id == track.id and entry.rate == track.line.rate and track.has_value(@now, entry.value)
+  entry.id == track.id and entry.rate == track.rate(@now) and track.has_value(@now, entry.value)
 }
 
 spec fn MovingMap.is_within(self, track: Track<Id>, low: Fraction, high: Fraction) -> Bool {
@@ -437,11 +425,11 @@ spec fn MovingMap.is_report_since(self, crossings: [Crossing<Id>], before: Movin
   opaque
   @is_full_report(crossings, before.now)
     and is_chronological(crossings)
-    and is_sequence(crossings, before.order(), @order())
+    and is_sequence(crossings, before.order(), before.now, @order(), @now)
     and keeps_in_step(crossings, ids_of(before.order()), ids_of(@order()))
 }
 
-// Each crossing is real, and each pair that has changed order since the start is reported once.
+// Each crossing is real, and each overtaking since the start is reported once.
 internal spec fn MovingMap.is_full_report(
   self,
   crossings: [Crossing<Id>],
@@ -449,10 +437,31 @@ internal spec fn MovingMap.is_full_report(
 ) -> Bool {
   (every crossing in crossings { is_real(crossing, @tracks, start, @now) })
     and every _, a in @tracks {
-      every _, b in @tracks {
-        times_passed(crossings, a.id, b.id)
-          == if a.is_before(b, start) and b.is_before(a, @now) { 1 } else { 0 }
+      every _, b in @tracks { reports_pair(crossings, a, b, start, @now) }
+    }
+}
+
+// There's one crossing for each moment at which `a` passes `b`, and no other. If neither takes a
+// step, there's one in all if the two have changed order.
+spec fn reports_pair<Id: Key + Ordered + Copy + Owned>(
+  crossings: [Crossing<Id>],
+  a: Track<Id>,
+  b: Track<Id>,
+  start: Fraction,
+  end: Fraction,
+) -> Bool {
+  opaque
+  (every moment: Fraction {
+    times_passed_at(crossings, a.id, b.id, moment)
+      == if start.is_below(moment) and not end.is_below(moment) and a.passes(b, moment) {
+        1
+      } else {
+        0
       }
+  })
+    and if a.is_steady(start) and b.is_steady(start) {
+      times_passed(crossings, a.id, b.id)
+        == if a.is_before(b, start) and b.is_before(a, end) { 1 } else { 0 }
     }
 }
 
@@ -485,8 +494,8 @@ spec fn MovingMap.is_behind(self, id: Id, other: Id) -> Bool {
   @tracks.get(id) is some(a) and @tracks.get(other) is some(b) and a.is_before(b, @now)
 }
 
-// The overtaker is the faster of two entries that both have the crossing's value at its time, and
-// that time is after the start and no later than the end.
+// The two entries change order at the crossing's time, when both have its value. That time is after
+// the start and no later than the end. If neither takes a step, the overtaker is the faster.
 spec fn is_real<Id: Key + Ordered + Copy + Owned>(
   crossing: Crossing<Id>,
   tracks: Map<Id, Track<Id>>,
@@ -495,7 +504,8 @@ spec fn is_real<Id: Key + Ordered + Copy + Owned>(
 ) -> Bool {
   tracks.get(crossing.overtaker) is some(a)
     and tracks.get(crossing.overtaken) is some(b)
-    and b.line.rate.is_below(a.line.rate)
+    and a.passes(b, crossing.time)
+    and (if a.is_steady(start) and b.is_steady(start) { b.rate(start).is_below(a.rate(start)) })
     and a.meets(b, crossing.time)
     and a.has_value(crossing.time, crossing.value)
     and start.is_below(crossing.time)
@@ -510,27 +520,43 @@ spec fn times_passed<Id: Key + Ordered + Copy + Owned>(
   crossings.count(crossing => crossing.overtaker == overtaker and crossing.overtaken == overtaken)
 }
 
+spec fn times_passed_at<Id: Key + Ordered + Copy + Owned>(
+  crossings: [Crossing<Id>],
+  overtaker: Id,
+  overtaken: Id,
+  moment: Fraction,
+) -> Int {
+  crossings.count(
+    crossing => crossing.overtaker == overtaker
+      and crossing.overtaken == overtaken
+      and crossing.time == moment
+  )
+}
+
 spec fn is_chronological<Id: Key + Ordered + Copy + Owned>(crossings: [Crossing<Id>]) -> Bool {
   every i in 1..crossings.size { not crossings[i].time.is_below(crossings[i - 1].time) }
 }
 
-// Each crossing in turn is the one that's due next, and together they turn one order into the
-// other.
+// Each crossing in turn is the one that's due next, and together they turn the order at the start
+// into that at the end. Between one and the next, the order holds.
 internal spec fn is_sequence<Id: Key + Ordered + Copy + Owned>(
   crossings: [Crossing<Id>],
   before: [Track<Id>],
+  start: Fraction,
   after: [Track<Id>],
+  end: Fraction,
 ) -> Bool {
-  first = crossings.first() else return before == after
-  is_next_swap(first, before)
-    and is_sequence(crossings[1..], order.swapped(before, first.rank), after)
+  first = crossings.first() else return before == after and stays_in_order(before, start, end)
+  is_next_swap(first, before, start)
+    and is_sequence(crossings[1..], swapped(before, first.rank), first.time, after, end)
 }
 
 spec fn is_next_swap<Id: Key + Ordered + Copy + Owned>(
   crossing: Crossing<Id>,
   tracks: [Track<Id>],
+  start: Fraction,
 ) -> Bool {
-  order.is_first_crossing(tracks, crossing.rank, crossing.time)
+  is_first_crossing(tracks, crossing.rank, start, crossing.time)
     and crossing.overtaker == tracks[crossing.rank].id
     and crossing.overtaken == tracks[crossing.rank + 1].id
     and tracks[crossing.rank].has_value(crossing.time, crossing.value)

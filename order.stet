@@ -70,23 +70,19 @@ pub fn count_before<Id: Key + Ordered + Copy + Owned>(
 }
 
 // Adds a track where it belongs, and returns its rank.
-pub fn insert<Id: Key + Ordered + Copy + Owned>(
-  edit lineup: Lineup<Id>,
-  track: Track<Id>,
-  time: Fraction,
-) -> Size {
+pub fn insert<Id: Key + Ordered + Copy + Owned>(edit lineup: Lineup<Id>, track: Track<Id>) -> Size {
   spec before = (old lineup).tracks()
-  proved require is_sorted(before, time), every other in before { other.id != track.id }
+  proved require is_sorted(before, lineup.now), every other in before { other.id != track.id }
   claim result <= before.size
     and identical(lineup.tracks(), before[..result] + [track] + before[result..])
-  claim is_sorted(lineup.tracks(), time)
+  claim lineup.now == old lineup.now and is_sorted(lineup.tracks(), lineup.now)
   claim every other: Track<Id> {
     lineup.tracks().has(other) == (before.has(other) or other == track)
   }
 
-  rank = rank_of(lineup, track, time)
-  prove every i in rank..before.size { track.is_before(before[i], time) } by {
-    order_is_total(track, before[i], time)
+  rank = rank_of(lineup, track, lineup.now)
+  prove every i in rank..before.size { track.is_before(before[i], lineup.now) } by {
+    order_is_total(track, before[i], lineup.now)
   }
 
   lineup.insert(rank, track)
@@ -94,21 +90,17 @@ pub fn insert<Id: Key + Ordered + Copy + Owned>(
 }
 
 // Removes a track, and returns the rank that it had.
-pub fn remove<Id: Key + Ordered + Copy + Owned>(
-  edit lineup: Lineup<Id>,
-  track: Track<Id>,
-  time: Fraction,
-) -> Size {
+pub fn remove<Id: Key + Ordered + Copy + Owned>(edit lineup: Lineup<Id>, track: Track<Id>) -> Size {
   spec before = (old lineup).tracks()
-  proved require is_sorted(before, time), before.has(track)
+  proved require is_sorted(before, lineup.now), before.has(track)
   claim result < before.size and before[result] == track
   claim identical(lineup.tracks(), before.without(result))
-  claim is_sorted(lineup.tracks(), time)
+  claim lineup.now == old lineup.now and is_sorted(lineup.tracks(), lineup.now)
   claim every other: Track<Id> {
     lineup.tracks().has(other) == (before.has(other) and other.id != track.id)
   }
 
-  rank = rank_of(lineup, track, time)
+  rank = rank_of(lineup, track, lineup.now)
   lineup.remove(rank)
   rank
 }
@@ -127,56 +119,10 @@ pub spec fn is_sorted<Id: Key + Ordered + Copy + Owned>(
   }
 }
 
-// Partway through an advance, each pair is in the order of its start or else of its end.
-pub spec fn is_between<Id: Key + Ordered + Copy + Owned>(
-  tracks: [Track<Id>],
-  start: Fraction,
-  end: Fraction,
-) -> Bool {
-  every j in 0..tracks.size {
-    every i in 0..j {
-      tracks[i].id != tracks[j].id
-        and (tracks[i].is_before(tracks[j], start) or tracks[i].is_before(tracks[j], end))
-    }
-  }
-}
-
 // No crossing is predicted up to and including this time.
 pub spec fn is_clear_until<Id: Key + Ordered + Copy + Owned>(
   lineup: Lineup<Id>,
   time: Fraction,
 ) -> Bool {
   if lineup.soonest() is some(next) { time.is_below(next.time) } else { true }
-}
-
-// The track at this rank reaches the next at this moment, and no others have crossed before then.
-// No lower pair is due at the same moment.
-pub spec fn is_first_crossing<Id: Key + Ordered + Copy + Owned>(
-  tracks: [Track<Id>],
-  rank: Int,
-  moment: Fraction,
-) -> Bool {
-  is_closing(tracks, rank)
-    and tracks[rank].meets(tracks[rank + 1], moment)
-    and every i in 0..tracks.size - 1 {
-      not is_closing(tracks, i)
-        or tracks[i].gap_to(tracks[i + 1], moment) >= if i < rank { 1 } else { 0 }
-    }
-}
-
-// The tracks are sorted by value, though ties may be in any order.
-pub spec fn has_rising_values<Id: Key + Ordered + Copy + Owned>(
-  tracks: [Track<Id>],
-  time: Fraction,
-) -> Bool {
-  every i in 0..tracks.size - 1 { tracks[i].gap_to(tracks[i + 1], time) >= 0 }
-}
-
-pub spec fn swapped<Id: Key + Ordered + Copy + Owned>(
-  tracks: [Track<Id>],
-  rank: Int,
-) -> [Track<Id>] {
-  require 0 <= rank < tracks.size - 1
-
-  tracks.with_item_at(rank, tracks[rank + 1]).with_item_at(rank + 1, tracks[rank])
 }

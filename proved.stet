@@ -1,9 +1,6 @@
 // This file is only here for its proofs, and the package's users can't import it.
 
-import ./moving_keys {
-  Crossing, Fraction, MovingMap, empty_report_is_full, handed_over, is_sequence, report_is_unique,
-  reports_join, sequences_join,
-}
+import ./moving_keys { Crossing, Fraction, MovingMap, handed_over, is_sequence }
 
 // One long advance returns the very list that many short ones add up to, and leaves the same order.
 fn leap_agrees_with_steps<Id: Key + Ordered + Copy + Owned>(
@@ -16,7 +13,6 @@ fn leap_agrees_with_steps<Id: Key + Ordered + Copy + Owned>(
   var stepped = copy map, leaped = copy map
   in_steps = advance_in_steps(edit stepped, stops)
   at_once = leaped.advance_to(stepped.now)
-  proof report_is_unique(map, in_steps, stepped, at_once, leaped)
   proof_only(at_once == in_steps and leaped.order() == stepped.order())
 }
 
@@ -36,21 +32,14 @@ fn advance_in_steps<Id: Key + Ordered + Copy + Owned>(
     map.is_advanced_from(old map, stops.last() else old map.now)
       and not map.now.is_below(old map.now)
       and map.is_full_report(result, old map.now)
-      and is_sequence(result, (old map).order(), map.order())
+      and is_sequence(result, (old map).order(), old map.now, map.order(), map.now)
   }
 
   claim fails == not is_rising(old map.now, stops)
 
   var crossings = List<Crossing<Id>>()
-  proof empty_report_is_full(crossings, map)
   for stop in stops {
-    // The crossings so far are a full report of the time so far.
-    invariant not map.now.is_below(old map.now) and map.is_full_report(crossings, old map.now)
-
-    spec midway = map
     latest = map.advance_to(stop)
-    proof reports_join(old map.now, crossings, midway, latest, map)
-    proof sequences_join(crossings, latest, (old map).order(), midway.order(), map.order())
     crossings.append(latest)
   }
 

@@ -3,33 +3,29 @@
 part proofs/track
 
 import ./fraction { Fraction }
-import ./line { Line }
+import ./line
+import ./motion { Motion }
 
-pub data Track<Id: Key + Ordered + Copy + Owned> { id: Id, line: Line }
-
-// Returns the track that has this value at this time.
-pub fn Track.through(id: Id, time: Fraction, value: Fraction, rate: Fraction) -> Track<Id> {
-  claim result.id == id and result.line.rate == rate and result.has_value(time, value)
-
-  Track { id, line: Line.through(time, value, rate) }
-}
+pub data Track<Id: Key + Ordered + Copy + Owned> { id: Id, motion: Motion }
 
 pub fn Track.value_at(self, time: Fraction) -> Fraction {
   claim @has_value(time, result)
 
-  @line.value_at(time)
+  @motion.line_at(time).value_at(time)
 }
 
 // Whether this track comes first at that time: by value, then by rate, then by identifier.
 pub fn Track.precedes(self, other: Track<Id>, time: Fraction) -> Bool {
   claim result == @is_before(other, time)
 
-  value = @value_at(time)
-  other_value = other.value_at(time)
+  own_line = @motion.line_at(time)
+  other_line = other.motion.line_at(time)
+  value = own_line.value_at(time)
+  other_value = other_line.value_at(time)
   proof gap_compares_values(self, other, time, value, other_value)
   by_value = value.compare(other_value)
   if by_value != 0 { return by_value < 0 }
-  by_rate = @line.rate.compare(other.line.rate)
+  by_rate = own_line.rate.compare(other_line.rate)
   if by_rate != 0 { by_rate < 0 } else { @id < other.id }
 }
 
@@ -39,33 +35,56 @@ pub fn Track.compare_value(self, level: Fraction, time: Fraction) -> Int {
     and (result > 0) == (@height_over(level, time) > 0)
 
   value = @value_at(time)
-  proof line.height_compares_values(@line, time, value, level)
+  proof line.height_compares_values(@motion.line(time), time, value, level)
   value.compare(level)
 }
 
-// Returns the moment from which this track no longer precedes the one ahead. Returns none if it
-// isn't the faster of the two.
-pub fn Track.overtakes_at(self, ahead: Track<Id>) -> Fraction? {
-  claim (result is not none) == ahead.line.rate.is_below(@line.rate)
-  claim if result is some(time) { @meets(ahead, time) }
+// Returns the first moment, no earlier than `start`, at which this track doesn't precede the one
+// ahead. Returns none if it always will.
+pub fn Track.overtakes_at(self, ahead: Track<Id>, start: Fraction) -> Fraction? {
+  proved require @gap_to(ahead, start) >= 0
+  claim @trails_just_until(ahead, start, result)
 
-  @line.catches_at(ahead.line)
+  // Both tracks are straight from `time` until the next step that either of them takes.
+  var time = copy start
+  loop {
+    own_line = @motion.line_at(time)
+    line_ahead = ahead.motion.line_at(time)
+    if own_line == line_ahead and not (@id < ahead.id) { return time }
+
+    meeting = own_line.catches_at(line_ahead)
+    turn = earlier(@motion.step_after(time), ahead.motion.step_after(time)) else return meeting
+
+    // If they meet just as one takes a step, its new rate decides.
+    if meeting is some(moment) and moment.is_less_than(turn) { return moment }
+    time = turn
+  }
+}
+
+fn earlier(take a: Fraction?, take b: Fraction?) -> Fraction? {
+  first = a else return b
+  if b is some(second) and second.is_less_than(first) { second } else { first }
 }
 
 // The claims are written in terms of these definitions.
 
+pub spec fn Track.rate(self, time: Fraction) -> Fraction { @motion.line(time).rate }
+
+// Whether the track takes no step after this time, as is always so without a plan.
+pub spec fn Track.is_steady(self, time: Fraction) -> Bool { @motion.steps_to_come(time) == 0 }
+
 pub spec fn Track.has_value(self, time: Fraction, value: Fraction) -> Bool {
-  @line.has_value(time, value)
+  @motion.line(time).has_value(time, value)
 }
 
 // This has the sign of the track's value minus the level.
 pub spec fn Track.height_over(self, level: Fraction, time: Fraction) -> Int {
-  @line.height_over(level, time)
+  @motion.line(time).height_over(level, time)
 }
 
 // This has the sign of the other track's value minus this one's.
 pub spec fn Track.gap_to(self, other: Track<Id>, time: Fraction) -> Int {
-  @line.gap_to(other.line, time)
+  @motion.line(time).gap_to(other.motion.line(time), time)
 }
 
 pub spec fn Track.meets(self, other: Track<Id>, time: Fraction) -> Bool {
@@ -76,6 +95,34 @@ pub spec fn Track.meets(self, other: Track<Id>, time: Fraction) -> Bool {
 pub spec fn Track.is_before(self, other: Track<Id>, time: Fraction) -> Bool {
   opaque
   if not @meets(other, time) { return @gap_to(other, time) > 0 }
-  @line.rate.is_below(other.line.rate)
-    or (not other.line.rate.is_below(@line.rate) and @id < other.id)
+  (rate, other_rate) = (@rate(time), other.rate(time))
+  rate.is_below(other_rate) or (not other_rate.is_below(rate) and @id < other.id)
+}
+
+// This track comes first from `start` until just before `end`, and isn't above the other at either
+// of the two. With no end, it comes first forever.
+pub spec fn Track.trails(self, other: Track<Id>, start: Fraction, end: Fraction?) -> Bool {
+  opaque
+  @gap_to(other, start) >= 0
+    and (every time: Fraction {
+      if time.is_in_span(start, end) { @is_before(other, time) }
+    })
+    and if end is some(last) { not last.is_below(start) and @gap_to(other, last) >= 0 }
+}
+
+// It trails the other until `end`, and at that moment no longer comes first.
+pub spec fn Track.trails_just_until(
+  self,
+  other: Track<Id>,
+  start: Fraction,
+  end: Fraction?,
+) -> Bool {
+  @trails(other, start, end) and if end is some(last) { not @is_before(other, last) }
+}
+
+// This track comes first for a while up to that moment, and then the other does.
+pub spec fn Track.passes(self, other: Track<Id>, moment: Fraction) -> Bool {
+  opaque
+  other.is_before(self, moment)
+    and any start: Fraction { start.is_below(moment) and @trails(other, start, moment) }
 }

@@ -1,17 +1,29 @@
-fn from_zero(id: Int, value: Int, rate: Int) -> Track<Int> {
-  Track.through(id, Fraction(0), Fraction(value), Fraction(rate))
+import ./plan { Step }
+
+// Each stop is a time, and the rate from then on.
+fn from_zero(id: Int, value: Int, rate: Int, stops: [(Int, Int)] = []) -> Track<Int> {
+  steps = stops.map(((time, new_rate)) => Step {
+    trigger: :at_time(Fraction(time)),
+    rate: Fraction(new_rate),
+  })
+
+  Track { id, motion: Motion.through(Fraction(0), Fraction(value), Fraction(rate), steps) }
 }
 
 test "a track moves steadily from the value that it was given" {
-  track = Track<Int>.through(1, Fraction(1, 3), Fraction(10), Fraction(-3))
+  track = Track<Int> {
+    id: 1,
+    motion: Motion.through(Fraction(1, 3), Fraction(10), Fraction(-3), []),
+  }
+
   expect track.value_at(Fraction(1, 3)) == Fraction(10)
   expect track.value_at(Fraction(1, 2)) == Fraction(19, 2)
 }
 
 test "only a faster track overtakes, at an exact moment" {
-  expect from_zero(1, 0, 5).overtakes_at(from_zero(2, 10, 2)) == Fraction(10, 3)
-  expect from_zero(1, 0, -2).overtakes_at(from_zero(2, 10, -5)) == Fraction(10, 3)
-  expect from_zero(1, 0, each(1, 2)).overtakes_at(from_zero(2, 10, 2)) is none
+  expect from_zero(1, 0, 5).overtakes_at(from_zero(2, 10, 2), Fraction(0)) == Fraction(10, 3)
+  expect from_zero(1, 0, -2).overtakes_at(from_zero(2, 10, -5), Fraction(0)) == Fraction(10, 3)
+  expect from_zero(1, 0, each(1, 2)).overtakes_at(from_zero(2, 10, 2), Fraction(0)) is none
 }
 
 test "ties are settled by rate, and then by identifier" {
@@ -27,4 +39,22 @@ test "two tracks have changed places by the moment that they meet" {
   slow = from_zero(2, 10, 2)
   expect fast.precedes(slow, Fraction(3_333_333, 1_000_000))
   expect slow.precedes(fast, Fraction(10, 3))
+}
+
+test "an overtaking is predicted across the steps of both tracks, from any start" {
+  hare = from_zero(1, 0, 4, [(1, 0), (5, 4), (8, 0), (12, 4)])
+  tortoise = from_zero(2, 5, 1, [(6, 2)])
+  expect hare.overtakes_at(tortoise, Fraction(0)) == Fraction(15, 2)
+  expect tortoise.overtakes_at(hare, Fraction(15, 2)) == Fraction(17, 2)
+  expect hare.overtakes_at(tortoise, Fraction(17, 2)) == Fraction(31, 2)
+}
+
+test "if a step is taken just as two tracks meet, the new rate and then the identifier decide" {
+  parked = from_zero(5, 10, 0)
+  start = Fraction(0)
+  expect from_zero(1, 0, 5, [(2, 1)]).overtakes_at(parked, start) == Fraction(2)
+  expect from_zero(9, 0, 5, [(2, -1)]).overtakes_at(parked, start) is none
+  expect from_zero(1, 0, 5, [(2, 0)]).overtakes_at(parked, start) is none
+  expect from_zero(9, 0, 5, [(2, 0)]).overtakes_at(parked, start) == Fraction(2)
+  expect from_zero(1, 0, 5, [(2, 0), (7, 1)]).overtakes_at(parked, start) == Fraction(7)
 }

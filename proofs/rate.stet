@@ -2,7 +2,7 @@
 
 part of moving_keys
 
-import ../track { gaps_add_up }
+import ../track { gaps_add_up, order_is_total }
 
 // The crossings of one entry that moves a rank at a time, among others that keep their order.
 spec fn is_slide<Id: Key + Ordered + Copy + Owned>(
