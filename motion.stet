@@ -29,11 +29,23 @@ pub fn Motion.line_at(self, time: Fraction) -> read Line {
   }
 }
 
-// Returns when the first step that's later than this time is taken, if one ever is.
-pub fn Motion.step_after(self, time: Fraction) -> Fraction? {
-  :planned(plan) = self else return none
-  plan.legs.get(plan.count_taken(time) + 1)?.start
+// Counts the steps that are taken up to and including this time.
+pub fn Motion.count_taken(self, time: Fraction) -> Size {
+  claim result == @taken_by(time)
+
+  if self is :planned(plan) { plan.count_taken(time) } else { 0 }
 }
+
+// Returns when the step at this position in the plan is taken, if it ever is.
+pub fn Motion.due(self, position: Size) -> Fraction? {
+  claim result == @time_of(position)
+
+  :planned(plan) = self else return none
+  plan.legs.get(position + 1)?.start
+}
+
+// Returns when the first step that's later than this time is taken, if one ever is.
+pub fn Motion.step_after(self, time: Fraction) -> Fraction? { @due(@count_taken(time)) }
 
 pub fn Motion.steps_left(self, time: Fraction) -> List<Step> {
   if self is :planned(plan) { plan.steps_left(time) } else { [] }
@@ -49,9 +61,23 @@ pub spec fn Motion.line(self, time: Fraction) -> Line {
   }
 }
 
-// Counts the steps that will be taken after this time.
-pub spec fn Motion.steps_to_come(self, time: Fraction) -> Int {
+// Counts the steps that are ever taken.
+pub spec fn Motion.step_count(self) -> Int {
   claim result >= 0
 
-  if self is :planned(plan) { plan.legs.size - 1 - plan.taken_by(time) } else { 0 }
+  if self is :planned(plan) { plan.legs.size - 1 } else { 0 }
+}
+
+pub spec fn Motion.taken_by(self, time: Fraction) -> Int {
+  claim 0 <= result <= @step_count()
+
+  if self is :planned(plan) { plan.taken_by(time) } else { 0 }
+}
+
+pub spec fn Motion.time_of(self, position: Int) -> Fraction? {
+  if self is :planned(plan) and 0 <= position < @step_count() {
+    plan.legs[position + 1].start
+  } else {
+    none
+  }
 }

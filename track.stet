@@ -8,10 +8,36 @@ import ./motion { Motion }
 
 pub data Track<Id: Key + Ordered + Copy + Owned> { id: Id, motion: Motion }
 
+// An entry taking one step of its plan, at a moment when it has this value.
+pub data TakenStep<Id> {
+  time: Fraction,
+  id: Id,
+  value: Fraction,
+  old_rate: Fraction,
+  new_rate: Fraction,
+}
+
 pub fn Track.value_at(self, time: Fraction) -> Fraction {
   claim @has_value(time, result)
 
   @motion.line_at(time).value_at(time)
+}
+
+// Returns the report of the step at this position in the plan.
+pub fn Track.report(self, position: Size) -> TakenStep<Id> {
+  proved require position < @motion.step_count()
+  claim @is_reported_by(result, position)
+
+  :planned(plan) = @motion else panic("a track that takes a step has a plan")
+  leg = plan.legs[position]
+  next = plan.legs[position + 1]
+  TakenStep {
+    time: next.start,
+    id: @id,
+    value: leg.line.value_at(next.start),
+    old_rate: leg.line.rate,
+    new_rate: next.line.rate,
+  }
 }
 
 // Whether this track comes first at that time: by value, then by rate, then by identifier.
@@ -71,7 +97,20 @@ fn earlier(take a: Fraction?, take b: Fraction?) -> Fraction? {
 pub spec fn Track.rate(self, time: Fraction) -> Fraction { @motion.line(time).rate }
 
 // Whether the track takes no step after this time, as is always so without a plan.
-pub spec fn Track.is_steady(self, time: Fraction) -> Bool { @motion.steps_to_come(time) == 0 }
+pub spec fn Track.is_steady(self, time: Fraction) -> Bool {
+  @motion.taken_by(time) == @motion.step_count()
+}
+
+// Whether this is the report of the step at that position in the plan.
+pub spec fn Track.is_reported_by(self, step: TakenStep<Id>, position: Int) -> Bool {
+  @motion is :planned(plan)
+    and 0 <= position < plan.legs.size - 1
+    and step.id == @id
+    and step.time == plan.legs[position + 1].start
+    and plan.legs[position].line.has_value(step.time, step.value)
+    and step.old_rate == plan.legs[position].line.rate
+    and step.new_rate == plan.steps[position].rate
+}
 
 pub spec fn Track.has_value(self, time: Fraction, value: Fraction) -> Bool {
   @motion.line(time).has_value(time, value)
