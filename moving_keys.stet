@@ -8,14 +8,19 @@ pub module
 
 part proofs/rate
 
+import ./agenda { Agenda }
 import ./fraction
 import ./lineup { Lineup, is_first_crossing, stays_in_order, swapped }
 import ./motion { Motion }
 import ./order { Level, is_sorted }
+import ./plan { has_no_negative_wait }
 import ./track { Track, gap_compares_values }
 import ./tree
 
 pub type Fraction = fraction.Fraction
+pub type Trigger = plan.Trigger
+pub type Step = plan.Step
+pub type TakenStep<Id> = track.TakenStep<Id>
 
 // An entry as it is at the map's current time. The rate is the change in value per unit of time.
 pub data Entry<Id> { id: Id, value: Fraction, rate: Fraction }
@@ -23,6 +28,8 @@ pub data Entry<Id> { id: Id, value: Fraction, rate: Fraction }
 // One entry passing its neighbor, at a moment when both have this value. The overtaker moves up
 // from `rank` to `rank + 1`, and the overtaken entry moves down to `rank`.
 pub data Crossing<Id> { time: Fraction, value: Fraction, overtaker: Id, overtaken: Id, rank: Size }
+
+pub type Event<Id> = step(TakenStep<Id>) | crossing(Crossing<Id>)
 
 pub data DuplicateId {}
 
@@ -36,17 +43,28 @@ UnknownId is Shown {
   fn text(self) -> Text { "the map has no entry with that identifier" }
 }
 
+// The position is that of the plan's first step with a negative wait, counting from 0.
+pub data NegativeWait { position: Size }
+
+NegativeWait is Shown {
+  fn text(self) -> Text {
+    "the step at position {@position} of the plan has a negative wait"
+  }
+}
+
 pub data TimeInPast { now: Fraction, requested: Fraction }
 
 TimeInPast is Shown {
   fn text(self) -> Text { "the map can't go back from time {@now} to {@requested}" }
 }
 
-// An entry is found in the lineup by searching for its track, so a swap needn't touch `tracks`.
+// An entry is found in the lineup by searching for its track, so a swap needn't touch `tracks`. A
+// track holds all that its plan will do, so a step touches nothing but the agenda.
 pub type MovingMap<Id: Key + Ordered + Copy + Owned> {
   pub readonly now: Fraction,
   tracks: Map<Id, Track<Id>>,
   lineup: Lineup<Id>,
+  agenda: Agenda<Id>,
 }
   // The order is always that of a fresh sort, and has each entry once.
   claim is_sorted(@lineup.tracks(), @now) and @lineup.now == @now
@@ -57,7 +75,7 @@ pub type MovingMap<Id: Key + Ordered + Copy + Owned> {
 pub fn MovingMap.new(start: Fraction = Fraction(0)) -> MovingMap<Id> {
   claim result.now == start and result.order().size == 0
 
-  MovingMap { now: start, tracks: Map(), lineup: Lineup.new(start) }
+  MovingMap { now: start, tracks: Map(), lineup: Lineup.new(start), agenda: Agenda.new() }
 }
 
 // Adds an entry that has this value now.
@@ -77,7 +95,7 @@ pub fn MovingMap.insert(edit self, id: Id, value: Fraction, rate: Fraction) fail
   @tracks[id] = track
 }
 
-// Removes an entry and returns it, or returns none if there's no such entry.
+// Removes an entry and its plan. Returns the entry, or none if there's no such entry.
 pub fn MovingMap.remove(edit self, id: Id) -> Entry<Id>? {
   claim if (old @tracks).get(id) is some(track) {
     result is some(entry) and @shows(entry, track)
@@ -92,12 +110,13 @@ pub fn MovingMap.remove(edit self, id: Id) -> Entry<Id>? {
   track = try @tracks.get(id)
   entry = @entry_of(track)
   _ = order.remove(edit @lineup, track)
+  @agenda.remove(track)
   _ = @tracks.swap_remove(id)
   entry
 }
 
-// Changes an entry's rate from now on, and leaves its value as it is. Ties are settled by rate, so
-// the entry may pass others that have the same value. Returns those crossings.
+// Changes an entry's rate from now on, and leaves its value and its plan as they are. Ties are
+// settled by rate, so the entry may pass others that have the same value. Returns those crossings.
 pub fn MovingMap.set_rate(edit self, id: Id, rate: Fraction) -> List<Crossing<Id>> fails UnknownId {
   claim fails == not (old self).has(id)
 
@@ -120,9 +139,35 @@ pub fn MovingMap.set_rate(edit self, id: Id, rate: Fraction) -> List<Crossing<Id
 
   previous = @tracks.get(id) else fail UnknownId {}
   value = previous.value_at(@now)
-  track = Track { id, motion: Motion.through(@now, value, rate, []) }
+  track = Track { id, motion: Motion.through(@now, value, rate, previous.motion.steps_left(@now)) }
+  @replace_track(track, value)
+}
+
+// Gives an entry a plan, in place of any that it had. Steps that are due now are taken at once.
+// Returns their reports, and then any crossings that the final rate causes.
+pub fn MovingMap.set_plan(edit self, id: Id, steps: [Step]) -> List<Event<Id>>
+    fails UnknownId | NegativeWait {
+  entry = @get(id) else fail UnknownId {}
+  if steps.find_where(step => step.has_negative_wait()) is some(position) {
+    fail NegativeWait { position }
+  }
+
+  track = Track { id, motion: Motion.through(@now, entry.value, entry.rate, steps) }
+  var events = List<Event<Id>>()
+  for position in 0..track.motion.count_taken(@now) { events.push(:step(track.report(position))) }
+  for crossing in @replace_track(track, entry.value) { events.push(:crossing(crossing)) }
+  events
+}
+
+// Moves an entry to a new track, which has the same value now as its old one. Returns the crossings
+// with others that have that value.
+fn MovingMap.replace_track(edit self, track: Track<Id>, value: Fraction) -> List<Crossing<Id>> {
+  id = track.id
+  previous = @tracks.get(id) else panic("the entry is in the map")
   proof gap_compares_values(track, previous, @now, value, value)
   spec (old_track, new_track) = (previous, track)
+  @agenda.remove(previous)
+  @agenda.insert(track, @now)
   from = order.remove(edit @lineup, previous)
   spec others = @lineup.tracks()
   to = order.insert(edit @lineup, track)
@@ -164,7 +209,8 @@ pub fn MovingMap.set_rate(edit self, id: Id, rate: Fraction) -> List<Crossing<Id
 }
 
 // Moves the time forward, and returns the crossings up to and including that time, earliest first.
-// Where several are at one moment, the lowest pair of neighbors that's due always goes next.
+// Plans are followed, but their steps aren't reported. Where several crossings are at one moment,
+// the lowest pair of neighbors that's due always goes next.
 pub fn MovingMap.advance_to(edit self, time: Fraction) -> List<Crossing<Id>> fails TimeInPast {
   claim fails == time.is_below(old @now)
   claim if fails refusal { refusal.now == @now and refusal.requested == time }
@@ -222,6 +268,7 @@ fn MovingMap.advance(
   }
 
   @lineup.move_to(time)
+  @agenda.take_all(time)
   @now = time
   kept
 }
@@ -242,6 +289,14 @@ pub fn MovingMap.next_change(self) -> Fraction? {
 
   @lineup.soonest()?.time
 }
+
+// Returns when any entry will next take a step if nothing is edited, which is always later than
+// now. Returns none if none ever will.
+pub fn MovingMap.next_step(self) -> Fraction? { @agenda.soonest() }
+
+// Returns the steps that an entry has yet to take, or none if there's no such entry. A wait that's
+// running reads back as a step at the time when it ends.
+pub fn MovingMap.plan(self, id: Id) -> List<Step>? { (try @tracks.get(id)).motion.steps_left(@now) }
 
 pub fn MovingMap.size(self) -> Size {
   claim result == @order().size

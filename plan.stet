@@ -59,7 +59,7 @@ pub fn Timetable.steps_left(self, time: Fraction) -> List<Step> {
   left
 }
 
-pub fn Step.has_negative_wait(self) -> Bool {
+internal fn Step.has_negative_wait(self) -> Bool {
   claim result == (@trigger is :after_wait(wait) and wait.top() < 0)
 
   @trigger is :after_wait(wait) and wait.is_less_than(Fraction(0))
@@ -93,7 +93,7 @@ pub spec fn Timetable.taken_by(self, time: Fraction) -> Int {
 }
 
 // Whether the trigger of a step that became live at the start of this leg holds at that time.
-pub spec fn Trigger.holds(self, leg: Leg, time: Fraction) -> Bool {
+internal spec fn Trigger.holds(self, leg: Leg, time: Fraction) -> Bool {
   match self {
     :at_value(value) => leg.line.has_value(time, value)
     :at_time(due) => not time.is_below(due)
