@@ -239,8 +239,8 @@ pub fn MovingMap.advance_each(edit self, time: Fraction, visit: fn(Crossing<Id>)
   _ = @advance(time, keeps_list: false, visit)
 }
 
-// The loop of both advances. If `advance_to` collected its list through `visit`, a caller's proofs
-// couldn't use its claims.
+// The loop of both advances that report only crossings. If `advance_to` collected its list through
+// `visit`, a caller's proofs couldn't use its claims.
 fn MovingMap.advance(
   edit self,
   time: Fraction,
@@ -269,6 +269,37 @@ fn MovingMap.advance(
 
   @lineup.move_to(time)
   @agenda.take_all(time)
+  @now = time
+  kept
+}
+
+// Does what `advance_to` does, but returns the steps that are taken too. At each moment the steps
+// come first, by identifier and then in plan order, and then the crossings.
+pub fn MovingMap.advance_with_steps(edit self, time: Fraction) -> List<Event<Id>> fails TimeInPast {
+  @advance_by_events(time, keeps_list: true, _ => {})
+}
+
+// Does what `advance_with_steps` does, but hands each event to `visit` and keeps none.
+pub fn MovingMap.advance_each_with_steps(edit self, time: Fraction, visit: fn(Event<Id>))
+    fails TimeInPast {
+  _ = @advance_by_events(time, keeps_list: false, visit)
+}
+
+// The loop of both advances that report steps.
+fn MovingMap.advance_by_events(
+  edit self,
+  time: Fraction,
+  keeps_list: Bool,
+  visit: fn(Event<Id>),
+) -> List<Event<Id>> fails TimeInPast {
+  if time.is_less_than(@now) { fail TimeInPast { now: @now, requested: time } }
+  var kept = List<Event<Id>>()
+  while next_event(edit @lineup, edit @agenda, time) is some(event) {
+    visit(event)
+    if keeps_list { kept.push(event) }
+  }
+
+  @lineup.move_to(time)
   @now = time
   kept
 }
@@ -436,6 +467,23 @@ fn cross_next<Id: Key + Ordered + Copy + Owned>(
   lineup.move_to(crossing.time)
   lineup.swap(crossing.rank)
   crossing
+}
+
+// Takes the step or makes the swap that's due first, unless that's later than `until`.
+fn next_event<Id: Key + Ordered + Copy + Owned>(
+  edit lineup: Lineup<Id>,
+  edit agenda: Agenda<Id>,
+  until: Fraction,
+) -> Event<Id>? {
+  // A step goes ahead of a crossing at the same moment.
+  limit = if lineup.soonest() is some(next) and next.time.is_less_than(until) {
+    next.time
+  } else {
+    until
+  }
+
+  if agenda.take_next(limit) is some(step) { return :step(step) }
+  :crossing(try cross_next(edit lineup, until))
 }
 
 // A claim can't name the calls of a callback, but it can name this function's, and read

@@ -3,6 +3,7 @@
 import moving_keys {
   Crossing, Event, Fraction, MovingMap, NegativeWait, Step, TimeInPast, UnknownId,
 }
+import tasks
 
 // Each entry is an identifier, a value and a rate.
 fn map_of(entries: [(Str, Int, Int)]) -> MovingMap<Text> {
@@ -83,4 +84,124 @@ test "a refused plan leaves the old one, even if its negative wait would never b
     and "{refusal}" == "the step at position 1 of the plan has a negative wait"
   expect map.set_plan("z", bad) fails UnknownId {}
   expect map.plan("a") == [at_time(3, 0)] and map.next_step() == Fraction(3)
+}
+
+test "a pair crosses again and again as one of them halts and moves on" {
+  var map = car_and_bus(), plain = car_and_bus()
+  expect story(map.advance_with_steps(Fraction(2))) == [
+    "time 1/3, value 100/3: car passes bus at rank 0",
+    "time 1/2, value 50: car from 100 to 0",
+    "time 4/7, value 50: bus passes car at rank 0",
+    "time 1, value 50: car from 0 to 100",
+    "time 2, value 150: car passes bus at rank 0",
+  ]
+
+  _ = plain.advance_to(Fraction(2))
+  expect map.plan("car") is some([]) and map.entries() == plain.entries()
+  expect map.now == plain.now and map.next_change() == plain.next_change()
+}
+
+test "a running wait reads back as a time, and a new rate doesn't restart it" {
+  var map = map_of([("a", 0, 10), ("b", 30, 0)])
+  _ = map.set_plan("a", [at_value(20, 0), after_wait(Fraction(3), 5)])
+  expect map.next_step() == Fraction(2) and map.next_change() == Fraction(7)
+  expect story(map.advance_with_steps(Fraction(3))) == ["time 2, value 20: a from 10 to 0"]
+  expect map.plan("a") == [at_time(5, 5)]
+
+  _ = map.set_rate("a", Fraction(0))
+  expect map.next_step() == Fraction(5)
+
+  expect map.set_plan("a", []).is_empty()
+  expect map.next_step() is none and map.next_change() is none
+}
+
+fn capped_at_ten(entries: [(Str, Int, Int)]) -> MovingMap<Text> {
+  var map = map_of(entries)
+  for (id, _, _) in entries { _ = map.set_plan(id, [at_value(10, 0)]) }
+  map
+}
+
+test "an entry that only pulls up beside a parked one doesn't cross it" {
+  var map = capped_at_ten([("a", 0, 5), ("b", 4, 3), ("c", 8, 2)])
+  expect map.next_step() == Fraction(1) and map.next_change() is none
+  expect story(map.advance_with_steps(Fraction(5))) == [
+    "time 1, value 10: c from 2 to 0",
+    "time 2, value 10: a from 5 to 0",
+    "time 2, value 10: b from 3 to 0",
+  ]
+
+  expect map.entries().map(entry => "{entry.id} {entry.value}") == ["a 10", "b 10", "c 10"]
+}
+
+test "all the steps of a moment come first, and then identifiers settle the ties" {
+  var map = capped_at_ten([("c", 0, 5), ("b", 4, 3), ("a", 8, 2)])
+  expect map.next_change() == Fraction(2)
+  expect story(map.advance_with_steps(Fraction(5))) == [
+    "time 1, value 10: a from 2 to 0",
+    "time 2, value 10: b from 3 to 0",
+    "time 2, value 10: c from 5 to 0",
+    "time 2, value 10: c passes b at rank 0",
+    "time 2, value 10: c passes a at rank 1",
+    "time 2, value 10: b passes a at rank 0",
+  ]
+}
+
+test "a late bus leaves at once" {
+  var map = map_of([("bus", 0, 20)])
+  _ = map.set_plan("bus", [at_value(10, 0), at_time(1, 30), at_value(25, 0)])
+  _ = map.set_rate("bus", Fraction(5))
+  expect map.next_step() == Fraction(2)
+  expect story(map.advance_with_steps(Fraction(3))) == [
+    "time 2, value 10: bus from 5 to 0",
+    "time 2, value 10: bus from 0 to 30",
+    "time 5/2, value 25: bus from 30 to 0",
+  ]
+}
+
+test "a plan that's held up goes on after a new rate, and is dropped with its entry" {
+  var map = map_of([("a", 10, 2)])
+  _ = map.set_plan("a", [at_value(4, -3), at_time(1, 0)])
+  expect map.next_step() is none and map.advance_with_steps(Fraction(2)).is_empty()
+
+  _ = map.set_rate("a", Fraction(-5))
+  expect map.next_step() == Fraction(4)
+  expect story(map.advance_with_steps(Fraction(10)))
+    == ["time 4, value 4: a from -5 to -3", "time 4, value 4: a from -3 to 0"]
+
+  _ = map.set_plan("a", [after_wait(Fraction(1), 1)])
+  _ = map.remove("a")
+  map.insert("a", Fraction(0), Fraction(0))
+  expect map.plan("a") is some([]) and map.next_step() is none
+}
+
+test "a step that keeps the rate reports an arrival, and not before the advance is allowed" {
+  var map = map_of([("a", 0, 2)]), visited = List<Event<Text>>()
+  _ = map.set_plan("a", [at_value(3, 2)])
+  expect map.advance_with_steps(Fraction(-1)) fails TimeInPast { .. }
+  expect map.advance_each_with_steps(Fraction(-1), event => visited.push(event)) fails TimeInPast {
+    ..,
+  }
+
+  map.advance_each_with_steps(Fraction(3, 2), event => visited.push(event))
+  map.advance_each_with_steps(Fraction(3, 2), event => visited.push(event))
+  expect story(visited) == ["time 3/2, value 3: a from 2 to 2"]
+}
+
+// As a list, these events would take several times the limit.
+test "events that are handed to a visit take up no memory" {
+  size = 200
+  count = tasks.isolated(limits: tasks.Limits { memory: 1 << 20 }, () => {
+    var map = MovingMap<Int>.new(), visits = 0
+
+    // They all cross on the way out, and again on the way back.
+    for id in 0..size {
+      map.insert(id, Fraction(-id), Fraction(id))
+      _ = map.set_plan(id, [at_time(2, -id)])
+    }
+
+    map.advance_each_with_steps(Fraction(4), _ => visits += 1)
+    visits
+  })
+
+  expect count == size + size * (size - 1)
 }
