@@ -1,15 +1,23 @@
 // Compares the map with a plain model, which is written from the spec. The model predicts nothing
-// ahead. It stores each entry's current value, tries every pair, and sorts afresh.
+// ahead. It stores each entry's current value and remaining plan, tries every pair, and sorts
+// afresh.
 
-import moving_keys { Crossing, DuplicateId, Entry, Fraction, MovingMap, TimeInPast, UnknownId }
+import moving_keys {
+  Crossing, DuplicateId, Entry, Event, Fraction, MovingMap, NegativeWait, Step, TakenStep,
+  TimeInPast, Trigger, UnknownId,
+}
+import random
 
-type Model { now: Fraction, entries: List<Entry<Int>> }
+data Plan { steps: List<Step>, live_since: Fraction }
+
+type Model { now: Fraction, entries: List<Entry<Int>>, plans: Map<Int, Plan> = Map() }
 
 fn is_before(a: Entry<Int>, b: Entry<Int>) -> Bool {
   (a.value.compare(b.value), a.rate.compare(b.rate), a.id) < (0, 0, b.id)
 }
 
-fn Model.next_change(self) -> Fraction? {
+// Returns when two entries will next meet, if they all keep their rates.
+fn Model.next_meeting(self) -> Fraction? {
   var waits = List<Fraction>()
   for a in @entries {
     for b in @entries {
@@ -20,8 +28,81 @@ fn Model.next_change(self) -> Fraction? {
     }
   }
 
-  waits.sort_with((a, b) => a.is_less_than(b))
-  @now.add(try waits.first())
+  @now.add(try least(waits))
+}
+
+fn least(take times: List<Fraction>) -> Fraction? {
+  times.sort_with((a, b) => a.is_less_than(b))
+  times.first()
+}
+
+// Returns when an entry's live step will be due, if the entry keeps its rate.
+fn Model.due(self, entry: Entry<Int>) -> Fraction? {
+  plan = try @plans.get(entry.id)
+  match (try plan.steps.first()).trigger {
+    :at_value(value) if value == entry.value => @now
+    :at_value(value) => {
+      wait = try value.sub(entry.value).div(entry.rate)
+      if wait.is_less_than(Fraction(0)) { none } else { @now.add(wait) }
+    }
+    :at_time(time) => if time.is_less_than(@now) { @now } else { time }
+    :after_wait(wait) => plan.live_since.add(wait)
+  }
+}
+
+fn Model.next_step(self) -> Fraction? { least(@entries.filter_map(entry => @due(entry))) }
+
+fn Model.next_moment(self) -> Fraction? {
+  least([@next_step(), @next_meeting()].filter_map(time => time))
+}
+
+// Runs a copy ahead until something crosses.
+fn Model.next_change(self) -> Fraction? {
+  var ahead = copy self
+  loop {
+    ahead.move_to(try ahead.next_moment())
+    if not crossings_in(ahead.take_moment()).is_empty() { return ahead.now }
+  }
+}
+
+fn Model.plan(self, id: Int) -> List<Step> {
+  plan = @plans.get(id) else return []
+  var steps = copy plan.steps
+  if steps.first() is some(live) and live.trigger is :after_wait(wait) {
+    steps[0].trigger = :at_time(plan.live_since.add(wait))
+  }
+
+  steps
+}
+
+// Takes all the steps that are due now, and only then sorts.
+fn Model.take_moment(edit self) -> List<Event<Int>> {
+  var events = List<Event<Int>>()
+  for id in @entries.map(entry => entry.id).sorted() {
+    rank = @entries.find_where(entry => entry.id == id) else panic("steps remove no entry")
+    while @due(@entries[rank]) == @now {
+      edit plan = @plans.get(id) else panic("a step is due")
+      edit entry = @entries[rank]
+      new_rate = plan.steps.remove(0).rate
+      events.push(:step(TakenStep<Int> {
+        time: @now,
+        id,
+        value: entry.value,
+        old_rate: entry.rate,
+        new_rate,
+      }))
+
+      entry.rate = new_rate
+      plan.live_since = @now
+    }
+  }
+
+  for crossing in @settle() { events.push(:crossing(crossing)) }
+  events
+}
+
+fn crossings_in(events: [Event<Int>]) -> List<Crossing<Int>> {
+  events.filter_map(event => if event is :crossing(crossing) { crossing } else { none })
 }
 
 // Sorts the entries by swapping the lowest neighbors that are out of order, again and again.
@@ -57,15 +138,15 @@ fn Model.move_to(edit self, time: Fraction) {
   @now = time
 }
 
-fn Model.advance_to(edit self, time: Fraction) -> List<Crossing<Int>> {
-  var crossings = List<Crossing<Int>>()
-  while @next_change() is some(moment) and not time.is_less_than(moment) {
+fn Model.advance_to(edit self, time: Fraction) -> List<Event<Int>> {
+  var events = List<Event<Int>>()
+  while @next_moment() is some(moment) and not time.is_less_than(moment) {
     @move_to(moment)
-    crossings.append(@settle())
+    events.append(@take_moment())
   }
 
   @move_to(time)
-  crossings
+  events
 }
 
 // Most numbers are tiny, so that ties and crossings at one moment are common.
@@ -82,16 +163,33 @@ fn Number.fraction(self) -> Fraction {
   }
 }
 
-type Step =
+type Kind = value | time | wait
+
+// A time is drawn as a distance from now, or most would be in the past.
+fn plan_of(drawn: [(Kind, Number, Number)], now: Fraction) -> List<Step> {
+  drawn.map(((kind, number, rate)) => Step {
+    trigger: match kind {
+      :value => :at_value(number.fraction())
+      :time => :at_time(now.add(number.fraction()))
+      :wait => :after_wait(number.fraction())
+    },
+    rate: rate.fraction(),
+  })
+}
+
+type Call =
   | insert(Id, Number, Number)
   | remove(Id)
   | set_rate(Id, Number)
+  | set_plan(Id, List<(Kind, Number, Number)>)
   | advance_by(Number)
+  | advance_with_steps_by(Number)
+  | advance_to_next_step
   | advance_to_next_change
   | query(Number, Number)
 
-fn take_step(edit map: MovingMap<Int>, edit model: Model, step: Step) {
-  match step {
+fn make_call(edit map: MovingMap<Int>, edit model: Model, call: Call) {
+  match call {
     :insert(id, value, rate) => if model.entries.any(entry => entry.id == id) {
       expect map.insert(id, value.fraction(), rate.fraction()) fails DuplicateId {}
     } else {
@@ -102,6 +200,7 @@ fn take_step(edit map: MovingMap<Int>, edit model: Model, step: Step) {
     :remove(id) => {
       expect map.remove(id) == model.entries.first_where(entry => entry.id == id)
       model.entries.retain(entry => entry.id != id)
+      _ = model.plans.swap_remove(id)
     }
     :set_rate(id, rate) => if model.entries.find_where(entry => entry.id == id) is some(rank) {
       model.entries[rank].rate = rate.fraction()
@@ -109,19 +208,46 @@ fn take_step(edit map: MovingMap<Int>, edit model: Model, step: Step) {
     } else {
       expect map.set_rate(id, rate.fraction()) fails UnknownId {}
     }
+    :set_plan(id, drawn) => give_plan(edit map, edit model, id, plan_of(drawn, model.now))
+    :advance_with_steps_by(duration) => {
+      time = model.now.add(duration.fraction())
+      if time.is_less_than(model.now) {
+        expect map.advance_with_steps(time) fails TimeInPast { .. }
+      } else {
+        expect map.advance_with_steps(time) == model.advance_to(time)
+      }
+    }
+    :advance_to_next_step => if model.next_step() is some(time) {
+      expect map.advance_with_steps(time) == model.advance_to(time)
+    }
     :advance_by(duration) => {
       time = model.now.add(duration.fraction())
       if time.is_less_than(model.now) {
         expect map.advance_to(time) fails TimeInPast { .. }
       } else {
-        expect map.advance_to(time) == model.advance_to(time)
+        expect map.advance_to(time) == crossings_in(model.advance_to(time))
       }
     }
     :advance_to_next_change => if model.next_change() is some(time) {
       crossings = map.advance_to(time)
-      expect not crossings.is_empty() and crossings == model.advance_to(time)
+      expect not crossings.is_empty() and crossings == crossings_in(model.advance_to(time))
     }
     :query(low, high) => expect_same_range(map, model, low.fraction(), high.fraction())
+  }
+}
+
+fn give_plan(edit map: MovingMap<Int>, edit model: Model, id: Int, steps: [Step]) {
+  negative =
+    steps.find_where(step => step.trigger is :after_wait(wait) and wait.numerator().negative)
+  if not model.entries.any(entry => entry.id == id) {
+    expect map.set_plan(id, steps) fails UnknownId {}
+  } else if negative is some(position) {
+    expect map.set_plan(id, steps) fails refusal
+      and refusal is NegativeWait(found)
+      and found.position == position
+  } else {
+    model.plans[id] = Plan { steps, live_since: model.now }
+    expect map.set_plan(id, steps) == model.take_moment()
   }
 }
 
@@ -137,41 +263,43 @@ fn expect_same(map: MovingMap<Int>, model: Model) {
   sorted.sort_with(is_before)
   expect map.entries() == sorted and map.size() == sorted.size
   expect map.now == model.now and map.next_change() == model.next_change()
+  expect map.next_step() == model.next_step()
   for rank, entry in sorted {
     expect map.rank(entry.id) == rank and map.at_rank(rank) == entry and map.get(entry.id) == entry
+    expect map.plan(entry.id) == model.plan(entry.id)
   }
 
   for id in 0..=11 { expect map.has(id) == sorted.any(entry => entry.id == id) }
 }
 
-// Starts with a crowd, since random steps alone would seldom build one.
-fn run(crowd: [(Tiny, Tiny); 8], steps: [Step]) -> MovingMap<Int> {
+// Starts with a crowd, since random calls alone would seldom build one.
+fn run(crowd: [(Tiny, Tiny); 8], calls: [Call]) -> MovingMap<Int> {
   var map = MovingMap<Int>.new(Fraction(-1)), model = Model { now: Fraction(-1), entries: [] }
   for id, (value, rate) in crowd {
-    take_step(edit map, edit model, :insert(id, :whole(value), :whole(rate)))
+    make_call(edit map, edit model, :insert(id, :whole(value), :whole(rate)))
   }
 
-  for step in steps {
-    take_step(edit map, edit model, step)
+  for call in calls {
+    make_call(edit map, edit model, call)
     expect_same(map, model)
   }
 
   map
 }
 
-test "the map agrees with the model after every step" (
+test "the map agrees with the model after every call" (
   crowd: [(Tiny, Tiny); 8],
-  steps: List<Step>,
+  calls: List<Call>,
 ) {
-  _ = run(crowd, steps)
+  _ = run(crowd, calls)
 }
 
 test "one long advance reports the same crossings as many short ones" (
   crowd: [(Tiny, Tiny); 8],
-  steps: List<Step>,
+  calls: List<Call>,
   hops: List<Number?>,
 ) {
-  var stepped = run(crowd, steps), crossings = List<Crossing<Int>>()
+  var stepped = run(crowd, calls), crossings = List<Crossing<Int>>()
   var leaped = copy stepped
 
   // A hop with no length stops exactly on the next crossing.
@@ -195,11 +323,11 @@ test "every small world agrees with the model" {
     var map = MovingMap<Int>.new(), model = Model { now: Fraction(0), entries: [] }
     for id in 0..4 {
       digit = world / 9.pow(id) % 9
-      take_step(edit map, edit model, :insert(id, :whole(digit / 3), :whole(digit % 3)))
+      make_call(edit map, edit model, :insert(id, :whole(digit / 3), :whole(digit % 3)))
     }
 
-    for step in [Step.advance_to_next_change, :set_rate(1, :whole(1)), :advance_by(:whole(3))] {
-      take_step(edit map, edit model, step)
+    for call in [Call.advance_to_next_change, :set_rate(1, :whole(1)), :advance_by(:whole(3))] {
+      make_call(edit map, edit model, call)
       expect_same(map, model)
     }
   }
@@ -228,5 +356,56 @@ test "new rates in a large group of level entries agree with the model" (
     model.entries[rank].rate = Fraction(rate)
     expect map.set_rate(id, Fraction(rate)) == model.settle()
     expect map.entries() == model.entries
+  }
+}
+
+// Everything is a small whole number, so entries keep stopping level with each other.
+fn random_plan(edit rng: random.Rng, now: Fraction) -> List<Step> {
+  var steps = List<Step>()
+  for _ in 0..rng.below(6) {
+    number = Fraction(rng.below(4))
+    trigger: Trigger = match rng.below(3) {
+      0 => :at_value(number)
+      1 => :at_time(now.add(number))
+      else => :after_wait(number)
+    }
+
+    steps.push(Step { trigger, rate: Fraction(rng.below(5) - 2) })
+  }
+
+  steps
+}
+
+test "a crowd with plans agrees with the model, in one long advance or many short ones" (
+  seed: u64,
+) {
+  var rng = random.new(seed)
+  var map = MovingMap<Int>.new(), model = Model { now: Fraction(0), entries: [] }
+  for id in 0..6 {
+    make_call(edit map, edit model, :insert(id, :whole(rng.below(4)), :whole(rng.below(5) - 2)))
+  }
+
+  for _ in 0..3 {
+    for id in 0..6 {
+      if rng.below(4) == 0 {
+        make_call(edit map, edit model, :set_rate(id, :whole(rng.below(5) - 2)))
+      } else {
+        give_plan(edit map, edit model, id, random_plan(edit rng, map.now))
+      }
+
+      expect_same(map, model)
+    }
+
+    var leaped = copy map, events = List<Event<Int>>()
+    for _ in 0..6 {
+      time = map.now.add(Fraction(rng.below(3), 2))
+      expected = events + model.advance_to(time)
+      map.advance_each_with_steps(time, event => events.push(event))
+      expect events == expected
+      expect_same(map, model)
+    }
+
+    expect leaped.advance_with_steps(map.now) == events
+    expect_same(leaped, model)
   }
 }
