@@ -1,7 +1,7 @@
 // Times each operation on a large map, and checks the order that results.
 // The argument is the number of entries.
 
-import moving_keys { Fraction, MovingMap }
+import moving_keys { Fraction, MovingMap, Step }
 import random
 
 data Unsorted { rank: Int }
@@ -37,7 +37,37 @@ fn main() -> u8 {
 
   for id in 0..size { _ = map.remove(id) }
   report("remove", size, edit began)
+
+  time_plans(size, edit rng)
   0
+}
+
+// Each entry halts five times, which is ten steps.
+fn time_plans(size: Int, edit rng: random.Rng) {
+  var map = MovingMap<Int>.new()
+  starts = List.filled_by(size, _ => rng.below(size * 100))
+  for id, start in starts {
+    map.insert(id, Fraction(start), Fraction(100 + rng.below(100)))
+  }
+
+  var began = Clock.monotonic()
+  for id, start in starts {
+    plan = [1, 2, 3, 4, 5].flat_map(stop => [
+      Step { trigger: :at_value(Fraction(start + 200 * stop)), rate: Fraction(0) },
+      Step {
+        trigger: :after_wait(Fraction(rng.below(10), 4)),
+        rate: Fraction(100 + 10 * rng.below(10)),
+      },
+    ])
+
+    _ = map.set_plan(id, plan)
+  }
+
+  report("set_plan", size, edit began)
+
+  var events = 0
+  map.advance_each_with_steps(Fraction(25), _ => events += 1)
+  report("step or crossing", events, edit began)
 }
 
 fn report(operation: Str, count: Int, edit began: MonotonicTime) {
