@@ -1,10 +1,10 @@
 # moving_keys
-An ordered collection whose keys change steadily with time, such as vehicles on a route or priorities that grow with waiting. Give each entry an identifier, a value and a rate, and then advance the time. The map predicts when neighbors will cross, swaps them at that moment, and reports each overtaking. Times, values and rates are exact fractions of any size.
+An ordered collection whose keys change steadily with time, such as vehicles on a route or priorities that grow with waiting. Give each entry an identifier, a value and a rate, and then advance the time. The map predicts when neighbors will cross, swaps them at that moment, and reports each overtaking. An entry can follow a plan, which changes its rate at given values and times. Times, values and rates are exact fractions of any size.
 
 Add it to a Stet program with `stet add PATH/TO/THIS/FOLDER local/moving_keys`.
 
 ```stet
-import local/moving_keys { Fraction, MovingMap }
+import local/moving_keys { Fraction, MovingMap, Step }
 
 fn main() {
   var road = MovingMap<Text>.new()
@@ -19,6 +19,21 @@ fn main() {
   // The car stops at km 50, so this prints "next change at hour 4/7".
   _ = road.set_rate("car", Fraction(0))
   if road.next_change() is some(time) { Console.print("next change at hour {time}") }
+
+  // The bus will halt at km 80, wait a quarter of an hour, and go on.
+  _ = road.set_plan("bus", [
+    Step { trigger: :at_value(Fraction(80)), rate: Fraction(0) },
+    Step { trigger: :after_wait(Fraction(1, 4)), rate: Fraction(70) },
+  ])
+
+  // This prints "bus passes car at hour 4/7", "bus goes at 0 from hour 1"
+  // and "bus goes at 70 from hour 5/4".
+  for event in road.advance_with_steps(Fraction(2)) {
+    Console.print(match event {
+      :step(step) => "{step.id} goes at {step.new_rate} from hour {step.time}"
+      :crossing(pass) => "{pass.overtaker} passes {pass.overtaken} at hour {pass.time}"
+    })
+  }
 }
 ```
 demo/main.stet is a longer example.
@@ -30,11 +45,15 @@ Entries are ordered by value, then by rate, then by identifier, all ascending. A
 |-|-|
 | `MovingMap<Id>.new(start)` | Makes an empty map. Its time, `now`, starts at 0 unless you give one. |
 | `insert(id, value, rate)` | Adds an entry that has this value now. Fails with `DuplicateId` if the identifier is in use. |
-| `remove(id)` | Takes an entry out and returns it, if it's there. |
-| `set_rate(id, rate)` | Changes the rate and keeps the value. If that reorders entries with the same value, it returns those crossings. Fails with `UnknownId` if there's no such entry. |
-| `advance_to(time)` | Returns the crossings up to and including that time, earliest first. Fails with `TimeInPast` if the time is before `now`. |
+| `remove(id)` | Takes an entry out and returns it, if it's there. Its plan is dropped. |
+| `set_rate(id, rate)` | Changes the rate, and keeps the value, the plan and the end of a running wait. If that reorders entries with the same value, it returns those crossings. Fails with `UnknownId` if there's no such entry. |
+| `set_plan(id, steps)` | Replaces the entry's plan. Steps that are due now are taken at once, and it returns their events and then any crossings. Fails with `UnknownId`, or with `NegativeWait` if any step has one. |
+| `plan(id)` | Returns the steps that are left, if there's such an entry. A running wait reads back as `:at_time` of its end. |
+| `advance_to(time)` | Follows the plans, and returns the crossings up to and including that time, earliest first. Fails with `TimeInPast` if the time is before `now`. |
 | `advance_each(time, visit)` | The same, but hands over one crossing at a time. Use it if there may be too many to keep: n entries can cross n(n − 1)/2 times. `visit` can't fail or stop the advance. If you need to, call `advance_to` with each `next_change()` in turn. |
-| `next_change()` | Says when the order will next change, if it ever will. |
+| `advance_with_steps(time)`, `advance_each_with_steps(time, visit)` | The same two advances, but they report steps and crossings in one sequence of `Event`s. |
+| `next_change()` | Says when the order will next change, if it ever will, however many steps come first. |
+| `next_step()` | Says when any entry will next take a step, if one ever will. |
 | `size()`, `has(id)`, `get(id)`, `entries()` | Read the entries. An `Entry` has an `id`, its current `value` and its `rate`. |
 | `rank(id)`, `at_rank(rank)`, `in_ranks(start, end)` | Query by rank. `end` is left out. |
 | `between(low, high)`, `count_between(low, high)` | Query by value. Both ends are included. |
@@ -44,8 +63,23 @@ A `Crossing` has its `time`, the `value` where the two meet, the `overtaker`, th
 
 `Fraction(7, 2)` is three and a half, and a denominator of 0 panics. `Fraction.of_integers` takes two `big.Integer`s, and returns none for a denominator of 0. A fraction has `add`, `sub`, `mul`, `div`, `compare`, `is_less_than`, `==`, `numerator`, `denominator` and `to_float`, and prints as `7/2`.
 
+## Plans
+A plan is a list of steps, and may be empty. A `Step` has a `trigger` and a new `rate`. Only the first step that's left is live. It's taken at the first moment, from when it became live, at which its trigger holds.
+
+| Trigger | When it holds |
+|-|-|
+| `:at_value(value)` | The entry has exactly that value, from either direction. A value that's never reached holds up the rest of the plan. |
+| `:at_time(time)` | The time is that or later, so a late bus leaves at once. |
+| `:after_wait(wait)` | That long has passed since the step became live. |
+
+Taking a step sets the rate, keeps the value and removes the step. The new rate may equal the old, just to learn of an arrival. An `Event` is either `:crossing(Crossing)` or `:step(TakenStep)`, which has the `time`, `id`, `value`, `old_rate` and `new_rate`.
+
+All the steps that are due at a moment are taken first, by ascending identifier and then in plan order. Then neighbors swap, using the final rates, so only pairs whose order really changes are reported. A pair may cross again later in the same advance. Ties are still settled by identifier, so an entry that parks beside a parked one passes it if its own identifier is the greater.
+
 ## Speed
 Each edit, query and crossing takes O(log n) operations on fractions, plus a few for each entry or crossing that it returns. Time in which nothing crosses costs nothing. bench/main.stet measured 1 to 4 µs a call with a thousand entries, and 3 to 15 µs with a million, in about 400 MB. Numbers that outgrow 64 bits are slower, and they can keep growing if you keep changing rates at the moments of crossings.
+
+A plan is worked out in full when it's given, and again at each `set_rate`. A crossing or an edit also looks ahead through the plans of the neighbors that it touches, as far as their next crossing. A step takes O(log n), and `next_change` and `next_step` take constant time. With 100,000 entries of ten steps each, the benchmark measured 17 µs for `set_plan` and 5 µs for a step or crossing, in about 250 MB. Steps that have been taken stay in memory until their entry is next edited or removed.
 
 ## What's proved
 These are proved for identifiers of Int, of Text and of `(Text, Int)`.

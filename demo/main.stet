@@ -1,12 +1,23 @@
 // Four vehicles on a road. Positions are in km, and times are in hours.
 
-import moving_keys { Crossing, Fraction, MovingMap }
+import moving_keys { Crossing, Event, Fraction, MovingMap, Step }
 
 fn print_crossings(crossings: [Crossing<Text>]) {
   for crossing in crossings {
     Console.print(
       "  hour {crossing.time}: the {crossing.overtaker} passes the {crossing.overtaken} at km {crossing.value}"
     )
+  }
+}
+
+fn print_events(events: [Event<Text>]) {
+  for event in events {
+    match event {
+      :step(step) => Console.print(
+        "  hour {step.time}: the {step.id} goes from {step.old_rate} to {step.new_rate} km/h at km {step.value}"
+      )
+      :crossing(crossing) => print_crossings([crossing])
+    }
   }
 }
 
@@ -38,4 +49,16 @@ fn main() {
   nearby = road.between(Fraction(100), Fraction(120)).map(entry => entry.id)
   Console.print("From km 100 to km 120: {nearby.join(", ")}")
   if road.rank("car") is some(rank) { Console.print("The car is ahead of {rank} of the others.") }
+
+  Console.print("The bus will halt at km 122 for half an hour, and the car will leave at hour 2.")
+  print_events(road.set_plan("bus", [
+    Step { trigger: :at_value(Fraction(122)), rate: Fraction(0) },
+    Step { trigger: :after_wait(Fraction(1, 2)), rate: Fraction(70) },
+  ]))
+
+  print_events(road.set_plan("car", [Step { trigger: :at_time(Fraction(2)), rate: Fraction(100) }]))
+  if road.next_step() is some(time) { Console.print("The next step will be at hour {time}.") }
+
+  print_events(road.advance_with_steps(Fraction(3)))
+  print_order(road)
 }

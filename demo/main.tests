@@ -16,6 +16,13 @@ test "the demo tells the story of the road" {
     Hour 3/2, from back to front: bike at km 135/2, car at km 100, bus at km 115, truck at km 150
     From km 100 to km 120: car, bus
     The car is ahead of 1 of the others.
+    The bus will halt at km 122 for half an hour, and the car will leave at hour 2.
+    The next step will be at hour 8/5.
+      hour 8/5: the bus goes from 70 to 0 km/h at km 122
+      hour 2: the car goes from 0 to 100 km/h at km 100
+      hour 21/10: the bus goes from 0 to 70 km/h at km 122
+      hour 5/2: the car passes the bus at km 150
+    Hour 3, from back to front: bike at km 105, bus at km 185, car at km 200, truck at km 240
 
     """
 }

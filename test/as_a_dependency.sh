@@ -13,7 +13,13 @@ stet add "$package" local/moving_keys
 
 sed -n '/^```stet$/,/^```$/p' "$package/README.md" | grep -v '^```' > src/main.stet
 stet run src/main.stet > printed.txt
-printf 'car passes bus at hour 1/3\nnext change at hour 4/7\n' | diff - printed.txt
+diff - printed.txt <<'END'
+car passes bus at hour 1/3
+next change at hour 4/7
+bus passes car at hour 4/7
+bus goes at 0 from hour 1
+bus goes at 70 from hour 5/4
+END
 
 # The claim on `advance_each` counts calls, which mustn't stop a visit from advancing another map.
 cat > src/main.stet <<'END'
