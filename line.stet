@@ -47,8 +47,18 @@ pub fn Line.reaches(self, value: Fraction, start: Fraction) -> Fraction? {
     if time.is_in_span(start, result) { not @has_value(time, value) }
   }
 
-  if @value_at(start) == value { return start }
-  time = try value.sub(@origin).div(@rate)
+  first_value = @value_at(start)
+  proof value_is_unique(self, start, first_value, value)
+  if first_value == value { return start }
+
+  travel = value.sub(@origin)
+  arrival = travel.div(@rate)
+  proof if arrival is some(moment) { arrival_is_quotient(self, value, travel, moment) }
+  prove every moment: Fraction { @has_value(moment, value) == (arrival == moment) } by {
+    value_comes_once(self, value, arrival else start, moment)
+  }
+
+  time = try arrival
   if time.is_less_than(start) { none } else { time }
 }
 

@@ -2,6 +2,8 @@
 //
 // A motion doesn't change as time passes. Which steps have been taken follows from the time.
 
+part proofs/motion
+
 import ./fraction { Fraction }
 import ./line { Line }
 import ./plan { Leg, Step, Timetable, has_no_negative_wait }
@@ -12,10 +14,14 @@ pub type Motion = steady(Line) | planned(Frozen<Timetable>)
 // Returns the motion that has this value and rate at this time, and then follows these steps.
 pub fn Motion.through(time: Fraction, value: Fraction, rate: Fraction, steps: [Step]) -> Motion {
   proved require has_no_negative_wait(steps)
+  claim result.sets_out(time, value, rate, steps)
+  claim result.line(time).has_value(time, value)
 
   line = Line.through(time, value, rate)
   if steps.is_empty() { return :steady(line) }
-  :planned(Frozen.of(Timetable.new(Leg { start: time, line }, steps)))
+  plan = Timetable.new(Leg { start: time, line }, steps)
+  proof starts_with_no_jump(plan, value)
+  :planned(Frozen.of(plan))
 }
 
 // Returns the line that's followed from this time on, after any steps that are due then.
@@ -45,13 +51,46 @@ pub fn Motion.due(self, position: Size) -> Fraction? {
 }
 
 // Returns when the first step that's later than this time is taken, if one ever is.
-pub fn Motion.step_after(self, time: Fraction) -> Fraction? { @due(@count_taken(time)) }
+pub fn Motion.step_after(self, time: Fraction) -> Fraction? {
+  claim result == @turn_after(time)
+
+  @due(@count_taken(time))
+}
 
 pub fn Motion.steps_left(self, time: Fraction) -> List<Step> {
+  claim result == @left_at(time) and has_no_negative_wait(result)
+
   if self is :planned(plan) { plan.steps_left(time) } else { [] }
 }
 
 // The claims are written in terms of these definitions.
+
+// The motion has this value and rate at that time, before any step, and then follows just this
+// plan.
+pub spec fn Motion.sets_out(
+  self,
+  time: Fraction,
+  value: Fraction,
+  rate: Fraction,
+  steps: [Step],
+) -> Bool {
+  match self {
+    :steady(line) => steps.size == 0 and line.rate == rate and line.has_value(time, value)
+    :planned(plan) => {
+      first = plan.legs[0]
+      plan.steps == steps
+        and steps.size > 0
+        and first.start == time
+        and first.line.rate == rate
+        and first.line.has_value(time, value)
+    }
+  }
+}
+
+// Whether any plan had been given by this time.
+pub spec fn Motion.has_begun(self, time: Fraction) -> Bool {
+  if self is :planned(plan) { not time.is_below(plan.legs[0].start) } else { true }
+}
 
 pub spec fn Motion.line(self, time: Fraction) -> Line {
   opaque
@@ -75,9 +114,17 @@ pub spec fn Motion.taken_by(self, time: Fraction) -> Int {
 }
 
 pub spec fn Motion.time_of(self, position: Int) -> Fraction? {
+  claim (result is not none) == (0 <= position < @step_count())
+
   if self is :planned(plan) and 0 <= position < @step_count() {
     plan.legs[position + 1].start
   } else {
     none
   }
+}
+
+pub spec fn Motion.turn_after(self, time: Fraction) -> Fraction? { @time_of(@taken_by(time)) }
+
+pub spec fn Motion.left_at(self, time: Fraction) -> [Step] {
+  if self is :planned(plan) { plan.left_at(time) } else { [] }
 }

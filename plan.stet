@@ -3,8 +3,10 @@
 // A trigger depends only on the time and on its own entry's value. So a whole plan can be worked
 // out when it's given, and nothing but an edit of that entry can change the outcome.
 
+part proofs/plan
+
 import ./fraction { Fraction }
-import ./line { Line }
+import ./line { Line, meeting_shares_value }
 
 // A step is taken at the first moment, from when it became live, at which its trigger holds.
 pub type Trigger =
@@ -23,18 +25,18 @@ pub data Leg { start: Fraction, line: Line }
 pub type Timetable { pub readonly steps: List<Step>, pub readonly legs: List<Leg> }
   claim 1 <= @legs.size <= @steps.size + 1 and has_no_negative_wait(@steps)
   claim every at in 1..@legs.size { takes(@steps[at - 1], @legs[at - 1], @legs[at]) }
-  claim @legs.size > @steps.size
-    or waits_until(@steps[@legs.size - 1].trigger, @legs[@legs.size - 1], none)
+  claim @legs.size > @steps.size or is_held_up(@steps[@legs.size - 1], @legs[@legs.size - 1])
 
 pub fn Timetable.new(first: Leg, steps: [Step]) -> Timetable {
   proved require has_no_negative_wait(steps)
   claim result.steps == steps and result.legs[0] == first
 
   var legs: List<Leg> = [first]
-  for step in steps {
-    leg = legs[legs.size - 1]
-    start = step.trigger.first_moment(leg) else break
-    legs.push(Leg { start, line: Line.through(start, leg.line.value_at(start), step.rate) })
+  for position, step in steps {
+    invariant legs.size == position + 1 and legs[0] == first
+    invariant every at in 1..legs.size { takes(steps[at - 1], legs[at - 1], legs[at]) }
+
+    legs.push(step.next_leg(legs[position]) else break)
   }
 
   Timetable { steps, legs }
@@ -44,12 +46,17 @@ pub fn Timetable.new(first: Leg, steps: [Step]) -> Timetable {
 pub fn Timetable.count_taken(self, time: Fraction) -> Size {
   claim result == @taken_by(time)
 
-  @legs[1..].partition_point(leg => not time.is_less_than(leg.start))
+  count = @legs[1..].partition_point(leg => not time.is_less_than(leg.start))
+  proof taken_by_splits(self, time, count)
+  proof taken_by_splits(self, time, count + 1)
+  count
 }
 
 // Returns the steps that are left at this time. A wait that's running becomes the time when it
 // ends, so they mean the same as a plan that's given afresh.
 pub fn Timetable.steps_left(self, time: Fraction) -> List<Step> {
+  claim result == @left_at(time) and has_no_negative_wait(result)
+
   taken = @count_taken(time)
   var left = copy @steps[taken..]
   if left.first() is some(live) and live.trigger is :after_wait(_) {
@@ -65,13 +72,22 @@ internal fn Step.has_negative_wait(self) -> Bool {
   @trigger is :after_wait(wait) and wait.is_less_than(Fraction(0))
 }
 
-// Returns when a step that's live during this leg is taken, if it ever is.
-fn Trigger.first_moment(self, leg: Leg) -> Fraction? {
-  match self {
-    :at_value(value) => leg.line.reaches(value, leg.start)
+// Returns the leg that starts when this step is taken, or none if it never is.
+fn Step.next_leg(self, leg: Leg) -> Leg? {
+  proved require not @has_negative_wait()
+  claim if result is some(next) { takes(self, leg, next) } else { is_held_up(self, leg) }
+
+  start = match @trigger {
+    :at_value(value) => try leg.line.reaches(value, leg.start)
     :at_time(time) => if time.is_less_than(leg.start) { leg.start } else { time }
     :after_wait(wait) => leg.start.add(wait)
   }
+
+  proof if @trigger is :after_wait(wait) { wait_ends_at_sum(leg, wait, start) }
+  value = leg.line.value_at(start)
+  next = Leg { start, line: Line.through(start, value, @rate) }
+  proof meeting_shares_value(next.line, leg.line, start, value)
+  next
 }
 
 // The claims are written in terms of these definitions.
@@ -90,6 +106,24 @@ pub spec fn Timetable.taken_by(self, time: Fraction) -> Int {
   claim result + 1 == @legs.size or time.is_below(@legs[result + 1].start)
 
   @legs[1..].find_where(leg => time.is_below(leg.start)) else (@legs.size - 1)
+}
+
+pub spec fn Timetable.left_at(self, time: Fraction) -> [Step] {
+  taken = @taken_by(time)
+  if taken + 1 < @legs.size and @steps[taken].trigger is :after_wait(_) {
+    [Step { ..@steps[taken], trigger: :at_time(@legs[taken + 1].start) }] + @steps[taken + 1..]
+  } else {
+    @steps[taken..]
+  }
+}
+
+// Whether a step that becomes live at this time, when its entry has this value, is taken at once.
+internal spec fn Step.is_due(self, time: Fraction, value: Fraction) -> Bool {
+  match @trigger {
+    :at_value(target) => value == target
+    :at_time(due) => not time.is_below(due)
+    :after_wait(wait) => wait.top() <= 0
+  }
 }
 
 // Whether the trigger of a step that became live at the start of this leg holds at that time.
@@ -112,9 +146,16 @@ pub spec fn waits_until(trigger: Trigger, leg: Leg, end: Fraction?) -> Bool {
 // The next leg starts at the first moment at which the step's trigger holds, with the step's rate
 // and with no jump in value.
 pub spec fn takes(step: Step, leg: Leg, next: Leg) -> Bool {
+  opaque
   not next.start.is_below(leg.start)
     and waits_until(step.trigger, leg, next.start)
     and step.trigger.holds(leg, next.start)
     and next.line.rate == step.rate
     and next.line.meets(leg.line, next.start)
+}
+
+// The step is at a value that the leg never reaches.
+spec fn is_held_up(step: Step, leg: Leg) -> Bool {
+  opaque
+  step.trigger is :at_value(_) and waits_until(step.trigger, leg, none)
 }

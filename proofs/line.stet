@@ -2,6 +2,7 @@
 
 part of line
 
+import ../fraction { equality_is_by_value }
 import ./algebra
 
 proof fn value_is_sum(line: Line, time: Fraction, travel: Fraction, value: Fraction) {
@@ -51,6 +52,90 @@ proof fn meeting_is_quotient(
     b.origin.bottom() * a.origin.bottom(),
     a.rate.excess_over(b.rate),
     a.rate.bottom() * b.rate.bottom(),
+  )
+}
+
+proof fn arrival_is_quotient(line: Line, value: Fraction, travel: Fraction, time: Fraction) {
+  spec (origin, rate) = (line.origin, line.rate)
+
+  require travel.is_ratio(value.excess_over(origin), value.bottom() * origin.bottom())
+  require time.is_ratio(travel.top() * rate.bottom(), travel.bottom() * rate.top())
+
+  claim line.has_value(time, value)
+
+  algebra.substitute_in_quotient(
+    time.top(),
+    time.bottom(),
+    travel.top(),
+    travel.bottom(),
+    rate.top(),
+    rate.bottom(),
+    value.excess_over(origin),
+    value.bottom() * origin.bottom(),
+    rate.top(),
+    rate.bottom(),
+  )
+}
+
+pub proof fn value_is_unique(line: Line, time: Fraction, value: Fraction, other: Fraction) {
+  require line.has_value(time, value)
+  claim line.has_value(time, other) == (value == other)
+
+  height_compares_values(line, time, value, other)
+  equality_is_by_value(value, other)
+}
+
+// A line that moves has each value at just one moment, and one that doesn't has its value always.
+proof fn value_comes_once(line: Line, value: Fraction, start: Fraction, end: Fraction) {
+  claim if line.rate.top() == 0 {
+    line.has_value(start, value) == line.has_value(end, value)
+  } else if line.has_value(start, value) {
+    line.has_value(end, value) == (start == end)
+  }
+
+  prove line.height_over(value, end) * start.bottom()
+      - line.height_over(value, start) * end.bottom()
+    == line.rate.top() * end.excess_over(start) * (line.origin.bottom() * value.bottom())
+
+  prove line.has_value(start, value) == (line.height_over(value, start) == 0)
+  prove line.has_value(end, value) == (line.height_over(value, end) == 0)
+
+  algebra.sign_of_product(line.rate.top(), end.excess_over(start))
+  algebra.sign_of_product(
+    line.rate.top() * end.excess_over(start),
+    line.origin.bottom() * value.bottom(),
+  )
+  algebra.sign_of_product(line.height_over(value, end), start.bottom())
+  algebra.sign_of_product(line.height_over(value, start), end.bottom())
+  equality_is_by_value(start, end)
+}
+
+// Lines that meet have the same value.
+pub proof fn meeting_shares_value(a: Line, b: Line, time: Fraction, value: Fraction) {
+  require b.has_value(time, value)
+  claim a.has_value(time, value) == a.meets(b, time) and a.meets(b, time) == b.meets(a, time)
+
+  prove b.height_over(value, time) * a.scale() - a.height_over(value, time) * b.scale()
+    == a.gap_to(b, time) * value.bottom()
+  prove b.height_over(value, time) == 0
+  prove (a.height_over(value, time) == 0) == a.has_value(time, value)
+}
+
+pub proof fn gap_is_opposite(a: Line, b: Line, time: Fraction) {
+  claim a.gap_to(b, time) == -b.gap_to(a, time)
+}
+
+pub proof fn parallel_lines_never_meet(a: Line, b: Line, time: Fraction) {
+  require not a.rate.is_below(b.rate), not b.rate.is_below(a.rate)
+  claim a.meets(b, time) == (a == b)
+
+  equality_is_by_value(a.rate, b.rate)
+  equality_is_by_value(a.origin, b.origin)
+  prove a.gap_to(b, time)
+    == b.origin.excess_over(a.origin) * (a.rate.bottom() * a.rate.bottom() * time.bottom())
+  algebra.sign_of_product(
+    b.origin.excess_over(a.origin),
+    a.rate.bottom() * a.rate.bottom() * time.bottom(),
   )
 }
 

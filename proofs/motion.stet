@@ -1,0 +1,84 @@
+// Why a motion is straight from one step to the next, and never jumps.
+
+part of motion
+
+import ../fraction { order_is_transitive }
+import ../line { meeting_shares_value }
+import ../plan { first_step_waits, legs_are_in_order, legs_meet, live_step_waits, taken_by_splits }
+
+proof fn starts_with_no_jump(plan: Timetable, value: Fraction) {
+  spec first = plan.legs[0]
+  spec taken = plan.taken_by(first.start)
+
+  require first.line.has_value(first.start, value)
+
+  claim plan.legs[taken].line.has_value(first.start, value)
+
+  if taken > 0 { legs_are_in_order(plan, 0, 1) }
+  legs_meet(plan, 0, taken, first.start)
+  meeting_shares_value(plan.legs[taken].line, first.line, first.start, value)
+}
+
+// A step has been taken by some time exactly if it's due by then.
+pub proof fn is_taken_when_due(motion: Motion, position: Int, time: Fraction) {
+  claim if motion.time_of(position) is some(due) {
+    (position < motion.taken_by(time)) == not time.is_below(due)
+  }
+
+  if motion is :planned(plan) { taken_by_splits(plan, time, position + 1) }
+}
+
+pub proof fn steps_are_in_order(motion: Motion, position: Int) {
+  claim if motion.time_of(position) is some(due) and motion.time_of(position + 1) is some(next) {
+    not next.is_below(due)
+  }
+
+  if motion is :planned(plan) and 0 <= position < motion.step_count() - 1 {
+    legs_are_in_order(plan, position + 1, position + 2)
+  }
+}
+
+pub proof fn taken_by_grows(motion: Motion, start: Fraction, end: Fraction) {
+  require not end.is_below(start)
+  claim motion.taken_by(start) <= motion.taken_by(end)
+  claim (motion.taken_by(start) == motion.taken_by(end))
+    == end.is_in_span(start, motion.turn_after(start))
+  claim if motion.taken_by(start) == motion.taken_by(end) { motion.line(start) == motion.line(end) }
+  claim if motion.has_begun(start) { motion.has_begun(end) }
+
+  is_taken_when_due(motion, motion.taken_by(start), end)
+  if motion is :planned(plan) {
+    taken_by_splits(plan, end, plan.taken_by(start))
+    order_is_transitive(plan.legs[plan.taken_by(start)].start, start, end)
+    order_is_transitive(plan.legs[0].start, start, end)
+  }
+}
+
+// Up to and including the moment of the next step, the value is that of the line at the start.
+pub proof fn never_jumps(motion: Motion, start: Fraction, end: Fraction) {
+  require not end.is_below(start),
+    if motion.turn_after(start) is some(turn) { not turn.is_below(end) }
+  claim motion.line(end).meets(motion.line(start), end)
+
+  taken_by_grows(motion, start, end)
+  if motion is :planned(plan) {
+    legs_meet(plan, plan.taken_by(start), plan.taken_by(end), end)
+  }
+}
+
+// Setting out afresh with the steps that are left takes none of them, and keeps the plan as it is.
+pub proof fn resumes(
+  before: Motion,
+  after: Motion,
+  time: Fraction,
+  value: Fraction,
+  rate: Fraction,
+) {
+  require before.has_begun(time), before.line(time).has_value(time, value)
+  require after.sets_out(time, value, rate, before.left_at(time))
+  claim after.taken_by(time) == 0 and after.line(time).rate == rate
+  claim after.left_at(time) == before.left_at(time)
+
+  if before is :planned(plan) { live_step_waits(plan, time, value) }
+  if after is :planned(plan) { first_step_waits(plan, value) }
+}
