@@ -2,7 +2,8 @@
 // a prediction, since two tracks have to be neighbors before they can change places.
 
 import ./fraction { Fraction, order_is_transitive }
-import ./track { Track }
+import ./line { gap_is_opposite }
+import ./track { Track, gaps_add_up, trails_split }
 import ./tree { Boundary, Slot, Soonest, Tree }
 
 pub type Lineup<Id: Key + Ordered + Copy + Owned> {
@@ -58,6 +59,7 @@ pub fn Lineup.soonest(self) -> Soonest? {
     stays_in_order(@tracks(), @now, none)
   }
 
+  proof if @tree.soonest is some(next) { is_predicted_from(@tree, @now, next.time) }
   @tree.soonest
 }
 
@@ -68,6 +70,7 @@ pub fn Lineup.move_to(edit self, time: Fraction) {
   claim @now == time and identical(@tracks(), (old self).tracks())
   claim @soonest() == (old self).soonest()
 
+  proof is_predicted_from(@tree, @now, time)
   @now = time
 }
 
@@ -86,6 +89,7 @@ pub fn Lineup.remove(edit self, rank: Int) {
   proved require 0 <= rank < @size()
   claim @now == old @now and identical(@tracks(), (old self).tracks().without(rank))
 
+  proof if 0 < rank < @size() - 1 { gap_spans_track(self, rank) }
   _ = @tree.remove(rank)
   predict_behind(edit @tree, rank, @now)
 }
@@ -97,6 +101,9 @@ pub fn Lineup.swap(edit self, rank: Int) {
   claim @now == old @now
   claim identical(@tracks(), swapped(before, rank))
 
+  proof if rank > 0 { gap_spans_track(self, rank) }
+  proof if rank + 2 < @size() { gap_spans_track(self, rank + 1) }
+  proof gap_is_opposite(before[rank].motion.line(@now), before[rank + 1].motion.line(@now), @now)
   first = copy @tree.get(rank)
   second = copy @tree.get(rank + 1)
   @tree.set(rank + 1, slot_behind(@tree, first, rank + 2, @now))
@@ -197,4 +204,57 @@ spec fn is_predicted<Id: Key + Ordered + Copy + Owned>(
   } else {
     slots[rank].due is none
   }
+}
+
+// Every prediction still holds at any time up to the soonest one.
+proof fn is_predicted_from<Id: Key + Ordered + Copy + Owned>(
+  tree: Tree<Track<Id>>,
+  now: Fraction,
+  time: Fraction,
+) {
+  spec slots = tree.slots()
+
+  require every rank in 0..slots.size { is_predicted(slots, rank, now) }
+  require not time.is_below(now) or (tree.soonest is some(next) and next.time == time)
+  require if tree.soonest is some(next) { not next.time.is_below(time) }
+
+  claim not time.is_below(now)
+  claim every rank in 0..slots.size { is_predicted(slots, rank, time) }
+  claim every rank in 0..slots.size - 1 {
+    (track, ahead) = (slots[rank].item, slots[rank + 1].item)
+    track.trails(ahead, now, time)
+      and track.gap_to(ahead, time) >= 0
+      and track.is_before(ahead, time) == (slots[rank].due != time)
+  }
+
+  if tree.soonest is some(next) {
+    prove is_predicted(slots, next.rank, now) and not next.time.is_below(now)
+  }
+
+  prove every rank in 0..slots.size - 1 {
+    (track, ahead) = (slots[rank].item, slots[rank + 1].item)
+    is_predicted(slots, rank, time)
+      and track.trails(ahead, now, time)
+      and track.gap_to(ahead, time) >= 0
+      and track.is_before(ahead, time) == (slots[rank].due != time)
+  } by {
+    if slots[rank].due is some(due) and tree.soonest is some(next) {
+      order_is_transitive(time, next.time, due)
+    }
+
+    trails_split(slots[rank].item, slots[rank + 1].item, now, time, slots[rank].due)
+  }
+}
+
+// A track's two neighbors are in order of value too.
+proof fn gap_spans_track<Id: Key + Ordered + Copy + Owned>(lineup: Lineup<Id>, rank: Int) {
+  spec tracks = lineup.tracks()
+
+  require 0 < rank < tracks.size - 1
+
+  claim tracks[rank - 1].gap_to(tracks[rank + 1], lineup.now) >= 0
+
+  prove is_predicted(lineup.tree.slots(), rank - 1, lineup.now)
+    and is_predicted(lineup.tree.slots(), rank, lineup.now)
+  gaps_add_up(tracks[rank - 1], tracks[rank], tracks[rank + 1], lineup.now)
 }

@@ -73,13 +73,19 @@ pub fn Track.overtakes_at(self, ahead: Track<Id>, start: Fraction) -> Fraction? 
 
   // Both tracks are straight from `time` until the next step that either of them takes.
   var time = copy start
+  proof trails_for_no_time(self, ahead, start)
   loop {
+    invariant @trails(ahead, start, time)
+    decreases @steps_to_come(time) + ahead.steps_to_come(time)
+
     own_line = @motion.line_at(time)
     line_ahead = ahead.motion.line_at(time)
     if own_line == line_ahead and not (@id < ahead.id) { return time }
 
     meeting = own_line.catches_at(line_ahead)
-    turn = earlier(@motion.step_after(time), ahead.motion.step_after(time)) else return meeting
+    next_step = earlier(@motion.step_after(time), ahead.motion.step_after(time))
+    proof trails_while_straight(self, ahead, start, time, meeting, next_step)
+    turn = next_step else return meeting
 
     // If they meet just as one takes a step, its new rate decides.
     if meeting is some(moment) and moment.is_less_than(turn) { return moment }
@@ -88,6 +94,8 @@ pub fn Track.overtakes_at(self, ahead: Track<Id>, start: Fraction) -> Fraction? 
 }
 
 fn earlier(take a: Fraction?, take b: Fraction?) -> Fraction? {
+  claim is_earlier_of(result, old a, old b)
+
   first = a else return b
   if b is some(second) and second.is_less_than(first) { second } else { first }
 }
@@ -97,8 +105,12 @@ fn earlier(take a: Fraction?, take b: Fraction?) -> Fraction? {
 pub spec fn Track.rate(self, time: Fraction) -> Fraction { @motion.line(time).rate }
 
 // Whether the track takes no step after this time, as is always so without a plan.
-pub spec fn Track.is_steady(self, time: Fraction) -> Bool {
-  @motion.taken_by(time) == @motion.step_count()
+pub spec fn Track.is_steady(self, time: Fraction) -> Bool { @steps_to_come(time) == 0 }
+
+pub spec fn Track.steps_to_come(self, time: Fraction) -> Int {
+  claim result >= 0
+
+  @motion.step_count() - @motion.taken_by(time)
 }
 
 // Whether this is the report of the step at that position in the plan.
@@ -164,4 +176,13 @@ pub spec fn Track.passes(self, other: Track<Id>, moment: Fraction) -> Bool {
   opaque
   other.is_before(self, moment)
     and any start: Fraction { start.is_below(moment) and @trails(other, start, moment) }
+}
+
+// None stands for never.
+spec fn is_earlier_of(first: Fraction?, a: Fraction?, b: Fraction?) -> Bool {
+  (first == a or first == b) and is_no_later(first, a) and is_no_later(first, b)
+}
+
+pub spec fn is_no_later(a: Fraction?, b: Fraction?) -> Bool {
+  if b is some(limit) { a is some(time) and not limit.is_below(time) } else { true }
 }

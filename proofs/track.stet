@@ -1,8 +1,10 @@
-// How the order of tracks follows from that of their lines.
+// How the order of tracks follows from that of their lines, and how long it lasts.
 
 part of track
 
-import ../fraction { order_is_transitive }
+import ../fraction { equality_is_by_value, order_is_transitive }
+import ../line { Line }
+import ../motion { is_taken_when_due, never_jumps, taken_by_grows }
 
 pub proof fn gaps_add_up<Id: Key + Ordered + Copy + Owned>(
   a: Track<Id>,
@@ -64,4 +66,238 @@ pub proof fn heights_keep_order<Id: Key + Ordered + Copy + Owned>(
   claim if a.height_over(level, time) > 0 { b.height_over(level, time) > 0 }
 
   line.heights_keep_order(a.motion.line(time), b.motion.line(time), level, time)
+}
+
+pub proof fn trails_for_no_time<Id: Key + Ordered + Copy + Owned>(
+  a: Track<Id>,
+  b: Track<Id>,
+  time: Fraction,
+) {
+  require a.gap_to(b, time) >= 0
+  claim a.trails(b, time, time)
+}
+
+pub proof fn trails_join<Id: Key + Ordered + Copy + Owned>(
+  a: Track<Id>,
+  b: Track<Id>,
+  start: Fraction,
+  middle: Fraction,
+  end: Fraction?,
+) {
+  require a.trails(b, start, middle), a.trails(b, middle, end)
+  claim a.trails(b, start, end)
+
+  unfold a.trails(b, start, middle)
+  unfold a.trails(b, middle, end)
+  if end is some(last) { order_is_transitive(start, middle, last) }
+}
+
+pub proof fn trails_split<Id: Key + Ordered + Copy + Owned>(
+  a: Track<Id>,
+  b: Track<Id>,
+  start: Fraction,
+  middle: Fraction,
+  end: Fraction?,
+) {
+  require a.trails(b, start, end), not middle.is_below(start), is_no_later(middle, end)
+  claim a.trails(b, start, middle) and a.trails(b, middle, end)
+  claim a.gap_to(b, middle) >= 0 and (end == middle or a.is_before(b, middle))
+
+  unfold a.trails(b, start, end)
+  if end is some(last) { equality_is_by_value(middle, last) }
+  prove end == middle or a.is_before(b, middle)
+  prove every time: Fraction {
+    if time.is_in_span(start, middle) or time.is_in_span(middle, end) {
+      time.is_in_span(start, end)
+    }
+  } by {
+    order_is_transitive(start, middle, time)
+    if end is some(last) { order_is_transitive(time, middle, last) }
+  }
+}
+
+pub proof fn trails_is_transitive<Id: Key + Ordered + Copy + Owned>(
+  a: Track<Id>,
+  b: Track<Id>,
+  c: Track<Id>,
+  start: Fraction,
+  end: Fraction?,
+) {
+  require a.trails(b, start, end), b.trails(c, start, end)
+  claim a.trails(c, start, end)
+
+  unfold a.trails(b, start, end)
+  unfold b.trails(c, start, end)
+  gaps_add_up(a, b, c, start)
+  if end is some(last) { gaps_add_up(a, b, c, last) }
+  prove every time: Fraction {
+    if time.is_in_span(start, end) { a.is_before(c, time) }
+  } by {
+    before_is_transitive(a, b, c, time)
+  }
+}
+
+// What holds at some time before either track has taken another step, or as it does.
+proof fn is_straight_until<Id: Key + Ordered + Copy + Owned>(
+  a: Track<Id>,
+  b: Track<Id>,
+  start: Fraction,
+  time: Fraction,
+  meeting: Fraction?,
+) {
+  spec (own, ahead) = (a.motion.line(start), b.motion.line(start))
+  spec (own_turn, turn_ahead) = (a.motion.turn_after(start), b.motion.turn_after(start))
+
+  require a.gap_to(b, start) >= 0, own != ahead or a.id < b.id, is_meeting(own, ahead, meeting)
+  require not time.is_below(start),
+    is_no_later(time, meeting),
+    is_no_later(time, own_turn),
+    is_no_later(time, turn_ahead)
+
+  claim a.gap_to(b, time) >= 0
+  claim if time.is_in_span(start, own_turn) and time.is_in_span(start, turn_ahead) {
+    a.is_before(b, time) == time.is_in_span(start, meeting)
+  }
+
+  if meeting is some(moment) {
+    line.passes_when_they_meet(own, ahead, moment, time)
+  } else {
+    line.stays_behind(own, ahead, start, time)
+    if not own.rate.is_below(ahead.rate) { line.parallel_lines_never_meet(own, ahead, time) }
+  }
+
+  prove own.gap_to(ahead, time) >= 0
+  taken_by_grows(a.motion, start, time)
+  taken_by_grows(b.motion, start, time)
+  never_jumps(a.motion, start, time)
+  never_jumps(b.motion, start, time)
+  line.gap_is_opposite(ahead, b.motion.line(time), time)
+  line.gaps_add_up(own, ahead, b.motion.line(time), time)
+  line.gaps_add_up(a.motion.line(time), own, b.motion.line(time), time)
+}
+
+spec fn is_meeting(own: Line, ahead: Line, meeting: Fraction?) -> Bool {
+  is_faster = ahead.rate.is_below(own.rate)
+  if meeting is some(moment) { is_faster and own.meets(ahead, moment) } else { not is_faster }
+}
+
+// From `time` on, a track trails until the two lines meet or either track takes a step.
+proof fn trails_while_straight<Id: Key + Ordered + Copy + Owned>(
+  a: Track<Id>,
+  b: Track<Id>,
+  start: Fraction,
+  time: Fraction,
+  meeting: Fraction?,
+  turn: Fraction?,
+) {
+  spec (own, ahead) = (a.motion.line(time), b.motion.line(time))
+  spec (own_turn, turn_ahead) = (a.motion.turn_after(time), b.motion.turn_after(time))
+  spec meets_first = turn is none or not is_no_later(turn, meeting)
+  spec end = if meets_first { meeting } else { turn }
+
+  require a.trails(b, start, time), own != ahead or a.id < b.id, is_meeting(own, ahead, meeting)
+  require is_earlier_of(turn, own_turn, turn_ahead)
+
+  claim a.trails(b, start, end)
+  claim if end is some(last) {
+    if meets_first {
+      not a.is_before(b, last)
+    } else {
+      a.steps_to_come(last) + b.steps_to_come(last) < a.steps_to_come(time) + b.steps_to_come(time)
+    }
+  }
+
+  prove a.gap_to(b, time) >= 0
+  is_taken_when_due(a.motion, a.motion.taken_by(time), time)
+  is_taken_when_due(b.motion, b.motion.taken_by(time), time)
+  if meeting is some(moment) { line.passes_when_they_meet(own, ahead, moment, time) }
+  if end is some(last) {
+    if turn is some(first) and own_turn is some(limit) { order_is_transitive(last, first, limit) }
+    if turn is some(first) and turn_ahead is some(limit) { order_is_transitive(last, first, limit) }
+    is_straight_until(a, b, time, last, meeting)
+    taken_by_grows(a.motion, time, last)
+    taken_by_grows(b.motion, time, last)
+  }
+
+  prove every moment: Fraction {
+    if moment.is_in_span(time, end) { a.is_before(b, moment) }
+  } by {
+    if end is some(last) and meeting is some(limit) { order_is_transitive(moment, last, limit) }
+    if end is some(last) and own_turn is some(limit) { order_is_transitive(moment, last, limit) }
+    if end is some(last) and turn_ahead is some(limit) { order_is_transitive(moment, last, limit) }
+    is_straight_until(a, b, time, moment, meeting)
+  }
+
+  prove a.trails(b, time, end)
+  trails_join(a, b, start, time, end)
+}
+
+// Of two tracks that take no more steps, one that isn't faster stays behind.
+pub proof fn stays_behind<Id: Key + Ordered + Copy + Owned>(
+  a: Track<Id>,
+  b: Track<Id>,
+  since: Fraction,
+  start: Fraction,
+  end: Fraction,
+) {
+  require a.is_steady(since), b.is_steady(since), not start.is_below(since), not end.is_below(start)
+  claim if a.is_before(b, start) and not b.rate(since).is_below(a.rate(since)) {
+    a.is_before(b, end)
+  }
+
+  order_is_transitive(since, start, end)
+  taken_by_grows(a.motion, since, start)
+  taken_by_grows(b.motion, since, start)
+  taken_by_grows(a.motion, since, end)
+  taken_by_grows(b.motion, since, end)
+  if not b.rate(since).is_below(a.rate(since)) {
+    line.stays_behind(a.motion.line(since), b.motion.line(since), start, end)
+  }
+}
+
+// Of two tracks that take no more steps, only the faster can pass.
+pub proof fn only_faster_passes<Id: Key + Ordered + Copy + Owned>(
+  a: Track<Id>,
+  b: Track<Id>,
+  since: Fraction,
+  moment: Fraction,
+) {
+  require a.passes(b, moment), since.is_below(moment)
+  claim if a.is_steady(since) and b.is_steady(since) { b.rate(since).is_below(a.rate(since)) }
+
+  unfold a.passes(b, moment)
+  order_is_total(a, b, moment)
+  prove every start: Fraction {
+    if a.is_steady(since)
+        and b.is_steady(since)
+        and start.is_below(moment)
+        and a.trails(b, start, moment) {
+      b.rate(since).is_below(a.rate(since))
+    }
+  } by {
+    later = if start.is_below(since) { since } else { start }
+    trails_split(a, b, start, later, moment)
+    stays_behind(a, b, since, later, moment)
+  }
+}
+
+// A track that has trailed another up to some moment passes it if it's then ahead, and can't be
+// passed by it then.
+pub proof fn passes_after_trailing<Id: Key + Ordered + Copy + Owned>(
+  a: Track<Id>,
+  b: Track<Id>,
+  since: Fraction,
+  moment: Fraction,
+) {
+  require a.trails(b, since, moment), since.is_below(moment)
+  claim a.passes(b, moment) == b.is_before(a, moment) and not b.passes(a, moment)
+
+  prove every start: Fraction {
+    if start.is_below(moment) { not b.trails(a, start, moment) }
+  } by {
+    later = if start.is_below(since) { since } else { start }
+    trails_split(a, b, since, later, moment)
+    if b.trails(a, start, moment) { trails_split(b, a, start, later, moment) }
+    order_is_total(a, b, later)
+  }
 }
