@@ -6,7 +6,7 @@
 
 pub module
 
-part proofs/rate
+part proofs/crossings, proofs/rate, proofs/sequence
 
 import ./agenda { Agenda }
 import ./fraction
@@ -318,7 +318,18 @@ pub fn MovingMap.next_change(self) -> Fraction? {
     every time: Fraction { time.is_below(change) or not is_sorted(@order(), time) }
   }
 
-  @lineup.soonest()?.time
+  next = @lineup.soonest()
+  proof if next is some(first) {
+    order.crossing_unsorts(@order(), first.rank, @now, first.time)
+  }
+
+  prove every time: Fraction {
+    if time.is_in_span(@now, next?.time) { is_sorted(@order(), time) }
+  } by {
+    order.stays_sorted(@order(), @now, next?.time, time)
+  }
+
+  next?.time
 }
 
 // Returns when any entry will next take a step if nothing is edited, which is always later than

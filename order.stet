@@ -119,6 +119,12 @@ pub spec fn is_sorted<Id: Key + Ordered + Copy + Owned>(
   }
 }
 
+pub spec fn has_distinct_ids<Id: Key + Ordered + Copy + Owned>(tracks: [Track<Id>]) -> Bool {
+  every j in 0..tracks.size {
+    every i in 0..j { tracks[i].id != tracks[j].id }
+  }
+}
+
 // No crossing is predicted up to and including this time.
 pub spec fn is_clear_until<Id: Key + Ordered + Copy + Owned>(
   lineup: Lineup<Id>,
