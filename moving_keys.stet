@@ -11,10 +11,10 @@ part proofs/crossings, proofs/rate, proofs/sequence
 import ./agenda { Agenda }
 import ./fraction
 import ./lineup { Lineup, is_first_crossing, stays_in_order, swapped }
-import ./motion { Motion }
+import ./motion { Motion, is_taken_when_due, resumes }
 import ./order { Level, is_sorted }
 import ./plan { has_no_negative_wait }
-import ./track { Track, gap_compares_values }
+import ./track { Track, gap_compares_values, is_no_later }
 import ./tree
 
 pub type Fraction = fraction.Fraction
@@ -71,6 +71,13 @@ pub type MovingMap<Id: Key + Ordered + Copy + Owned> {
   claim every track in @lineup.tracks() { @tracks.get(track.id) == track }
   claim every id, track in @tracks { track.id == id and @lineup.tracks().has(track) }
 
+  // The agenda has just the tracks with a plan, and has taken just the steps that are due by now.
+  claim every track in @agenda.tracks() {
+    @tracks.get(track.id) == track and track.motion is :planned(_)
+  }
+  claim every _, track in @tracks { track.motion is :steady(_) or @agenda.tracks().has(track) }
+  claim @agenda.is_at(@now) and every _, track in @tracks { track.motion.has_begun(@now) }
+
 // Returns an empty map whose time is `start`.
 pub fn MovingMap.new(start: Fraction = Fraction(0)) -> MovingMap<Id> {
   claim result.now == start and result.order().size == 0
@@ -82,7 +89,10 @@ pub fn MovingMap.new(start: Fraction = Fraction(0)) -> MovingMap<Id> {
 pub fn MovingMap.insert(edit self, id: Id, value: Fraction, rate: Fraction) fails DuplicateId {
   claim fails == (old self).has(id)
   claim if succeeds {
-    @tracks.get(id) is some(track) and track.has_value(@now, value) and track.rate(@now) == rate
+    @tracks.get(id) is some(track)
+      and track.has_value(@now, value)
+      and track.rate(@now) == rate
+      and track.motion is :steady(_)
   }
 
   claim if succeeds { @differs_only_in(id, old self) } else { identical(self, old self) }
@@ -125,8 +135,14 @@ pub fn MovingMap.set_rate(edit self, id: Id, rate: Fraction) -> List<Crossing<Id
     @tracks.get(id) is some(after) and after.meets(before, @now) and after.rate(@now) == rate
   }
 
-  // No caller sees the value jump.
+  // No caller sees the value jump, and no step is taken, lost or restarted.
   claim @get(id)?.value == (old self).get(id)?.value
+  claim @plan(id) == (old self).plan(id)
+  claim if (old self).get(id) is some(entry) and (old self).plan(id) is some(steps) {
+    @tracks.get(id) is some(after)
+      and after.motion.sets_out(@now, entry.value, rate, steps)
+      and after.motion.taken_by(@now) == 0
+  }
 
   claim if succeeds { @differs_only_in(id, old self) } else { identical(self, old self) }
   claim if succeeds { @is_report_of_edit(result, id, old self) }
@@ -140,6 +156,7 @@ pub fn MovingMap.set_rate(edit self, id: Id, rate: Fraction) -> List<Crossing<Id
   previous = @tracks.get(id) else fail UnknownId {}
   value = previous.value_at(@now)
   track = Track { id, motion: Motion.through(@now, value, rate, previous.motion.steps_left(@now)) }
+  proof resumes(previous.motion, track.motion, @now, value, rate)
   @replace_track(track, value)
 }
 
@@ -147,6 +164,34 @@ pub fn MovingMap.set_rate(edit self, id: Id, rate: Fraction) -> List<Crossing<Id
 // Returns their reports, and then any crossings that the final rate causes.
 pub fn MovingMap.set_plan(edit self, id: Id, steps: [Step]) -> List<Event<Id>>
     fails UnknownId | NegativeWait {
+  claim if not (old self).has(id) {
+    fails UnknownId
+  } else if has_no_negative_wait(steps) {
+    succeeds
+  } else {
+    fails NegativeWait
+  }
+
+  // The new track starts with the value and rate that the entry had, and follows just these steps.
+  claim if succeeds {
+    (old self).get(id) is some(entry)
+      and @tracks.get(id) is some(after)
+      and after.motion.sets_out(@now, entry.value, entry.rate, steps)
+      and starts_with_steps(result, after, after.motion.taken_by(@now))
+  }
+
+  // No caller sees the value jump.
+  claim @get(id)?.value == (old self).get(id)?.value
+
+  claim if succeeds { @differs_only_in(id, old self) } else { identical(self, old self) }
+  claim if succeeds { @is_report_of_edit(crossings_in(result), id, old self) }
+  claim if succeeds {
+    keeps_in_step(crossings_in(result), ids_of((old self).order()), ids_of(@order()))
+  }
+
+  claim terminates
+  claim never panics except ["deep recursion", tree.too_many_slots]
+
   entry = @get(id) else fail UnknownId {}
   if steps.find_where(step => step.has_negative_wait()) is some(position) {
     fail NegativeWait { position }
@@ -154,14 +199,36 @@ pub fn MovingMap.set_plan(edit self, id: Id, steps: [Step]) -> List<Event<Id>>
 
   track = Track { id, motion: Motion.through(@now, entry.value, entry.rate, steps) }
   var events = List<Event<Id>>()
-  for position in 0..track.motion.count_taken(@now) { events.push(:step(track.report(position))) }
-  for crossing in @replace_track(track, entry.value) { events.push(:crossing(crossing)) }
+  taken = track.motion.count_taken(@now)
+  for position in 0..taken {
+    invariant events.size == position
+      and starts_with_steps(events, track, position)
+      and crossings_in(events).size == 0
+
+    events.push(:step(track.report(position)))
+  }
+
+  crossings = @replace_track(track, entry.value)
+  for at, crossing in crossings {
+    invariant starts_with_steps(events, track, taken) and crossings_in(events) == crossings[..at]
+
+    events.push(:crossing(crossing))
+  }
+
   events
 }
 
 // Moves an entry to a new track, which has the same value now as its old one. Returns the crossings
 // with others that have that value.
 fn MovingMap.replace_track(edit self, track: Track<Id>, value: Fraction) -> List<Crossing<Id>> {
+  proved require @tracks.get(track.id) is some(before) and before.has_value(@now, value)
+  proved require track.has_value(@now, value), track.motion.has_begun(@now)
+  claim @tracks.get(track.id) == track and @differs_only_in(track.id, old self)
+  claim (old @tracks).get(track.id) is some(before) and track.meets(before, @now)
+  claim @get(track.id)?.value == (old self).get(track.id)?.value
+  claim @is_report_of_edit(result, track.id, old self)
+  claim keeps_in_step(result, ids_of((old self).order()), ids_of(@order()))
+
   id = track.id
   previous = @tracks.get(id) else panic("the entry is in the map")
   proof gap_compares_values(track, previous, @now, value, value)
@@ -334,11 +401,26 @@ pub fn MovingMap.next_change(self) -> Fraction? {
 
 // Returns when any entry will next take a step if nothing is edited, which is always later than
 // now. Returns none if none ever will.
-pub fn MovingMap.next_step(self) -> Fraction? { @agenda.soonest() }
+pub fn MovingMap.next_step(self) -> Fraction? {
+  claim every _, track in @tracks { is_no_later(result, track.motion.turn_after(@now)) }
+  claim if result is some(time) {
+    @now.is_below(time) and any _, track in @tracks { track.motion.turn_after(@now) == time }
+  }
+
+  @agenda.soonest()
+}
 
 // Returns the steps that an entry has yet to take, or none if there's no such entry. A wait that's
 // running reads back as a step at the time when it ends.
-pub fn MovingMap.plan(self, id: Id) -> List<Step>? { (try @tracks.get(id)).motion.steps_left(@now) }
+pub fn MovingMap.plan(self, id: Id) -> List<Step>? {
+  claim if @tracks.get(id) is some(track) {
+    result is some(steps) and steps == track.motion.left_at(@now)
+  } else {
+    result is none
+  }
+
+  (try @tracks.get(id)).motion.steps_left(@now)
+}
 
 pub fn MovingMap.size(self) -> Size {
   claim result == @order().size
@@ -697,4 +779,25 @@ spec fn keeps_in_step<Id: Key + Ordered + Copy + Owned>(
 
 spec fn ids_of<Id: Key + Ordered + Copy + Owned>(tracks: [Track<Id>]) -> [Id] {
   tracks.map(track => track.id)
+}
+
+internal spec fn crossings_in<Id: Key + Ordered + Copy + Owned>(
+  events: [Event<Id>],
+) -> [Crossing<Id>] {
+  events.filter_map(event => if event is :crossing(crossing) { crossing } else { none })
+}
+
+// The events are this many of the track's steps, from its first, and then only crossings.
+spec fn starts_with_steps<Id: Key + Ordered + Copy + Owned>(
+  events: [Event<Id>],
+  track: Track<Id>,
+  count: Int,
+) -> Bool {
+  count <= events.size and every at, event in events {
+    if at < count {
+      event is :step(step) and track.is_reported_by(step, at)
+    } else {
+      event is :crossing(_)
+    }
+  }
 }

@@ -1,6 +1,6 @@
 // This file is only here for its proofs, and the package's users can't import it.
 
-import ./moving_keys { Crossing, Fraction, MovingMap, handed_over, is_sequence }
+import ./moving_keys { Crossing, Fraction, MovingMap, Step, handed_over, is_sequence }
 
 // One long advance returns the very list that many short ones add up to, and leaves the same order.
 fn leap_agrees_with_steps<Id: Key + Ordered + Copy + Owned>(
@@ -73,6 +73,7 @@ fn query_all<Id: Key + Ordered + Copy + Owned>(
   claim never panics except ["deep recursion"]
 
   _ = (map.next_change(), map.size(), map.has(id), map.get(id), map.entries())
+  _ = (map.next_step(), map.plan(id))
   _ = (map.rank(id), map.at_rank(start), map.in_ranks(start, end))
   _ = (map.between(low, high), map.count_between(low, high))
   _ = (map.count_below(low), map.count_at_most(high))
@@ -80,12 +81,24 @@ fn query_all<Id: Key + Ordered + Copy + Owned>(
 
 // A generic function is proved for the types that it's given, so these call each one with every
 // kind of identifier that the README names.
-pub fn use_with_ints(edit map: MovingMap<Int>, id: Int, number: Fraction, stops: [Fraction]) {
-  use_all(edit map, id, number, stops)
+pub fn use_with_ints(
+  edit map: MovingMap<Int>,
+  id: Int,
+  number: Fraction,
+  stops: [Fraction],
+  steps: [Step],
+) {
+  use_all(edit map, id, number, stops, steps)
 }
 
-pub fn use_with_texts(edit map: MovingMap<Text>, id: Text, number: Fraction, stops: [Fraction]) {
-  use_all(edit map, id, number, stops)
+pub fn use_with_texts(
+  edit map: MovingMap<Text>,
+  id: Text,
+  number: Fraction,
+  stops: [Fraction],
+  steps: [Step],
+) {
+  use_all(edit map, id, number, stops, steps)
 }
 
 pub fn use_with_pairs(
@@ -93,8 +106,9 @@ pub fn use_with_pairs(
   id: (Text, Int),
   number: Fraction,
   stops: [Fraction],
+  steps: [Step],
 ) {
-  use_all(edit map, id, number, stops)
+  use_all(edit map, id, number, stops, steps)
 }
 
 fn use_all<Id: Key + Ordered + Copy + Owned>(
@@ -102,10 +116,12 @@ fn use_all<Id: Key + Ordered + Copy + Owned>(
   id: Id,
   number: Fraction,
   stops: [Fraction],
+  steps: [Step],
 ) {
   _ = MovingMap<Id>.new(number)
   map.insert(id, number, number)
   _ = map.set_rate(id, number)
+  _ = map.set_plan(id, steps)
   _ = leap_agrees_with_steps(map, stops)
   _ = collect_visits(edit map, number)
   query_all(map, id, number, number, 0, 0)
