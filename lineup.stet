@@ -258,3 +258,15 @@ proof fn gap_spans_track<Id: Key + Ordered + Copy + Owned>(lineup: Lineup<Id>, r
     and is_predicted(lineup.tree.slots(), rank, lineup.now)
   gaps_add_up(tracks[rank - 1], tracks[rank], tracks[rank + 1], lineup.now)
 }
+
+pub proof fn Lineup.has_rising_values(self) {
+  claim every rank in 0..@tracks().size - 1 {
+    @tracks()[rank].gap_to(@tracks()[rank + 1], @now) >= 0
+  }
+
+  prove every rank in 0..@tracks().size - 1 {
+    @tracks()[rank].gap_to(@tracks()[rank + 1], @now) >= 0
+  } by {
+    prove is_predicted(@tree.slots(), rank, @now)
+  }
+}

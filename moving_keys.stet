@@ -6,7 +6,7 @@
 
 pub module
 
-part proofs/crossings, proofs/rate, proofs/sequence
+part proofs/advance, proofs/crossings, proofs/rate, proofs/sequence
 
 import ./agenda { Agenda }
 import ./fraction
@@ -329,14 +329,30 @@ fn MovingMap.advance(
 
   if time.is_less_than(@now) { fail TimeInPast { now: @now, requested: time } }
   var kept = List<Crossing<Id>>()
+  spec var before = @lineup
+  spec var crossings = List<Crossing<Id>>()
+  proof advance_starts(crossings, old self, time)
+
   while cross_next(edit @lineup, time) is some(crossing) {
+    invariant identical(before, @lineup)
+    invariant crossings == handed_over<Id>()
+    invariant if keeps_list { kept == crossings } else { kept.is_empty() }
+    invariant is_partway(crossings, old self, before, time)
+    decreases (turns_left(before), swaps_left(before))
+
+    proof advance_goes_on(crossings, crossing, old self, before, @lineup, time)
+    spec crossings = crossings + [crossing]
     _ = hand_over(crossing, visit)
     if keeps_list { kept.push(crossing) }
+    spec before = @lineup
   }
 
+  proof advance_ends(crossings, old self, @lineup, time)
+  proof agenda.sets_off(@agenda, @now, time)
   @lineup.move_to(time)
   @agenda.take_all(time)
   @now = time
+  proof sequence_is_report(crossings, old self, self)
   kept
 }
 
@@ -534,16 +550,12 @@ fn cross_next<Id: Key + Ordered + Copy + Owned>(
   edit lineup: Lineup<Id>,
   until: Fraction,
 ) -> Crossing<Id>? {
-  spec before = (old lineup).tracks()
   claim if result is none {
     order.is_clear_until(lineup, until) and identical(lineup, old lineup)
   }
 
   claim if result is some(crossing) {
-    is_next_swap(crossing, before, old lineup.now)
-      and not until.is_below(crossing.time)
-      and lineup.tracks() == swapped(before, crossing.rank)
-      and lineup.now == crossing.time
+    makes_swap(crossing, old lineup, lineup) and not until.is_below(crossing.time)
   }
 
   next = try lineup.soonest()
@@ -756,6 +768,16 @@ spec fn is_next_swap<Id: Key + Ordered + Copy + Owned>(
     and crossing.overtaker == tracks[crossing.rank].id
     and crossing.overtaken == tracks[crossing.rank + 1].id
     and tracks[crossing.rank].has_value(crossing.time, crossing.value)
+}
+
+spec fn makes_swap<Id: Key + Ordered + Copy + Owned>(
+  crossing: Crossing<Id>,
+  before: Lineup<Id>,
+  after: Lineup<Id>,
+) -> Bool {
+  is_next_swap(crossing, before.tracks(), before.now)
+    and after.tracks() == swapped(before.tracks(), crossing.rank)
+    and after.now == crossing.time
 }
 
 // A caller who swaps the items at `rank` and `rank + 1` for each crossing finds the two that it

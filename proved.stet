@@ -1,6 +1,9 @@
 // This file is only here for its proofs, and the package's users can't import it.
 
-import ./moving_keys { Crossing, Fraction, MovingMap, Step, handed_over, is_sequence }
+import ./moving_keys {
+  Crossing, Fraction, MovingMap, Step, empty_sequence, handed_over, is_sequence, sequence_is_report,
+  sequence_is_unique, sequences_join,
+}
 
 // One long advance returns the very list that many short ones add up to, and leaves the same order.
 fn leap_agrees_with_steps<Id: Key + Ordered + Copy + Owned>(
@@ -13,6 +16,15 @@ fn leap_agrees_with_steps<Id: Key + Ordered + Copy + Owned>(
   var stepped = copy map, leaped = copy map
   in_steps = advance_in_steps(edit stepped, stops)
   at_once = leaped.advance_to(stepped.now)
+  proof sequence_is_unique(
+    in_steps,
+    at_once,
+    map.order(),
+    map.now,
+    stepped.order(),
+    leaped.order(),
+    stepped.now,
+  )
   proof_only(at_once == in_steps and leaped.order() == stepped.order())
 }
 
@@ -38,11 +50,27 @@ fn advance_in_steps<Id: Key + Ordered + Copy + Owned>(
   claim fails == not is_rising(old map.now, stops)
 
   var crossings = List<Crossing<Id>>()
+  proof empty_sequence(crossings, map.order(), map.now)
   for stop in stops {
+    // The crossings so far are the sequence of the time so far.
+    invariant is_sequence(crossings, (old map).order(), old map.now, map.order(), map.now)
+
+    spec midway = map
     latest = map.advance_to(stop)
+    proof sequences_join(
+      crossings,
+      latest,
+      (old map).order(),
+      old map.now,
+      midway.order(),
+      midway.now,
+      map.order(),
+      map.now,
+    )
     crossings.append(latest)
   }
 
+  proof sequence_is_report(crossings, old map, map)
   crossings
 }
 
