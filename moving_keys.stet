@@ -6,9 +6,9 @@
 
 pub module
 
-part proofs/advance, proofs/crossings, proofs/rate, proofs/sequence
+part proofs/advance, proofs/crossings, proofs/events, proofs/rate, proofs/sequence
 
-import ./agenda { Agenda }
+import ./agenda { Agenda, goes_first, is_next_step }
 import ./fraction
 import ./lineup { Lineup, is_first_crossing, stays_in_order, swapped }
 import ./motion { Motion, is_taken_when_due, resumes }
@@ -359,12 +359,30 @@ fn MovingMap.advance(
 // Does what `advance_to` does, but returns the steps that are taken too. At each moment the steps
 // come first, by identifier and then in plan order, and then the crossings.
 pub fn MovingMap.advance_with_steps(edit self, time: Fraction) -> List<Event<Id>> fails TimeInPast {
+  claim fails == time.is_below(old @now)
+  claim if fails refusal { refusal.now == @now and refusal.requested == time }
+  claim if succeeds { @is_advanced_from(old self, time) } else { identical(self, old self) }
+  claim if succeeds { @is_history_since(result, old self) }
+  claim terminates
+  claim never panics except ["deep recursion"]
+
   @advance_by_events(time, keeps_list: true, _ => {})
 }
 
 // Does what `advance_with_steps` does, but hands each event to `visit` and keeps none.
 pub fn MovingMap.advance_each_with_steps(edit self, time: Fraction, visit: fn(Event<Id>))
     fails TimeInPast {
+  claim fails == time.is_below(old @now)
+  claim if fails refusal { refusal.now == @now and refusal.requested == time }
+  claim if succeeds { @is_advanced_from(old self, time) } else { identical(self, old self) }
+  claim if succeeds {
+    @is_history_since(events_handed_over<Id>(), old self)
+  } else {
+    events_handed_over<Id>().size == 0
+  } except [visit]
+
+  claim terminates
+
   _ = @advance_by_events(time, keeps_list: false, visit)
 }
 
@@ -375,15 +393,54 @@ fn MovingMap.advance_by_events(
   keeps_list: Bool,
   visit: fn(Event<Id>),
 ) -> List<Event<Id>> fails TimeInPast {
-  if time.is_less_than(@now) { fail TimeInPast { now: @now, requested: time } }
-  var kept = List<Event<Id>>()
-  while next_event(edit @lineup, edit @agenda, time) is some(event) {
-    visit(event)
-    if keeps_list { kept.push(event) }
+  claim fails == time.is_below(old @now)
+  claim if fails refusal { refusal.now == @now and refusal.requested == time }
+  claim if succeeds { @is_advanced_from(old self, time) } else { identical(self, old self) }
+  claim if succeeds {
+    if keeps_list { @is_history_since(result, old self) } else { result.is_empty() }
   }
 
+  claim if succeeds {
+    @is_history_since(events_handed_over<Id>(), old self)
+  } else {
+    events_handed_over<Id>().size == 0
+  } except [visit]
+
+  if time.is_less_than(@now) { fail TimeInPast { now: @now, requested: time } }
+  var kept = List<Event<Id>>()
+  spec var lineup_before = @lineup
+  spec var agenda_before = @agenda
+  spec var events = List<Event<Id>>()
+  proof history_starts(events, old self, time)
+
+  while next_event(edit @lineup, edit @agenda, time) is some(event) {
+    invariant identical(lineup_before, @lineup) and identical(agenda_before, @agenda)
+    invariant events == events_handed_over<Id>()
+    invariant if keeps_list { kept == events } else { kept.is_empty() }
+    invariant is_history_partway(events, old self, lineup_before, agenda_before, time)
+    decreases (agenda_before.steps_left(), turns_left(lineup_before), swaps_left(lineup_before))
+
+    proof history_goes_on(
+      events,
+      event,
+      old self,
+      lineup_before,
+      agenda_before,
+      @lineup,
+      @agenda,
+      time,
+    )
+    spec events = events + [event]
+    _ = hand_over_event(event, visit)
+    if keeps_list { kept.push(event) }
+    spec lineup_before = @lineup
+    spec agenda_before = @agenda
+  }
+
+  proof history_ends(events, old self, @lineup, @agenda, time)
   @lineup.move_to(time)
   @now = time
+  proof history_is_complete(events, old self, self)
   kept
 }
 
@@ -555,7 +612,9 @@ fn cross_next<Id: Key + Ordered + Copy + Owned>(
   }
 
   claim if result is some(crossing) {
-    makes_swap(crossing, old lineup, lineup) and not until.is_below(crossing.time)
+    makes_swap(crossing, old lineup, lineup)
+      and not until.is_below(crossing.time)
+      and (old lineup).soonest()?.time == crossing.time
   }
 
   next = try lineup.soonest()
@@ -580,14 +639,29 @@ fn next_event<Id: Key + Ordered + Copy + Owned>(
   edit agenda: Agenda<Id>,
   until: Fraction,
 ) -> Event<Id>? {
+  claim if result is some(event) {
+    is_next_event(event, old lineup, old agenda, lineup, agenda)
+      and not until.is_below(event.time())
+  } else {
+    order.is_clear_until(lineup, until)
+      and agenda.is_clear_until(until)
+      and identical(lineup, old lineup)
+      and identical(agenda, old agenda)
+  }
+
   // A step goes ahead of a crossing at the same moment.
-  limit = if lineup.soonest() is some(next) and next.time.is_less_than(until) {
+  limit = if lineup.soonest() is some(next) and not until.is_less_than(next.time) {
     next.time
   } else {
     until
   }
 
-  if agenda.take_next(limit) is some(step) { return :step(step) }
+  if agenda.take_next(limit) is some(step) {
+    proof order_is_transitive(step.time, limit, until)
+    proof if lineup.soonest() is some(next) { order_is_transitive(step.time, limit, next.time) }
+    return :step(step)
+  }
+
   :crossing(try cross_next(edit lineup, until))
 }
 
@@ -599,6 +673,14 @@ fn hand_over<Id: Key + Ordered + Copy + Owned>(
 ) -> ProofOnly<Crossing<Id>> {
   visit(crossing)
   proof_only(crossing)
+}
+
+fn hand_over_event<Id: Key + Ordered + Copy + Owned>(
+  event: Event<Id>,
+  visit: fn(Event<Id>),
+) -> ProofOnly<Event<Id>> {
+  visit(event)
+  proof_only(event)
 }
 
 // The claims above are written in terms of these definitions, which are never compiled.
@@ -626,6 +708,10 @@ internal spec fn MovingMap.is_advanced_from(self, before: MovingMap<Id>, time: F
 
 internal spec fn handed_over<Id: Key + Ordered + Copy + Owned>() -> [Crossing<Id>] {
   hand_over<Id>.calls.filter_map(call => call.result)
+}
+
+internal spec fn events_handed_over<Id: Key + Ordered + Copy + Owned>() -> [Event<Id>] {
+  hand_over_event<Id>.calls.filter_map(call => call.result)
 }
 
 // All that's promised of an advance's crossings.
@@ -821,5 +907,81 @@ spec fn starts_with_steps<Id: Key + Ordered + Copy + Owned>(
     } else {
       event is :crossing(_)
     }
+  }
+}
+
+// All that's promised of an advance's steps and crossings together.
+internal spec fn MovingMap.is_history_since(
+  self,
+  events: [Event<Id>],
+  before: MovingMap<Id>,
+) -> Bool {
+  opaque
+  @is_report_since(crossings_in(events), before)
+    and @reports_steps(events, before.now)
+    and are_in_turn(events)
+}
+
+// Each entry's steps are just those that came due since the start, once each and in plan order.
+spec fn MovingMap.reports_steps(self, events: [Event<Id>], start: Fraction) -> Bool {
+  (every event in events {
+    start.is_below(event.time())
+      and not @now.is_below(event.time())
+      and if event is :step(step) { @tracks.has(step.id) }
+  })
+    and every _, track in @tracks {
+      are_steps_of(
+        steps_by(events, track.id),
+        track,
+        track.motion.taken_by(start),
+        track.motion.taken_by(@now),
+      )
+    }
+}
+
+spec fn steps_by<Id: Key + Ordered + Copy + Owned>(events: [Event<Id>], id: Id) -> [TakenStep<Id>] {
+  events.filter_map(event => if event is :step(step) and step.id == id { step } else { none })
+}
+
+// These are the reports of the track's steps whose positions are at least `start` and less than
+// `end`.
+spec fn are_steps_of<Id: Key + Ordered + Copy + Owned>(
+  steps: [TakenStep<Id>],
+  track: Track<Id>,
+  start: Int,
+  end: Int,
+) -> Bool {
+  steps.size == end - start and every at, step in steps { track.is_reported_by(step, start + at) }
+}
+
+// The events are in order of time. At one moment the steps come first, by identifier.
+spec fn are_in_turn<Id: Key + Ordered + Copy + Owned>(events: [Event<Id>]) -> Bool {
+  every j in 0..events.size {
+    every i in 0..j { may_precede(events[i], events[j]) }
+  }
+}
+
+spec fn may_precede<Id: Key + Ordered + Copy + Owned>(event: Event<Id>, later: Event<Id>) -> Bool {
+  match later {
+    :step(step) => may_precede_step(event, step.time, step.id)
+    :crossing(crossing) => not crossing.time.is_below(event.time())
+  }
+}
+
+spec fn may_precede_step<Id: Key + Ordered + Copy + Owned>(
+  event: Event<Id>,
+  due: Fraction,
+  id: Id,
+) -> Bool {
+  match event {
+    :step(step) => goes_first(step, due, id)
+    :crossing(crossing) => crossing.time.is_below(due)
+  }
+}
+
+spec fn Event.time(self) -> Fraction {
+  match self {
+    :step(step) => step.time
+    :crossing(crossing) => crossing.time
   }
 }

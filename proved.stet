@@ -1,8 +1,8 @@
 // This file is only here for its proofs, and the package's users can't import it.
 
 import ./moving_keys {
-  Crossing, Fraction, MovingMap, Step, empty_sequence, handed_over, is_sequence, sequence_is_report,
-  sequence_is_unique, sequences_join,
+  Crossing, Event, Fraction, MovingMap, Step, empty_sequence, events_handed_over, handed_over,
+  is_sequence, sequence_is_report, sequence_is_unique, sequences_join,
 }
 
 // One long advance returns the very list that many short ones add up to, and leaves the same order.
@@ -88,6 +88,19 @@ fn collect_visits<Id: Key + Ordered + Copy + Owned>(
   visited
 }
 
+// The same goes for `advance_each_with_steps`.
+fn collect_events<Id: Key + Ordered + Copy + Owned>(
+  edit map: MovingMap<Id>,
+  time: Fraction,
+) -> List<Event<Id>> {
+  claim if succeeds { result == events_handed_over<Id>() }
+  claim never panics except ["deep recursion"]
+
+  var visited = List<Event<Id>>()
+  map.advance_each_with_steps(time, event => visited.push(event))
+  visited
+}
+
 // Whatever the map and the arguments, every query gives an answer.
 fn query_all<Id: Key + Ordered + Copy + Owned>(
   map: MovingMap<Id>,
@@ -152,6 +165,8 @@ fn use_all<Id: Key + Ordered + Copy + Owned>(
   _ = map.set_plan(id, steps)
   _ = leap_agrees_with_steps(map, stops)
   _ = collect_visits(edit map, number)
+  _ = collect_events(edit map, number)
+  _ = map.advance_with_steps(number)
   query_all(map, id, number, number, 0, 0)
   _ = map.remove(id)
 }

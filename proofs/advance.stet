@@ -42,8 +42,7 @@ proof fn advance_goes_on<Id: Key + Ordered + Copy + Owned>(
     not end.is_below(crossing.time)
 
   claim is_partway(earlier + [crossing], start, after, end)
-  claim turns_left(after) < turns_left(before)
-    or (turns_left(after) == turns_left(before) and swaps_left(after) < swaps_left(before))
+  claim has_less_left(after, before)
 
   unfold is_partway(earlier, start, before, end)
   after.has_rising_values()
@@ -104,6 +103,14 @@ proof fn advance_ends<Id: Key + Ordered + Copy + Owned>(
 
 // Each swap either comes after another step, or leaves fewer pairs in which the one behind is bound
 // to pass. So an advance can't go on forever.
+
+spec fn has_less_left<Id: Key + Ordered + Copy + Owned>(
+  after: Lineup<Id>,
+  before: Lineup<Id>,
+) -> Bool {
+  turns_left(after) < turns_left(before)
+    or (turns_left(after) == turns_left(before) and swaps_left(after) < swaps_left(before))
+}
 
 spec fn turns_left<Id: Key + Ordered + Copy + Owned>(lineup: Lineup<Id>) -> Int {
   claim result >= 0
