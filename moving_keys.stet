@@ -6,7 +6,7 @@
 
 pub module
 
-part proofs/advance, proofs/crossings, proofs/events, proofs/rate, proofs/sequence
+part proofs/advance, proofs/crossings, proofs/events, proofs/history, proofs/rate, proofs/sequence
 
 import ./agenda { Agenda, goes_first, is_next_step }
 import ./fraction

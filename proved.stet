@@ -1,7 +1,8 @@
 // This file is only here for its proofs, and the package's users can't import it.
 
 import ./moving_keys {
-  Crossing, Event, Fraction, MovingMap, Step, empty_sequence, events_handed_over, handed_over,
+  Crossing, Event, Fraction, MovingMap, Step, crossings_in, empty_history, empty_sequence,
+  events_handed_over, handed_over, histories_join, history_has_sequence, history_is_unique,
   is_sequence, sequence_is_report, sequence_is_unique, sequences_join,
 }
 
@@ -72,6 +73,77 @@ fn advance_in_steps<Id: Key + Ordered + Copy + Owned>(
 
   proof sequence_is_report(crossings, old map, map)
   crossings
+}
+
+// The same goes for steps and crossings together.
+fn leap_has_same_events<Id: Key + Ordered + Copy + Owned>(
+  map: MovingMap<Id>,
+  stops: [Fraction],
+) -> ProofOnly<Bool> {
+  claim if succeeds { result }
+  claim fails == not is_rising(map.now, stops)
+
+  var stopped = copy map, leaped = copy map
+  in_parts = events_in_parts(edit stopped, stops)
+  at_once = leaped.advance_with_steps(stopped.now)
+  proof history_is_unique(map, in_parts, stopped, at_once, leaped)
+  proof_only(at_once == in_parts and leaped.order() == stopped.order())
+}
+
+fn events_in_parts<Id: Key + Ordered + Copy + Owned>(
+  edit map: MovingMap<Id>,
+  stops: [Fraction],
+) -> List<Event<Id>> {
+  claim if succeeds {
+    map.is_advanced_from(old map, stops.last() else old map.now)
+      and not map.now.is_below(old map.now)
+      and map.is_history_since(result, old map)
+  }
+
+  claim fails == not is_rising(old map.now, stops)
+
+  var events = List<Event<Id>>()
+  proof empty_history(events, map)
+  for stop in stops {
+    // The events so far are the history of the time so far.
+    invariant map.is_advanced_from(old map, map.now) and map.is_history_since(events, old map)
+
+    spec midway = map
+    latest = map.advance_with_steps(stop)
+    proof histories_join(old map, events, midway, latest, map)
+    events.append(latest)
+  }
+
+  proof history_has_sequence(events, old map, map)
+  events
+}
+
+// An advance that reports only crossings reports the same ones, and leaves the same map.
+fn advances_agree<Id: Key + Ordered + Copy + Owned>(
+  map: MovingMap<Id>,
+  time: Fraction,
+) -> ProofOnly<Bool> {
+  claim if succeeds { result }
+  claim fails == time.is_below(map.now)
+
+  var plain = copy map, full = copy map
+  crossings = plain.advance_to(time)
+  events = full.advance_with_steps(time)
+  proof history_has_sequence(events, map, full)
+  proof sequence_is_unique(
+    crossings,
+    crossings_in(events),
+    map.order(),
+    map.now,
+    plain.order(),
+    full.order(),
+    time,
+  )
+  proof_only(
+    crossings == crossings_in(events)
+      and plain.order() == full.order()
+      and plain.is_advanced_from(full, full.now)
+  )
 }
 
 // The claim on `advance_each` is about the calls of its helper. This says that those are what
@@ -164,9 +236,10 @@ fn use_all<Id: Key + Ordered + Copy + Owned>(
   _ = map.set_rate(id, number)
   _ = map.set_plan(id, steps)
   _ = leap_agrees_with_steps(map, stops)
+  _ = leap_has_same_events(map, stops)
+  _ = advances_agree(map, number)
   _ = collect_visits(edit map, number)
   _ = collect_events(edit map, number)
-  _ = map.advance_with_steps(number)
   query_all(map, id, number, number, 0, 0)
   _ = map.remove(id)
 }
