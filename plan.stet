@@ -74,7 +74,7 @@ internal fn Step.has_negative_wait(self) -> Bool {
 
 // Returns the leg that starts when this step is taken, or none if it never is.
 fn Step.next_leg(self, leg: Leg) -> Leg? {
-  proved require not @has_negative_wait()
+  proved require if @trigger is :after_wait(wait) { wait.top() >= 0 }
   claim if result is some(next) { takes(self, leg, next) } else { is_held_up(self, leg) }
 
   start = match @trigger {
