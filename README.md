@@ -84,12 +84,16 @@ A plan is worked out in full when it's given, and again at each `set_rate`. A cr
 ## What's proved
 These are proved for identifiers of Int, of Text and of `(Text, Int)`.
 - After any advance or edit, the order is that of a fresh sort, and has each entry once.
-- `advance_to` and `advance_each` report each pair that changed order exactly once, and no other, earliest first, with the exact time and value at which they met. Of the crossings that share a moment, the lowest pair that's due always goes next.
-- One long `advance_to` returns the very list that many short ones add up to, in the same sequence and with the same ranks, and leaves the same order.
-- `set_rate` sets the rate and keeps the value. It reports each pair that it reordered exactly once, and no other, with the current time and the value that the two share.
-- If you swap the items at `rank` and `rank + 1` of your own list for each crossing of an advance or of `set_rate`, those are the two entries that it names, and your list ends up in the map's order.
-- An edit changes no other entry, and an advance changes no entry's motion.
-- The order stays as it is until `next_change()`, and is different at that moment.
+- Every advance reports one crossing for each moment at which one entry passes another, and no other, earliest first, with the exact time and value at which they met. Two entries that have no steps to come cross once if they changed order, and otherwise never. Of the crossings that share a moment, the lowest pair that's due always goes next.
+- Each step of a plan is taken at the first moment, from when it became live, at which its trigger holds. It sets the rate and keeps the value.
+- The advances that report steps report each one that came due exactly once, and no other, with its exact time, value and rates. Events come earliest first. At one moment the steps come before the crossings, by identifier and then in plan order.
+- One long `advance_to` returns the very list that many short ones add up to, in the same sequence and with the same ranks, and leaves the same order. So does `advance_with_steps`. The two report the same crossings, and leave the same map.
+- `set_rate` sets the rate, and keeps the value and what `plan` returns. It reports each pair that it reordered exactly once, and no other, with the current time and the value that the two share.
+- `set_plan` keeps the value, and the entry then follows just the new plan. It reports the steps that are due at once, and then the pairs that it reordered, as `set_rate` does.
+- If you swap the items at `rank` and `rank + 1` of your own list for each crossing of an advance, `set_rate` or `set_plan`, those are the two entries that it names, and your list ends up in the map's order.
+- An edit changes no other entry, and an advance changes an entry's motion only as its plan says.
+- The order stays as it is until `next_change()`, and is different at that moment. If no entry has a step to come, it never changes back.
+- `next_step()` is when the earliest step to come is taken, and `plan` returns the steps that are left.
 - The rank and range queries give the entries that the current order and values call for.
 - A call fails exactly when the table says so, and then changes nothing and hands over no crossing. A `TimeInPast` has the map's time and the one that you asked for.
 - Every edit, advance and query comes to an end, and the tree that holds the entries stays balanced.
@@ -100,13 +104,13 @@ Where the proofs stop:
 - `Fraction(n, 0)` panics, and so would a map of more than 2^56 entries.
 - They don't rule out running out of memory or stack. The tree and `big` both use recursion, so a program that says `must not panic` can't use this package. One that says `must only panic explicitly` can.
 - They assume the claims of Stet's own libraries, such as those on `big`'s arithmetic.
-- What's proved of `advance_each` leaves out what your `visit` does, and supposes that it returns. That it doesn't panic is proved with a `visit` that fills a list.
+- What's proved of `advance_each` and `advance_each_with_steps` leaves out what your `visit` does, and supposes that it returns. That they don't panic is proved with a `visit` that fills a list.
 
 These are only tested:
 - that `to_float` gives the nearest float, even when no float holds the numerator or the denominator
-- the text of a fraction or a failure
+- the text of a fraction or a failure, and the position that a `NegativeWait` names
 - identifiers that are records, which run the same code as the others
-- that `advance_each` keeps no crossings in memory
-- that calls stay fast, and within the stack, on maps of up to 200,000 entries
+- that `advance_each` and `advance_each_with_steps` keep no reports in memory
+- that calls stay fast, and within the stack, on maps of up to 200,000 entries, on 100,000 entries with ten steps each, and on one plan of 100,000 steps
 
-The map is also tested on generated steps, against a plain model that sorts afresh. The times under Speed are only measured.
+The map is also tested on generated calls, against a plain model that takes each step as it comes and sorts afresh. The times under Speed are only measured.
