@@ -4,7 +4,7 @@
 // due together, it gives the one with the lowest identifier.
 
 import ./fraction { Fraction, order_is_transitive }
-import ./motion { is_taken_when_due, taken_by_grows }
+import ./motion { taken_by_grows }
 import ./track { TakenStep, Track, is_no_later }
 import ./tree { Boundary, Slot, Tree }
 
@@ -98,15 +98,12 @@ pub fn Agenda.take_all(edit self, until: Fraction) {
   claim @tracks() == (old self).tracks() and @is_at(until)
 
   loop {
-    invariant @tracks() == (old self).tracks() and @is_short_of(until)
     decreases @steps_left()
 
     spec before = self
     step = @take_next(until) else break
     proof stays_short(step, before, self, until)
   }
-
-  proof arrives(self, until)
 }
 
 fn slot_for<Id: Key + Ordered + Copy + Owned>(track: Track<Id>, taken: Size) -> Slot<Progress<Id>> {
@@ -202,17 +199,4 @@ pub proof fn stays_short<Id: Key + Ordered + Copy + Owned>(
     before.is_short_of(end),
     not end.is_below(step.time)
   claim after.is_short_of(end)
-
-  prove every at, row in after.rows() { row.taken <= row.track.motion.taken_by(end) } by {
-    is_taken_when_due(row.track.motion, before.rows()[at].taken, end)
-  }
-}
-
-pub proof fn arrives<Id: Key + Ordered + Copy + Owned>(agenda: Agenda<Id>, end: Fraction) {
-  require agenda.is_short_of(end), agenda.is_clear_until(end)
-  claim agenda.is_at(end)
-
-  prove every row in agenda.rows() { row.taken == row.track.motion.taken_by(end) } by {
-    is_taken_when_due(row.track.motion, row.taken, end)
-  }
 }

@@ -1,7 +1,7 @@
 // A row of tracks, in which each knows when it will overtake the one after it. Only neighbors need
 // a prediction, since two tracks have to be neighbors before they can change places.
 
-import ./fraction { Fraction, order_is_transitive }
+import ./fraction { Fraction }
 import ./line { gap_is_opposite }
 import ./track { Track, gaps_add_up, trails_split }
 import ./tree { Boundary, Slot, Soonest, Tree }
@@ -227,10 +227,6 @@ proof fn is_predicted_from<Id: Key + Ordered + Copy + Owned>(
       and track.is_before(ahead, time) == (slots[rank].due != time)
   }
 
-  if tree.soonest is some(next) {
-    prove is_predicted(slots, next.rank, now) and not next.time.is_below(now)
-  }
-
   prove every rank in 0..slots.size - 1 {
     (track, ahead) = (slots[rank].item, slots[rank + 1].item)
     is_predicted(slots, rank, time)
@@ -238,10 +234,6 @@ proof fn is_predicted_from<Id: Key + Ordered + Copy + Owned>(
       and track.gap_to(ahead, time) >= 0
       and track.is_before(ahead, time) == (slots[rank].due != time)
   } by {
-    if slots[rank].due is some(due) and tree.soonest is some(next) {
-      order_is_transitive(time, next.time, due)
-    }
-
     trails_split(slots[rank].item, slots[rank + 1].item, now, time, slots[rank].due)
   }
 }

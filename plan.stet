@@ -32,12 +32,7 @@ pub fn Timetable.new(first: Leg, steps: [Step]) -> Timetable {
   claim result.steps == steps and result.legs[0] == first
 
   var legs: List<Leg> = [first]
-  for position, step in steps {
-    invariant legs.size == position + 1 and legs[0] == first
-    invariant every at in 1..legs.size { takes(steps[at - 1], legs[at - 1], legs[at]) }
-
-    legs.push(step.next_leg(legs[position]) else break)
-  }
+  for position, step in steps { legs.push(step.next_leg(legs[position]) else break) }
 
   Timetable { steps, legs }
 }
@@ -47,7 +42,6 @@ pub fn Timetable.count_taken(self, time: Fraction) -> Size {
   claim result == @taken_by(time)
 
   count = @legs[1..].partition_point(leg => not time.is_less_than(leg.start))
-  proof taken_by_splits(self, time, count)
   proof taken_by_splits(self, time, count + 1)
   count
 }

@@ -1,9 +1,9 @@
 // This file is only here for its proofs, and the package's users can't import it.
 
 import ./moving_keys {
-  Crossing, Event, Fraction, MovingMap, Step, crossings_in, empty_history, empty_sequence,
-  events_handed_over, handed_over, histories_join, history_has_sequence, history_is_unique,
-  is_sequence, sequence_is_report, sequence_is_unique, sequences_join,
+  Crossing, Event, Fraction, MovingMap, Step, crossings_in, empty_history, events_handed_over,
+  handed_over, histories_join, history_is_unique, is_sequence, sequence_is_report,
+  sequence_is_unique, sequences_join,
 }
 
 // One long advance returns the very list that many short ones add up to, and leaves the same order.
@@ -51,7 +51,6 @@ fn advance_in_steps<Id: Key + Ordered + Copy + Owned>(
   claim fails == not is_rising(old map.now, stops)
 
   var crossings = List<Crossing<Id>>()
-  proof empty_sequence(crossings, map.order(), map.now)
   for stop in stops {
     // The crossings so far are the sequence of the time so far.
     invariant is_sequence(crossings, (old map).order(), old map.now, map.order(), map.now)
@@ -114,7 +113,6 @@ fn events_in_parts<Id: Key + Ordered + Copy + Owned>(
     events.append(latest)
   }
 
-  proof history_has_sequence(events, old map, map)
   events
 }
 
@@ -129,7 +127,6 @@ fn advances_agree<Id: Key + Ordered + Copy + Owned>(
   var plain = copy map, full = copy map
   crossings = plain.advance_to(time)
   events = full.advance_with_steps(time)
-  proof history_has_sequence(events, map, full)
   proof sequence_is_unique(
     crossings,
     crossings_in(events),

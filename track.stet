@@ -71,10 +71,10 @@ pub fn Track.overtakes_at(self, ahead: Track<Id>, start: Fraction) -> Fraction? 
   proved require @gap_to(ahead, start) >= 0
   claim @trails_just_until(ahead, start, result)
 
-  // Both tracks are straight from `time` until the next step that either of them takes.
   var time = copy start
-  proof trails_for_no_time(self, ahead, start)
   loop {
+    // There's no crossing before `time`, and from there both are straight until either takes a
+    // step.
     invariant @trails(ahead, start, time)
     decreases @steps_to_come(time) + ahead.steps_to_come(time)
 

@@ -23,8 +23,6 @@ proof fn advance_starts<Id: Key + Ordered + Copy + Owned>(
 ) {
   require crossings.size == 0, not end.is_below(start.now)
   claim is_partway(crossings, start, start.lineup, end)
-
-  empty_sequence(crossings, start.order(), start.now)
 }
 
 proof fn advance_goes_on<Id: Key + Ordered + Copy + Owned>(
@@ -47,7 +45,6 @@ proof fn advance_goes_on<Id: Key + Ordered + Copy + Owned>(
   unfold is_partway(earlier, start, before, end)
   after.has_rising_values()
   empty_sequence([crossing][1..], after.tracks(), after.now)
-  prove is_sequence([crossing], tracks, before.now, after.tracks(), after.now)
   sequences_join(
     earlier,
     [crossing],
@@ -63,7 +60,6 @@ proof fn advance_goes_on<Id: Key + Ordered + Copy + Owned>(
   time_takes_turns(tracks, before.now, after.now)
   prove turns_left(after) == turns_after(tracks, after.now)
   swap_settles_a_pair(paces(tracks, after.now), crossing.rank)
-  prove paces(after.tracks(), after.now) == exchanged(paces(tracks, after.now), crossing.rank)
 }
 
 proof fn advance_ends<Id: Key + Ordered + Copy + Owned>(
@@ -81,7 +77,6 @@ proof fn advance_ends<Id: Key + Ordered + Copy + Owned>(
   claim not end.is_below(lineup.now)
     and every _, track in start.tracks { track.motion.has_begun(end) }
 
-  unfold is_partway(crossings, start, lineup, end)
   sequence_keeps_tracks(crossings, start.order(), start.now, tracks, lineup.now)
   order.stays_sorted(tracks, lineup.now, lineup.soonest()?.time, end)
   sequences_join(
@@ -94,11 +89,7 @@ proof fn advance_ends<Id: Key + Ordered + Copy + Owned>(
     tracks,
     end,
   )
-  prove crossings + crossings[..0] == crossings
   sequence_is_chronological(crossings, start.order(), start.now, tracks, end)
-  prove every _, track in start.tracks { track.motion.has_begun(end) } by {
-    taken_by_grows(track.motion, start.now, end)
-  }
 }
 
 // Each swap either comes after another step, or leaves fewer pairs in which the one behind is bound
@@ -184,6 +175,5 @@ proof fn time_takes_turns<Id: Key + Ordered + Copy + Owned>(
   if tracks.first() is some(first) {
     time_takes_turns(tracks[1..], start, end)
     taken_by_grows(first.motion, start, end)
-    prove tracks == [first] + tracks[1..]
   }
 }

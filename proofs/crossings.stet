@@ -2,7 +2,7 @@
 
 part of moving_keys
 
-import ../track { only_faster_passes, stays_behind }
+import ../track { only_faster_passes }
 
 spec fn rank_after_swap(rank: Int, swap_rank: Int) -> Int {
   if rank == swap_rank { rank + 1 } else if rank == swap_rank + 1 { swap_rank } else { rank }
@@ -29,7 +29,6 @@ proof fn moment_is_counted<Id: Key + Ordered + Copy + Owned>(
 
   (a, b) = (before[i], before[j])
   until = if crossings.size > 0 { crossings[0].time } else { end }
-  prove stays_in_order(before, start, until)
   order.ranks_give_order(before, j, i, start, until, moment)
   order.ranks_give_passing(before, i, j, start, until, moment)
   equality_is_by_value(moment, start)
@@ -40,8 +39,6 @@ proof fn moment_is_counted<Id: Key + Ordered + Copy + Owned>(
     (next_i, next_j) = (rank_after_swap(i, first.rank), rank_after_swap(j, first.rank))
     moment_is_counted(crossings[1..], next, until, after, end, next_i, next_j, moment)
     sequence_is_chronological(crossings, before, start, after, end)
-    order_is_transitive(start, until, moment)
-    order_is_transitive(moment, until, end)
     prove next[next_i] == a and next[next_j] == b
     prove times_passed_at(crossings, a.id, b.id, moment)
       == times_passed_at(crossings[1..], a.id, b.id, moment)
@@ -85,7 +82,6 @@ proof fn passings_cancel<Id: Key + Ordered + Copy + Owned>(
     next = swapped(before, first.rank)
     (next_i, next_j) = (rank_after_swap(i, first.rank), rank_after_swap(j, first.rank))
     passings_cancel(crossings[1..], next, first.time, after, end, next_i, next_j)
-    prove next[next_i] == before[i] and next[next_j] == before[j]
     prove crossings == [first] + crossings[1..]
   }
 }
@@ -163,11 +159,9 @@ proof fn crossings_are_real<Id: Key + Ordered + Copy + Owned>(
 
   swaps_are_meetings(crossings, start.order(), start.now, map.order(), map.now, start.tracks)
   prove every crossing in crossings { is_real(crossing, start.tracks, start.now, map.now) } by {
-    prove is_meeting(crossing, start.tracks)
     if start.tracks.get(crossing.overtaker) is some(a)
         and start.tracks.get(crossing.overtaken) is some(b) {
       pair_is_counted(crossings, start, map, a, b, crossing.time)
-      prove times_passed_at(crossings, a.id, b.id, crossing.time) > 0
       only_faster_passes(a, b, start.now, crossing.time)
     }
   }
@@ -218,17 +212,12 @@ proof fn steady_pair_is_counted<Id: Key + Ordered + Copy + Owned>(
     crossing.overtaker != slow.id or crossing.overtaken != fast.id
   }
 
-  prove times_passed(crossings, slow.id, fast.id) == 0
-
-  sequence_is_chronological(crossings, start.order(), start.now, map.order(), map.now)
-  stays_behind(a, b, start.now, start.now, map.now)
   order_is_total(a, b, start.now)
   order_is_total(a, b, map.now)
   rank_exists(start, a)
   rank_exists(start, b)
   if start.order().find(a) is some(i) and start.order().find(b) is some(j) {
     passings_cancel(crossings, start.order(), start.now, map.order(), map.now, i, j)
-    prove a.is_before(b, start.now) == (i < j)
   }
 }
 

@@ -87,7 +87,6 @@ proof fn history_starts<Id: Key + Ordered + Copy + Owned>(
   require events.size == 0, not end.is_below(start.now)
   claim is_history_partway(events, start, start.lineup, start.agenda, end)
 
-  advance_starts(crossings_in(events), start, end)
   agenda.sets_off(start.agenda, start.now, end)
 }
 
@@ -107,16 +106,13 @@ proof fn history_goes_on<Id: Key + Ordered + Copy + Owned>(
   claim is_history_partway(earlier + [event], start, lineup_after, agenda_after, end)
   claim event is :step(_) or has_less_left(lineup_after, lineup_before)
 
-  unfold is_history_partway(earlier, start, lineup_before, agenda_before, end)
   match event {
     :step(step) => {
       step_is_counted(earlier, step, start, agenda_before, agenda_after, end)
-      prove crossings_in(earlier + [event]) == crossings_in(earlier)
     }
     :crossing(crossing) => {
       advance_goes_on(crossings_in(earlier), crossing, start, lineup_before, lineup_after, end)
       crossing_takes_no_step(earlier, crossing, start, agenda_before, end)
-      prove crossings_in(earlier + [event]) == crossings_in(earlier) + [crossing]
     }
   }
 
@@ -157,19 +153,6 @@ proof fn step_is_counted<Id: Key + Ordered + Copy + Owned>(
     is_taken_when_due(row.track.motion, row.taken, start.now)
     prove start.agenda.tracks()[at] == row.track
   }
-
-  prove every at, row in after.rows() {
-    are_steps_of(
-      steps_by(events, row.track.id),
-      row.track,
-      row.track.motion.taken_by(start.now),
-      row.taken,
-    )
-  } by {
-    prove before.rows()[at].track == row.track
-    prove steps_by(events, row.track.id)
-      == steps_by(earlier, row.track.id) + if row.track.id == step.id { [step] } else { [] }
-  }
 }
 
 proof fn crossing_takes_no_step<Id: Key + Ordered + Copy + Owned>(
@@ -184,11 +167,6 @@ proof fn crossing_takes_no_step<Id: Key + Ordered + Copy + Owned>(
   require steps_are_partway(earlier, start, queue, end)
 
   claim steps_are_partway(events, start, queue, end)
-
-  unfold steps_are_partway(earlier, start, queue, end)
-  prove every row in queue.rows() {
-    steps_by(events, row.track.id) == steps_by(earlier, row.track.id)
-  }
 }
 
 proof fn event_precedes_the_rest<Id: Key + Ordered + Copy + Owned>(
@@ -223,17 +201,11 @@ proof fn earlier_precedes_the_rest<Id: Key + Ordered + Copy + Owned>(
     precedes_the_rest(event, lineup_after, agenda_after)
   claim may_precede(earlier, event) and precedes_the_rest(earlier, lineup_after, agenda_after)
 
-  unfold precedes_the_rest(earlier, lineup_before, agenda_before)
   unfold precedes_the_rest(event, lineup_after, agenda_after)
   prove may_precede(earlier, event)
-  if lineup_after.soonest() is some(next) {
-    order_is_transitive(earlier.time(), event.time(), next.time)
-  }
 
   prove every row in agenda_after.rows() {
     if row.due() is some(due) { may_precede_step(earlier, due, row.track.id) }
-  } by {
-    if row.due() is some(due) { order_is_transitive(earlier.time(), event.time(), due) }
   }
 }
 
@@ -256,10 +228,7 @@ proof fn history_ends<Id: Key + Ordered + Copy + Owned>(
   claim queue.tracks() == start.agenda.tracks() and queue.is_at(end)
   claim steps_are_partway(events, start, queue, end) and are_in_turn(events)
 
-  unfold is_history_partway(events, start, lineup, queue, end)
   advance_ends(crossings_in(events), start, lineup, end)
-  unfold steps_are_partway(events, start, queue, end)
-  agenda.arrives(queue, end)
 }
 
 proof fn history_is_complete<Id: Key + Ordered + Copy + Owned>(
@@ -271,12 +240,9 @@ proof fn history_is_complete<Id: Key + Ordered + Copy + Owned>(
   require steps_are_partway(events, start, map.agenda, map.now)
   claim map.is_history_since(events, start)
 
-  unfold steps_are_partway(events, start, map.agenda, map.now)
   sequence_is_report(crossings_in(events), start, map)
   prove every event in events {
     start.now.is_below(event.time()) and not map.now.is_below(event.time())
-  } by {
-    if event is :crossing(crossing) { prove crossings_in(events).has(crossing) }
   }
 
   prove every _, track in map.tracks {
@@ -291,8 +257,6 @@ proof fn history_is_complete<Id: Key + Ordered + Copy + Owned>(
       prove every event in events {
         if event is :step(step) { step.id != track.id }
       }
-
-      prove steps_by(events, track.id).size == 0
     } else {
       prove any row in map.agenda.rows() { row.track == track }
     }

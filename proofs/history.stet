@@ -9,7 +9,6 @@ internal proof fn empty_history<Id: Key + Ordered + Copy + Owned>(
   require events.size == 0
   claim map.is_history_since(events, map)
 
-  empty_sequence(crossings_in(events), map.order(), map.now)
   sequence_is_report(crossings_in(events), map, map)
 }
 
@@ -78,10 +77,6 @@ internal proof fn history_has_sequence<Id: Key + Ordered + Copy + Owned>(
   require map.is_history_since(events, start)
   claim is_sequence(crossings_in(events), start.order(), start.now, map.order(), map.now)
     and not map.now.is_below(start.now)
-
-  unfold map.is_history_since(events, start)
-  unfold map.is_report_since(crossings_in(events), start)
-  sequence_is_chronological(crossings_in(events), start.order(), start.now, map.order(), map.now)
 }
 
 proof fn steps_are_unique<Id: Key + Ordered + Copy + Owned>(
@@ -95,7 +90,6 @@ proof fn steps_are_unique<Id: Key + Ordered + Copy + Owned>(
   claim a == b
 
   prove every at in 0..a.size { a[at] == b[at] } by {
-    prove track.is_reported_by(a[at], start + at) and track.is_reported_by(b[at], start + at)
     if track.motion is :planned(timetable) {
       value_is_unique(timetable.legs[start + at].line, a[at].time, a[at].value, b[at].value)
     }
@@ -131,17 +125,13 @@ proof fn merge_is_unique<Id: Key + Ordered + Copy + Owned>(a: [Event<Id>], b: [E
     first_is_in_both(a, b)
     prove a == [a[0]] + a[1..] and b == [b[0]] + b[1..]
     prove a[0] == b[0] or (may_precede(a[0], b[0]) and may_precede(b[0], a[0]))
-    match a[0] {
-      :step(step) => {
-        prove steps_by(a, step.id)[0] == step and steps_by(b, step.id)[0] == step
-      }
-      :crossing(crossing) => { prove crossings_in(a)[0] == crossing }
+    if a[0] is :step(step) {
+      prove steps_by(a, step.id)[0] == step and steps_by(b, step.id)[0] == step
     }
 
     prove a[0] == b[0]
     prove every id: Id { steps_by(a[1..], id) == steps_by(b[1..], id) } by {
       prove steps_by(a, id) == steps_by([a[0]], id) + steps_by(a[1..], id)
-      prove steps_by(b, id) == steps_by([a[0]], id) + steps_by(b[1..], id)
     }
 
     merge_is_unique(a[1..], b[1..])
@@ -162,8 +152,6 @@ internal proof fn history_is_unique<Id: Key + Ordered + Copy + Owned>(
 
   claim a == b and end_a.order() == end_b.order()
 
-  history_has_sequence(a, start, end_a)
-  history_has_sequence(b, start, end_b)
   sequence_is_unique(
     crossings_in(a),
     crossings_in(b),
@@ -173,8 +161,6 @@ internal proof fn history_is_unique<Id: Key + Ordered + Copy + Owned>(
     end_b.order(),
     end,
   )
-  unfold end_a.is_history_since(a, start)
-  unfold end_b.is_history_since(b, start)
   prove every id: Id { steps_by(a, id) == steps_by(b, id) } by {
     if start.tracks.get(id) is some(track) {
       steps_are_unique(
@@ -184,8 +170,6 @@ internal proof fn history_is_unique<Id: Key + Ordered + Copy + Owned>(
         track.motion.taken_by(start.now),
         track.motion.taken_by(end),
       )
-    } else {
-      prove steps_by(a, id).size == 0 and steps_by(b, id).size == 0
     }
   }
 

@@ -62,19 +62,6 @@ proof fn arrival_is_quotient(line: Line, value: Fraction, travel: Fraction, time
   require time.is_ratio(travel.top() * rate.bottom(), travel.bottom() * rate.top())
 
   claim line.has_value(time, value)
-
-  algebra.substitute_in_quotient(
-    time.top(),
-    time.bottom(),
-    travel.top(),
-    travel.bottom(),
-    rate.top(),
-    rate.bottom(),
-    value.excess_over(origin),
-    value.bottom() * origin.bottom(),
-    rate.top(),
-    rate.bottom(),
-  )
 }
 
 pub proof fn value_is_unique(line: Line, time: Fraction, value: Fraction, other: Fraction) {
@@ -101,12 +88,6 @@ proof fn value_comes_once(line: Line, value: Fraction, start: Fraction, end: Fra
   prove line.has_value(end, value) == (line.height_over(value, end) == 0)
 
   algebra.sign_of_product(line.rate.top(), end.excess_over(start))
-  algebra.sign_of_product(
-    line.rate.top() * end.excess_over(start),
-    line.origin.bottom() * value.bottom(),
-  )
-  algebra.sign_of_product(line.height_over(value, end), start.bottom())
-  algebra.sign_of_product(line.height_over(value, start), end.bottom())
   equality_is_by_value(start, end)
 }
 
@@ -133,10 +114,6 @@ pub proof fn parallel_lines_never_meet(a: Line, b: Line, time: Fraction) {
   equality_is_by_value(a.origin, b.origin)
   prove a.gap_to(b, time)
     == b.origin.excess_over(a.origin) * (a.rate.bottom() * a.rate.bottom() * time.bottom())
-  algebra.sign_of_product(
-    b.origin.excess_over(a.origin),
-    a.rate.bottom() * a.rate.bottom() * time.bottom(),
-  )
 }
 
 pub proof fn gaps_add_up(a: Line, b: Line, c: Line, time: Fraction) {
@@ -205,6 +182,4 @@ pub proof fn heights_keep_order(a: Line, b: Line, level: Fraction, time: Fractio
 
   prove b.height_over(level, time) * a.scale() - a.height_over(level, time) * b.scale()
     == a.gap_to(b, time) * level.bottom()
-
-  mul_nonnegative(a.gap_to(b, time), level.bottom())
 }

@@ -2,9 +2,8 @@
 
 part of motion
 
-import ../fraction { order_is_transitive }
 import ../line { meeting_shares_value }
-import ../plan { first_step_waits, legs_are_in_order, legs_meet, live_step_waits, taken_by_splits }
+import ../plan { first_step_waits, legs_meet, live_step_waits, taken_by_splits }
 
 proof fn starts_with_no_jump(plan: Timetable, value: Fraction) {
   spec first = plan.legs[0]
@@ -14,7 +13,6 @@ proof fn starts_with_no_jump(plan: Timetable, value: Fraction) {
 
   claim plan.legs[taken].line.has_value(first.start, value)
 
-  if taken > 0 { legs_are_in_order(plan, 0, 1) }
   legs_meet(plan, 0, taken, first.start)
   meeting_shares_value(plan.legs[taken].line, first.line, first.start, value)
 }
@@ -32,10 +30,6 @@ pub proof fn steps_are_in_order(motion: Motion, position: Int) {
   claim if motion.time_of(position) is some(due) and motion.time_of(position + 1) is some(next) {
     not next.is_below(due)
   }
-
-  if motion is :planned(plan) and 0 <= position < motion.step_count() - 1 {
-    legs_are_in_order(plan, position + 1, position + 2)
-  }
 }
 
 pub proof fn taken_by_grows(motion: Motion, start: Fraction, end: Fraction) {
@@ -46,12 +40,7 @@ pub proof fn taken_by_grows(motion: Motion, start: Fraction, end: Fraction) {
   claim if motion.taken_by(start) == motion.taken_by(end) { motion.line(start) == motion.line(end) }
   claim if motion.has_begun(start) { motion.has_begun(end) }
 
-  is_taken_when_due(motion, motion.taken_by(start), end)
-  if motion is :planned(plan) {
-    taken_by_splits(plan, end, plan.taken_by(start))
-    order_is_transitive(plan.legs[plan.taken_by(start)].start, start, end)
-    order_is_transitive(plan.legs[0].start, start, end)
-  }
+  if motion is :planned(plan) { taken_by_splits(plan, end, plan.taken_by(start)) }
 }
 
 // Up to and including the moment of the next step, the value is that of the line at the start.

@@ -2,11 +2,11 @@
 
 part of order
 
-import ../fraction { equality_is_by_value, order_is_transitive }
+import ../fraction { equality_is_by_value }
 import ../lineup { is_first_crossing, stays_in_order }
 import ../track {
   before_is_transitive, heights_keep_order, order_is_total, passes_after_trailing, stays_behind,
-  trails_is_transitive, trails_join, trails_split,
+  trails_is_transitive, trails_split,
 }
 
 // A binary search only looks at the tracks on each side of its answer, but that settles the rest.
@@ -55,11 +55,6 @@ pub proof fn spans_join<Id: Key + Ordered + Copy + Owned>(
 ) {
   require stays_in_order(tracks, start, middle), stays_in_order(tracks, middle, end)
   claim stays_in_order(tracks, start, end)
-
-  order_is_transitive(start, middle, end)
-  prove every rank in 0..tracks.size - 1 { tracks[rank].trails(tracks[rank + 1], start, end) } by {
-    trails_join(tracks[rank], tracks[rank + 1], start, middle, end)
-  }
 }
 
 // While the order holds, the ranks of two tracks say which comes first.
@@ -77,7 +72,6 @@ pub proof fn ranks_give_order<Id: Key + Ordered + Copy + Owned>(
   order_is_total(tracks[i], tracks[j], time)
   if i != j and time.is_in_span(start, end) {
     neighbors_suffice(tracks, min(i, j), max(i, j), start, end)
-    trails_split(tracks[min(i, j)], tracks[max(i, j)], start, time, end)
   }
 }
 
@@ -118,10 +112,6 @@ pub proof fn stays_sorted<Id: Key + Ordered + Copy + Owned>(
     every i in 0..j { tracks[i].is_before(tracks[j], time) }
   } by {
     ranks_give_order(tracks, i, j, start, end, time)
-  }
-
-  prove every rank in 0..tracks.size - 1 { tracks[rank].trails(tracks[rank + 1], start, time) } by {
-    trails_split(tracks[rank], tracks[rank + 1], start, time, end)
   }
 }
 

@@ -2,7 +2,7 @@
 
 part of plan
 
-import ../fraction { equality_is_by_value, order_is_transitive }
+import ../fraction { equality_is_by_value }
 import ../line { gaps_add_up, value_is_unique }
 import ./algebra
 
@@ -33,17 +33,6 @@ proof fn wait_ends_at_sum(leg: Leg, wait: Fraction, end: Fraction) {
       bottom,
     )
   }
-
-  algebra.substitute_in_comparison(
-    end.top(),
-    end.bottom(),
-    start.top(),
-    start.bottom(),
-    top,
-    bottom,
-    start.top(),
-    start.bottom(),
-  )
 }
 
 pub proof fn legs_are_in_order(plan: Timetable, i: Int, j: Int) {
@@ -51,11 +40,7 @@ pub proof fn legs_are_in_order(plan: Timetable, i: Int, j: Int) {
   decreases j
   claim not plan.legs[j].start.is_below(plan.legs[i].start)
 
-  if i < j {
-    legs_are_in_order(plan, i, j - 1)
-    unfold takes(plan.steps[j - 1], plan.legs[j - 1], plan.legs[j])
-    order_is_transitive(plan.legs[i].start, plan.legs[j - 1].start, plan.legs[j].start)
-  }
+  if i < j { legs_are_in_order(plan, i, j - 1) }
 }
 
 // The steps that are taken by some time are just those that are due by then.
@@ -65,13 +50,10 @@ pub proof fn taken_by_splits(plan: Timetable, time: Fraction, at: Int) {
   }
 
   taken = plan.taken_by(time)
-  if 1 <= at <= taken {
-    legs_are_in_order(plan, at, taken)
-    order_is_transitive(plan.legs[at].start, plan.legs[taken].start, time)
-  } else if taken < at < plan.legs.size {
-    legs_are_in_order(plan, taken + 1, at)
-    order_is_transitive(time, plan.legs[taken + 1].start, plan.legs[at].start)
-  }
+
+  // The legs start in order, so the two on each side of the time settle the rest.
+  if 1 <= at <= taken { legs_are_in_order(plan, at, taken) }
+  if taken < at < plan.legs.size { legs_are_in_order(plan, taken + 1, at) }
 }
 
 // The steps of one moment all leave the value as it is.
@@ -84,11 +66,8 @@ pub proof fn legs_meet(plan: Timetable, i: Int, j: Int, time: Fraction) {
 
   if i < j {
     legs_are_in_order(plan, i + 1, j)
-    order_is_transitive(plan.legs[i + 1].start, plan.legs[j].start, time)
     equality_is_by_value(plan.legs[i + 1].start, time)
-    if i + 1 < j { legs_are_in_order(plan, i + 1, i + 2) }
     legs_meet(plan, i + 1, j, time)
-    unfold takes(plan.steps[i], plan.legs[i], plan.legs[i + 1])
     gaps_add_up(plan.legs[j].line, plan.legs[i + 1].line, plan.legs[i].line, time)
   }
 }
@@ -102,7 +81,6 @@ pub proof fn first_step_waits(plan: Timetable, value: Fraction) {
   claim plan.taken_by(first.start) == 0 or plan.steps[0].is_due(first.start, value)
 
   if plan.taken_by(first.start) > 0 {
-    taken_by_splits(plan, first.start, 1)
     unfold takes(plan.steps[0], first, plan.legs[1])
     equality_is_by_value(plan.legs[1].start, first.start)
     if plan.steps[0].trigger is :at_value(target) {
@@ -122,10 +100,6 @@ pub proof fn live_step_waits(plan: Timetable, time: Fraction, value: Fraction) {
   }
 
   if taken + 1 < plan.legs.size {
-    unfold takes(plan.steps[taken], plan.legs[taken], plan.legs[taken + 1])
-    prove not plan.steps[taken].trigger.holds(plan.legs[taken], time)
-  } else if taken < plan.steps.size {
-    unfold is_held_up(plan.steps[taken], plan.legs[taken])
     prove not plan.steps[taken].trigger.holds(plan.legs[taken], time)
   }
 }

@@ -5,7 +5,6 @@ part of moving_keys
 import ../fraction { equality_is_by_value, order_is_transitive }
 import ../line { value_is_unique }
 import ../order { has_distinct_ids }
-import ../track { trails_for_no_time }
 
 internal proof fn sequences_join<Id: Key + Ordered + Copy + Owned>(
   first: [Crossing<Id>],
@@ -33,10 +32,8 @@ internal proof fn sequences_join<Id: Key + Ordered + Copy + Owned>(
       after,
       end,
     )
-    prove (first + second)[1..] == first[1..] + second
   } else {
     order.spans_join(before, start, middle, if second.size > 0 { second[0].time } else { end })
-    prove first + second == second
   }
 }
 
@@ -48,10 +45,6 @@ internal proof fn empty_sequence<Id: Key + Ordered + Copy + Owned>(
   require crossings.size == 0,
     every rank in 0..tracks.size - 1 { tracks[rank].gap_to(tracks[rank + 1], time) >= 0 }
   claim is_sequence(crossings, tracks, time, tracks, time)
-
-  prove every rank in 0..tracks.size - 1 { tracks[rank].trails(tracks[rank + 1], time, time) } by {
-    trails_for_no_time(tracks[rank], tracks[rank + 1], time)
-  }
 }
 
 proof fn sequence_keeps_tracks<Id: Key + Ordered + Copy + Owned>(
@@ -86,7 +79,6 @@ proof fn sequence_is_chronological<Id: Key + Ordered + Copy + Owned>(
 
   if crossings.first() is some(first) {
     sequence_is_chronological(crossings[1..], swapped(before, first.rank), first.time, after, end)
-    order_is_transitive(start, first.time, end)
   }
 }
 
@@ -119,7 +111,6 @@ proof fn next_swap_is_unique<Id: Key + Ordered + Copy + Owned>(
   order.ranks_give_order(tracks, a.rank, a.rank + 1, start, b.time, a.time)
   order.ranks_give_order(tracks, b.rank, b.rank + 1, start, a.time, b.time)
   equality_is_by_value(a.time, b.time)
-  prove a.time == b.time and a.rank == b.rank
   value_is_unique(tracks[a.rank].motion.line(a.time), a.time, a.value, b.value)
 }
 

@@ -4,7 +4,7 @@ part of track
 
 import ../fraction { equality_is_by_value, order_is_transitive }
 import ../line { Line }
-import ../motion { is_taken_when_due, never_jumps, taken_by_grows }
+import ../motion { never_jumps, taken_by_grows }
 
 pub proof fn gaps_add_up<Id: Key + Ordered + Copy + Owned>(
   a: Track<Id>,
@@ -68,15 +68,6 @@ pub proof fn heights_keep_order<Id: Key + Ordered + Copy + Owned>(
   line.heights_keep_order(a.motion.line(time), b.motion.line(time), level, time)
 }
 
-pub proof fn trails_for_no_time<Id: Key + Ordered + Copy + Owned>(
-  a: Track<Id>,
-  b: Track<Id>,
-  time: Fraction,
-) {
-  require a.gap_to(b, time) >= 0
-  claim a.trails(b, time, time)
-}
-
 pub proof fn trails_join<Id: Key + Ordered + Copy + Owned>(
   a: Track<Id>,
   b: Track<Id>,
@@ -86,10 +77,6 @@ pub proof fn trails_join<Id: Key + Ordered + Copy + Owned>(
 ) {
   require a.trails(b, start, middle), a.trails(b, middle, end)
   claim a.trails(b, start, end)
-
-  unfold a.trails(b, start, middle)
-  unfold a.trails(b, middle, end)
-  if end is some(last) { order_is_transitive(start, middle, last) }
 }
 
 pub proof fn trails_split<Id: Key + Ordered + Copy + Owned>(
@@ -103,17 +90,7 @@ pub proof fn trails_split<Id: Key + Ordered + Copy + Owned>(
   claim a.trails(b, start, middle) and a.trails(b, middle, end)
   claim a.gap_to(b, middle) >= 0 and (end == middle or a.is_before(b, middle))
 
-  unfold a.trails(b, start, end)
   if end is some(last) { equality_is_by_value(middle, last) }
-  prove end == middle or a.is_before(b, middle)
-  prove every time: Fraction {
-    if time.is_in_span(start, middle) or time.is_in_span(middle, end) {
-      time.is_in_span(start, end)
-    }
-  } by {
-    order_is_transitive(start, middle, time)
-    if end is some(last) { order_is_transitive(time, middle, last) }
-  }
 }
 
 pub proof fn trails_is_transitive<Id: Key + Ordered + Copy + Owned>(
@@ -126,8 +103,6 @@ pub proof fn trails_is_transitive<Id: Key + Ordered + Copy + Owned>(
   require a.trails(b, start, end), b.trails(c, start, end)
   claim a.trails(c, start, end)
 
-  unfold a.trails(b, start, end)
-  unfold b.trails(c, start, end)
   gaps_add_up(a, b, c, start)
   if end is some(last) { gaps_add_up(a, b, c, last) }
   prove every time: Fraction {
@@ -166,7 +141,6 @@ proof fn is_straight_until<Id: Key + Ordered + Copy + Owned>(
     if not own.rate.is_below(ahead.rate) { line.parallel_lines_never_meet(own, ahead, time) }
   }
 
-  prove own.gap_to(ahead, time) >= 0
   taken_by_grows(a.motion, start, time)
   taken_by_grows(b.motion, start, time)
   never_jumps(a.motion, start, time)
@@ -208,8 +182,6 @@ proof fn trails_while_straight<Id: Key + Ordered + Copy + Owned>(
   }
 
   prove a.gap_to(b, time) >= 0
-  is_taken_when_due(a.motion, a.motion.taken_by(time), time)
-  is_taken_when_due(b.motion, b.motion.taken_by(time), time)
   if meeting is some(moment) { line.passes_when_they_meet(own, ahead, moment, time) }
   if end is some(last) {
     if turn is some(first) and own_turn is some(limit) { order_is_transitive(last, first, limit) }
@@ -245,7 +217,6 @@ pub proof fn stays_behind<Id: Key + Ordered + Copy + Owned>(
     a.is_before(b, end)
   }
 
-  order_is_transitive(since, start, end)
   taken_by_grows(a.motion, since, start)
   taken_by_grows(b.motion, since, start)
   taken_by_grows(a.motion, since, end)
@@ -265,7 +236,6 @@ pub proof fn only_faster_passes<Id: Key + Ordered + Copy + Owned>(
   require a.passes(b, moment), since.is_below(moment)
   claim if a.is_steady(since) and b.is_steady(since) { b.rate(since).is_below(a.rate(since)) }
 
-  unfold a.passes(b, moment)
   order_is_total(a, b, moment)
   prove every start: Fraction {
     if a.is_steady(since)
@@ -276,7 +246,6 @@ pub proof fn only_faster_passes<Id: Key + Ordered + Copy + Owned>(
     }
   } by {
     later = if start.is_below(since) { since } else { start }
-    trails_split(a, b, start, later, moment)
     stays_behind(a, b, since, later, moment)
   }
 }
@@ -298,6 +267,5 @@ pub proof fn passes_after_trailing<Id: Key + Ordered + Copy + Owned>(
     later = if start.is_below(since) { since } else { start }
     trails_split(a, b, since, later, moment)
     if b.trails(a, start, moment) { trails_split(b, a, start, later, moment) }
-    order_is_total(a, b, later)
   }
 }
