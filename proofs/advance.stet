@@ -57,9 +57,7 @@ proof fn advance_goes_on<Id: Key + Ordered + Copy + Owned>(
   )
 
   sequence_keeps_tracks(earlier, start.order(), start.now, tracks, before.now)
-  time_takes_turns(tracks, before.now, after.now)
-  prove turns_left(after) == turns_after(tracks, after.now)
-  swap_settles_a_pair(paces(tracks, after.now), crossing.rank)
+  swap_leaves_less(crossing, before, after)
 }
 
 proof fn advance_ends<Id: Key + Ordered + Copy + Owned>(
@@ -176,4 +174,30 @@ proof fn time_takes_turns<Id: Key + Ordered + Copy + Owned>(
     time_takes_turns(tracks[1..], start, end)
     taken_by_grows(first.motion, start, end)
   }
+}
+
+proof fn swap_keeps_turns<Id: Key + Ordered + Copy + Owned>(
+  tracks: [Track<Id>],
+  rank: Int,
+  time: Fraction,
+) {
+  require 0 <= rank < tracks.size - 1
+  claim turns_after(swapped(tracks, rank), time) == turns_after(tracks, time)
+  claim paces(swapped(tracks, rank), time) == exchanged(paces(tracks, time), rank)
+}
+
+proof fn swap_leaves_less<Id: Key + Ordered + Copy + Owned>(
+  crossing: Crossing<Id>,
+  before: Lineup<Id>,
+  after: Lineup<Id>,
+) {
+  spec tracks = before.tracks()
+
+  require makes_swap(crossing, before, after), has_distinct_ids(tracks)
+
+  claim has_less_left(after, before)
+
+  time_takes_turns(tracks, before.now, after.now)
+  swap_keeps_turns(tracks, crossing.rank, after.now)
+  swap_settles_a_pair(paces(tracks, after.now), crossing.rank)
 }

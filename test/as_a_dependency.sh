@@ -21,14 +21,23 @@ bus goes at 0 from hour 1
 bus goes at 70 from hour 5/4
 END
 
-# The claim on `advance_each` counts calls, which mustn't stop a visit from advancing another map.
+# The claims on the advances that take a visit count calls, which mustn't stop a visit from
+# advancing another map.
 cat > src/main.stet <<'END'
-import local/moving_keys { Fraction, MovingMap }
+import local/moving_keys { Fraction, MovingMap, Step }
 
 fn main() {
   var road = MovingMap<Int>.new(), shadow = MovingMap<Int>.new()
   road.advance_each(Fraction(1), crossing => {
     _ = shadow.advance_to(crossing.time) catch _ { panic("crossings come earliest first") }
+  })
+
+  road.insert(1, Fraction(0), Fraction(1))
+  _ = road.set_plan(1, [Step { trigger: :at_value(Fraction(1)), rate: Fraction(0) }])
+  road.advance_each_with_steps(Fraction(2), event => {
+    if event is :step(step) {
+      _ = shadow.advance_with_steps(step.time) catch _ { panic("steps come earliest first") }
+    }
   })
 }
 END
