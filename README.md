@@ -77,7 +77,7 @@ Taking a step sets the rate, keeps the value and removes the step. The new rate 
 All the steps that are due at a moment are taken first, by ascending identifier and then in plan order. Then neighbors swap, using the final rates, so only pairs whose order really changes are reported. A pair may cross again later in the same advance. Ties are still settled by identifier, so an entry that parks beside a parked one passes it if its own identifier is the greater.
 
 ## Speed
-Each edit, query and crossing takes O(log n) operations on fractions, plus a few for each entry or crossing that it returns. Time in which nothing crosses costs nothing. bench/main.stet measured 1 to 4 µs a call with a thousand entries, and 3 to 15 µs with a million, in about 400 MB. Numbers that outgrow 64 bits are slower, and they can keep growing if you keep changing rates at the moments of crossings.
+Without plans, each edit, query and crossing takes O(log n) operations on fractions, plus a few for each entry or crossing that it returns. Time in which nothing crosses costs nothing. bench/main.stet measured 1 to 4 µs a call with a thousand entries, and 3 to 15 µs with a million, in about 400 MB. Numbers that outgrow 64 bits are slower, and they can keep growing if you keep changing rates at the moments of crossings.
 
 A plan is worked out in full when it's given, and again at each `set_rate`. A crossing or an edit also looks ahead through the plans of the neighbors that it touches, as far as their next crossing. A step takes O(log n), and `next_change` and `next_step` take constant time. With 100,000 entries of ten steps each, the benchmark measured 17 µs for `set_plan` and 5 µs for a step or crossing, in about 250 MB. Steps that have been taken stay in memory until their entry is next edited or removed.
 
