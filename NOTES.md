@@ -1,11 +1,11 @@
 # Notes
 
 ## Open questions about the spec
-None.
+- Should a renamed entry keep its place even among entries that have the same value and rate? The ticket on renaming says that it keeps its place, but SPEC.md settles such ties by identifier. For now rule 1 wins: the entry moves to where its new identifier belongs, and `rename` returns those crossings, as rules 2 and 10 require.
 
 ## Rules that must always hold
 1. The order is what a fresh sort would give: by value, then by rate, then by identifier, all ascending.
-2. Every overtaking is reported once, at its exact moment, and nothing else is reported. That includes one that a new rate or a new plan causes among level entries.
+2. Every overtaking is reported once, at its exact moment, and nothing else is reported. That includes one that a new rate, plan or identifier causes among level entries.
 3. One long advance reports the same steps and crossings as many short ones, in the same sequence.
 4. Changing an entry's rate or plan never makes its value jump, and doesn't touch any other entry.
 5. An entry takes each step of its plan once, in order, at the exact moment that it's due, and its value never jumps.
@@ -16,6 +16,7 @@ None.
 10. A list that's swapped at each crossing's `rank` stays in the map's order.
 11. No step, crossing or edit walks all the entries, and nor does asking for the next change or step.
 12. Two fractions are `==` exactly when they have the same value.
+13. A renamed entry moves, and takes its steps, exactly as it would have under its old identifier. An entry that's inserted under the old one inherits nothing.
 
 ## Other rules that a user would notice
 - Two entries that meet are already in the order that they'll have just afterward, so a crossing belongs to the advance that reaches its moment.
@@ -28,4 +29,6 @@ None.
 - A plan that has a negative wait, and is for an unknown identifier too, is refused for the identifier.
 - A negative wait is refused even if it comes after a value that will never be reached.
 - Only the live step of a plan reads back as a time. A later wait hasn't started, so it reads back as a wait.
+- The crossings that a rename returns already use the new identifier.
+- After a rename, the new identifier settles later ties too, and the sequence of steps that share a moment. So a rename can change `next_change`, if plans will bring two entries to the same value and rate.
 - Maps and fractions have no format for saving, and can't be read from text.
