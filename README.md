@@ -46,6 +46,7 @@ Entries are ordered by value, then by rate, then by identifier, all ascending. A
 | `MovingMap<Id>.new(start)` | Makes an empty map. Its time, `now`, starts at 0 unless you give one. |
 | `insert(id, value, rate)` | Adds an entry that has this value now. Fails with `DuplicateId` if the identifier is in use. |
 | `remove(id)` | Takes an entry out and returns it, if it's there. Its plan is dropped. |
+| `rename(id, new_id)` | Gives an entry a new identifier, and frees the old one. It keeps its value, its rate, its plan and the end of a running wait. It keeps its rank too, except among entries with the same value and rate, where it may move and returns those crossings. Fails with `UnknownId` if there's no such entry, or else with `DuplicateId` if another has the new identifier. |
 | `set_rate(id, rate)` | Changes the rate, and keeps the value, the plan and the end of a running wait. If that reorders entries with the same value, it returns those crossings. Fails with `UnknownId` if there's no such entry. |
 | `set_plan(id, steps)` | Replaces the entry's plan. Steps that are due now are taken at once, and it returns their events and then any crossings. Fails with `UnknownId`, or with `NegativeWait` if any step has one. |
 | `plan(id)` | Returns the steps that are left, if there's such an entry. A running wait reads back as `:at_time` of its end. |
@@ -59,7 +60,7 @@ Entries are ordered by value, then by rate, then by identifier, all ascending. A
 | `between(low, high)`, `count_between(low, high)` | Query by value. Both ends are included. |
 | `count_below(value)`, `count_at_most(value)` | Count the entries up to a value. |
 
-A `Crossing` has its `time`, the `value` where the two meet, the `overtaker`, the `overtaken` and a `rank`. The overtaker moves up from `rank` to `rank + 1`, so you can keep a list of your own in step by swapping those two items. When several entries meet at one point, each pair that changes order gets its own crossing.
+A `Crossing` has its `time`, the `value` where the two meet, the `overtaker`, the `overtaken` and a `rank`. The overtaker moves up from `rank` to `rank + 1`, so you can keep a list of your own in step by swapping those two items. When several entries meet at one point, each pair that changes order gets its own crossing. The crossings of a `rename` use the new identifier, so rename the item in your list before you swap.
 
 `Fraction(7, 2)` is three and a half, and a denominator of 0 panics. `Fraction.of_integers` takes two `big.Integer`s, and returns none for a denominator of 0. A fraction has `add`, `sub`, `mul`, `div`, `compare`, `is_less_than`, `==`, `numerator`, `denominator` and `to_float`, and prints as `7/2`.
 
@@ -79,7 +80,7 @@ All the steps that are due at a moment are taken first, by ascending identifier 
 ## Speed
 Without plans, each edit, query and crossing takes O(log n) operations on fractions, plus a few for each entry or crossing that it returns. Time in which nothing crosses costs nothing. bench/main.stet measured 1 to 4 µs a call with a thousand entries, and 3 to 15 µs with a million, in about 400 MB. Numbers that outgrow 64 bits are slower, and they can keep growing if you keep changing rates at the moments of crossings.
 
-A plan is worked out in full when it's given, and again at each `set_rate`. A crossing or an edit also looks ahead through the plans of the neighbors that it touches, as far as their next crossing. A step takes O(log n), and `next_change` and `next_step` take constant time. With 100,000 entries of ten steps each, the benchmark measured 17 µs for `set_plan` and 5 µs for a step or crossing, in about 250 MB. Steps that have been taken stay in memory until their entry is next edited or removed.
+A plan is worked out in full when it's given, and again at each `set_rate`. A crossing or an edit also looks ahead through the plans of the neighbors that it touches, as far as their next crossing. A step takes O(log n), and `next_change` and `next_step` take constant time. With 100,000 entries of ten steps each, the benchmark measured 17 µs for `set_plan` and 5 µs for a step or crossing, in about 250 MB. Steps that have been taken stay in memory until their entry gets a new rate or plan, or is removed.
 
 ## What's proved
 These are proved for identifiers of Int, of Text and of `(Text, Int)`.

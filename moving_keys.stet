@@ -157,7 +157,7 @@ pub fn MovingMap.set_rate(edit self, id: Id, rate: Fraction) -> List<Crossing<Id
   value = previous.value_at(@now)
   track = Track { id, motion: Motion.through(@now, value, rate, previous.motion.steps_left(@now)) }
   proof resumes(previous.motion, track.motion, @now, value, rate)
-  @replace_track(track, value)
+  @replace_track(id, track, value)
 }
 
 // Gives an entry a plan, in place of any that it had. Steps that are due now are taken at once.
@@ -208,7 +208,7 @@ pub fn MovingMap.set_plan(edit self, id: Id, steps: [Step]) -> List<Event<Id>>
     events.push(:step(track.report(position)))
   }
 
-  crossings = @replace_track(track, entry.value)
+  crossings = @replace_track(id, track, entry.value)
   for at, crossing in crossings {
     invariant starts_with_steps(events, track, taken) and crossings_in(events) == crossings[..at]
 
@@ -218,10 +218,29 @@ pub fn MovingMap.set_plan(edit self, id: Id, steps: [Step]) -> List<Event<Id>>
   events
 }
 
-// Moves an entry to a new track, which has the same value now as its old one. Returns the crossings
-// with others that have that value.
-fn MovingMap.replace_track(edit self, track: Track<Id>, value: Fraction) -> List<Crossing<Id>> {
-  proved require @tracks.get(track.id) is some(before) and before.has_value(@now, value)
+// Gives an entry a new identifier, and leaves its value, its rate and its plan as they are. Ties
+// are settled by identifier, so it may change places with others that have the same value and rate.
+// Returns those crossings, which use the new identifier.
+pub fn MovingMap.rename(edit self, id: Id, new_id: Id) -> List<Crossing<Id>>
+    fails UnknownId | DuplicateId {
+  previous = @tracks.get(id) else fail UnknownId {}
+  if new_id == id { return [] }
+  if @tracks.has(new_id) { fail DuplicateId {} }
+
+  track = Track { id: new_id, motion: previous.motion }
+  @replace_track(id, track, track.value_at(@now))
+}
+
+// Moves an entry to a new track, which has the same value now as its old one, and may have another
+// identifier. Returns the crossings with others that have that value.
+fn MovingMap.replace_track(
+  edit self,
+  old_id: Id,
+  track: Track<Id>,
+  value: Fraction,
+) -> List<Crossing<Id>> {
+  proved require @tracks.get(old_id) is some(before) and before.has_value(@now, value)
+  proved require track.id == old_id or not @tracks.has(track.id)
   proved require track.has_value(@now, value), track.motion.has_begun(@now)
   claim @tracks.get(track.id) == track and @differs_only_in(track.id, old self)
   claim (old @tracks).get(track.id) is some(before) and track.meets(before, @now)
@@ -230,7 +249,7 @@ fn MovingMap.replace_track(edit self, track: Track<Id>, value: Fraction) -> List
   claim keeps_in_step(result, ids_of((old self).order()), ids_of(@order()))
 
   id = track.id
-  previous = @tracks.get(id) else panic("the entry is in the map")
+  previous = @tracks.get(old_id) else panic("the entry is in the map")
   proof gap_compares_values(track, previous, @now, value, value)
   spec (old_track, new_track) = (previous, track)
   @agenda.remove(previous)
@@ -238,6 +257,7 @@ fn MovingMap.replace_track(edit self, track: Track<Id>, value: Fraction) -> List
   from = order.remove(edit @lineup, previous)
   spec others = @lineup.tracks()
   to = order.insert(edit @lineup, track)
+  if id != old_id { _ = @tracks.swap_remove(old_id) }
   @tracks[id] = track
 
   var crossings = List<Crossing<Id>>()

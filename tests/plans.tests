@@ -1,40 +1,8 @@
 // Examples of plans. Each map starts at time 0.
 
-import moving_keys {
-  Crossing, Event, Fraction, MovingMap, NegativeWait, Step, TimeInPast, UnknownId,
-}
+import moving_keys { Event, Fraction, MovingMap, NegativeWait, TimeInPast, UnknownId }
 import tasks
-
-// Each entry is an identifier, a value and a rate.
-fn map_of(entries: [(Str, Int, Int)]) -> MovingMap<Text> {
-  var map = MovingMap<Text>.new()
-  for (id, value, rate) in entries { map.insert(id, Fraction(value), Fraction(rate)) }
-  map
-}
-
-fn at_value(value: Int, rate: Int) -> Step {
-  Step { trigger: :at_value(Fraction(value)), rate: Fraction(rate) }
-}
-
-fn at_time(time: Int, rate: Int) -> Step {
-  Step { trigger: :at_time(Fraction(time)), rate: Fraction(rate) }
-}
-
-fn after_wait(wait: Fraction, rate: Int) -> Step {
-  Step { trigger: :after_wait(wait), rate: Fraction(rate) }
-}
-
-fn describe(crossing: Crossing<Text>) -> Text {
-  "time {crossing.time}, value {crossing.value}: {crossing.overtaker} passes {crossing.overtaken} at rank {crossing.rank}"
-}
-
-fn story(events: [Event<Text>]) -> List<Text> {
-  events.map(event => match event {
-    :step(step) =>
-      "time {step.time}, value {step.value}: {step.id} from {step.old_rate} to {step.new_rate}"
-    :crossing(crossing) => describe(crossing)
-  })
-}
+import ./helpers { after_wait, at_time, at_value, describe, map_of, story }
 
 fn car_and_bus() -> MovingMap<Text> {
   var map = map_of([("car", 0, 100), ("bus", 10, 70)])

@@ -1,0 +1,34 @@
+// Short ways to write the maps, steps and reports of an example.
+
+import moving_keys { Crossing, Event, Fraction, MovingMap, Step }
+
+// Each entry is an identifier, a value and a rate.
+pub fn map_of(entries: [(Str, Int, Int)]) -> MovingMap<Text> {
+  var map = MovingMap<Text>.new()
+  for (id, value, rate) in entries { map.insert(id, Fraction(value), Fraction(rate)) }
+  map
+}
+
+pub fn at_value(value: Int, rate: Int) -> Step {
+  Step { trigger: :at_value(Fraction(value)), rate: Fraction(rate) }
+}
+
+pub fn at_time(time: Int, rate: Int) -> Step {
+  Step { trigger: :at_time(Fraction(time)), rate: Fraction(rate) }
+}
+
+pub fn after_wait(wait: Fraction, rate: Int) -> Step {
+  Step { trigger: :after_wait(wait), rate: Fraction(rate) }
+}
+
+pub fn describe(crossing: Crossing<Text>) -> Text {
+  "time {crossing.time}, value {crossing.value}: {crossing.overtaker} passes {crossing.overtaken} at rank {crossing.rank}"
+}
+
+pub fn story(events: [Event<Text>]) -> List<Text> {
+  events.map(event => match event {
+    :step(step) =>
+      "time {step.time}, value {step.value}: {step.id} from {step.old_rate} to {step.new_rate}"
+    :crossing(crossing) => describe(crossing)
+  })
+}
