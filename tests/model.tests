@@ -180,6 +180,7 @@ fn plan_of(drawn: [(Kind, Number, Number)], now: Fraction) -> List<Step> {
 type Call =
   | insert(Id, Number, Number)
   | remove(Id)
+  | rename(Id, Id)
   | set_rate(Id, Number)
   | set_plan(Id, List<(Kind, Number, Number)>)
   | advance_by(Number)
@@ -202,6 +203,7 @@ fn make_call(edit map: MovingMap<Int>, edit model: Model, call: Call) {
       model.entries.retain(entry => entry.id != id)
       _ = model.plans.swap_remove(id)
     }
+    :rename(id, new_id) => rename(edit map, edit model, id, new_id)
     :set_rate(id, rate) => if model.entries.find_where(entry => entry.id == id) is some(rank) {
       model.entries[rank].rate = rate.fraction()
       expect map.set_rate(id, rate.fraction()) == model.settle()
@@ -233,6 +235,21 @@ fn make_call(edit map: MovingMap<Int>, edit model: Model, call: Call) {
       expect not crossings.is_empty() and crossings == crossings_in(model.advance_to(time))
     }
     :query(low, high) => expect_same_range(map, model, low.fraction(), high.fraction())
+  }
+}
+
+fn rename(edit map: MovingMap<Int>, edit model: Model, id: Int, new_id: Int) {
+  rank = model.entries.find_where(entry => entry.id == id) else {
+    expect map.rename(id, new_id) fails UnknownId {}
+    return
+  }
+
+  if model.entries.any(entry => entry.id != id and entry.id == new_id) {
+    expect map.rename(id, new_id) fails DuplicateId {}
+  } else {
+    model.entries[rank].id = new_id
+    if model.plans.swap_remove(id) is some(plan) { model.plans[new_id] = plan }
+    expect map.rename(id, new_id) == model.settle()
   }
 }
 
@@ -407,5 +424,24 @@ test "a crowd with plans agrees with the model, in one long advance or many shor
 
     expect leaped.advance_with_steps(map.now) == events
     expect_same(leaped, model)
+  }
+}
+
+// The entries follow one of two plans, so many are tied when they're renamed, or will be later.
+test "renames in a crowd that moves together agree with the model" (seed: u64) {
+  var rng = random.new(seed)
+  var map = MovingMap<Int>.new(), model = Model { now: Fraction(0), entries: [] }
+  plans = [random_plan(edit rng, map.now), random_plan(edit rng, map.now)]
+  for id in 0..6 {
+    make_call(edit map, edit model, :insert(id, :whole(rng.below(2)), :whole(1)))
+    give_plan(edit map, edit model, id, plans[rng.below(2)])
+  }
+
+  for _ in 0..12 {
+    id = model.entries[rng.below(6)].id
+    rename(edit map, edit model, id, rng.below(12))
+    expect_same(map, model)
+    make_call(edit map, edit model, :advance_with_steps_by(:thirds(rng.below(4))))
+    expect_same(map, model)
   }
 }
