@@ -35,7 +35,10 @@ fn main() -> u8 {
 
   report("rank", size, edit began)
 
-  for id in 0..size { _ = map.remove(id) }
+  for id in 0..size { _ = map.rename(id, size + id) }
+  report("rename", size, edit began)
+
+  for id in 0..size { _ = map.remove(size + id) }
   report("remove", size, edit began)
 
   time_plans(size, edit rng)
@@ -64,6 +67,12 @@ fn time_plans(size: Int, edit rng: random.Rng) {
   }
 
   report("set_plan", size, edit began)
+
+  for entry in map.entries().sorted_by(entry => entry.id) { _ = map.set_rate(entry.id, entry.rate) }
+  report("set_rate with a plan", size, edit began)
+
+  for id in 0..size { _ = map.rename(id, size + id) }
+  report("rename with a plan", size, edit began)
 
   var events = 0
   map.advance_each_with_steps(Fraction(25), _ => events += 1)

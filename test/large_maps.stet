@@ -55,6 +55,20 @@ fn cross_a_level_group(size: Int) {
   }
 }
 
+// Every entry has the same value and rate. Each gets an identifier that keeps its place, and then
+// one is renamed past all the rest, and back.
+fn rename_a_tied_group(size: Int) {
+  var map = MovingMap<Int>.new()
+  for rank in 0..size { map.insert(2 * rank, Fraction(5), Fraction(1)) }
+  for rank in 0..size {
+    check(map.rename(2 * rank, 2 * rank + 1).is_empty(), "the crossings of a rename in place")
+  }
+
+  last = 2 * size
+  check(map.rename(1, last).size == size - 1 and map.rank(last) == size - 1, "a rename to the top")
+  check(map.rename(last, 0).size == size - 1 and map.rank(0) == 0, "a rename to the bottom")
+}
+
 // Each entry in turn is queried in every way, given a new rate, and moved too little to cross.
 fn call_for_each_entry(size: Int) {
   var map = MovingMap<Int>.new()
@@ -82,6 +96,7 @@ fn main() {
     pass_a_long_queue(200_000)
     meet_at_one_point(1000)
     cross_a_level_group(100_000)
+    rename_a_tied_group(100_000)
     call_for_each_entry(200_000)
   })
 }

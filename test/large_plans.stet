@@ -56,6 +56,22 @@ fn edit_a_convoy(size: Int) {
   check(map.next_step() is none, "the steps of removed entries")
 }
 
+// The buses are renamed during a wait, in a way that reverses the sequence of their steps.
+fn rename_a_convoy(size: Int) {
+  var map = convoy(size)
+  _ = map.advance_to(Fraction(3, 2))
+  for id in 0..size {
+    check(map.rename(id, -1 - id).is_empty(), "the crossings of a rename")
+    check(map.rank(-1 - id) == id and map.plan(-1 - id)?.size == 9, "a renamed bus")
+  }
+
+  events = map.advance_with_steps(Fraction(2))
+  check(events.size == size, "the number of renamed buses that leave")
+  for at, event in events {
+    check(event is :step(step) and step.id == at - size, "a renamed bus's step")
+  }
+}
+
 // Each priority reaches the cap at a moment of its own, and pulls up behind those that are there.
 // Nothing crosses until the last to arrive has waited, and then it passes them all.
 fn pull_up_at_a_cap(size: Int) {
@@ -108,6 +124,7 @@ fn main() {
   tasks.isolated(limits: tasks.Limits { cpu: :total(2m) }, () => {
     run_a_convoy(100_000)
     edit_a_convoy(100_000)
+    rename_a_convoy(100_000)
     pull_up_at_a_cap(100_000)
     shuttle(50_000)
   })
