@@ -82,6 +82,8 @@ Without plans, each edit, query and crossing takes O(log n) operations on fracti
 
 A plan is worked out in full when it's given, and again at each `set_rate`. A crossing or an edit also looks ahead through the plans of the neighbors that it touches, as far as their next crossing. A step takes O(log n), and `next_change` and `next_step` take constant time. With 100,000 entries of ten steps each, the benchmark measured 17 µs for `set_plan` and 5 µs for a step or crossing, in about 250 MB. Steps that have been taken stay in memory until their entry gets a new rate or plan, or is removed.
 
+A `rename` costs about as much as a `set_rate`. With 100,000 entries, each took 5 µs without plans, and under 20 µs with ten steps an entry.
+
 ## What's proved
 These are proved for identifiers of Int, of Text and of `(Text, Int)`.
 - After any advance or edit, the order is that of a fresh sort, and has each entry once.
@@ -91,7 +93,8 @@ These are proved for identifiers of Int, of Text and of `(Text, Int)`.
 - One long `advance_to` returns the very list that many short ones add up to, in the same sequence and with the same ranks, and leaves the same order. So does `advance_with_steps`. The two report the same crossings, and leave the same map.
 - `set_rate` sets the rate, and keeps the value and what `plan` returns. It reports each pair that it reordered exactly once, and no other, with the current time and the value that the two share.
 - `set_plan` keeps the value, and the entry then follows just the new plan. It reports the steps that are due at once, and then the pairs that it reordered, as `set_rate` does.
-- If you swap the items at `rank` and `rank + 1` of your own list for each crossing of an advance, `set_rate` or `set_plan`, those are the two entries that it names, and your list ends up in the map's order.
+- `rename` keeps the value, the rate and what `plan` returns, and the entry goes on to move and take its steps exactly as it would have. The old identifier is free, and a rename to the same one changes nothing. If no other entry has the same value and rate, it keeps the rank and reports nothing. Otherwise it reports the pairs that it reordered, as `set_rate` does.
+- If you swap the items at `rank` and `rank + 1` of your own list for each crossing of an advance, `set_rate` or `set_plan`, those are the two entries that it names, and your list ends up in the map's order. The same goes for `rename`, once you've renamed the item in your list.
 - An edit changes no other entry, and an advance changes an entry's motion only as its plan says.
 - The order stays as it is until `next_change()`, and is different at that moment. If no entry has a step to come, it never changes back.
 - `next_step()` is when the earliest step to come is taken, and `plan` returns the steps that are left.

@@ -145,7 +145,7 @@ pub fn MovingMap.set_rate(edit self, id: Id, rate: Fraction) -> List<Crossing<Id
   }
 
   claim if succeeds { @differs_only_in(id, old self) } else { identical(self, old self) }
-  claim if succeeds { @is_report_of_edit(result, id, old self) }
+  claim if succeeds { @is_report_of_edit(result, id, id, old self) }
   claim if succeeds {
     keeps_in_step(result, ids_of((old self).order()), ids_of(@order()))
   }
@@ -184,7 +184,7 @@ pub fn MovingMap.set_plan(edit self, id: Id, steps: [Step]) -> List<Event<Id>>
   claim @get(id)?.value == (old self).get(id)?.value
 
   claim if succeeds { @differs_only_in(id, old self) } else { identical(self, old self) }
-  claim if succeeds { @is_report_of_edit(crossings_in(result), id, old self) }
+  claim if succeeds { @is_report_of_edit(crossings_in(result), id, id, old self) }
   claim if succeeds {
     keeps_in_step(crossings_in(result), ids_of((old self).order()), ids_of(@order()))
   }
@@ -223,6 +223,43 @@ pub fn MovingMap.set_plan(edit self, id: Id, steps: [Step]) -> List<Event<Id>>
 // Returns those crossings, which use the new identifier.
 pub fn MovingMap.rename(edit self, id: Id, new_id: Id) -> List<Crossing<Id>>
     fails UnknownId | DuplicateId {
+  claim if not (old self).has(id) {
+    fails UnknownId
+  } else if new_id != id and (old self).has(new_id) {
+    fails DuplicateId
+  } else {
+    succeeds
+  }
+
+  claim if fails or new_id == id { identical(self, old self) }
+
+  // A motion gives the entry's value, rate and steps at every time to come.
+  claim if succeeds {
+    @tracks.get(new_id)?.motion == (old @tracks).get(id)?.motion
+      and @replaces_only(id, new_id, old self)
+  }
+
+  // No caller sees the entry jump, or lose a step or restart a wait.
+  claim if succeeds {
+    @get(new_id)?.value == (old self).get(id)?.value
+      and @get(new_id)?.rate == (old self).get(id)?.rate
+      and @plan(new_id) == (old self).plan(id)
+  }
+
+  // No entry is lost, and only a tie in both value and rate can cost this one its place.
+  claim @size() == (old self).size()
+  claim if succeeds and not (old self).is_tied(id) {
+    result.is_empty() and @rank(new_id) == (old self).rank(id)
+  }
+
+  claim if succeeds { @is_report_of_edit(result, id, new_id, old self) }
+  claim if succeeds {
+    keeps_in_step(result, renamed_ids((old self).order(), id, new_id), ids_of(@order()))
+  }
+
+  claim terminates
+  claim never panics except ["deep recursion", tree.too_many_slots]
+
   previous = @tracks.get(id) else fail UnknownId {}
   if new_id == id { return [] }
   if @tracks.has(new_id) { fail DuplicateId {} }
@@ -242,11 +279,15 @@ fn MovingMap.replace_track(
   proved require @tracks.get(old_id) is some(before) and before.has_value(@now, value)
   proved require track.id == old_id or not @tracks.has(track.id)
   proved require track.has_value(@now, value), track.motion.has_begun(@now)
-  claim @tracks.get(track.id) == track and @differs_only_in(track.id, old self)
-  claim (old @tracks).get(track.id) is some(before) and track.meets(before, @now)
-  claim @get(track.id)?.value == (old self).get(track.id)?.value
-  claim @is_report_of_edit(result, track.id, old self)
-  claim keeps_in_step(result, ids_of((old self).order()), ids_of(@order()))
+  claim @tracks.get(track.id) == track and @replaces_only(old_id, track.id, old self)
+  claim (old @tracks).get(old_id) is some(before) and track.meets(before, @now)
+  claim @get(track.id)?.value == (old self).get(old_id)?.value
+  claim @order().size == (old self).order().size
+  claim @is_report_of_edit(result, old_id, track.id, old self)
+  claim keeps_in_step(result, renamed_ids((old self).order(), old_id, track.id), ids_of(@order()))
+  claim if (old @tracks).get(old_id)?.motion == track.motion and not (old self).is_tied(old_id) {
+    result.is_empty()
+  }
 
   id = track.id
   previous = @tracks.get(old_id) else panic("the entry is in the map")
@@ -286,8 +327,9 @@ fn MovingMap.replace_track(
   }
 
   proof slide_is_report(crossings, old self, self, others, old_track, new_track, from, to, value)
+  proof untied_keeps_rank(old self, others, old_track, new_track, from, to)
   proof slide_keeps_in_step(crossings, others, old_track, new_track, from, to, @now, value)
-  proof if (old self).get(id) is some(before) and @get(id) is some(after) {
+  proof if (old self).get(old_id) is some(before) and @get(id) is some(after) {
     gap_compares_values(new_track, old_track, @now, after.value, before.value)
     fraction.equality_is_by_value(after.value, before.value)
   }
@@ -722,6 +764,20 @@ spec fn MovingMap.differs_only_in(self, id: Id, before: MovingMap<Id>) -> Bool {
   }
 }
 
+// The old identifier is free, unless it's the new one too, and no other entry has changed.
+spec fn MovingMap.replaces_only(self, old_id: Id, id: Id, before: MovingMap<Id>) -> Bool {
+  @now == before.now and (old_id == id or not @tracks.has(old_id)) and every other: Id {
+    other == old_id or other == id or @tracks.get(other) == before.tracks.get(other)
+  }
+}
+
+// Whether another entry has the same value and rate as this one.
+spec fn MovingMap.is_tied(self, id: Id) -> Bool {
+  @tracks.get(id) is some(track) and any other in @order() {
+    other.id != id and other.meets(track, @now) and other.rate(@now) == track.rate(@now)
+  }
+}
+
 internal spec fn MovingMap.is_advanced_from(self, before: MovingMap<Id>, time: Fraction) -> Bool {
   @now == time and identical(@tracks, before.tracks)
 }
@@ -780,10 +836,11 @@ spec fn reports_pair<Id: Key + Ordered + Copy + Owned>(
 }
 
 // The crossings are between the edited entry and those that are level with it, here and now. Each
-// pair that the edit reordered is reported once, and no other.
+// pair that the edit reordered is reported once, and no other. The entry had `old_id` before.
 spec fn MovingMap.is_report_of_edit(
   self,
   crossings: [Crossing<Id>],
+  old_id: Id,
   id: Id,
   before: MovingMap<Id>,
 ) -> Bool {
@@ -798,8 +855,9 @@ spec fn MovingMap.is_report_of_edit(
   })
     and every _, a in @tracks {
       every _, b in @tracks {
+        was_behind = before.is_behind(renamed(a.id, id, old_id), renamed(b.id, id, old_id))
         times_passed(crossings, a.id, b.id)
-          == if before.is_behind(a.id, b.id) and @is_behind(b.id, a.id) { 1 } else { 0 }
+          == if was_behind and @is_behind(b.id, a.id) { 1 } else { 0 }
       }
     }
 }
@@ -907,6 +965,18 @@ spec fn keeps_in_step<Id: Key + Ordered + Copy + Owned>(
 
 spec fn ids_of<Id: Key + Ordered + Copy + Owned>(tracks: [Track<Id>]) -> [Id] {
   tracks.map(track => track.id)
+}
+
+spec fn renamed<Id: Key + Ordered + Copy + Owned>(id: Id, from: Id, to: Id) -> Id {
+  if id == from { to } else { id }
+}
+
+spec fn renamed_ids<Id: Key + Ordered + Copy + Owned>(
+  tracks: [Track<Id>],
+  from: Id,
+  to: Id,
+) -> [Id] {
+  tracks.map(track => renamed(track.id, from, to))
 }
 
 internal spec fn crossings_in<Id: Key + Ordered + Copy + Owned>(

@@ -194,36 +194,40 @@ fn query_all<Id: Key + Ordered + Copy + Owned>(
 pub fn use_with_ints(
   edit map: MovingMap<Int>,
   id: Int,
+  new_id: Int,
   number: Fraction,
   stops: [Fraction],
   steps: [Step],
 ) {
-  use_all(edit map, id, number, stops, steps)
+  use_all(edit map, id, new_id, number, stops, steps)
 }
 
 pub fn use_with_texts(
   edit map: MovingMap<Text>,
   id: Text,
+  new_id: Text,
   number: Fraction,
   stops: [Fraction],
   steps: [Step],
 ) {
-  use_all(edit map, id, number, stops, steps)
+  use_all(edit map, id, new_id, number, stops, steps)
 }
 
 pub fn use_with_pairs(
   edit map: MovingMap<(Text, Int)>,
   id: (Text, Int),
+  new_id: (Text, Int),
   number: Fraction,
   stops: [Fraction],
   steps: [Step],
 ) {
-  use_all(edit map, id, number, stops, steps)
+  use_all(edit map, id, new_id, number, stops, steps)
 }
 
 fn use_all<Id: Key + Ordered + Copy + Owned>(
   edit map: MovingMap<Id>,
   id: Id,
+  new_id: Id,
   number: Fraction,
   stops: [Fraction],
   steps: [Step],
@@ -238,5 +242,6 @@ fn use_all<Id: Key + Ordered + Copy + Owned>(
   _ = collect_visits(edit map, number)
   _ = collect_events(edit map, number)
   query_all(map, id, number, number, 0, 0)
-  _ = map.remove(id)
+  _ = map.rename(id, new_id)
+  _ = map.remove(new_id)
 }

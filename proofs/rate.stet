@@ -1,8 +1,8 @@
-// Why a change of rate reports each entry that it moves past.
+// Why a new rate, plan or identifier reports each entry that it moves past.
 
 part of moving_keys
 
-import ../track { gaps_add_up, order_is_total }
+import ../track { gaps_add_up, id_only_settles_ties, order_is_total }
 
 // The crossings of one entry that moves a rank at a time, among others that keep their order.
 spec fn is_slide<Id: Key + Ordered + Copy + Owned>(
@@ -52,11 +52,12 @@ proof fn slide_keeps_in_step<Id: Key + Ordered + Copy + Owned>(
   time: Fraction,
   value: Fraction,
 ) {
-  require is_slide(crossings, track.id, others, from, to, time, value), previous.id == track.id
+  require is_slide(crossings, track.id, others, from, to, time, value)
+  require every other in others { other.id != previous.id }
   decreases crossings.size
   claim keeps_in_step(
     crossings,
-    ids_of(placed(others, from, previous)),
+    renamed_ids(placed(others, from, previous), previous.id, track.id),
     ids_of(placed(others, to, track)),
   )
 
@@ -107,6 +108,29 @@ proof fn rank_settles_order<Id: Key + Ordered + Copy + Owned>(
   order_is_total(others[at], track, time)
 }
 
+// A track that gets a new identifier, and isn't tied with another, has the same rank as before.
+proof fn untied_keeps_rank<Id: Key + Ordered + Copy + Owned>(
+  before: MovingMap<Id>,
+  others: [Track<Id>],
+  previous: Track<Id>,
+  track: Track<Id>,
+  from: Int,
+  to: Int,
+) {
+  require 0 <= from <= others.size, before.order() == placed(others, from, previous)
+  require 0 <= to <= others.size, is_sorted(placed(others, to, track), before.now)
+  require before.tracks.get(previous.id) == previous
+  claim if previous.motion == track.motion and not before.is_tied(previous.id) { from == to }
+
+  if from != to and previous.motion == track.motion {
+    at = min(from, to)
+    rank_settles_order(others, from, previous, before.now, at)
+    rank_settles_order(others, to, track, before.now, at)
+    id_only_settles_ties(others[at], previous, track, before.now)
+    prove before.order().has(others[at])
+  }
+}
+
 // A track that comes between two level ones is level with them.
 proof fn between_is_level<Id: Key + Ordered + Copy + Owned>(
   a: Track<Id>,
@@ -133,19 +157,20 @@ proof fn slide_is_report<Id: Key + Ordered + Copy + Owned>(
   to: Int,
   value: Fraction,
 ) {
-  spec (id, now) = (track.id, map.now)
+  spec (old_id, id, now) = (previous.id, track.id, map.now)
 
   require is_slide(crossings, id, others, from, to, now, value), is_sorted(others, now)
   require before.order() == placed(others, from, previous), map.order() == placed(others, to, track)
-  require map.differs_only_in(id, before),
-    before.tracks.get(id) == previous,
+  require map.replaces_only(old_id, id, before),
+    before.tracks.get(old_id) == previous,
     map.tracks.get(id) == track
   require track.meets(previous, now), track.has_value(now, value)
 
-  claim map.is_report_of_edit(crossings, id, before)
+  claim map.is_report_of_edit(crossings, old_id, id, before)
 
   prove every at, other in others {
     other.id != id
+      and other.id != old_id
       and map.tracks.get(other.id) == other
       and other.is_before(previous, now) == (at < from)
       and previous.is_before(other, now) == (from <= at)
@@ -170,8 +195,9 @@ proof fn slide_is_report<Id: Key + Ordered + Copy + Owned>(
 
   prove every _, a in map.tracks {
     every _, b in map.tracks {
+      was_behind = before.is_behind(renamed(a.id, id, old_id), renamed(b.id, id, old_id))
       times_passed(crossings, a.id, b.id)
-        == if before.is_behind(a.id, b.id) and map.is_behind(b.id, a.id) { 1 } else { 0 }
+        == if was_behind and map.is_behind(b.id, a.id) { 1 } else { 0 }
     }
   } by {
     order_is_total(a, b, now)

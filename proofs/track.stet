@@ -28,6 +28,20 @@ pub proof fn order_is_total<Id: Key + Ordered + Copy + Owned>(
   claim a.id == b.id or a.is_before(b, time) or b.is_before(a, time)
 }
 
+// Two tracks with one motion are on the same side of another, unless it has their value and rate.
+pub proof fn id_only_settles_ties<Id: Key + Ordered + Copy + Owned>(
+  other: Track<Id>,
+  a: Track<Id>,
+  b: Track<Id>,
+  time: Fraction,
+) {
+  require a.motion == b.motion
+  claim other.is_before(a, time) == other.is_before(b, time)
+    or (other.meets(a, time) and other.rate(time) == a.rate(time))
+
+  fraction.equality_is_by_value(other.rate(time), a.rate(time))
+}
+
 pub proof fn before_is_transitive<Id: Key + Ordered + Copy + Owned>(
   a: Track<Id>,
   b: Track<Id>,
