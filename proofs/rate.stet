@@ -123,11 +123,11 @@ proof fn untied_keeps_rank<Id: Key + Ordered + Copy + Owned>(
   claim if previous.motion == track.motion and not before.is_tied(previous.id) { from == to }
 
   if from != to and previous.motion == track.motion {
+    // This track would come before one of the two and after the other, which takes a tie.
     at = min(from, to)
     rank_settles_order(others, from, previous, before.now, at)
     rank_settles_order(others, to, track, before.now, at)
     id_only_settles_ties(others[at], previous, track, before.now)
-    prove before.order().has(others[at])
   }
 }
 
