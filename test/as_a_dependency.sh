@@ -34,6 +34,7 @@ fn main() {
 
   road.insert(1, Fraction(0), Fraction(1))
   _ = road.set_plan(1, [Step { trigger: :at_value(Fraction(1)), rate: Fraction(0) }])
+  _ = road.rename(1, 2)
   road.advance_each_with_steps(Fraction(2), event => {
     if event is :step(step) {
       _ = shadow.advance_with_steps(step.time) catch _ { panic("steps come earliest first") }
