@@ -29,6 +29,6 @@
 - A plan that has a negative wait, and is for an unknown identifier too, is refused for the identifier.
 - A negative wait is refused even if it comes after a value that will never be reached.
 - Only the live step of a plan reads back as a time. A later wait hasn't started, so it reads back as a wait.
-- The crossings that a rename returns already use the new identifier.
+- The crossings that a rename returns already use the new identifier, and their overtaker is the entry whose identifier is now the greater.
 - After a rename, the new identifier settles later ties too, and the sequence of steps that share a moment. So a rename can change `next_change`, if plans will bring two entries to the same value and rate.
 - Maps and fractions have no format for saving, and can't be read from text.
