@@ -90,23 +90,25 @@ These are proved for identifiers of Int, of Text and of `(Text, Int)`.
 - Every advance reports one crossing for each moment at which one entry passes another, and no other, earliest first, with the exact time and value at which they met. Two entries that have no steps to come cross once if they changed order, and otherwise never. Of the crossings that share a moment, the lowest pair that's due always goes next.
 - Each step of a plan is taken at the first moment, from when it became live, at which its trigger holds. It sets the rate and keeps the value.
 - The advances that report steps report each one that came due exactly once, and no other, with its exact time, value and rates. Events come earliest first. At one moment the steps come before the crossings, by identifier and then in plan order.
-- One long `advance_to` returns the very list that many short ones add up to, in the same sequence and with the same ranks, and leaves the same order. So does `advance_with_steps`. The two report the same crossings, and leave the same map.
+- One long `advance_to` returns the very list that many short ones add up to, in the same sequence and with the same ranks, and leaves the same order. So does `advance_with_steps`.
+- `advance_to` and `advance_with_steps` report the same crossings, and leave the same map.
 - `set_rate` sets the rate, and keeps the value and what `plan` returns. It reports each pair that it reordered exactly once, and no other, with the current time and the value that the two share.
 - `set_plan` keeps the value, and the entry then follows just the new plan. It reports the steps that are due at once, and then the pairs that it reordered, as `set_rate` does.
-- `rename` keeps the value, the rate and what `plan` returns, and the entry goes on to move and take its steps exactly as it would have. The old identifier is free, and a rename to the same one changes nothing. If no other entry has the same value and rate, it keeps the rank and reports nothing. Otherwise it reports the pairs that it reordered, as `set_rate` does.
+- `rename` keeps the value, the rate and what `plan` returns, and the entry goes on to move and take its steps exactly as it would have. The old identifier is free, and a rename to the same one changes nothing. If no other entry has the same value and rate, it keeps the rank and reports nothing. Otherwise it reports the pairs that it reordered, as `set_rate` does. The new identifier settles later ties too, so later crossings may differ.
 - If you swap the items at `rank` and `rank + 1` of your own list for each crossing of an advance, `set_rate` or `set_plan`, those are the two entries that it names, and your list ends up in the map's order. The same goes for `rename`, once you've renamed the item in your list.
 - An edit changes no other entry, and an advance changes an entry's motion only as its plan says.
-- The order stays as it is until `next_change()`, and is different at that moment. If no entry has a step to come, it never changes back.
+- Unless you edit the map, the order stays as it is until `next_change()`, and is different at that moment. If no entry has a step to come, the old order never comes back.
 - `next_step()` is when the earliest step to come is taken, and `plan` returns the steps that are left.
 - The rank and range queries give the entries that the current order and values call for.
-- A call fails exactly when the table says so, and then changes nothing and hands over no crossing. A `TimeInPast` has the map's time and the one that you asked for.
+- A call fails exactly when the table of calls says so, and then changes nothing and reports nothing. A `TimeInPast` has the map's time and the one that you asked for.
 - Every edit, advance and query comes to an end, and the tree that holds the entries stays balanced.
 - No edit, advance or query panics, and nor does making, comparing or computing with fractions, or `to_float`. The exceptions are below.
 - Arithmetic and comparison of fractions are exact. Every fraction is in lowest terms, and two are `==` exactly when they have the same value.
 
 Where the proofs stop:
 - `Fraction(n, 0)` panics, and so would a map of more than 2^56 entries.
-- They don't rule out running out of memory or stack. The tree and `big` both use recursion, so a program that says `must not panic` can't use this package. One that says `must only panic explicitly` can.
+- They don't say how long a call takes. An advance can take time that grows with the square of a plan's length, if the entry keeps getting neighbors that it won't cross. With one plan of 100,000 steps, such an advance took 12 minutes.
+- They don't rule out running out of memory or stack. The tree and `big`, Stet's library of large numbers, both use recursion, so a program that says `must not panic` can't use this package. One that says `must only panic explicitly` can.
 - They assume the claims of Stet's own libraries, such as those on `big`'s arithmetic.
 - What's proved of `advance_each` and `advance_each_with_steps` leaves out what your `visit` does, and supposes that it returns. That they don't panic is proved with a `visit` that fills a list.
 
@@ -115,6 +117,6 @@ These are only tested:
 - the text of a fraction or a failure, and the position that a `NegativeWait` names
 - identifiers that are records, which run the same code as the others
 - that `advance_each` and `advance_each_with_steps` keep no reports in memory
-- that calls stay fast, and within the stack, on maps of up to 200,000 entries, on 100,000 entries with ten steps each, and on one plan of 100,000 steps
+- that calls stay fast, and within the stack, on maps of up to 200,000 entries, on 100,000 entries with ten steps each, and on one plan of 100,000 steps whose entry keeps crossing its only neighbor
 
 The map is also tested on generated calls, against a plain model that takes each step as it comes and sorts afresh. The times under Speed are only measured.
