@@ -173,3 +173,25 @@ test "events that are handed to a visit take up no memory" {
 
   expect count == size + size * (size - 1)
 }
+
+test "a shuttle that makes many laps touches a far entry once, and crosses it four times" {
+  laps = List.filled_by(1000, at => if at % 2 == 0 { at_value(2, -2) } else { at_value(0, 2) })
+  touch = [at_value(10, -2), at_value(0, 2)]
+  halt_beside = [at_value(10, 0), after_wait(Fraction(1), -2), at_value(0, 2)]
+  go_past = [at_value(11, -2), at_value(0, 0)]
+
+  var map = map_of([("shuttle", 0, 2), ("post", 1, 0), ("far", 10, 0)])
+  _ = map.set_plan("shuttle", laps + touch + laps + halt_beside + laps + go_past)
+  events = map.advance_with_steps(Fraction(4000))
+  expect events.count(event => event is :step(_)) == 3007 and events.size == 3007 + 3010
+  expect story(events).filter(line => line.contains("far")) == [
+    "time 2015, value 10: shuttle passes far at rank 1",
+    "time 2016, value 10: far passes shuttle at rank 1",
+    "time 3026, value 10: shuttle passes far at rank 1",
+    "time 3027, value 10: far passes shuttle at rank 1",
+  ]
+
+  expect story(events).has("time 1005, value 10: shuttle from 2 to -2")
+  expect story(events).last() == "time 3032, value 0: shuttle from -2 to 0"
+  expect map.next_change() is none
+}

@@ -1,0 +1,114 @@
+// Times advances along one long plan, among neighbors that it crosses or keeps clear of.
+
+import moving_keys { Crossing, Event, Fraction, MovingMap, Step }
+import tasks
+
+data Wrong { what: Text }
+
+fn check(holds: Bool, what: Str) {
+  if not holds { fail Wrong { what } }
+}
+
+fn step_count<Id>(events: [Event<Id>]) -> Int { events.count(event => event is :step(_)) }
+
+fn crossings_in<Id: Copy>(events: [Event<Id>]) -> List<Crossing<Id>> {
+  events.filter_map(event => if event is :crossing(crossing) { crossing } else { none })
+}
+
+fn describe(event: Event<Text>) -> Text {
+  match event {
+    :step(step) => "a step at {step.time}"
+    :crossing(pass) => "{pass.overtaker} passes {pass.overtaken} at {pass.time}, value {pass.value}, rank {pass.rank}"
+  }
+}
+
+// The shuttle goes back and forth past a post, and only reaches the far entry after its last step.
+fn shuttle_short_of_an_entry() {
+  var map = MovingMap<Text>.new()
+  for (id, value, rate) in [("shuttle", 0, 2), ("post", 1, 0), ("far", 10, 0)] {
+    map.insert(id, Fraction(value), Fraction(rate))
+  }
+
+  _ = map.set_plan("shuttle", List.filled_by(100_000, at => if at % 2 == 0 {
+    Step { trigger: :at_value(Fraction(2)), rate: Fraction(-2) }
+  } else {
+    Step { trigger: :at_value(Fraction(0)), rate: Fraction(2) }
+  }))
+
+  events = map.advance_with_steps(Fraction(100_000))
+  check(events.size == 200_000 and step_count(events) == 100_000, "the number of events")
+  check(crossings_in(events).all(pass => pass.rank == 0), "a crossing with the far entry")
+  check(
+    events[..4].map(describe) == [
+      "shuttle passes post at 1/2, value 1, rank 0",
+      "a step at 1",
+      "post passes shuttle at 3/2, value 1, rank 0",
+      "a step at 2",
+    ],
+    "the first events",
+  )
+
+  shuttle = map.get("shuttle")
+  check(shuttle?.value == Fraction(0) and shuttle?.rate == Fraction(2), "the shuttle at the end")
+  check(map.next_change() == Fraction(200_001, 2), "the change after the last step")
+  check(
+    map.advance_with_steps(Fraction(100_010)).map(describe) == [
+      "shuttle passes post at 200001/2, value 1, rank 0",
+      "shuttle passes far at 100005, value 10, rank 1",
+    ],
+    "the events after the last step",
+  )
+}
+
+// The bus is entry 0. It goes at 1 and 2 in turn, and each other entry starts at its identifier.
+fn bus_behind(ids: [Int], rate: Fraction) -> MovingMap<Int> {
+  var map = MovingMap<Int>.new()
+  map.insert(0, Fraction(0), Fraction(1))
+  _ = map.set_plan(0, List.filled_by(ids.size, at => Step {
+    trigger: :after_wait(Fraction(1)),
+    rate: Fraction(1 + at % 2),
+  }))
+
+  for id in ids { map.insert(id, Fraction(id), rate) }
+  map
+}
+
+fn bus_past_parked_entries(size: Int, is_highest_first: Bool) {
+  ids = List.filled_by(size, at => if is_highest_first { size - at } else { at + 1 })
+  var map = bus_behind(ids, Fraction(0))
+  events = map.advance_with_steps(Fraction(size))
+  crossings = crossings_in(events)
+  check(step_count(events) == size and crossings.size == size, "the number of events")
+  check(
+    crossings[..3].map(pass => pass.time) == [Fraction(1), Fraction(2), Fraction(5, 2)],
+    "the first crossings",
+  )
+
+  bus = map.get(0)
+  check(bus?.value == Fraction(size * 3 / 2 - 1) and bus?.rate == Fraction(2), "the bus at the end")
+  check(map.rank(0) == size and map.next_change() is none, "the order at the end")
+}
+
+fn bus_past_creeping_entries(size: Int) {
+  var map = bus_behind(List.filled_by(size, at => at + 1), Fraction(1, 2))
+  events = map.advance_with_steps(Fraction(size))
+  crossings = crossings_in(events)
+  check(step_count(events) == size and crossings.size == size - 1, "the number of events")
+
+  (first, last) = (crossings[0], crossings[size - 2])
+  check(first.time == Fraction(2) and first.value == Fraction(2), "the first crossing")
+  check(last.time == Fraction(size) and last.value == Fraction(size * 3 / 2 - 1), "the last one")
+  check(map.rank(0) == size - 1, "the order at the end")
+  check(map.next_change() == Fraction(3 * size + 2, 3), "the change after the last step")
+}
+
+fn main() {
+  // Each takes a few seconds. It would take many minutes if each crossing walked the plan.
+  limits = tasks.Limits { cpu: :total(1m) }
+  tasks.isolated(limits: limits, () => shuttle_short_of_an_entry())
+  for size in [10_000, 100_000] {
+    tasks.isolated(limits: limits, () => bus_past_parked_entries(size, is_highest_first: false))
+    tasks.isolated(limits: limits, () => bus_past_parked_entries(size, is_highest_first: true))
+    tasks.isolated(limits: limits, () => bus_past_creeping_entries(size))
+  }
+}
