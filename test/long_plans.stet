@@ -1,6 +1,7 @@
 // Times advances along one long plan, among neighbors that it crosses or keeps clear of.
 
-import moving_keys { Crossing, Event, Fraction, MovingMap, Step }
+import moving_keys { Crossing, Event, Fraction, MovingMap, Step, Trigger }
+import random
 import tasks
 
 data Wrong { what: Text }
@@ -102,7 +103,85 @@ fn bus_past_creeping_entries(size: Int) {
   check(map.next_change() == Fraction(3 * size + 2, 3), "the change after the last step")
 }
 
+const drawn_steps = 20_000
+
+// Adds a step that sets this rate. At times it first sets a wild one, which lasts no time.
+fn add_step(edit steps: List<Step>, edit rng: random.Rng, trigger: Trigger, rate: Fraction) {
+  if rng.below(4) == 0 {
+    steps.push(Step { trigger, rate: Fraction(rng.below(99) - 49) })
+    steps.push(Step { trigger: :after_wait(Fraction(0)), rate })
+  } else {
+    steps.push(Step { trigger, rate })
+  }
+}
+
+// Parks an entry in one of the ways that there are: with no plan, at the end of one, held up, or
+// waiting to start a long one.
+fn park(edit map: MovingMap<Int>, edit rng: random.Rng, id: Int, value: Int) {
+  map.insert(id, Fraction(value), Fraction(0))
+  stay = List.filled(100, Step { trigger: :after_wait(Fraction(1)), rate: Fraction(0) })
+  _ = map.set_plan(id, match rng.below(4) {
+    0 => []
+    1 => stay
+    2 => [Step { trigger: :at_value(Fraction(99)), rate: Fraction(1) }]
+    else => [Step { trigger: :at_time(Fraction(1_000_000)), rate: Fraction(1) }] + stay
+  })
+}
+
+// Entry 0 wanders from 0 to 3 and halts at times. The parked entries are in its way, at the very
+// ends of its range, where identifiers decide whether it crosses them, or out of its reach.
+fn wanderer_among_parked_entries(edit rng: random.Rng) -> MovingMap<Int> {
+  var map = MovingMap<Int>.new(), steps = List<Step>(), value = 0
+  var trigger = Trigger.after_wait(Fraction(1))
+  while steps.size < drawn_steps {
+    next = rng.below(4)
+    add_step(edit steps, edit rng, trigger, Fraction((next - value) * (1 + rng.below(2))))
+    trigger = if next == value { :after_wait(Fraction(1)) } else { :at_value(Fraction(next)) }
+    value = next
+  }
+
+  map.insert(0, Fraction(0), Fraction(0))
+  _ = map.set_plan(0, steps)
+  for at, level in [-5, 0, 1, 3, 9] {
+    park(edit map, edit rng, if rng.below(2) == 0 { at + 1 } else { -at - 1 }, level)
+  }
+
+  map
+}
+
+// Entry 0 drives up or down a road, and passes entries that are never faster than it is.
+fn driver_past_slower_entries(edit rng: random.Rng) -> MovingMap<Int> {
+  var map = MovingMap<Int>.new(), steps = List<Step>()
+  (direction, slowest) = (2 * rng.below(2) - 1, rng.below(3))
+  while steps.size < drawn_steps {
+    rate = Fraction(direction * (slowest + rng.below(3)))
+    add_step(edit steps, edit rng, :after_wait(Fraction(1 + rng.below(2), 2)), rate)
+  }
+
+  map.insert(0, Fraction(0), Fraction(direction * slowest))
+  _ = map.set_plan(0, steps)
+  rate = Fraction(direction * (2 * slowest - rng.below(3)), 2)
+  for id in 1..drawn_steps / 2 { map.insert(id, Fraction(direction * id), rate) }
+  map
+}
+
+// Whatever is drawn, there are a few events for each step, so the advance takes about a second.
+fn advance_in_step_with_events(start: MovingMap<Int>) {
+  tasks.isolated(limits: tasks.Limits { cpu: :total(15s) }, () => {
+    var map = copy start
+    events = map.advance_with_steps(Fraction(drawn_steps))
+    check(map.plan(0) is some([]), "the steps that are left")
+    check(events.size - step_count(events) >= drawn_steps / 4, "the number of crossings")
+  })
+}
+
 fn main() {
+  for seed in 0..10 {
+    var rng = random.new(u64(seed))
+    advance_in_step_with_events(wanderer_among_parked_entries(edit rng))
+    advance_in_step_with_events(driver_past_slower_entries(edit rng))
+  }
+
   // Each takes a few seconds. It would take many minutes if each crossing walked the plan.
   limits = tasks.Limits { cpu: :total(1m) }
   tasks.isolated(limits: limits, () => shuttle_short_of_an_entry())

@@ -445,3 +445,47 @@ test "renames in a crowd that moves together agree with the model" (seed: u64) {
     expect_same(map, model)
   }
 }
+
+// The entry keeps between two values for many steps, and then between two others. On the way it
+// halts, turns, and takes rates that last no time.
+fn long_plan(edit rng: random.Rng, start: Int) -> List<Step> {
+  var steps = List<Step>(), trigger = Trigger.after_wait(Fraction(0)), value = start
+  for _ in 0..3 {
+    low = rng.below(6)
+    for _ in 0..rng.below(70) {
+      if rng.below(5) == 0 {
+        steps.push(Step { trigger, rate: Fraction(rng.below(19) - 9) })
+        trigger = :after_wait(Fraction(0))
+      }
+
+      next = low + rng.below(2)
+      steps.push(Step { trigger, rate: Fraction(next - value) })
+      trigger = :after_wait(Fraction(1))
+      value = next
+    }
+  }
+
+  steps
+}
+
+// In a drift, everything moves that much faster, so the entries cross just as they would without.
+test "long plans that seldom cross their neighbors agree with the model" (seed: u64) {
+  var rng = random.new(seed)
+  var map = MovingMap<Int>.new(), model = Model { now: Fraction(0), entries: [] }
+  drift = if rng.below(2) == 0 { 0 } else { rng.below(5) - 2 }
+  for id in 0..3 {
+    value = rng.below(7)
+    has_plan = rng.below(2) == 0
+    creep = if rng.below(2) == 0 { 0 } else { rng.below(3) - 1 }
+    make_call(edit map, edit model, :insert(id, :whole(value - 3), :whole(drift + creep)))
+    if has_plan {
+      steps = long_plan(edit rng, value)
+        .map(step => Step { ..step, rate: step.rate.add(Fraction(drift)) })
+      give_plan(edit map, edit model, id, steps)
+    }
+  }
+
+  expect_same(map, model)
+  expect map.advance_with_steps(Fraction(220)) == model.advance_to(Fraction(220))
+  expect_same(map, model)
+}
