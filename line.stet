@@ -41,13 +41,13 @@ pub fn Line.catches_at(self, ahead: Line) -> Fraction? {
 }
 
 // Returns the first moment, no earlier than `start`, at which the line has this value.
-pub fn Line.reaches(self, value: Fraction, start: Fraction) -> Fraction? {
+pub fn Line.reaches(self, value: Fraction, start: Fraction, first_value: Fraction) -> Fraction? {
+  proved require @has_value(start, first_value)
   claim if result is some(time) { @has_value(time, value) and not time.is_below(start) }
   claim every time: Fraction {
     if time.is_in_span(start, result) { not @has_value(time, value) }
   }
 
-  first_value = @value_at(start)
   proof value_is_unique(self, start, first_value, value)
   if first_value == value { return start }
 

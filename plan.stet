@@ -17,8 +17,15 @@ pub type Trigger =
 // Taking a step sets the entry's rate, and keeps its value.
 pub data Step { trigger: Trigger, rate: Fraction }
 
-// The stretch from one step to the next.
-pub data Leg { start: Fraction, line: Line }
+// The part of a motion from one step to the next, with the value that it starts at.
+pub type Leg { pub readonly start: Fraction, pub readonly value: Fraction, pub readonly line: Line }
+  claim @line.has_value(@start, @value)
+
+pub fn Leg.new(start: Fraction, value: Fraction, rate: Fraction) -> Leg {
+  claim result.start == start and result.value == value and result.line.rate == rate
+
+  Leg { start, value, line: Line.through(start, value, rate) }
+}
 
 // A plan that has been worked out. Step i is live during leg i, and taking it starts leg i + 1. If
 // a value is never reached, the legs end there.
@@ -31,7 +38,9 @@ pub fn Timetable.new(first: Leg, steps: [Step]) -> Timetable {
   proved require has_no_negative_wait(steps)
   claim result.steps == steps and result.legs[0] == first
 
-  var legs: List<Leg> = [first]
+  var legs = List<Leg>()
+  legs.reserve(steps.size + 1)
+  legs.push(first)
   for position, step in steps { legs.push(step.next_leg(legs[position]) else break) }
 
   Timetable { steps, legs }
@@ -72,14 +81,14 @@ fn Step.next_leg(self, leg: Leg) -> Leg? {
   claim if result is some(next) { takes(self, leg, next) } else { is_held_up(self, leg) }
 
   start = match @trigger {
-    :at_value(value) => try leg.line.reaches(value, leg.start)
+    :at_value(value) => try leg.line.reaches(value, leg.start, leg.value)
     :at_time(time) => if time.is_less_than(leg.start) { leg.start } else { time }
     :after_wait(wait) => leg.start.add(wait)
   }
 
   proof if @trigger is :after_wait(wait) { wait_ends_at_sum(leg, wait, start) }
-  value = leg.line.value_at(start)
-  next = Leg { start, line: Line.through(start, value, @rate) }
+  value = if @trigger is :at_value(target) { target } else { leg.line.value_at(start) }
+  next = Leg(start, value, @rate)
   proof meeting_shares_value(next.line, leg.line, start, value)
   next
 }

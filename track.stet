@@ -34,7 +34,7 @@ pub fn Track.report(self, position: Size) -> TakenStep<Id> {
   TakenStep {
     time: next.start,
     id: @id,
-    value: leg.line.value_at(next.start),
+    value: next.value,
     old_rate: leg.line.rate,
     new_rate: next.line.rate,
   }
