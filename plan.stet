@@ -7,6 +7,7 @@ part proofs/plan
 
 import ./fraction { Fraction }
 import ./line { Line, meeting_shares_value }
+import ./outline { Outline }
 
 // A step is taken at the first moment, from when it became live, at which its trigger holds.
 pub type Trigger =
@@ -29,10 +30,15 @@ pub fn Leg.new(start: Fraction, value: Fraction, rate: Fraction) -> Leg {
 
 // A plan that has been worked out. Step i is live during leg i, and taking it starts leg i + 1. If
 // a value is never reached, the legs end there.
-pub type Timetable { pub readonly steps: List<Step>, pub readonly legs: List<Leg> }
+pub type Timetable {
+  pub readonly steps: List<Step>,
+  pub readonly legs: List<Leg>,
+  pub readonly outline: Outline,
+}
   claim 1 <= @legs.size <= @steps.size + 1 and has_no_negative_wait(@steps)
   claim every at in 1..@legs.size { takes(@steps[at - 1], @legs[at - 1], @legs[at]) }
   claim @legs.size > @steps.size or is_held_up(@steps[@legs.size - 1], @legs[@legs.size - 1])
+  claim @outline.is_of(@legs)
 
 pub fn Timetable.new(first: Leg, steps: [Step]) -> Timetable {
   proved require has_no_negative_wait(steps)
@@ -43,7 +49,8 @@ pub fn Timetable.new(first: Leg, steps: [Step]) -> Timetable {
   legs.push(first)
   for position, step in steps { legs.push(step.next_leg(legs[position]) else break) }
 
-  Timetable { steps, legs }
+  outline = Outline.new(legs)
+  Timetable { steps, legs, outline }
 }
 
 // Counts the steps that are taken up to and including this time.

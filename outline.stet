@@ -1,0 +1,93 @@
+// The stretches of a long plan, at several levels of detail. Each level cuts the plan into about
+// half as many stretches as the one below, and the top one has a single stretch.
+
+import ./fraction { Fraction }
+import ./plan { Leg }
+import ./stretch { Stretch }
+
+// How many legs a stretch of the lowest level has. It's as quick to walk fewer, so a plan that's no
+// longer than this has no levels.
+pub const shortest_stretch = 16
+
+pub type Outline { levels: List<List<Stretch>> }
+
+pub fn Outline.new(legs: [Leg]) -> Outline {
+  claim result.is_of(legs)
+  claim terminates
+
+  var levels = List<List<Stretch>>()
+  if legs.size <= shortest_stretch { return Outline { levels } }
+
+  var level = merged(straight_stretches(legs), shortest_stretch)
+  while level.size > 1 {
+    decreases level.size
+
+    above = merged(level, 2)
+    levels.push(level)
+    level = above
+  }
+
+  levels.push(level)
+  Outline { levels }
+}
+
+// Returns the stretch of this level that has this time, if there is one. The last leg has no end,
+// so it isn't in any.
+pub fn Outline.stretch_at(self, time: Fraction, level: Size) -> read Stretch? {
+  from self
+
+  stretches = try @levels.get(level)
+  begun = stretches.partition_point(stretch => not time.is_less_than(stretch.start))
+  latest = try stretches.get(begun - 1)
+  if time.is_less_than(latest.end) { latest } else { none }
+}
+
+// A leg that lasts no time is left out, since the entry never has its rate.
+fn straight_stretches(legs: [Leg]) -> List<Stretch> {
+  var stretches = List<Stretch>()
+  for at in 1..legs.size {
+    (leg, next) = (legs[at - 1], legs[at])
+    if leg.start != next.start {
+      stretches.push(Stretch.straight(leg.line, leg.start, leg.value, next.start, next.value))
+    }
+  }
+
+  stretches
+}
+
+// Joins each run of `count` stretches into one.
+fn merged(stretches: [Stretch], count: Size) -> List<Stretch> {
+  var runs = List<Stretch>()
+  for at, stretch in stretches {
+    if at % count == 0 {
+      runs.push(stretch)
+    } else {
+      last = runs.size - 1
+      runs[last] = runs[last].join(stretch)
+    }
+  }
+
+  runs
+}
+
+// The claims are written in terms of these definitions.
+
+pub spec fn Outline.is_of(self, legs: [Leg]) -> Bool {
+  opaque
+  every level in @levels {
+    every stretch in level { covers(stretch, legs) }
+  }
+}
+
+// The stretch ends at a step, and at each of its times it bounds the leg that has that time.
+pub spec fn covers(stretch: Stretch, legs: [Leg]) -> Bool {
+  opaque
+  (any at in 1..legs.size { legs[at].start == stretch.end }) and every time: Fraction {
+    if time.is_in_span(stretch.start, stretch.end) {
+      any at in 1..legs.size {
+        time.is_in_span(legs[at - 1].start, legs[at].start)
+          and stretch.bounds(legs[at - 1].line, time)
+      }
+    }
+  }
+}

@@ -1,0 +1,100 @@
+// Bounds on an entry's value and rate over a span of time. With them, a search for a crossing can
+// skip many steps at once.
+
+import ./fraction { Fraction }
+import ./line { Line }
+
+// One end of a range of values. An entry may touch either end, but stands still only at a closed
+// one. That settles who comes first when it touches a parked entry.
+pub data Edge { value: Fraction, is_closed: Bool }
+
+// The span is from `start` until just before `end`.
+pub data Stretch {
+  start: Fraction,
+  end: Fraction,
+  low: Edge,
+  high: Edge,
+  slowest: Fraction,
+  fastest: Fraction,
+}
+
+// Returns the bounds of a line, given its values at the start and the end.
+pub fn Stretch.straight(
+  line: Line,
+  start: Fraction,
+  first_value: Fraction,
+  end: Fraction,
+  last_value: Fraction,
+) -> Stretch {
+  proved require line.has_value(start, first_value), line.has_value(end, last_value)
+  claim result.start == start and result.end == end
+  claim every time: Fraction {
+    if time.is_in_span(start, end) { result.bounds(line, time) }
+  }
+
+  direction = line.rate.compare(Fraction(0))
+  (low, high) = if direction < 0 { (last_value, first_value) } else { (first_value, last_value) }
+  Stretch {
+    start,
+    end,
+    low: Edge { value: low, is_closed: direction == 0 },
+    high: Edge { value: high, is_closed: direction == 0 },
+    slowest: line.rate,
+    fastest: line.rate,
+  }
+}
+
+// Returns the bounds of this stretch and the next together.
+pub fn Stretch.join(self, next: Stretch) -> Stretch {
+  claim result.start == @start and result.end == next.end
+  claim result.includes(self) and result.includes(next)
+
+  Stretch {
+    start: @start,
+    end: next.end,
+    low: outer(@low, next.low, side: -1),
+    high: outer(@high, next.high, side: 1),
+    slowest: if next.slowest.is_less_than(@slowest) { next.slowest } else { @slowest },
+    fastest: if @fastest.is_less_than(next.fastest) { next.fastest } else { @fastest },
+  }
+}
+
+// Returns the lower of two edges if the side is -1, or the higher if it's 1.
+fn outer(a: Edge, b: Edge, side: Int) -> Edge {
+  order = b.value.compare(a.value)
+  if order == side or (order == 0 and b.is_closed) { b } else { a }
+}
+
+// Whether the values show that an entry within this stretch comes before one within the other.
+pub fn Stretch.lies_under(self, other: Stretch, wins_ties: Bool) -> Bool {
+  order = @high.value.compare(other.low.value)
+  order < 0 or (order == 0 and (wins_ties or not @high.is_closed or not other.low.is_closed))
+}
+
+// Whether an entry within this stretch is never faster than one within the other.
+pub fn Stretch.never_gains_on(self, other: Stretch) -> Bool {
+  not other.slowest.is_less_than(@fastest)
+}
+
+// The claims are written in terms of these definitions.
+
+// The line's value at that time, and its rate, are within the bounds.
+pub spec fn Stretch.bounds(self, line: Line, time: Fraction) -> Bool {
+  opaque
+  (over_low, over_high) = (line.height_over(@low.value, time), line.height_over(@high.value, time))
+  direction = line.rate.top()
+  (over_low > 0 or (over_low == 0 and (direction > 0 or (direction == 0 and @low.is_closed))))
+    and (over_high < 0
+      or (over_high == 0 and (direction < 0 or (direction == 0 and @high.is_closed))))
+    and not line.rate.is_below(@slowest)
+    and not @fastest.is_below(line.rate)
+}
+
+// Whatever is within the other's bounds is within these.
+pub spec fn Stretch.includes(self, other: Stretch) -> Bool {
+  every line: Line {
+    every time: Fraction {
+      if other.bounds(line, time) { @bounds(line, time) }
+    }
+  }
+}
