@@ -7,6 +7,7 @@ part proofs/motion
 import ./fraction { Fraction }
 import ./line { Line }
 import ./plan { Leg, Step, Timetable, has_no_negative_wait }
+import ./stretch { Stretch }
 
 // A timetable is shared, since a track is copied at each of its crossings.
 pub type Motion = steady(Line) | planned(Frozen<Timetable>)
@@ -62,7 +63,37 @@ pub fn Motion.steps_left(self, time: Fraction) -> List<Step> {
   if self is :planned(plan) { plan.steps_left(time) } else { [] }
 }
 
+// Returns the stretch that has this time, at this level of a long plan's outline.
+pub fn Motion.stretch_at(self, time: Fraction, level: Size) -> Stretch? {
+  claim if result is some(stretch) {
+    time.is_in_span(stretch.start, stretch.end)
+      and @keeps_within(stretch)
+      and @taken_by(time) < @taken_by(stretch.end)
+  }
+
+  :planned(plan) = self else return none
+  plan.outline.stretch_at(time, level)
+}
+
+// Returns the bounds from `start` until just before `end`, unless a step comes between the two.
+pub fn Motion.straight_stretch(self, start: Fraction, end: Fraction) -> Stretch? {
+  claim if result is some(stretch) {
+    stretch.start == start and stretch.end == end and @keeps_within(stretch)
+  }
+
+  if @step_after(start) is some(turn) and turn.is_less_than(end) { return none }
+  line = @line_at(start)
+  Stretch.straight(line, start, line.value_at(start), end, line.value_at(end))
+}
+
 // The claims are written in terms of these definitions.
+
+pub spec fn Motion.keeps_within(self, stretch: Stretch) -> Bool {
+  opaque
+  every time: Fraction {
+    if time.is_in_span(stretch.start, stretch.end) { stretch.bounds(@line(time), time) }
+  }
+}
 
 // The motion has this value and rate at that time, before any step, and then follows just this
 // plan.

@@ -33,9 +33,7 @@ pub fn Outline.new(legs: [Leg]) -> Outline {
 
 // Returns the stretch of this level that has this time, if there is one. The last leg has no end,
 // so it isn't in any.
-pub fn Outline.stretch_at(self, time: Fraction, level: Size) -> read Stretch? {
-  from self
-
+pub fn Outline.stretch_at(self, time: Fraction, level: Size) -> Stretch? {
   stretches = try @levels.get(level)
   begun = stretches.partition_point(stretch => not time.is_less_than(stretch.start))
   latest = try stretches.get(begun - 1)

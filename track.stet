@@ -5,6 +5,7 @@ part proofs/track
 import ./fraction { Fraction }
 import ./line
 import ./motion { Motion }
+import ./outline { shortest_stretch }
 
 pub data Track<Id: Key + Ordered + Copy + Owned> { id: Id, motion: Motion }
 
@@ -71,7 +72,7 @@ pub fn Track.overtakes_at(self, ahead: Track<Id>, start: Fraction) -> Fraction? 
   proved require @gap_to(ahead, start) >= 0
   claim @trails_just_until(ahead, start, result)
 
-  var time = copy start
+  var time = copy start, walked = 0
   loop {
     // There's no crossing before `time`, and from there both are straight until either takes a
     // step.
@@ -89,8 +90,54 @@ pub fn Track.overtakes_at(self, ahead: Track<Id>, start: Fraction) -> Fraction? 
 
     // If they meet just as one takes a step, its new rate decides.
     if meeting is some(moment) and moment.is_less_than(turn) { return moment }
-    time = turn
+
+    // Most searches end within a few steps, and those needn't pay for an attempt to skip.
+    walked = (walked + 1) % shortest_stretch
+    time = if walked == 0 { @skip_behind(ahead, turn) } else { turn }
   }
+}
+
+// Skips the stretches in which this track plainly stays behind the other, and returns the time that
+// it got to. It tries a longer one after each success and a shorter one after each failure, so a
+// parked neighbor takes O(log n) tries for n steps.
+fn Track.skip_behind(self, ahead: Track<Id>, start: Fraction) -> Fraction {
+  proved require @gap_to(ahead, start) >= 0
+  claim @trails(ahead, start, result)
+
+  var time = copy start, level: Size = 0
+  loop {
+    invariant @trails(ahead, start, time)
+    decreases (@steps_to_come(time) + ahead.steps_to_come(time), level)
+
+    if @clears_stretch(ahead, time, level) is some(end) {
+      time = end
+      level += 1
+    } else if level > 0 {
+      level -= 1
+    } else {
+      return time
+    }
+  }
+}
+
+// Looks as far as the first end of a stretch of this level, on either track. Returns that time if
+// the bounds show that this track stays behind the other until then.
+fn Track.clears_stretch(self, ahead: Track<Id>, start: Fraction, level: Size) -> Fraction? {
+  proved require @gap_to(ahead, start) >= 0
+  claim if result is some(end) {
+    @trails(ahead, start, end)
+      and @steps_to_come(end) + ahead.steps_to_come(end)
+        < @steps_to_come(start) + ahead.steps_to_come(start)
+  }
+
+  own_stretch = @motion.stretch_at(start, level)
+  stretch_ahead = ahead.motion.stretch_at(start, level)
+  end = try earlier(own_stretch?.end, stretch_ahead?.end)
+  own = try (@motion.straight_stretch(start, end) else own_stretch)
+  other = try (ahead.motion.straight_stretch(start, end) else stretch_ahead)
+  is_clear = own.lies_under(other, wins_ties: @id < ahead.id)
+    or (own.never_gains_on(other) and @precedes(ahead, start))
+  if is_clear { end } else { none }
 }
 
 fn earlier(take a: Fraction?, take b: Fraction?) -> Fraction? {

@@ -58,3 +58,26 @@ test "if a step is taken just as two tracks meet, the new rate and then the iden
   expect from_zero(9, 0, 5, [(2, 0)]).overtakes_at(parked, start) == Fraction(2)
   expect from_zero(1, 0, 5, [(2, 0), (7, 1)]).overtakes_at(parked, start) == Fraction(7)
 }
+
+// The entry makes 100 laps from 0 to 1 and back, and then takes these steps, which count from 200.
+fn after_laps(id: Int, stops: [(Int, Int)]) -> Track<Int> {
+  laps = List.filled_by(199, at => (at + 1, if at % 2 == 0 { -1 } else { 1 }))
+  from_zero(id, 0, 1, laps + stops.map(((time, rate)) => (200 + time, rate)))
+}
+
+// The answers would still be right without skips, but slow.
+test "a whole plan is skipped beside an entry that it only touches, or never gains on" {
+  shuttle = after_laps(5, [(0, 0)])
+  (start, end) = (Fraction(0), Fraction(200))
+  expect shuttle.skip_behind(from_zero(each(1, 9), each(1, 2), 0), start) == end
+  expect from_zero(each(1, 9), each(0, -1), 0).skip_behind(shuttle, start) == end
+  expect shuttle.skip_behind(from_zero(9, 0, 1), start) == end
+  expect from_zero(1, 0, -1).skip_behind(shuttle, start) == end
+}
+
+test "no skip passes a halt beside a parked entry, if the identifiers make that a crossing" {
+  laps_after = List.filled_by(100, at => (at + 2, if at % 2 == 0 { -1 } else { 1 }))
+  shuttle = after_laps(5, [(0, 1), (1, 0)] + laps_after + [(102, 0)])
+  expect shuttle.overtakes_at(from_zero(1, 1, 0), Fraction(0)) == Fraction(201)
+  expect shuttle.overtakes_at(from_zero(9, 1, 0), Fraction(0)) is none
+}
