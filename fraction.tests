@@ -71,6 +71,20 @@ fn two_to_the(power: Int) -> Fraction {
   Fraction.of_integers(one.shl(max(power, 0)), one.shl(max(-power, 0))) else panic("it isn't zero")
 }
 
+test "long factors that cancel leave the same fraction as one that's made directly" {
+  x = Integer.from_int(1).shl(100)
+  (one, three) = (Integer.from_int(1), Integer.from_int(3))
+  expect ratio(one, x.mul_int(3)).add(ratio(one, x.mul_int(6))) == ratio(one, x.mul_int(2))
+  expect ratio(x.add_int(1), x).sub(ratio(one, x)) == Fraction(1)
+  expect ratio(x, three).mul(ratio(Integer.from_int(-9), x.mul_int(2))) == Fraction(-3, 2)
+  expect ratio(x, three).div(ratio(x.neg(), Integer.from_int(6))) == Fraction(-2)
+  expect Fraction(0).mul(ratio(one, x)) == Fraction(0)
+}
+
+fn ratio(numerator: Integer, denominator: Integer) -> Fraction {
+  Fraction.of_integers(numerator, denominator) else panic("the denominator isn't zero")
+}
+
 test "a float is found even if no float holds the numerator or the denominator" {
   nearly_one = Fraction(1).add(two_to_the(-1300))
   expect nearly_one.mul(Fraction(7, 2)).to_float() == 3.5
