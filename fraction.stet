@@ -112,10 +112,7 @@ pub fn Fraction.add(self, other: Fraction) -> Fraction {
     )
   }
 
-  reduce_large(
-    @numerator().mul(other.denominator()).add(other.numerator().mul(@denominator())),
-    @denominator().mul(other.denominator()),
-  )
+  add_large(@numerator(), @denominator(), other.numerator(), other.denominator())
 }
 
 pub fn Fraction.sub(self, other: Fraction) -> Fraction {
@@ -132,10 +129,7 @@ pub fn Fraction.sub(self, other: Fraction) -> Fraction {
     )
   }
 
-  reduce_large(
-    @numerator().mul(other.denominator()).sub(other.numerator().mul(@denominator())),
-    @denominator().mul(other.denominator()),
-  )
+  add_large(@numerator(), @denominator(), other.numerator().neg(), other.denominator())
 }
 
 pub fn Fraction.mul(self, other: Fraction) -> Fraction {
@@ -146,7 +140,7 @@ pub fn Fraction.mul(self, other: Fraction) -> Fraction {
     return reduce(i128(a.numerator) * b.numerator, i128(a.denominator) * b.denominator)
   }
 
-  reduce_large(@numerator().mul(other.numerator()), @denominator().mul(other.denominator()))
+  mul_large(@numerator(), @denominator(), other.numerator(), other.denominator())
 }
 
 // Returns none if the divisor is zero.
@@ -163,10 +157,34 @@ pub fn Fraction.div(self, divisor: Fraction) -> Fraction? {
     return reduce(i128(a.numerator) * b.denominator, i128(a.denominator) * b.numerator)
   }
 
-  Fraction.of_integers(
-    @numerator().mul(divisor.denominator()),
-    @denominator().mul(divisor.numerator()),
-  )
+  top = divisor.numerator()
+  if top.is_zero() { return none }
+  mul_large(@numerator(), @denominator(), divisor.denominator(), top)
+}
+
+// Returns a/b + c/d. Finding the common factor of two long numbers takes time that grows with the
+// square of their length, unless they're nearly in proportion. So this and `mul_large` cancel
+// before they multiply, which leaves no such search if either fraction is short (Knuth, 4.5.1).
+fn add_large(a: Integer, b: Integer, c: Integer, d: Integer) -> Fraction {
+  proved require b.value() > 0, is_coprime(a.value(), b.value())
+  proved require d.value() > 0, is_coprime(c.value(), d.value())
+  claim result.is_ratio(a.value() * d.value() + c.value() * b.value(), b.value() * d.value())
+
+  // Only a factor that the two denominators share can cancel with the sum.
+  (own_part, other_part, shared) = cancel(b, d)
+  (top, shared_left, _) = cancel(a.mul(other_part).add(c.mul(own_part)), shared)
+  of_lowest_terms(top, own_part.mul(other_part).mul(shared_left))
+}
+
+// Returns a/b times c/d.
+fn mul_large(a: Integer, b: Integer, c: Integer, d: Integer) -> Fraction {
+  proved require b.value() != 0, is_coprime(a.value(), b.value())
+  proved require d.value() != 0, is_coprime(c.value(), d.value())
+  claim result.is_ratio(a.value() * c.value(), b.value() * d.value())
+
+  (a_left, d_left, _) = cancel(a, d)
+  (c_left, b_left, _) = cancel(c, b)
+  of_lowest_terms(a_left.mul(c_left), b_left.mul(d_left))
 }
 
 fn reduce(numerator: i128, denominator: i128) -> Fraction {
@@ -201,6 +219,17 @@ fn reduce_large(numerator: Integer, denominator: Integer) -> Fraction {
   require not denominator.is_zero()
   claim result.is_ratio(numerator.value(), denominator.value())
 
+  (top, bottom, _) = cancel(numerator, denominator)
+  of_lowest_terms(top, bottom)
+}
+
+// Returns a ratio's lowest terms, with a positive denominator, and the factor that was taken out.
+fn cancel(numerator: Integer, denominator: Integer) -> (Integer, Integer, Integer) {
+  require not denominator.is_zero()
+  claim result.0.value() * result.2.value() == numerator.value()
+  claim result.1.value() * result.2.value() == denominator.value()
+  claim result.1.value() > 0 and is_coprime(result.0.value(), result.1.value())
+
   common = Integer.from_sign_and_magnitude(
     denominator.negative,
     divisor.greatest(numerator.magnitude, denominator.magnitude),
@@ -215,6 +244,13 @@ fn reduce_large(numerator: Integer, denominator: Integer) -> Fraction {
     top.value(),
     bottom.value(),
   )
+  (top, bottom, common)
+}
+
+fn of_lowest_terms(take top: Integer, take bottom: Integer) -> Fraction {
+  proved require bottom.value() > 0, is_coprime(top.value(), bottom.value())
+  claim result.top() == (old top).value() and result.bottom() == (old bottom).value()
+
   if to_word(top) is some(small_top) and to_word(bottom) is some(small_bottom) {
     return Fraction { form: :small(Small { numerator: small_top, denominator: small_bottom }) }
   }

@@ -71,6 +71,23 @@ fn two_to_the(power: Int) -> Fraction {
   Fraction.of_integers(one.shl(max(power, 0)), one.shl(max(-power, 0))) else panic("it isn't zero")
 }
 
+// The factor is in both denominators, and then in a numerator and the other's denominator.
+test "a long factor that two fractions share is canceled" (
+  first: Sample,
+  second: Sample,
+  factor: Sample,
+) {
+  (a, b) = first.parts()
+  (c, d) = second.parts()
+  (_, k) = factor.parts()
+  (x, y) = (ratio(a, b.mul(k)), ratio(c, d.mul(k)))
+  expect is_in_lowest_terms(x.add(y), a.mul(d).add(c.mul(b)), b.mul(d).mul(k))
+  expect is_in_lowest_terms(ratio(c, d).sub(x).add(x), c, d) and x.sub(x) == Fraction(0)
+  expect is_in_lowest_terms(x.mul(ratio(c.mul(k), d)), a.mul(c), b.mul(d))
+  expect c.is_zero()
+    or (x.div(y) is some(quotient) and is_in_lowest_terms(quotient, a.mul(d), b.mul(c)))
+}
+
 test "long factors that cancel leave the same fraction as one that's made directly" {
   x = Integer.from_int(1).shl(100)
   (one, three) = (Integer.from_int(1), Integer.from_int(3))
