@@ -89,7 +89,33 @@ pub fn Fraction.compare(self, other: Fraction) -> Int {
     return if left < right { -1 } else if left == right { 0 } else { 1 }
   }
 
+  // Multiplying two long numbers is slow, and only fractions that are very close need it.
+  if self == other { return 0 }
+  if @form is :large(a) and other.form is :large(b) and compare_leading_bits(a, b) is some(order) {
+    return order
+  }
+
   @numerator().mul(other.denominator()).compare(other.numerator().mul(@denominator()))
+}
+
+// Returns the order of two long fractions, if the bits that it drops can't change that.
+fn compare_leading_bits(x: Large, y: Large) -> Int? {
+  claim if result is some(order) {
+    (left, right) =
+      (x.numerator.value() * y.denominator.value(), y.numerator.value() * x.denominator.value())
+    (order == -1 and left < right) or (order == 1 and left > right)
+  }
+
+  // With fewer bits than this, it's as quick to multiply them all.
+  length = min(x.denominator.magnitude.bit_length(), y.denominator.magnitude.bit_length())
+  if length < 512 { return none }
+
+  dropped = length - 128
+  (a, b) = (x.numerator.shr(dropped), x.denominator.shr(dropped))
+  (c, d) = (y.numerator.shr(dropped), y.denominator.shr(dropped))
+  excess = a.mul(d).sub(c.mul(b))
+  margin = a.abs().add(b).add(c.abs()).add(d).add_int(2)
+  if excess.abs().compare(margin) > 0 { excess.sign() } else { none }
 }
 
 pub fn Fraction.is_less_than(self, other: Fraction) -> Bool {

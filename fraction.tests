@@ -102,6 +102,15 @@ fn ratio(numerator: Integer, denominator: Integer) -> Fraction {
   Fraction.of_integers(numerator, denominator) else panic("the denominator isn't zero")
 }
 
+type Closeness = Int where 0 <= it <= 1500
+
+test "long fractions compare exactly, however close they are" (sample: Sample, bits: Closeness) {
+  (a, b) = sample.parts()
+  x = ratio(a, b).add(ratio(Integer.from_int(each(1, -1)), Integer.from_int(3).pow(500)))
+  y = x.add(two_to_the(-each(bits, 100 + bits % 60)))
+  expect x.compare(y) == -1 and y.compare(x) == 1 and x.compare(y.sub(y.sub(x))) == 0
+}
+
 test "a float is found even if no float holds the numerator or the denominator" {
   nearly_one = Fraction(1).add(two_to_the(-1300))
   expect nearly_one.mul(Fraction(7, 2)).to_float() == 3.5
