@@ -89,6 +89,13 @@ pub fn Fraction.compare(self, other: Fraction) -> Int {
     return if left < right { -1 } else if left == right { 0 } else { 1 }
   }
 
+  @compare_large(other)
+}
+
+// This is apart so that the usual case is small enough to be inlined.
+fn Fraction.compare_large(self, other: Fraction) -> Int {
+  claim result == if @is_below(other) { -1 } else if other.is_below(self) { 1 } else { 0 }
+
   // Multiplying two long numbers is slow, and only fractions that are very close need it.
   if self == other { return 0 }
   if @form is :large(a) and other.form is :large(b) and compare_leading_bits(a, b) is some(order) {

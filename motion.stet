@@ -18,8 +18,9 @@ pub fn Motion.through(time: Fraction, value: Fraction, rate: Fraction, steps: [S
   claim result.sets_out(time, value, rate, steps)
   claim result.line(time).has_value(time, value)
 
-  if steps.is_empty() { return :steady(Line.through(time, value, rate)) }
-  plan = Timetable.new(Leg(time, value, rate), steps)
+  line = Line.through(time, value, rate)
+  if steps.is_empty() { return :steady(line) }
+  plan = Timetable.new(Leg { start: time, line }, value, steps)
   proof starts_with_no_jump(plan, value)
   :planned(Frozen.of(plan))
 }

@@ -11,18 +11,19 @@ pub const shortest_stretch = 16
 
 pub type Outline { levels: List<List<Stretch>> }
 
-pub fn Outline.new(legs: [Leg]) -> Outline {
+// Takes the legs of a plan, and the values that they start at.
+pub fn Outline.new(legs: [Leg], values: [Fraction]) -> Outline {
   claim result.is_of(legs)
   claim terminates
 
   var levels = List<List<Stretch>>()
   if legs.size <= shortest_stretch { return Outline { levels } }
 
-  var level = merged(straight_stretches(legs), shortest_stretch)
+  var level = join_legs(legs, values)
   while level.size > 1 {
     decreases level.size
 
-    above = merged(level, 2)
+    above = join_pairs(level)
     levels.push(level)
     level = above
   }
@@ -40,32 +41,33 @@ pub fn Outline.stretch_at(self, time: Fraction, level: Size) -> Stretch? {
   if time.is_less_than(latest.end) { latest } else { none }
 }
 
-// A leg that lasts no time is left out, since the entry never has its rate.
-fn straight_stretches(legs: [Leg]) -> List<Stretch> {
-  var stretches = List<Stretch>()
+// Makes the lowest level. A leg that lasts no time is left out, since the entry never has its rate.
+fn join_legs(legs: [Leg], values: [Fraction]) -> List<Stretch> {
+  var stretches = List<Stretch>(), count = 0
   for at in 1..legs.size {
-    (leg, next) = (legs[at - 1], legs[at])
-    if leg.start != next.start {
-      stretches.push(Stretch.straight(leg.line, leg.start, leg.value, next.start, next.value))
+    (leg, end) = (legs[at - 1], legs[at].start)
+    if leg.start == end { continue }
+    stretch = Stretch.straight(leg.line, leg.start, values[at - 1], end, values[at])
+    if count % shortest_stretch == 0 {
+      stretches.push(stretch)
+    } else {
+      stretches[stretches.size - 1].extend(stretch)
     }
+
+    count += 1
   }
 
   stretches
 }
 
-// Joins each run of `count` stretches into one.
-fn merged(stretches: [Stretch], count: Size) -> List<Stretch> {
-  var runs = List<Stretch>()
-  for at, stretch in stretches {
-    if at % count == 0 {
-      runs.push(stretch)
-    } else {
-      last = runs.size - 1
-      runs[last] = runs[last].join(stretch)
-    }
+// Makes the level above this one.
+fn join_pairs(level: [Stretch]) -> List<Stretch> {
+  var pairs = List<Stretch>()
+  for at, stretch in level {
+    if at % 2 == 0 { pairs.push(stretch) } else { pairs[pairs.size - 1].extend(stretch) }
   }
 
-  runs
+  pairs
 }
 
 // The claims are written in terms of these definitions.

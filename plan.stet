@@ -18,15 +18,8 @@ pub type Trigger =
 // Taking a step sets the entry's rate, and keeps its value.
 pub data Step { trigger: Trigger, rate: Fraction }
 
-// The part of a motion from one step to the next, with the value that it starts at.
-pub type Leg { pub readonly start: Fraction, pub readonly value: Fraction, pub readonly line: Line }
-  claim @line.has_value(@start, @value)
-
-pub fn Leg.new(start: Fraction, value: Fraction, rate: Fraction) -> Leg {
-  claim result.start == start and result.value == value and result.line.rate == rate
-
-  Leg { start, value, line: Line.through(start, value, rate) }
-}
+// The part of a motion from one step to the next.
+pub data Leg { start: Fraction, line: Line }
 
 // A plan that has been worked out. Step i is live during leg i, and taking it starts leg i + 1. If
 // a value is never reached, the legs end there.
@@ -40,16 +33,21 @@ pub type Timetable {
   claim @legs.size > @steps.size or is_held_up(@steps[@legs.size - 1], @legs[@legs.size - 1])
   claim @outline.is_of(@legs)
 
-pub fn Timetable.new(first: Leg, steps: [Step]) -> Timetable {
-  proved require has_no_negative_wait(steps)
+pub fn Timetable.new(first: Leg, first_value: Fraction, steps: [Step]) -> Timetable {
+  proved require has_no_negative_wait(steps), first.line.has_value(first.start, first_value)
   claim result.steps == steps and result.legs[0] == first
 
-  var legs = List<Leg>()
-  legs.reserve(steps.size + 1)
-  legs.push(first)
-  for position, step in steps { legs.push(step.next_leg(legs[position]) else break) }
+  // These are the values that the legs start at. They aren't kept, to save memory.
+  var legs: List<Leg> = [first], values: List<Fraction> = [first_value]
+  legs.reserve(steps.size)
+  values.reserve(steps.size)
+  for position, step in steps {
+    (leg, value) = step.next_leg(legs[position], values[position]) else break
+    legs.push(leg)
+    values.push(value)
+  }
 
-  outline = Outline.new(legs)
+  outline = Outline.new(legs, values)
   Timetable { steps, legs, outline }
 }
 
@@ -82,22 +80,27 @@ internal fn Step.has_negative_wait(self) -> Bool {
   @trigger is :after_wait(wait) and wait.is_less_than(Fraction(0))
 }
 
-// Returns the leg that starts when this step is taken, or none if it never is.
-fn Step.next_leg(self, leg: Leg) -> Leg? {
+// Returns the leg that starts when this step is taken and the value then, or none if it never is.
+fn Step.next_leg(self, leg: Leg, first_value: Fraction) -> (Leg, Fraction)? {
+  proved require leg.line.has_value(leg.start, first_value)
   proved require if @trigger is :after_wait(wait) { wait.top() >= 0 }
-  claim if result is some(next) { takes(self, leg, next) } else { is_held_up(self, leg) }
+  claim if result is some((next, value)) {
+    takes(self, leg, next) and next.line.has_value(next.start, value)
+  } else {
+    is_held_up(self, leg)
+  }
 
   start = match @trigger {
-    :at_value(value) => try leg.line.reaches(value, leg.start, leg.value)
+    :at_value(value) => try leg.line.reaches(value, leg.start, first_value)
     :at_time(time) => if time.is_less_than(leg.start) { leg.start } else { time }
     :after_wait(wait) => leg.start.add(wait)
   }
 
   proof if @trigger is :after_wait(wait) { wait_ends_at_sum(leg, wait, start) }
   value = if @trigger is :at_value(target) { target } else { leg.line.value_at(start) }
-  next = Leg(start, value, @rate)
+  next = Leg { start, line: Line.through(start, value, @rate) }
   proof meeting_shares_value(next.line, leg.line, start, value)
-  next
+  (next, value)
 }
 
 // The claims are written in terms of these definitions.

@@ -1,14 +1,14 @@
 // Works out a plan for an entry that has the value 10 at time 1.
 fn timetable(rate: Int, steps: [(Trigger, Int)]) -> Timetable {
   Timetable.new(
-    Leg(Fraction(1), Fraction(10), Fraction(rate)),
+    Leg { start: Fraction(1), line: Line.through(Fraction(1), Fraction(10), Fraction(rate)) },
+    Fraction(10),
     steps.map(((trigger, new_rate)) => Step { trigger, rate: Fraction(new_rate) }),
   )
 }
 
 fn Timetable.stops(self) -> Text {
-  expect @legs.all(leg => leg.line.value_at(leg.start) == leg.value)
-  @legs[1..].map(leg => "{leg.value} at {leg.start}").join(", ")
+  @legs[1..].map(leg => "{leg.line.value_at(leg.start)} at {leg.start}").join(", ")
 }
 
 test "a value is reached from either direction, or at once" {

@@ -44,25 +44,22 @@ pub fn Stretch.straight(
   }
 }
 
-// Returns the bounds of this stretch and the next together.
-pub fn Stretch.join(self, next: Stretch) -> Stretch {
-  claim result.start == @start and result.end == next.end
-  claim result.includes(self) and result.includes(next)
+// Makes the stretch go on to the end of the next, and widens its bounds to suit.
+pub fn Stretch.extend(edit self, next: Stretch) {
+  claim @start == old @start and @end == next.end
+  claim @includes(old self) and @includes(next)
 
-  Stretch {
-    start: @start,
-    end: next.end,
-    low: outer(@low, next.low, side: -1),
-    high: outer(@high, next.high, side: 1),
-    slowest: if next.slowest.is_less_than(@slowest) { next.slowest } else { @slowest },
-    fastest: if @fastest.is_less_than(next.fastest) { next.fastest } else { @fastest },
-  }
+  @end = next.end
+  @low.widen(next.low, side: -1)
+  @high.widen(next.high, side: 1)
+  if next.slowest.is_less_than(@slowest) { @slowest = next.slowest }
+  if @fastest.is_less_than(next.fastest) { @fastest = next.fastest }
 }
 
-// Returns the lower of two edges if the side is -1, or the higher if it's 1.
-fn outer(a: Edge, b: Edge, side: Int) -> Edge {
-  order = b.value.compare(a.value)
-  if order == side or (order == 0 and b.is_closed) { b } else { a }
+// Keeps the lower of two edges if the side is -1, or the higher if it's 1.
+fn Edge.widen(edit self, other: Edge, side: Int) {
+  order = other.value.compare(@value)
+  if order == side or (order == 0 and other.is_closed) { self = other }
 }
 
 // Whether the values show that an entry within this stretch comes before one within the other.

@@ -35,7 +35,7 @@ pub fn Track.report(self, position: Size) -> TakenStep<Id> {
   TakenStep {
     time: next.start,
     id: @id,
-    value: next.value,
+    value: leg.line.value_at(next.start),
     old_rate: leg.line.rate,
     new_rate: next.line.rate,
   }
