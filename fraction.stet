@@ -120,6 +120,15 @@ fn compare_leading_bits(x: Large, y: Large) -> Int? {
   dropped = length - 128
   (a, b) = (x.numerator.shr(dropped), x.denominator.shr(dropped))
   (c, d) = (y.numerator.shr(dropped), y.denominator.shr(dropped))
+  proof leading_parts_decide(
+    x,
+    y,
+    a.value(),
+    b.value(),
+    c.value(),
+    d.value(),
+    big.power(2, dropped),
+  )
   excess = a.mul(d).sub(c.mul(b))
   margin = a.abs().add(b).add(c.abs()).add(d).add_int(2)
   if excess.abs().compare(margin) > 0 { excess.sign() } else { none }
@@ -192,6 +201,7 @@ pub fn Fraction.div(self, divisor: Fraction) -> Fraction? {
 
   top = divisor.numerator()
   if top.is_zero() { return none }
+  proof factors_are_coprime(divisor.top(), 1, divisor.bottom(), 1)
   mul_large(@numerator(), @denominator(), divisor.denominator(), top)
 }
 
@@ -205,7 +215,16 @@ fn add_large(a: Integer, b: Integer, c: Integer, d: Integer) -> Fraction {
 
   // Only a factor that the two denominators share can cancel with the sum.
   (own_part, other_part, shared) = cancel(b, d)
-  (top, shared_left, _) = cancel(a.mul(other_part).add(c.mul(own_part)), shared)
+  (top, shared_left, factor) = cancel(a.mul(other_part).add(c.mul(own_part)), shared)
+  proof sum_is_in_lowest_terms(
+    a.value(),
+    own_part.value(),
+    c.value(),
+    other_part.value(),
+    top.value(),
+    shared_left.value(),
+    factor.value(),
+  )
   of_lowest_terms(top, own_part.mul(other_part).mul(shared_left))
 }
 
@@ -215,8 +234,16 @@ fn mul_large(a: Integer, b: Integer, c: Integer, d: Integer) -> Fraction {
   proved require d.value() != 0, is_coprime(c.value(), d.value())
   claim result.is_ratio(a.value() * c.value(), b.value() * d.value())
 
-  (a_left, d_left, _) = cancel(a, d)
-  (c_left, b_left, _) = cancel(c, b)
+  (a_left, d_left, k) = cancel(a, d)
+  (c_left, b_left, m) = cancel(c, b)
+  proof product_is_in_lowest_terms(
+    a_left.value(),
+    b_left.value(),
+    c_left.value(),
+    d_left.value(),
+    k.value(),
+    m.value(),
+  )
   of_lowest_terms(a_left.mul(c_left), b_left.mul(d_left))
 }
 

@@ -86,3 +86,14 @@ proof fn difference_gains_a_limb(
   big.value_after_push(limbs, u64.wrap(total))
   big.limb_and_carry_value(at, u64.wrap(total), total >> 64, total)
 }
+
+// Bézout's identity: the greatest common divisor is a combination of the two numbers.
+pub spec fn combination(a: Int, b: Int) -> (Int, Int) {
+  require a >= 0, b >= 0
+  decreases b
+  claim result.0 * a + result.1 * b == gcd(a, b)
+
+  if b == 0 { return (1, 0) }
+  (x, y) = combination(b, a % b)
+  (y, x - a / b * y)
+}
