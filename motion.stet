@@ -73,25 +73,32 @@ pub fn Motion.stretch_at(self, time: Fraction, level: Size) -> Stretch? {
   }
 
   :planned(plan) = self else return none
-  plan.outline.stretch_at(time, level)
+  stretch = try plan.outline.stretch_at(time, level)
+  proof keeps_within_cover(self, plan, stretch, time)
+  stretch
 }
 
 // Returns the bounds from `start` until just before `end`, unless a step comes between the two.
 pub fn Motion.straight_stretch(self, start: Fraction, end: Fraction) -> Stretch? {
+  proved require start.is_below(end)
   claim if result is some(stretch) {
     stretch.start == start and stretch.end == end and @keeps_within(stretch)
   }
 
   if @step_after(start) is some(turn) and turn.is_less_than(end) { return none }
+  proof is_straight_between(self, start, end)
   line = @line_at(start)
-  Stretch.straight(line, start, line.value_at(start), end, line.value_at(end))
+  stretch = Stretch.straight(line, start, line.value_at(start), end, line.value_at(end))
+  proof never_jumps(self, start, end)
+  proof meeting_shares_bounds(stretch, @line(end), line, end)
+  stretch
 }
 
 // The claims are written in terms of these definitions.
 
 pub spec fn Motion.keeps_within(self, stretch: Stretch) -> Bool {
   opaque
-  every time: Fraction {
+  stretch.bounds_value(@line(stretch.end), stretch.end) and every time: Fraction {
     if time.is_in_span(stretch.start, stretch.end) { stretch.bounds(@line(time), time) }
   }
 }

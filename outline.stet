@@ -1,7 +1,9 @@
 // The stretches of a long plan, at several levels of detail. Each level cuts the plan into about
 // half as many stretches as the one below, and the top one has a single stretch.
 
-import ./fraction { Fraction }
+part proofs/outline
+
+import ./fraction { Fraction, equality_is_by_value }
 import ./plan { Leg }
 import ./stretch { Stretch }
 
@@ -13,6 +15,7 @@ pub type Outline { levels: List<List<Stretch>> }
 
 // Takes the legs of a plan, and the values that they start at.
 pub fn Outline.new(legs: [Leg], values: [Fraction]) -> Outline {
+  proved require are_values_of(values, legs)
   claim result.is_of(legs)
   claim terminates
 
@@ -21,9 +24,10 @@ pub fn Outline.new(legs: [Leg], values: [Fraction]) -> Outline {
 
   var level = join_legs(legs, values)
   while level.size > 1 {
+    invariant is_level(level, legs) and Outline { levels }.is_of(legs)
     decreases level.size
 
-    above = join_pairs(level)
+    above = join_pairs(level, proof_only(legs))
     levels.push(level)
     level = above
   }
@@ -35,23 +39,39 @@ pub fn Outline.new(legs: [Leg], values: [Fraction]) -> Outline {
 // Returns the stretch of this level that has this time, if there is one. The last leg has no end,
 // so it isn't in any.
 pub fn Outline.stretch_at(self, time: Fraction, level: Size) -> Stretch? {
+  claim if result is some(stretch) {
+    time.is_in_span(stretch.start, stretch.end)
+      and level < @levels.size
+      and @levels[level].has(stretch)
+  }
+
   stretches = try @levels.get(level)
   begun = stretches.partition_point(stretch => not time.is_less_than(stretch.start))
   latest = try stretches.get(begun - 1)
-  if time.is_less_than(latest.end) { latest } else { none }
+  if latest.start.compare(time) <= 0 and time.is_less_than(latest.end) { latest } else { none }
 }
 
 // Makes the lowest level. A leg that lasts no time is left out, since the entry never has its rate.
 fn join_legs(legs: [Leg], values: [Fraction]) -> List<Stretch> {
+  proved require are_values_of(values, legs)
+  claim is_level(result, legs)
+
   var stretches = List<Stretch>(), count = 0
   for at in 1..legs.size {
+    invariant is_level(stretches, legs) and (count == 0) == stretches.is_empty() and 0 <= count < at
+    invariant if stretches.last() is some(last) { last.end == legs[at - 1].start }
+
     (leg, end) = (legs[at - 1], legs[at].start)
+    proof equality_is_by_value(leg.start, end)
     if leg.start == end { continue }
     stretch = Stretch.straight(leg.line, leg.start, values[at - 1], end, values[at])
+    prove covers(stretch, legs)
     if count % shortest_stretch == 0 {
       stretches.push(stretch)
     } else {
+      spec first = stretches[stretches.size - 1]
       stretches[stretches.size - 1].extend(stretch)
+      proof extension_covers(stretches[stretches.size - 1], first, stretch, legs)
     }
 
     count += 1
@@ -61,10 +81,22 @@ fn join_legs(legs: [Leg], values: [Fraction]) -> List<Stretch> {
 }
 
 // Makes the level above this one.
-fn join_pairs(level: [Stretch]) -> List<Stretch> {
+fn join_pairs(level: [Stretch], legs: ProofOnly<[Leg]>) -> List<Stretch> {
+  proved require is_level(level, legs)
+  claim is_level(result, legs) and result.size == (level.size + 1) / 2
+
   var pairs = List<Stretch>()
   for at, stretch in level {
-    if at % 2 == 0 { pairs.push(stretch) } else { pairs[pairs.size - 1].extend(stretch) }
+    invariant is_level(pairs, legs) and pairs.size == (at + 1) / 2
+    invariant if pairs.last() is some(last) { last.end == level[at - 1].end }
+
+    if at % 2 == 0 {
+      pairs.push(stretch)
+    } else {
+      spec first = pairs[pairs.size - 1]
+      pairs[pairs.size - 1].extend(stretch)
+      proof extension_covers(pairs[pairs.size - 1], first, stretch, legs)
+    }
   }
 
   pairs
@@ -82,12 +114,26 @@ pub spec fn Outline.is_of(self, legs: [Leg]) -> Bool {
 // The stretch ends at a step, and at each of its times it bounds the leg that has that time.
 pub spec fn covers(stretch: Stretch, legs: [Leg]) -> Bool {
   opaque
-  (any at in 1..legs.size { legs[at].start == stretch.end }) and every time: Fraction {
-    if time.is_in_span(stretch.start, stretch.end) {
-      any at in 1..legs.size {
-        time.is_in_span(legs[at - 1].start, legs[at].start)
-          and stretch.bounds(legs[at - 1].line, time)
-      }
+  (any at in 1..legs.size {
+    legs[at].start == stretch.end and stretch.bounds_value(legs[at - 1].line, stretch.end)
+  })
+    and every time: Fraction {
+      if time.is_in_span(stretch.start, stretch.end) { bounds_a_leg(stretch, legs, time) }
     }
+}
+
+pub spec fn bounds_a_leg(stretch: Stretch, legs: [Leg], time: Fraction) -> Bool {
+  any at in 1..legs.size {
+    time.is_in_span(legs[at - 1].start, legs[at].start) and stretch.bounds(legs[at - 1].line, time)
   }
+}
+
+// The legs are in order. Each starts at its value, and ends at the next one's.
+pub spec fn are_values_of(values: [Fraction], legs: [Leg]) -> Bool {
+  values.size == legs.size
+    and (every at, leg in legs { leg.line.has_value(leg.start, values[at]) })
+    and every at in 1..legs.size {
+      not legs[at].start.is_below(legs[at - 1].start)
+        and legs[at - 1].line.has_value(legs[at].start, values[at])
+    }
 }

@@ -7,7 +7,7 @@ part proofs/plan
 
 import ./fraction { Fraction }
 import ./line { Line, meeting_shares_value }
-import ./outline { Outline }
+import ./outline { Outline, are_values_of }
 
 // A step is taken at the first moment, from when it became live, at which its trigger holds.
 pub type Trigger =
@@ -42,6 +42,8 @@ pub fn Timetable.new(first: Leg, first_value: Fraction, steps: [Step]) -> Timeta
   legs.reserve(steps.size)
   values.reserve(steps.size)
   for position, step in steps {
+    invariant legs.size == position + 1 and are_values_of(values, legs)
+
     (leg, value) = step.next_leg(legs[position], values[position]) else break
     legs.push(leg)
     values.push(value)
@@ -85,7 +87,9 @@ fn Step.next_leg(self, leg: Leg, first_value: Fraction) -> (Leg, Fraction)? {
   proved require leg.line.has_value(leg.start, first_value)
   proved require if @trigger is :after_wait(wait) { wait.top() >= 0 }
   claim if result is some((next, value)) {
-    takes(self, leg, next) and next.line.has_value(next.start, value)
+    takes(self, leg, next)
+      and leg.line.has_value(next.start, value)
+      and next.line.has_value(next.start, value)
   } else {
     is_held_up(self, leg)
   }

@@ -1,6 +1,8 @@
 // Bounds on an entry's value and rate over a span of time. With them, a search for a crossing can
 // skip many steps at once.
 
+part proofs/stretch
+
 import ./fraction { Fraction }
 import ./line { Line }
 
@@ -27,14 +29,15 @@ pub fn Stretch.straight(
   last_value: Fraction,
 ) -> Stretch {
   proved require line.has_value(start, first_value), line.has_value(end, last_value)
-  claim result.start == start and result.end == end
+  proved require start.is_below(end)
+  claim result.start == start and result.end == end and result.bounds_value(line, end)
   claim every time: Fraction {
     if time.is_in_span(start, end) { result.bounds(line, time) }
   }
 
   direction = line.rate.compare(Fraction(0))
   (low, high) = if direction < 0 { (last_value, first_value) } else { (first_value, last_value) }
-  Stretch {
+  stretch = Stretch {
     start,
     end,
     low: Edge { value: low, is_closed: direction == 0 },
@@ -42,6 +45,17 @@ pub fn Stretch.straight(
     slowest: line.rate,
     fastest: line.rate,
   }
+
+  prove every time: Fraction {
+    if time.is_in_span(start, end) { stretch.bounds(line, time) }
+  } by {
+    passes_value(line, start, first_value, time)
+    passes_value(line, end, last_value, time)
+  }
+
+  proof passes_value(line, start, first_value, end)
+  proof passes_value(line, end, last_value, end)
+  stretch
 }
 
 // Makes the stretch go on to the end of the next, and widens its bounds to suit.
@@ -54,6 +68,8 @@ pub fn Stretch.extend(edit self, next: Stretch) {
   @high.widen(next.high, side: 1)
   if next.slowest.is_less_than(@slowest) { @slowest = next.slowest }
   if @fastest.is_less_than(next.fastest) { @fastest = next.fastest }
+  proof wider_includes(self, old self)
+  proof wider_includes(self, next)
 }
 
 // Keeps the lower of two edges if the side is -1, or the higher if it's 1.
@@ -64,6 +80,8 @@ fn Edge.widen(edit self, other: Edge, side: Int) {
 
 // Whether the values show that an entry within this stretch comes before one within the other.
 pub fn Stretch.lies_under(self, other: Stretch, wins_ties: Bool) -> Bool {
+  claim result == @is_under(other, wins_ties)
+
   order = @high.value.compare(other.low.value)
   order < 0 or (order == 0 and (wins_ties or not @high.is_closed or not other.low.is_closed))
 }
@@ -87,11 +105,22 @@ pub spec fn Stretch.bounds(self, line: Line, time: Fraction) -> Bool {
     and not @fastest.is_below(line.rate)
 }
 
+// All that holds at the very end of a stretch, where a step may have changed the rate.
+pub spec fn Stretch.bounds_value(self, line: Line, time: Fraction) -> Bool {
+  opaque
+  line.height_over(@low.value, time) >= 0 and line.height_over(@high.value, time) <= 0
+}
+
+pub spec fn Stretch.is_under(self, other: Stretch, wins_ties: Bool) -> Bool {
+  @high.value.is_below(other.low.value)
+    or (@high.value.excess_over(other.low.value) == 0
+      and (wins_ties or not @high.is_closed or not other.low.is_closed))
+}
+
 // Whatever is within the other's bounds is within these.
 pub spec fn Stretch.includes(self, other: Stretch) -> Bool {
-  every line: Line {
-    every time: Fraction {
-      if other.bounds(line, time) { @bounds(line, time) }
-    }
+  every line: Line, time: Fraction {
+    (if other.bounds(line, time) { @bounds(line, time) })
+      and if other.bounds_value(line, time) { @bounds_value(line, time) }
   }
 }

@@ -77,7 +77,7 @@ pub fn Track.overtakes_at(self, ahead: Track<Id>, start: Fraction) -> Fraction? 
     // There's no crossing before `time`, and from there both are straight until either takes a
     // step.
     invariant @trails(ahead, start, time)
-    decreases @steps_to_come(time) + ahead.steps_to_come(time)
+    decreases @steps_with(ahead, time)
 
     own_line = @motion.line_at(time)
     line_ahead = ahead.motion.line_at(time)
@@ -94,6 +94,7 @@ pub fn Track.overtakes_at(self, ahead: Track<Id>, start: Fraction) -> Fraction? 
     // Most searches end within a few steps, and those needn't pay for an attempt to skip.
     walked = (walked + 1) % shortest_stretch
     time = if walked == 0 { @skip_behind(ahead, turn) } else { turn }
+    proof if walked == 0 { trails_join(self, ahead, start, turn, time) }
   }
 }
 
@@ -103,13 +104,16 @@ pub fn Track.overtakes_at(self, ahead: Track<Id>, start: Fraction) -> Fraction? 
 fn Track.skip_behind(self, ahead: Track<Id>, start: Fraction) -> Fraction {
   proved require @gap_to(ahead, start) >= 0
   claim @trails(ahead, start, result)
+  claim @steps_with(ahead, result) <= @steps_with(ahead, start)
 
   var time = copy start, level: Size = 0
   loop {
     invariant @trails(ahead, start, time)
-    decreases (@steps_to_come(time) + ahead.steps_to_come(time), level)
+    invariant @steps_with(ahead, time) <= @steps_with(ahead, start)
+    decreases (@steps_with(ahead, time), level)
 
     if @clears_stretch(ahead, time, level) is some(end) {
+      proof trails_join(self, ahead, start, time, end)
       time = end
       level += 1
     } else if level > 0 {
@@ -125,9 +129,7 @@ fn Track.skip_behind(self, ahead: Track<Id>, start: Fraction) -> Fraction {
 fn Track.clears_stretch(self, ahead: Track<Id>, start: Fraction, level: Size) -> Fraction? {
   proved require @gap_to(ahead, start) >= 0
   claim if result is some(end) {
-    @trails(ahead, start, end)
-      and @steps_to_come(end) + ahead.steps_to_come(end)
-        < @steps_to_come(start) + ahead.steps_to_come(start)
+    @trails(ahead, start, end) and @steps_with(ahead, end) < @steps_with(ahead, start)
   }
 
   own_stretch = @motion.stretch_at(start, level)
@@ -137,7 +139,11 @@ fn Track.clears_stretch(self, ahead: Track<Id>, start: Fraction, level: Size) ->
   other = try (ahead.motion.straight_stretch(start, end) else stretch_ahead)
   is_clear = own.lies_under(other, wins_ties: @id < ahead.id)
     or (own.never_gains_on(other) and @precedes(ahead, start))
-  if is_clear { end } else { none }
+  if not is_clear { return none }
+  proof trails_within_bounds(self, ahead, own, other, start, end)
+  proof taken_by_grows(@motion, start, end)
+  proof taken_by_grows(ahead.motion, start, end)
+  end
 }
 
 fn earlier(take a: Fraction?, take b: Fraction?) -> Fraction? {
@@ -158,6 +164,11 @@ pub spec fn Track.steps_to_come(self, time: Fraction) -> Int {
   claim result >= 0
 
   @motion.step_count() - @motion.taken_by(time)
+}
+
+// Counts the steps that this track and the other have yet to take.
+spec fn Track.steps_with(self, other: Track<Id>, time: Fraction) -> Int {
+  @steps_to_come(time) + other.steps_to_come(time)
 }
 
 // Whether this is the report of the step at that position in the plan.

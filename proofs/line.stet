@@ -183,3 +183,56 @@ pub proof fn heights_keep_order(a: Line, b: Line, level: Fraction, time: Fractio
   prove b.height_over(level, time) * a.scale() - a.height_over(level, time) * b.scale()
     == a.gap_to(b, time) * level.bottom()
 }
+
+// A line that isn't faster, and isn't ahead, only meets the other later if the two are the same.
+pub proof fn meets_later_only_if_same(a: Line, b: Line, start: Fraction, end: Fraction) {
+  require not b.rate.is_below(a.rate), start.is_below(end), a.gap_to(b, start) >= 0
+  claim a.meets(b, end) == (a == b)
+
+  gap_moves_steadily(a, b, start, end)
+  algebra.sign_of_product(b.rate.excess_over(a.rate), end.excess_over(start))
+  if not a.rate.is_below(b.rate) { parallel_lines_never_meet(a, b, end) }
+}
+
+// A rising line is under a value until it has it, and over it afterward. A falling one is the
+// opposite.
+pub proof fn passes_value(line: Line, moment: Fraction, value: Fraction, time: Fraction) {
+  spec (height, direction) = (line.height_over(value, time), line.rate.top())
+
+  require line.has_value(moment, value)
+
+  claim (height == 0) == (direction == 0 or time.excess_over(moment) == 0)
+  claim (height > 0)
+    == ((direction > 0 and moment.is_below(time)) or (direction < 0 and time.is_below(moment)))
+
+  prove line.height_over(value, time) * moment.bottom()
+      - line.height_over(value, moment) * time.bottom()
+    == line.rate.top() * time.excess_over(moment) * (line.origin.bottom() * value.bottom())
+  prove line.height_over(value, moment) == 0
+  algebra.sign_of_product(line.rate.top(), time.excess_over(moment))
+}
+
+// A line that's at or above one level is above any lower one.
+pub proof fn levels_keep_order(line: Line, time: Fraction, low: Fraction, high: Fraction) {
+  claim if low.is_below(high) and line.height_over(high, time) >= 0 {
+    line.height_over(low, time) > 0
+  }
+
+  claim low.is_below(high) or high.is_below(low) or low == high
+
+  equality_is_by_value(low, high)
+  prove line.height_over(low, time) * high.bottom() - line.height_over(high, time) * low.bottom()
+    == high.excess_over(low) * (line.scale() * time.bottom())
+}
+
+// Two lines on opposite sides of a level only meet on it.
+pub proof fn level_parts_lines(a: Line, b: Line, level: Fraction, time: Fraction) {
+  spec (own, other) = (a.height_over(level, time), b.height_over(level, time))
+
+  require own <= 0 <= other
+
+  claim a.gap_to(b, time) >= 0 and a.meets(b, time) == (own == 0 and other == 0)
+
+  prove b.height_over(level, time) * a.scale() - a.height_over(level, time) * b.scale()
+    == a.gap_to(b, time) * level.bottom()
+}

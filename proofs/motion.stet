@@ -2,8 +2,11 @@
 
 part of motion
 
+import ../fraction { equality_is_by_value, order_is_transitive }
 import ../line { meeting_shares_value }
+import ../outline { bounds_a_leg, covers }
 import ../plan { first_step_waits, legs_meet, live_step_waits, taken_by_splits }
+import ../stretch { meeting_shares_bounds }
 
 proof fn starts_with_no_jump(plan: Timetable, value: Fraction) {
   spec first = plan.legs[0]
@@ -70,4 +73,73 @@ pub proof fn resumes(
 
   if before is :planned(plan) { live_step_waits(plan, time, value) }
   if after is :planned(plan) { first_step_waits(plan, value) }
+}
+
+// A stretch that covers a plan's legs bounds its motion, and ends at a step.
+proof fn keeps_within_cover(motion: Motion, plan: Timetable, stretch: Stretch, start: Fraction) {
+  require motion is :planned(own) and own == plan
+  require covers(stretch, plan.legs), start.is_below(stretch.end)
+  claim motion.keeps_within(stretch) and motion.taken_by(start) < motion.taken_by(stretch.end)
+
+  prove every at in 1..plan.legs.size {
+    if plan.legs[at].start == stretch.end
+        and stretch.bounds_value(plan.legs[at - 1].line, stretch.end) {
+      plan.taken_by(start) < plan.taken_by(stretch.end)
+        and stretch.bounds_value(motion.line(stretch.end), stretch.end)
+    }
+  } by {
+    taken_by_splits(plan, start, at)
+    taken_by_splits(plan, stretch.end, at)
+    legs_meet(plan, at - 1, plan.taken_by(stretch.end), stretch.end)
+    meeting_shares_bounds(stretch, motion.line(stretch.end), plan.legs[at - 1].line, stretch.end)
+  }
+
+  prove every time: Fraction {
+    if time.is_in_span(stretch.start, stretch.end) { stretch.bounds(motion.line(time), time) }
+  } by {
+    prove every at in 1..plan.legs.size {
+      if time.is_in_span(plan.legs[at - 1].start, plan.legs[at].start) {
+        plan.taken_by(time) == at - 1
+      }
+    } by {
+      taken_by_splits(plan, time, at - 1)
+      taken_by_splits(plan, time, at)
+    }
+
+    prove bounds_a_leg(stretch, plan.legs, time)
+  }
+}
+
+proof fn is_straight_between(motion: Motion, start: Fraction, end: Fraction) {
+  require if motion.turn_after(start) is some(turn) { not turn.is_below(end) }
+  claim every time: Fraction {
+    if time.is_in_span(start, end) { motion.line(time) == motion.line(start) }
+  }
+
+  prove every time: Fraction {
+    if time.is_in_span(start, end) { motion.line(time) == motion.line(start) }
+  } by {
+    if motion.turn_after(start) is some(turn) { order_is_transitive(time, end, turn) }
+    taken_by_grows(motion, start, time)
+  }
+}
+
+pub proof fn keeps_within_part(motion: Motion, stretch: Stretch, start: Fraction, end: Fraction) {
+  require motion.keeps_within(stretch), start.is_below(end)
+  require not start.is_below(stretch.start), not stretch.end.is_below(end)
+  claim stretch.bounds_value(motion.line(end), end)
+  claim every time: Fraction {
+    if time.is_in_span(start, end) { stretch.bounds(motion.line(time), time) }
+  }
+
+  prove every time: Fraction {
+    if time.is_in_span(start, end) { stretch.bounds(motion.line(time), time) }
+  } by {
+    order_is_transitive(stretch.start, start, time)
+    order_is_transitive(time, end, stretch.end)
+  }
+
+  order_is_transitive(stretch.start, start, end)
+  equality_is_by_value(end, stretch.end)
+  prove end == stretch.end or stretch.bounds(motion.line(end), end)
 }

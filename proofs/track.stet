@@ -4,7 +4,8 @@ part of track
 
 import ../fraction { equality_is_by_value, order_is_transitive }
 import ../line { Line }
-import ../motion { never_jumps, taken_by_grows }
+import ../motion { keeps_within_part, never_jumps, taken_by_grows }
+import ../stretch { Stretch, slower_never_gains, under_comes_first, under_is_not_above }
 
 pub proof fn gaps_add_up<Id: Key + Ordered + Copy + Owned>(
   a: Track<Id>,
@@ -281,5 +282,102 @@ pub proof fn passes_after_trailing<Id: Key + Ordered + Copy + Owned>(
     later = if start.is_below(since) { since } else { start }
     trails_split(a, b, since, later, moment)
     if b.trails(a, start, moment) { trails_split(b, a, start, later, moment) }
+  }
+}
+
+spec fn is_never_faster<Id: Key + Ordered + Copy + Owned>(
+  a: Track<Id>,
+  b: Track<Id>,
+  start: Fraction,
+  end: Fraction,
+) -> Bool {
+  every time: Fraction {
+    if time.is_in_span(start, end) { not b.rate(time).is_below(a.rate(time)) }
+  }
+}
+
+// A track that trails until `time`, and is never the faster, trails to the end.
+proof fn trails_while_slower<Id: Key + Ordered + Copy + Owned>(
+  a: Track<Id>,
+  b: Track<Id>,
+  start: Fraction,
+  time: Fraction,
+  end: Fraction,
+) {
+  require is_never_faster(a, b, start, end), a.trails(b, start, time), time.is_in_span(start, end)
+  require a.motion.line(time) != b.motion.line(time) or a.id < b.id
+  decreases a.steps_to_come(time) + b.steps_to_come(time)
+  claim a.trails(b, start, end)
+
+  (own_turn, turn_ahead) = (a.motion.turn_after(time), b.motion.turn_after(time))
+  turn = if is_no_later(own_turn, turn_ahead) { own_turn } else { turn_ahead }
+  trails_while_straight(a, b, start, time, none, turn)
+  if turn is some(next) and next.is_below(end) {
+    lines_stay_apart(a, b, time, next)
+    trails_while_slower(a, b, start, next, end)
+  } else {
+    order_is_transitive(start, time, end)
+    trails_split(a, b, start, end, turn)
+  }
+}
+
+// A track that isn't the faster can't have joined the other's line by the next step.
+proof fn lines_stay_apart<Id: Key + Ordered + Copy + Owned>(
+  a: Track<Id>,
+  b: Track<Id>,
+  start: Fraction,
+  turn: Fraction,
+) {
+  spec (own, ahead) = (a.motion.line(start), b.motion.line(start))
+
+  require is_earlier_of(turn, a.motion.turn_after(start), b.motion.turn_after(start))
+  require a.gap_to(b, start) >= 0, not ahead.rate.is_below(own.rate)
+
+  claim own == ahead or a.motion.line(turn) != b.motion.line(turn)
+
+  prove start.is_below(turn)
+  never_jumps(a.motion, start, turn)
+  never_jumps(b.motion, start, turn)
+  line.meets_later_only_if_same(own, ahead, start, turn)
+  line.gap_is_opposite(own, a.motion.line(turn), turn)
+  line.gaps_add_up(own, a.motion.line(turn), ahead, turn)
+}
+
+proof fn trails_within_bounds<Id: Key + Ordered + Copy + Owned>(
+  a: Track<Id>,
+  b: Track<Id>,
+  own: Stretch,
+  other: Stretch,
+  start: Fraction,
+  end: Fraction,
+) {
+  spec is_under = own.is_under(other, a.id < b.id)
+
+  require a.motion.keeps_within(own), b.motion.keeps_within(other), start.is_below(end)
+  require not start.is_below(own.start), not own.end.is_below(end)
+  require not start.is_below(other.start), not other.end.is_below(end)
+  require is_under or (not other.slowest.is_below(own.fastest) and a.is_before(b, start))
+
+  claim a.trails(b, start, end)
+
+  keeps_within_part(a.motion, own, start, end)
+  keeps_within_part(b.motion, other, start, end)
+  if is_under {
+    prove every time: Fraction {
+      if time.is_in_span(start, end) { a.is_before(b, time) }
+    } by {
+      under_comes_first(own, other, a.id < b.id, a.motion.line(time), b.motion.line(time), time)
+    }
+
+    prove a.is_before(b, start)
+    under_is_not_above(own, other, a.motion.line(end), b.motion.line(end), end)
+  } else {
+    prove every time: Fraction {
+      if time.is_in_span(start, end) { not b.rate(time).is_below(a.rate(time)) }
+    } by {
+      slower_never_gains(own, other, a.motion.line(time), b.motion.line(time), time)
+    }
+
+    trails_while_slower(a, b, start, start, end)
   }
 }
