@@ -92,7 +92,7 @@ pub fn Fraction.compare(self, other: Fraction) -> Int {
   @compare_large(other)
 }
 
-// This is apart so that the usual case is small enough to be inlined.
+// This is a function of its own, so that the usual case is small enough to be inlined.
 fn Fraction.compare_large(self, other: Fraction) -> Int {
   claim result == if @is_below(other) { -1 } else if other.is_below(self) { 1 } else { 0 }
 
@@ -201,7 +201,6 @@ pub fn Fraction.div(self, divisor: Fraction) -> Fraction? {
 
   top = divisor.numerator()
   if top.is_zero() { return none }
-  proof factors_are_coprime(divisor.top(), 1, divisor.bottom(), 1)
   mul_large(@numerator(), @denominator(), divisor.denominator(), top)
 }
 

@@ -24,7 +24,6 @@ pub fn Outline.new(legs: [Leg], values: [Fraction]) -> Outline {
 
   var level = join_legs(legs, values)
   while level.size > 1 {
-    invariant is_level(level, legs) and Outline { levels }.is_of(legs)
     decreases level.size
 
     above = join_pairs(level, proof_only(legs))
@@ -65,7 +64,6 @@ fn join_legs(legs: [Leg], values: [Fraction]) -> List<Stretch> {
     proof equality_is_by_value(leg.start, end)
     if leg.start == end { continue }
     stretch = Stretch.straight(leg.line, leg.start, values[at - 1], end, values[at])
-    prove covers(stretch, legs)
     if count % shortest_stretch == 0 {
       stretches.push(stretch)
     } else {

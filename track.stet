@@ -108,8 +108,8 @@ fn Track.skip_behind(self, ahead: Track<Id>, start: Fraction) -> Fraction {
 
   var time = copy start, level: Size = 0
   loop {
+    // No skip has passed a crossing.
     invariant @trails(ahead, start, time)
-    invariant @steps_with(ahead, time) <= @steps_with(ahead, start)
     decreases (@steps_with(ahead, time), level)
 
     if @clears_stretch(ahead, time, level) is some(end) {

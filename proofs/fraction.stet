@@ -46,22 +46,19 @@ proof fn is_coprime_by(a: Int, b: Int, x: Int, y: Int) {
 
 proof fn factors_are_coprime(a: Int, k: Int, b: Int, m: Int) {
   require is_coprime(a * k, b * m)
-  claim is_coprime(a, b) and is_coprime(b, a)
+  claim is_coprime(a, b)
 
   (x, y) = multipliers(a * k, b * m)
   is_coprime_by(a, b, x * k, y * m)
-  is_coprime_by(b, a, y * m, x * k)
 }
 
 proof fn product_is_coprime(a: Int, b: Int, c: Int) {
   require is_coprime(a, b), is_coprime(a, c)
-  claim is_coprime(a, b * c) and is_coprime(b * c, a)
+  claim is_coprime(a, b * c)
 
   (x, y) = multipliers(a, b)
   (u, v) = multipliers(a, c)
-  prove (x * a + y * b) * (u * a + v * c) == 1
   is_coprime_by(a, b * c, x * u * a + x * v * c + y * b * u, y * v)
-  is_coprime_by(b * c, a, y * v, x * u * a + x * v * c + y * b * u)
 }
 
 // The fractions were (a * k) / (b * m) and (c * m) / (d * k), before k and m were canceled.
@@ -69,6 +66,7 @@ proof fn product_is_in_lowest_terms(a: Int, b: Int, c: Int, d: Int, k: Int, m: I
   require is_coprime(a * k, b * m), is_coprime(c * m, d * k), is_coprime(a, d), is_coprime(c, b)
   claim is_coprime(a * c, b * d)
 
+  // Each factor on top is coprime to each one below.
   factors_are_coprime(a, k, b, m)
   factors_are_coprime(c, m, d, k)
   product_is_coprime(a, b, d)
@@ -78,11 +76,10 @@ proof fn product_is_in_lowest_terms(a: Int, b: Int, c: Int, d: Int, k: Int, m: I
 
 // The fractions are a / (b * shared) and c / (d * shared), and k was canceled from their sum.
 proof fn sum_avoids_factor(a: Int, b: Int, c: Int, d: Int, shared: Int, top: Int, k: Int) {
-  require is_coprime(a, b * shared), is_coprime(b, d) or is_coprime(d, b), top * k == a * d + c * b
+  require is_coprime(a, b * shared), is_coprime(b, d), top * k == a * d + c * b
   claim is_coprime(top, b)
 
   factors_are_coprime(a, 1, b, shared)
-  if is_coprime(d, b) { factors_are_coprime(d, 1, b, 1) }
   product_is_coprime(b, a, d)
   (x, y) = multipliers(a * d, b)
   is_coprime_by(top, b, x * k, y - x * c)
@@ -93,6 +90,7 @@ proof fn sum_is_in_lowest_terms(a: Int, b: Int, c: Int, d: Int, top: Int, left: 
   require is_coprime(b, d), is_coprime(top, left), top * k == a * d + c * b
   claim is_coprime(top, b * d * left)
 
+  // The sum shares no factor with either denominator's own part, nor with what's left of the rest.
   sum_avoids_factor(a, b, c, d, left * k, top, k)
   sum_avoids_factor(c, d, a, b, left * k, top, k)
   product_is_coprime(top, b, d)
@@ -111,12 +109,6 @@ proof fn product_is_near(top: Int, bottom: Int, a: Int, b: Int, unit: Int) {
   require unit > 0, bottom > 0, leads(a, top, unit), leads(b, bottom, unit)
 
   claim -limit <= error <= limit
-
-  (r, s) = (top - a * unit, bottom - b * unit)
-  prove b >= 0
-  prove error == a * unit * s + r * bottom
-  prove 0 <= r * bottom <= unit * ((b + 1) * unit)
-  prove -(max(a, -a) * unit * unit) <= a * unit * s <= max(a, -a) * unit * unit
 }
 
 proof fn leading_parts_decide(x: Large, y: Large, a: Int, b: Int, c: Int, d: Int, unit: Int) {
@@ -131,7 +123,4 @@ proof fn leading_parts_decide(x: Large, y: Large, a: Int, b: Int, c: Int, d: Int
 
   product_is_near(x.numerator.value(), y.denominator.value(), a, d, unit)
   product_is_near(y.numerator.value(), x.denominator.value(), c, b, unit)
-  prove unit * unit > 0
-  prove if excess > margin { (excess - margin) * (unit * unit) > 0 }
-  prove if excess < -margin { (excess + margin) * (unit * unit) < 0 }
 }

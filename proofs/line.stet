@@ -209,7 +209,6 @@ pub proof fn passes_value(line: Line, moment: Fraction, value: Fraction, time: F
       - line.height_over(value, moment) * time.bottom()
     == line.rate.top() * time.excess_over(moment) * (line.origin.bottom() * value.bottom())
   prove line.height_over(value, moment) == 0
-  algebra.sign_of_product(line.rate.top(), time.excess_over(moment))
 }
 
 // A line that's at or above one level is above any lower one.

@@ -88,7 +88,6 @@ proof fn keeps_within_cover(motion: Motion, plan: Timetable, stretch: Stretch, s
         and stretch.bounds_value(motion.line(stretch.end), stretch.end)
     }
   } by {
-    taken_by_splits(plan, start, at)
     taken_by_splits(plan, stretch.end, at)
     legs_meet(plan, at - 1, plan.taken_by(stretch.end), stretch.end)
     meeting_shares_bounds(stretch, motion.line(stretch.end), plan.legs[at - 1].line, stretch.end)
@@ -101,12 +100,7 @@ proof fn keeps_within_cover(motion: Motion, plan: Timetable, stretch: Stretch, s
       if time.is_in_span(plan.legs[at - 1].start, plan.legs[at].start) {
         plan.taken_by(time) == at - 1
       }
-    } by {
-      taken_by_splits(plan, time, at - 1)
-      taken_by_splits(plan, time, at)
     }
-
-    prove bounds_a_leg(stretch, plan.legs, time)
   }
 }
 
@@ -119,7 +113,6 @@ proof fn is_straight_between(motion: Motion, start: Fraction, end: Fraction) {
   prove every time: Fraction {
     if time.is_in_span(start, end) { motion.line(time) == motion.line(start) }
   } by {
-    if motion.turn_after(start) is some(turn) { order_is_transitive(time, end, turn) }
     taken_by_grows(motion, start, time)
   }
 }
@@ -134,12 +127,8 @@ pub proof fn keeps_within_part(motion: Motion, stretch: Stretch, start: Fraction
 
   prove every time: Fraction {
     if time.is_in_span(start, end) { stretch.bounds(motion.line(time), time) }
-  } by {
-    order_is_transitive(stretch.start, start, time)
-    order_is_transitive(time, end, stretch.end)
   }
 
   order_is_transitive(stretch.start, start, end)
   equality_is_by_value(end, stretch.end)
-  prove end == stretch.end or stretch.bounds(motion.line(end), end)
 }

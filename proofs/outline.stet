@@ -18,8 +18,5 @@ proof fn extension_covers(joined: Stretch, first: Stretch, next: Stretch, legs: 
 
   prove every time: Fraction {
     if time.is_in_span(joined.start, joined.end) { bounds_a_leg(joined, legs, time) }
-  } by {
-    part = if time.is_below(first.end) { first } else { next }
-    prove bounds_a_leg(part, legs, time)
   }
 }

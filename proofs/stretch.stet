@@ -2,10 +2,7 @@
 
 part of stretch
 
-import ../fraction { order_is_transitive }
-import ../line {
-  gap_is_opposite, heights_keep_order, level_parts_lines, levels_keep_order, passes_value,
-}
+import ../line { heights_keep_order, level_parts_lines, levels_keep_order, passes_value }
 
 proof fn wider_includes(wide: Stretch, narrow: Stretch) {
   require wide.low.value.is_below(narrow.low.value) or wide.low.is_as_closed_as(narrow.low)
@@ -19,8 +16,6 @@ proof fn wider_includes(wide: Stretch, narrow: Stretch) {
   } by {
     levels_keep_order(line, time, wide.low.value, narrow.low.value)
     levels_keep_order(line, time, narrow.high.value, wide.high.value)
-    order_is_transitive(wide.slowest, narrow.slowest, line.rate)
-    order_is_transitive(line.rate, narrow.fastest, wide.fastest)
   }
 }
 
@@ -48,9 +43,6 @@ pub proof fn under_comes_first(
 pub proof fn slower_never_gains(a: Stretch, b: Stretch, own: Line, other: Line, time: Fraction) {
   require not b.slowest.is_below(a.fastest), a.bounds(own, time), b.bounds(other, time)
   claim not other.rate.is_below(own.rate)
-
-  order_is_transitive(own.rate, a.fastest, b.slowest)
-  order_is_transitive(own.rate, b.slowest, other.rate)
 }
 
 pub proof fn under_is_not_above(a: Stretch, b: Stretch, own: Line, other: Line, time: Fraction) {
@@ -67,7 +59,6 @@ pub proof fn meeting_shares_bounds(stretch: Stretch, a: Line, b: Line, time: Fra
   require stretch.bounds_value(b, time), a.meets(b, time)
   claim stretch.bounds_value(a, time)
 
-  gap_is_opposite(a, b, time)
   heights_keep_order(a, b, stretch.high.value, time)
   heights_keep_order(b, a, stretch.low.value, time)
 }

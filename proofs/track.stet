@@ -316,7 +316,6 @@ proof fn trails_while_slower<Id: Key + Ordered + Copy + Owned>(
     lines_stay_apart(a, b, time, next)
     trails_while_slower(a, b, start, next, end)
   } else {
-    order_is_transitive(start, time, end)
     trails_split(a, b, start, end, turn)
   }
 }
@@ -335,11 +334,9 @@ proof fn lines_stay_apart<Id: Key + Ordered + Copy + Owned>(
 
   claim own == ahead or a.motion.line(turn) != b.motion.line(turn)
 
-  prove start.is_below(turn)
   never_jumps(a.motion, start, turn)
   never_jumps(b.motion, start, turn)
   line.meets_later_only_if_same(own, ahead, start, turn)
-  line.gap_is_opposite(own, a.motion.line(turn), turn)
   line.gaps_add_up(own, a.motion.line(turn), ahead, turn)
 }
 
@@ -369,7 +366,6 @@ proof fn trails_within_bounds<Id: Key + Ordered + Copy + Owned>(
       under_comes_first(own, other, a.id < b.id, a.motion.line(time), b.motion.line(time), time)
     }
 
-    prove a.is_before(b, start)
     under_is_not_above(own, other, a.motion.line(end), b.motion.line(end), end)
   } else {
     prove every time: Fraction {
