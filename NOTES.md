@@ -1,10 +1,10 @@
 # Notes
 
 ## Open questions about the spec
-- Should a renamed entry keep its place even among entries that have the same value and rate? The ticket on renaming says that it keeps its place, but SPEC.md settles such ties by identifier. For now rule 1 wins: the entry moves to where its new identifier belongs, and `rename` returns those crossings, as rules 2 and 10 require.
+None.
 
 ## Rules that must always hold
-1. The order is what a fresh sort would give: by value, then by rate, then by identifier, all ascending.
+1. The order is what a fresh sort would give: by value, then by rate, then by identifier, all ascending. Ties go by identifier even after a rename.
 2. Every overtaking is reported once, at its exact moment, and nothing else is reported. That includes one that a new rate, plan or identifier causes among level entries.
 3. One long advance reports the same steps and crossings as many short ones, in the same sequence.
 4. Changing an entry's rate or plan never makes its value jump, and doesn't touch any other entry.
@@ -17,6 +17,7 @@
 11. No step, crossing or edit walks all the entries, and nor does asking for the next change or step.
 12. Two fractions are `==` exactly when they have the same value.
 13. A renamed entry moves, and takes its steps, exactly as it would have under its old identifier. An entry that's inserted under the old one inherits nothing.
+14. When an entry's neighbors are parked, or have no plan and only fall further behind it, an advance takes time about in step with its events, however long the entry's plan is.
 
 ## Other rules that a user would notice
 - Two entries that meet are already in the order that they'll have just afterward, so a crossing belongs to the advance that reaches its moment.

@@ -78,11 +78,27 @@ Taking a step sets the rate, keeps the value and removes the step. The new rate 
 All the steps that are due at a moment are taken first, by ascending identifier and then in plan order. Then neighbors swap, using the final rates, so only pairs whose order really changes are reported. A pair may cross again later in the same advance. Ties are still settled by identifier, so an entry that parks beside a parked one passes it if its own identifier is the greater.
 
 ## Speed
-Without plans, each edit, query and crossing takes O(log n) operations on fractions, plus a few for each entry or crossing that it returns. Time in which nothing crosses costs nothing. bench/main.stet measured 1 to 4 µs a call with a thousand entries, and 3 to 15 µs with a million, in about 400 MB. Numbers that outgrow 64 bits are slower, and they can keep growing if you keep changing rates at the moments of crossings.
+Without plans, each edit, query and crossing takes O(log n) operations on fractions, plus a few for each entry or crossing that it returns. Time in which nothing crosses costs nothing. bench/main.stet measured 1 to 4 µs a call with a thousand entries, and 3 to 15 µs with a million, in about 400 MB.
 
-A plan is worked out in full when it's given, and again at each `set_rate`. A crossing or an edit also looks ahead through the plans of the neighbors that it touches, as far as their next crossing. A step takes O(log n), and `next_change` and `next_step` take constant time. With 100,000 entries of ten steps each, the benchmark measured 17 µs for `set_plan` and 5 µs for a step or crossing, in about 250 MB. Steps that have been taken stay in memory until their entry gets a new rate or plan, or is removed.
+A plan is worked out in full when it's given. A step takes O(log n), and `next_change` and `next_step` take constant time. With 100,000 entries of ten steps each, the benchmark measured 14 µs for `set_plan` and 5 µs for a step or crossing, in about 200 MB. Steps that have been taken stay in memory until their entry gets a new rate or plan, or is removed.
 
-A `rename` costs about as much as a `set_rate`. With 100,000 entries, each took 5 µs without plans, and under 20 µs with ten steps an entry.
+With 100,000 entries, a `rename` or a `set_rate` took 5 to 8 µs without plans, and about 20 µs with ten steps an entry.
+
+### Long plans
+The figures from here on are from bench/plans.stet.
+
+A crossing or an edit gives entries new neighbors, and looks ahead through their plans for each new pair's next crossing. It skips any run of steps in which one's values all stay under the other's, or in which the one behind is never the faster. So when an entry's neighbors are parked, or have no plan and only fall further behind it, an advance takes time about in step with its events. With 100,000 steps, a shuttle that keeps passing a post took 0.7 s, and a bus that passes 100,000 parked entries took 1.4 s.
+
+These shapes are still slow:
+- **Neighbors that travel close together without crossing,** while the one behind is at times the faster. Their steps are walked one by one. If they keep becoming neighbors anew, an advance takes time that grows with the square of the plan's length. Two plans of 10,000 steps side by side, which pass 10,000 parked entries, took 23 s. One plan is enough: the shuttle took 5 s for 10,000 steps when it and its neighbors all drifted along at a high rate. Give such plans a part at a time.
+- **Many changes of rate under a long plan.** Each `set_rate` works out all the steps that are left again. 6,000 corrections to a bus with 500 stops took 5 s.
+
+### Numbers that grow
+Numbers that outgrow 64 bits are slower, and take more memory. The moment of a crossing, or of an `:at_value` step, is found by dividing by a rate or by a difference of rates. An entry that starts or changes its rate at that moment carries the divisor into its later times and values. So the numbers can keep growing in these cases:
+- **A plan has `:at_value` steps with many different rates,** or you keep correcting the rate on the way to such steps. A trip of 100,000 steps, with a speed of two decimals for each km, has times of 3,900 digits. Giving it and advancing past its end took 3 s and 830 MB, and a trip of 10,000 steps took 0.2 s. To avoid that, use only a few different rates, or use `:at_time` and `:after_wait` steps with round times, such as whole seconds.
+- **You insert entries, or change rates or plans, at the moments of crossings,** as when you advance to each `next_change()` and edit there. A loop that advanced to the next change, removed the top entry and inserted a new one gained a digit in each round, while its time stayed below 0.54. It took 0.4 s for 1,000 rounds, and 7 s for 4,000. To avoid that, advance to round times, such as multiples of 1/100, and edit there. Only advancing and reading at a crossing leaves nothing behind.
+
+Round any value or rate that you work out from the map's answers before you give it back, for the same reason.
 
 ## What's proved
 These are proved for identifiers of Int, of Text and of `(Text, Int)`.
@@ -107,7 +123,7 @@ These are proved for identifiers of Int, of Text and of `(Text, Int)`.
 
 Where the proofs stop:
 - `Fraction(n, 0)` panics, and so would a map of more than 2^56 entries.
-- They don't say how long a call takes. An advance can take time that grows with the square of a plan's length, if the entry keeps getting neighbors that it won't cross. With one plan of 100,000 steps, such an advance took 12 minutes.
+- They don't say how long a call takes. Speed, above, says which shapes are slow.
 - They don't rule out running out of memory or stack. The tree and `big`, Stet's library of large numbers, both use recursion, so a program that says `must not panic` can't use this package. One that says `must only panic explicitly` can.
 - They assume the claims of Stet's own libraries, such as those on `big`'s arithmetic.
 - What's proved of `advance_each` and `advance_each_with_steps` leaves out what your `visit` does, and supposes that it returns. That they don't panic is proved with a `visit` that fills a list.
@@ -117,6 +133,6 @@ These are only tested:
 - the text of a fraction or a failure, and the position that a `NegativeWait` names
 - identifiers that are records, which run the same code as the others
 - that `advance_each` and `advance_each_with_steps` keep no reports in memory
-- that calls stay fast, and within the stack, on maps of up to 200,000 entries, on 100,000 entries with ten steps each, and on one plan of 100,000 steps whose entry keeps crossing its only neighbor
+- that calls stay fast, and within the stack, on maps of up to 200,000 entries, on 100,000 entries with ten steps each, on plans of up to 100,000 steps among parked or slower entries, and on plans whose times have thousands of digits
 
 The map is also tested on generated calls, against a plain model that takes each step as it comes and sorts afresh. The times under Speed are only measured.
