@@ -96,7 +96,7 @@ These shapes are still slow:
 ### Numbers that grow
 Numbers that outgrow 64 bits are slower, and take more memory. The moment of a crossing, or of an `:at_value` step, is found by dividing by a rate or by a difference of rates. An entry that starts or changes its rate at that moment carries the divisor into its later times and values. So the numbers can keep growing in these cases:
 - **A plan has `:at_value` steps with many different rates,** or you keep correcting the rate on the way to such steps. A trip of 100,000 steps, with a speed of two decimals for each km, has times of 3,900 digits. Giving it and advancing past its end took 3 s and 830 MB, and a trip of 10,000 steps took 0.2 s. To avoid that, use only a few different rates, or use `:at_time` and `:after_wait` steps with round times, such as whole seconds.
-- **You insert entries, or change rates or plans, at the moments of crossings,** as when you advance to each `next_change()` and edit there. A loop that advanced to the next change, removed the top entry and inserted a new one gained a digit in each round, while its time stayed below 0.54. It took 0.4 s for 1,000 rounds, and 7 s for 4,000. To avoid that, advance to round times, such as multiples of 1/100, and edit there. Only advancing and reading at a crossing leaves nothing behind.
+- **You insert entries, or change rates or plans, at the moments of crossings,** as when you advance to each `next_change()` and edit there. A loop that advanced to the next change, removed the top entry and inserted a new one gained a digit in each round, while its time stayed below 0.54. It took 0.4 s for 1,000 rounds, and 7 s for 4,000. To avoid that, advance to round times, such as multiples of 1/100, and edit there. It does no harm to advance to a crossing and just read the map.
 
 Round any value or rate that you work out from the map's answers before you give it back, for the same reason.
 

@@ -189,9 +189,16 @@ pub proof fn meets_later_only_if_same(a: Line, b: Line, start: Fraction, end: Fr
   require not b.rate.is_below(a.rate), start.is_below(end), a.gap_to(b, start) >= 0
   claim a.meets(b, end) == (a == b)
 
-  gap_moves_steadily(a, b, start, end)
-  algebra.sign_of_product(b.rate.excess_over(a.rate), end.excess_over(start))
-  if not a.rate.is_below(b.rate) { parallel_lines_never_meet(a, b, end) }
+  // These steps keep the proof within an importer's plain search.
+  if a.rate.is_below(b.rate) {
+    if a.meets(b, end) {
+      gap_is_opposite(a, b, end)
+      passes_when_they_meet(b, a, end, start)
+      gap_is_opposite(a, b, start)
+    }
+  } else {
+    parallel_lines_never_meet(a, b, end)
+  }
 }
 
 // A rising line is under a value until it has it, and over it afterward. A falling one is the
