@@ -1,10 +1,10 @@
 // Short ways to write the maps, steps and reports of an example.
 
-import moving_keys { Crossing, Event, Fraction, MovingMap, Step }
+import moving_keys { Crossing, Entry, Event, Fraction, MovingMap, Step }
 
 // Each entry is an identifier, a value and a rate.
-pub fn map_of(entries: [(Str, Int, Int)]) -> MovingMap<Text> {
-  var map = MovingMap<Text>.new()
+pub fn map_of(entries: [(Str, Int, Int)], start: Int = 0) -> MovingMap<Text> {
+  var map = MovingMap<Text>.new(Fraction(start))
   for (id, value, rate) in entries { map.insert(id, Fraction(value), Fraction(rate)) }
   map
 }
@@ -19,6 +19,15 @@ pub fn at_time(time: Int, rate: Int) -> Step {
 
 pub fn after_wait(wait: Fraction, rate: Int) -> Step {
   Step { trigger: :after_wait(wait), rate: Fraction(rate) }
+}
+
+// The plan of an entry that goes from 0 to 2 and back this many times, at a speed of 2.
+pub fn laps(count: Int) -> List<Step> {
+  List.filled_by(2 * count, at => if at % 2 == 0 { at_value(2, -2) } else { at_value(0, 2) })
+}
+
+pub fn listing(entries: [Entry<Text>]) -> List<Text> {
+  entries.map(entry => "{entry.id} ({entry.value}, {entry.rate})")
 }
 
 pub fn describe(crossing: Crossing<Text>) -> Text {

@@ -2,7 +2,7 @@
 
 import moving_keys { Event, Fraction, MovingMap, NegativeWait, TimeInPast, UnknownId }
 import tasks
-import ./helpers { after_wait, at_time, at_value, describe, map_of, story }
+import ./helpers { after_wait, at_time, at_value, describe, laps, map_of, story }
 
 fn car_and_bus() -> MovingMap<Text> {
   var map = map_of([("car", 0, 100), ("bus", 10, 70)])
@@ -175,13 +175,12 @@ test "events that are handed to a visit take up no memory" {
 }
 
 test "a shuttle that makes many laps touches a far entry once, and crosses it four times" {
-  laps = List.filled_by(1000, at => if at % 2 == 0 { at_value(2, -2) } else { at_value(0, 2) })
   touch = [at_value(10, -2), at_value(0, 2)]
   halt_beside = [at_value(10, 0), after_wait(Fraction(1), -2), at_value(0, 2)]
   go_past = [at_value(11, -2), at_value(0, 0)]
 
   var map = map_of([("shuttle", 0, 2), ("post", 1, 0), ("far", 10, 0)])
-  _ = map.set_plan("shuttle", laps + touch + laps + halt_beside + laps + go_past)
+  _ = map.set_plan("shuttle", laps(500) + touch + laps(500) + halt_beside + laps(500) + go_past)
   events = map.advance_with_steps(Fraction(4000))
   expect events.count(event => event is :step(_)) == 3007 and events.size == 3007 + 3010
   expect story(events).filter(line => line.contains("far")) == [

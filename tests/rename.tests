@@ -1,18 +1,14 @@
 // Examples of renaming. Each map starts at time 0.
 
 import moving_keys { DuplicateId, Entry, Fraction, MovingMap, UnknownId }
-import ./helpers { after_wait, at_time, at_value, describe, map_of, story }
-
-fn listing(map: MovingMap<Text>) -> List<Text> {
-  map.entries().map(entry => "{entry.id} ({entry.value}, {entry.rate})")
-}
+import ./helpers { after_wait, at_time, at_value, describe, listing, map_of, story }
 
 test "queries and reports know a renamed entry only by its new identifier" {
   var map = map_of([("car", 0, 100), ("bus", 10, 70)])
   expect map.rename("car", "taxi").is_empty()
   expect map.size() == 2 and not map.has("car")
   expect map.get("car") is none and map.rank("car") is none and map.plan("car") is none
-  expect listing(map) == ["taxi (0, 100)", "bus (10, 70)"] and map.rank("taxi") == 0
+  expect listing(map.entries()) == ["taxi (0, 100)", "bus (10, 70)"] and map.rank("taxi") == 0
   expect map.next_change() == Fraction(1, 3)
   expect story(map.advance_with_steps(Fraction(1)))
     == ["time 1/3, value 100/3: taxi passes bus at rank 0"]
@@ -24,7 +20,7 @@ test "a rename doesn't restart a running wait" {
   _ = map.advance_with_steps(Fraction(3))
 
   expect map.rename("a", "z").is_empty()
-  expect listing(map) == ["z (20, 0)", "b (30, 0)"] and map.rank("z") == 0
+  expect listing(map.entries()) == ["z (20, 0)", "b (30, 0)"] and map.rank("z") == 0
   expect map.plan("z") == [at_time(5, 5)]
   expect map.next_step() == Fraction(5) and map.next_change() == Fraction(7)
   expect story(map.advance_with_steps(Fraction(8)))
@@ -44,7 +40,7 @@ test "a refused rename changes nothing, and nor does one to the same identifier"
       expect map.rename(id, new_id).is_empty()
     }
 
-    expect listing(map) == ["a (0, 1)", "b (5, 2)"]
+    expect listing(map.entries()) == ["a (0, 1)", "b (5, 2)"]
     expect map.plan("a") == [at_time(4, 3)] and map.plan("b") is some([])
     expect map.next_step() == Fraction(4)
   }
@@ -58,7 +54,7 @@ test "an entry that's inserted under the old identifier inherits nothing" {
 
   expect map.plan("a") is some([])
   expect story(map.advance_with_steps(Fraction(4))) == ["time 3, value 6: b from 2 to 0"]
-  expect listing(map) == ["b (6, 0)", "a (24, 1)"]
+  expect listing(map.entries()) == ["b (6, 0)", "a (24, 1)"]
 }
 
 test "two entries can trade identifiers by way of a third" {
@@ -67,7 +63,7 @@ test "two entries can trade identifiers by way of a third" {
     expect map.rename(id, new_id).is_empty()
   }
 
-  expect listing(map) == ["b (0, 3)", "a (4, 1)"]
+  expect listing(map.entries()) == ["b (0, 3)", "a (4, 1)"]
   expect story(map.advance_with_steps(Fraction(2))) == ["time 2, value 6: b passes a at rank 0"]
 }
 
@@ -92,11 +88,11 @@ test "a new identifier reorders just the entries with the same value and rate, a
   expect map.rename("b", "bb").is_empty()
   expect map.rename("bb", "z").map(describe)
     == ["time 0, value 5: z passes c at rank 1", "time 0, value 5: z passes d at rank 2"]
-  expect listing(map) == ["y (5, 0)", "c (5, 1)", "d (5, 1)", "z (5, 1)", "e (5, 2)"]
+  expect listing(map.entries()) == ["y (5, 0)", "c (5, 1)", "d (5, 1)", "z (5, 1)", "e (5, 2)"]
 
   expect map.rename("z", "a").map(describe)
     == ["time 0, value 5: d passes a at rank 2", "time 0, value 5: c passes a at rank 1"]
-  expect listing(map) == ["y (5, 0)", "a (5, 1)", "c (5, 1)", "d (5, 1)", "e (5, 2)"]
+  expect listing(map.entries()) == ["y (5, 0)", "a (5, 1)", "c (5, 1)", "d (5, 1)", "e (5, 2)"]
   expect map.next_change() is none and map.advance_with_steps(Fraction(1)).is_empty()
 }
 
