@@ -11,7 +11,7 @@ fn stopping_at(id: Text, times: [Int]) -> Track<Text> {
   Track { id, motion: Motion.through(Fraction(0), Fraction(0), Fraction(0), steps) }
 }
 
-fn story(edit agenda: Agenda<Text>, until: Int) -> Text {
+fn take_steps(edit agenda: Agenda<Text>, until: Int) -> Text {
   var told = List<Text>()
   while agenda.take_next(Fraction(until)) is some(step) {
     told.push("{step.id}{step.new_rate} at {step.time}")
@@ -27,8 +27,8 @@ test "steps come by time, then by identifier, then in plan order" {
   }
 
   expect agenda.soonest() == Fraction(1)
-  expect story(edit agenda, 2) == "c1 at 1, a1 at 2, a2 at 2, b1 at 2, c2 at 2"
-  expect story(edit agenda, 4) == "" and agenda.soonest() == Fraction(5)
+  expect take_steps(edit agenda, 2) == "c1 at 1, a1 at 2, a2 at 2, b1 at 2, c2 at 2"
+  expect take_steps(edit agenda, 4) == "" and agenda.soonest() == Fraction(5)
 
   agenda.take_all(Fraction(5))
   expect agenda.soonest() is none
@@ -40,5 +40,5 @@ test "the agenda skips the steps that were due when a track was added, and those
   for track in [a, b, c] { agenda.insert(track, Fraction(0)) }
   agenda.remove(a)
   agenda.remove(c)
-  expect story(edit agenda, 9) == "b2 at 3"
+  expect take_steps(edit agenda, 9) == "b2 at 3"
 }

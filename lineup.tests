@@ -1,9 +1,5 @@
 import ./fraction { Fraction }
-import ./motion { Motion }
-
-fn from_zero(id: Int, value: Int, rate: Int) -> Track<Int> {
-  Track { id, motion: Motion.through(Fraction(0), Fraction(value), Fraction(rate), []) }
-}
+import ./tests/tracks { from_zero }
 
 test "a prediction follows each change of neighbor" {
   var lineup = Lineup<Int>.new(Fraction(0))

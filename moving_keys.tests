@@ -1,11 +1,5 @@
 import tasks
-
-// Makes a map at time 0 from each entry's identifier, value and rate.
-fn map_of(entries: [(Str, Int, Int)]) -> MovingMap<Text> {
-  var map = MovingMap<Text>.new()
-  for (id, value, rate) in entries { map.insert(id, Fraction(value), Fraction(rate)) }
-  map
-}
+import ./tests/helpers { map_of }
 
 fn ids(entries: [Entry<Text>]) -> Text { entries.map(entry => entry.id).join(" ") }
 
@@ -69,7 +63,8 @@ test "a starting value is the value at the map's current time" {
   expect map.get(1)?.value == Fraction(10)
 }
 
-fn story(crossings: [Crossing<Text>]) -> Text {
+// Writes "a>b at 1" if a passes b at time 1.
+fn overtakings(crossings: [Crossing<Text>]) -> Text {
   crossings.map(each => "{each.overtaker}>{each.overtaken} at {each.time}").join(", ")
 }
 
@@ -94,7 +89,8 @@ test "a crossing is reported by the advance that reaches its moment, and by no o
 
 test "when several entries meet at one point, each pair crosses once" {
   var map = map_of([("a", -2, 2), ("b", -1, 1), ("c", 0, 0), ("d", 0, 0)])
-  expect story(map.advance_to(Fraction(1))) == "a>b at 1, a>c at 1, b>c at 1, a>d at 1, b>d at 1"
+  expect overtakings(map.advance_to(Fraction(1)))
+    == "a>b at 1, a>c at 1, b>c at 1, a>d at 1, b>d at 1"
   expect ids(map.entries()) == "c d b a"
 }
 
@@ -106,13 +102,13 @@ test "entries that start level, or move in parallel, never cross" {
 test "an entry that's removed is never overtaken" {
   var map = map_of([("a", 0, 2), ("b", 1, 1), ("c", 8, 0)])
   _ = map.remove("b")
-  expect story(map.advance_to(Fraction(100))) == "a>c at 4"
+  expect overtakings(map.advance_to(Fraction(100))) == "a>c at 4"
 }
 
 test "crossings that a float couldn't tell apart come in the right order" {
   most = Int.max_value()
   var map = map_of([("a", -most, most), ("b", -1, 0), ("c", 1, most - 1), ("d", most - 1, 0)])
-  expect story(map.advance_to(Fraction(1)))
+  expect overtakings(map.advance_to(Fraction(1)))
     == "c>d at {most - 2}/{most - 1}, a>b at {most - 1}/{most}"
 }
 
@@ -131,7 +127,7 @@ test "a visit gets each crossing in turn, and none if the advance is refused" {
   expect visited.is_empty()
 
   map.advance_each(Fraction(3), crossing => visited.push(crossing))
-  expect story(visited) == "a>b at 1, a>c at 1, b>c at 1, a>d at 8/3"
+  expect overtakings(visited) == "a>b at 1, a>c at 1, b>c at 1, a>d at 8/3"
   expect visited.map(crossing => crossing.rank) == [0, 1, 0, 2]
 }
 
@@ -167,8 +163,8 @@ test "a new rate carries on from the current value, and moves the next crossing"
 
 test "a new rate that reorders level entries reports the crossings" {
   var map = map_of([("a", 0, 1), ("b", 0, 2), ("c", 0, 3), ("d", 1, 9)])
-  expect story(map.set_rate("a", Fraction(9))) == "a>b at 0, a>c at 0"
-  expect story(map.set_rate("a", Fraction(2))) == "c>a at 0, b>a at 0"
+  expect overtakings(map.set_rate("a", Fraction(9))) == "a>b at 0, a>c at 0"
+  expect overtakings(map.set_rate("a", Fraction(2))) == "c>a at 0, b>a at 0"
   expect map.set_rate("a", Fraction(2)).is_empty()
   expect ids(map.entries()) == "a b c d" and map.next_change() is none
 }
@@ -188,8 +184,8 @@ test "the numbers stay exact when changes of rate make them outgrow a float" {
   // (1009 + 1) / (1009 - 1), and they first meet at a distance of 2 + 1/1008.
   var distance = Fraction(2017, 1008)
   for _ in 0..trips {
-    expect story(map.advance_to(distance.sub(Fraction(2)))) == "dog>walker at {map.now}"
-    expect story(map.set_rate("dog", Fraction(-1009))) == "walker>dog at {map.now}"
+    expect overtakings(map.advance_to(distance.sub(Fraction(2)))) == "dog>walker at {map.now}"
+    expect overtakings(map.set_rate("dog", Fraction(-1009))) == "walker>dog at {map.now}"
     _ = map.advance_to(map.next_change() else panic("the dog is running home"))
     expect map.get("dog")?.value == Fraction(-1)
     _ = map.set_rate("dog", Fraction(1009))

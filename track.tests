@@ -1,14 +1,4 @@
-import ./plan { Step }
-
-// Each stop is a time, and the rate from then on.
-fn from_zero(id: Int, value: Int, rate: Int, stops: [(Int, Int)] = []) -> Track<Int> {
-  steps = stops.map(((time, new_rate)) => Step {
-    trigger: :at_time(Fraction(time)),
-    rate: Fraction(new_rate),
-  })
-
-  Track { id, motion: Motion.through(Fraction(0), Fraction(value), Fraction(rate), steps) }
-}
+import ./tests/tracks { from_zero }
 
 test "a track moves steadily from the value that it was given" {
   track = Track<Int> {

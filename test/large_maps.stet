@@ -2,12 +2,7 @@
 
 import moving_keys { Fraction, MovingMap }
 import tasks
-
-data Wrong { what: Text }
-
-fn check(holds: Bool, what: Str) {
-  if not holds { fail Wrong { what } }
-}
+import ./check { Wrong, check }
 
 // The entries arrive in order, which would turn an unbalanced tree into a chain. Then one fast
 // entry passes them all.

@@ -2,20 +2,8 @@
 
 import moving_keys { Fraction, MovingMap, Step }
 import tasks
-
-data Wrong { what: Text }
-
-fn check(holds: Bool, what: Str) {
-  if not holds { fail Wrong { what } }
-}
-
-fn at_value(value: Int, rate: Int) -> Step {
-  Step { trigger: :at_value(Fraction(value)), rate: Fraction(rate) }
-}
-
-fn after_wait(wait: Int, rate: Int) -> Step {
-  Step { trigger: :after_wait(Fraction(wait)), rate: Fraction(rate) }
-}
+import ../tests/helpers { after_wait, at_value, laps }
+import ./check { check }
 
 // The buses are 10 apart, and each halts five times. Each takes its steps at the same moments as
 // all the others, and none ever passes another.
@@ -23,7 +11,8 @@ fn convoy(size: Int) -> MovingMap<Int> {
   var map = MovingMap<Int>.new()
   for id in 0..size {
     map.insert(id, Fraction(10 * id), Fraction(1))
-    plan = [1, 2, 3, 4, 5].flat_map(stop => [at_value(10 * id + stop, 0), after_wait(1, 1)])
+    plan =
+      [1, 2, 3, 4, 5].flat_map(stop => [at_value(10 * id + stop, 0), after_wait(Fraction(1), 1)])
     check(map.set_plan(id, plan).is_empty(), "the events of a new plan")
     check(map.next_step() == Fraction(1) and map.next_change() is none, "a convoy's next events")
   }
@@ -80,7 +69,7 @@ fn pull_up_at_a_cap(size: Int) {
     map.insert(id, Fraction(id - size), Fraction(1))
     _ = map.set_plan(
       id,
-      if id == 0 { [at_value(0, 0), after_wait(1, 1)] } else { [at_value(0, 0)] },
+      if id == 0 { [at_value(0, 0), after_wait(Fraction(1), 1)] } else { [at_value(0, 0)] },
     )
   }
 
@@ -106,11 +95,7 @@ fn shuttle(trips: Int) {
   var map = MovingMap<Text>.new()
   map.insert("shuttle", Fraction(0), Fraction(2))
   map.insert("post", Fraction(1), Fraction(0))
-  _ = map.set_plan("shuttle", List.filled_by(2 * trips, at => if at % 2 == 0 {
-    at_value(2, -2)
-  } else {
-    at_value(0, 2)
-  }))
+  _ = map.set_plan("shuttle", laps(trips))
 
   events = map.advance_with_steps(Fraction(2 * trips))
   check(events.size == 4 * trips, "the number of a shuttle's events")

@@ -4,12 +4,7 @@ import big { Nat }
 import moving_keys { Fraction, MovingMap, Step, TakenStep }
 import random
 import tasks
-
-data Wrong { what: Text }
-
-fn check(holds: Bool, what: Str) {
-  if not holds { fail Wrong { what } }
-}
+import ./check { check }
 
 // A car has a speed of two decimals for each km. Returns the reports of its first four steps, and
 // of its last.

@@ -3,48 +3,25 @@
 import moving_keys { Crossing, Event, Fraction, MovingMap, Step, Trigger }
 import random
 import tasks
-
-data Wrong { what: Text }
-
-fn check(holds: Bool, what: Str) {
-  if not holds { fail Wrong { what } }
-}
+import ../tests/helpers { crossings_in, laps, map_of, story }
+import ./check { check }
 
 fn step_count<Id>(events: [Event<Id>]) -> Int { events.count(event => event is :step(_)) }
 
-fn crossings_in<Id: Copy>(events: [Event<Id>]) -> List<Crossing<Id>> {
-  events.filter_map(event => if event is :crossing(crossing) { crossing } else { none })
-}
-
-fn describe(event: Event<Text>) -> Text {
-  match event {
-    :step(step) => "a step at {step.time}"
-    :crossing(pass) => "{pass.overtaker} passes {pass.overtaken} at {pass.time}, value {pass.value}, rank {pass.rank}"
-  }
-}
-
 // The shuttle goes back and forth past a post, and only reaches the far entry after its last step.
 fn shuttle_short_of_an_entry() {
-  var map = MovingMap<Text>.new()
-  for (id, value, rate) in [("shuttle", 0, 2), ("post", 1, 0), ("far", 10, 0)] {
-    map.insert(id, Fraction(value), Fraction(rate))
-  }
-
-  _ = map.set_plan("shuttle", List.filled_by(100_000, at => if at % 2 == 0 {
-    Step { trigger: :at_value(Fraction(2)), rate: Fraction(-2) }
-  } else {
-    Step { trigger: :at_value(Fraction(0)), rate: Fraction(2) }
-  }))
+  var map = map_of([("shuttle", 0, 2), ("post", 1, 0), ("far", 10, 0)])
+  _ = map.set_plan("shuttle", laps(50_000))
 
   events = map.advance_with_steps(Fraction(100_000))
   check(events.size == 200_000 and step_count(events) == 100_000, "the number of events")
   check(crossings_in(events).all(pass => pass.rank == 0), "a crossing with the far entry")
   check(
-    events[..4].map(describe) == [
-      "shuttle passes post at 1/2, value 1, rank 0",
-      "a step at 1",
-      "post passes shuttle at 3/2, value 1, rank 0",
-      "a step at 2",
+    story(events[..4]) == [
+      "time 1/2, value 1: shuttle passes post at rank 0",
+      "time 1, value 2: shuttle from 2 to -2",
+      "time 3/2, value 1: post passes shuttle at rank 0",
+      "time 2, value 0: shuttle from -2 to 2",
     ],
     "the first events",
   )
@@ -53,9 +30,9 @@ fn shuttle_short_of_an_entry() {
   check(shuttle?.value == Fraction(0) and shuttle?.rate == Fraction(2), "the shuttle at the end")
   check(map.next_change() == Fraction(200_001, 2), "the change after the last step")
   check(
-    map.advance_with_steps(Fraction(100_010)).map(describe) == [
-      "shuttle passes post at 200001/2, value 1, rank 0",
-      "shuttle passes far at 100005, value 10, rank 1",
+    story(map.advance_with_steps(Fraction(100_010))) == [
+      "time 200001/2, value 1: shuttle passes post at rank 0",
+      "time 100005, value 10: shuttle passes far at rank 1",
     ],
     "the events after the last step",
   )

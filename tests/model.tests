@@ -7,6 +7,7 @@ import moving_keys {
   TimeInPast, Trigger, UnknownId,
 }
 import random
+import ./helpers { crossings_in }
 
 data Plan { steps: List<Step>, live_since: Fraction }
 
@@ -99,10 +100,6 @@ fn Model.take_moment(edit self) -> List<Event<Int>> {
 
   for crossing in @settle() { events.push(:crossing(crossing)) }
   events
-}
-
-fn crossings_in(events: [Event<Int>]) -> List<Crossing<Int>> {
-  events.filter_map(event => if event is :crossing(crossing) { crossing } else { none })
 }
 
 // Sorts the entries by swapping the lowest neighbors that are out of order, again and again.

@@ -1,4 +1,5 @@
-// Short ways to write the maps, steps and reports of an example.
+// Short ways to write the maps, steps and reports of an example. This isn't a .tests file, so that
+// the scripts in test/ can import it too.
 
 import moving_keys { Crossing, Entry, Event, Fraction, MovingMap, Step }
 
@@ -28,6 +29,10 @@ pub fn laps(count: Int) -> List<Step> {
 
 pub fn listing(entries: [Entry<Text>]) -> List<Text> {
   entries.map(entry => "{entry.id} ({entry.value}, {entry.rate})")
+}
+
+pub fn crossings_in<Id: Copy>(events: [Event<Id>]) -> List<Crossing<Id>> {
+  events.filter_map(event => if event is :crossing(crossing) { crossing } else { none })
 }
 
 pub fn describe(crossing: Crossing<Text>) -> Text {
