@@ -1,4 +1,4 @@
-// Runs the worst shapes of map at a size that generated tests never reach.
+// Runs the worst shapes of map without plans, at a size that generated tests never reach.
 
 import moving_keys { Fraction, MovingMap }
 import tasks

@@ -1,6 +1,6 @@
 // Times advances along one long plan, among neighbors that it crosses or keeps clear of.
 
-import moving_keys { Crossing, Event, Fraction, MovingMap, Step, Trigger }
+import moving_keys { Event, Fraction, MovingMap, Step, Trigger }
 import random
 import tasks
 import ../tests/helpers { crossings_in, laps, map_of, story }
@@ -16,6 +16,10 @@ fn shuttle_short_of_an_entry() {
   events = map.advance_with_steps(Fraction(100_000))
   check(events.size == 200_000 and step_count(events) == 100_000, "the number of events")
   check(crossings_in(events).all(pass => pass.rank == 0), "a crossing with the far entry")
+  for at, event in events {
+    check((event is :crossing(_)) == (at % 2 == 0), "a crossing and a step in turn")
+  }
+
   check(
     story(events[..4]) == [
       "time 1/2, value 1: shuttle passes post at rank 0",

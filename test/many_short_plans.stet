@@ -1,8 +1,8 @@
-// Runs the worst shapes of plan at a size that generated tests never reach.
+// Runs maps of 100,000 entries that each have a short plan. long_plans.stet has the opposite shape.
 
-import moving_keys { Fraction, MovingMap, Step }
+import moving_keys { Fraction, MovingMap }
 import tasks
-import ../tests/helpers { after_wait, at_value, laps }
+import ../tests/helpers { after_wait, at_value }
 import ./check { check }
 
 // The buses are 10 apart, and each halts five times. Each takes its steps at the same moments as
@@ -90,20 +90,6 @@ fn pull_up_at_a_cap(size: Int) {
   )
 }
 
-// One long plan takes a shuttle back and forth past a post.
-fn shuttle(trips: Int) {
-  var map = MovingMap<Text>.new()
-  map.insert("shuttle", Fraction(0), Fraction(2))
-  map.insert("post", Fraction(1), Fraction(0))
-  _ = map.set_plan("shuttle", laps(trips))
-
-  events = map.advance_with_steps(Fraction(2 * trips))
-  check(events.size == 4 * trips, "the number of a shuttle's events")
-  for at, event in events {
-    check((event is :crossing(_)) == (at % 2 == 0), "a shuttle's events")
-  }
-}
-
 fn main() {
   // This takes some seconds. It would take many minutes if any call walked the whole map.
   tasks.isolated(limits: tasks.Limits { cpu: :total(2m) }, () => {
@@ -111,6 +97,5 @@ fn main() {
     edit_a_convoy(100_000)
     rename_a_convoy(100_000)
     pull_up_at_a_cap(100_000)
-    shuttle(50_000)
   })
 }
