@@ -6,7 +6,7 @@
 
 pub module
 
-part promises
+part advance, edit, promises
 part proofs/advance, proofs/crossings, proofs/events, proofs/history, proofs/rate, proofs/sequence
 
 import ./agenda { Agenda, is_next_step }
@@ -269,75 +269,6 @@ pub fn MovingMap.rename(edit self, id: Id, new_id: Id) -> List<Crossing<Id>>
   @replace_track(id, track, track.value_at(@now))
 }
 
-// Moves an entry to a new track, which has the same value now as its old one, and may have another
-// identifier. Returns the crossings with others that have that value.
-fn MovingMap.replace_track(
-  edit self,
-  old_id: Id,
-  track: Track<Id>,
-  value: Fraction,
-) -> List<Crossing<Id>> {
-  proved require @tracks.get(old_id) is some(before) and before.has_value(@now, value)
-  proved require track.id == old_id or not @tracks.has(track.id)
-  proved require track.has_value(@now, value), track.motion.has_begun(@now)
-  claim @tracks.get(track.id) == track and @replaces_only(old_id, track.id, old self)
-  claim (old @tracks).get(old_id) is some(before) and track.meets(before, @now)
-  claim @get(track.id)?.value == (old self).get(old_id)?.value
-  claim @order().size == (old self).order().size
-  claim @is_report_of_edit(result, old_id, track.id, old self)
-  claim keeps_in_step(result, renamed_ids((old self).order(), old_id, track.id), ids_of(@order()))
-  claim if (old @tracks).get(old_id)?.motion == track.motion and not (old self).is_tied(old_id) {
-    result.is_empty()
-  }
-
-  id = track.id
-  previous = @tracks.get(old_id) else panic("the entry is in the map")
-  proof gap_compares_values(track, previous, @now, value, value)
-  spec (old_track, new_track) = (previous, track)
-  @agenda.remove(previous)
-  @agenda.insert(track, @now)
-  from = order.remove(edit @lineup, previous)
-  spec others = @lineup.tracks()
-  to = order.insert(edit @lineup, track)
-  if id != old_id { _ = @tracks.swap_remove(old_id) }
-  @tracks[id] = track
-
-  var crossings = List<Crossing<Id>>()
-  for rank in from..to {
-    invariant is_slide(crossings, id, others, from, rank, @now, value)
-
-    crossings.push(Crossing {
-      time: @now,
-      value,
-      overtaker: id,
-      overtaken: @lineup.get(rank).id,
-      rank,
-    })
-  }
-
-  for rank in reverse to..from {
-    invariant is_slide(crossings, id, others, from, if from < to { to } else { rank }, @now, value)
-
-    crossings.push(Crossing {
-      time: @now,
-      value,
-      overtaker: @lineup.get(rank + 1).id,
-      overtaken: id,
-      rank,
-    })
-  }
-
-  proof slide_is_report(crossings, old self, self, others, old_track, new_track, from, to, value)
-  proof untied_keeps_rank(old self, others, old_track, new_track, from, to)
-  proof slide_keeps_in_step(crossings, others, old_track, new_track, from, to, @now, value)
-  proof if (old self).get(old_id) is some(before) and @get(id) is some(after) {
-    gap_compares_values(new_track, old_track, @now, after.value, before.value)
-    fraction.equality_is_by_value(after.value, before.value)
-  }
-
-  crossings
-}
-
 // Moves the time forward, and returns the crossings up to and including that time, earliest first.
 // Plans are followed, but their steps aren't reported. Where several crossings are at one moment,
 // the lowest pair of neighbors that's due always goes next.
@@ -369,56 +300,6 @@ pub fn MovingMap.advance_each(edit self, time: Fraction, visit: fn(Crossing<Id>)
   _ = @advance(time, keeps_list: false, visit)
 }
 
-// The loop of both advances that report only crossings. If `advance_to` collected its list through
-// `visit`, a caller's proofs couldn't use its claims.
-fn MovingMap.advance(
-  edit self,
-  time: Fraction,
-  keeps_list: Bool,
-  visit: fn(Crossing<Id>),
-) -> List<Crossing<Id>> fails TimeInPast {
-  claim fails == time.is_below(old @now)
-  claim if fails refusal { refusal.now == @now and refusal.requested == time }
-  claim if succeeds { @is_advanced_from(old self, time) } else { identical(self, old self) }
-  claim if succeeds {
-    if keeps_list { @is_report_since(result, old self) } else { result.is_empty() }
-  }
-
-  claim if succeeds {
-    @is_report_since(handed_over<Id>(), old self)
-  } else {
-    handed_over<Id>().size == 0
-  } except [visit]
-
-  if time.is_less_than(@now) { fail TimeInPast { now: @now, requested: time } }
-  var kept = List<Crossing<Id>>()
-  spec var before = @lineup
-  spec var crossings = List<Crossing<Id>>()
-  proof advance_starts(crossings, old self, time)
-
-  while cross_next(edit @lineup, time) is some(crossing) {
-    invariant identical(before, @lineup)
-    invariant crossings == handed_over<Id>()
-    invariant if keeps_list { kept == crossings } else { kept.is_empty() }
-    invariant is_partway(crossings, old self, before, time)
-    decreases (turns_left(before), swaps_left(before))
-
-    proof advance_goes_on(crossings, crossing, old self, before, @lineup, time)
-    spec crossings = crossings + [crossing]
-    _ = hand_over(crossing, visit)
-    if keeps_list { kept.push(crossing) }
-    spec before = @lineup
-  }
-
-  proof advance_ends(crossings, old self, @lineup, time)
-  proof agenda.sets_off(@agenda, @now, time)
-  @lineup.move_to(time)
-  @agenda.take_all(time)
-  @now = time
-  proof sequence_is_report(crossings, old self, self)
-  kept
-}
-
 // Does what `advance_to` does, but returns the steps that are taken too. At each moment the steps
 // come first, by identifier and then in plan order, and then the crossings.
 pub fn MovingMap.advance_with_steps(edit self, time: Fraction) -> List<Event<Id>> fails TimeInPast {
@@ -447,64 +328,6 @@ pub fn MovingMap.advance_each_with_steps(edit self, time: Fraction, visit: fn(Ev
   claim terminates
 
   _ = @advance_by_events(time, keeps_list: false, visit)
-}
-
-// The loop of both advances that report steps.
-fn MovingMap.advance_by_events(
-  edit self,
-  time: Fraction,
-  keeps_list: Bool,
-  visit: fn(Event<Id>),
-) -> List<Event<Id>> fails TimeInPast {
-  claim fails == time.is_below(old @now)
-  claim if fails refusal { refusal.now == @now and refusal.requested == time }
-  claim if succeeds { @is_advanced_from(old self, time) } else { identical(self, old self) }
-  claim if succeeds {
-    if keeps_list { @is_history_since(result, old self) } else { result.is_empty() }
-  }
-
-  claim if succeeds {
-    @is_history_since(events_handed_over<Id>(), old self)
-  } else {
-    events_handed_over<Id>().size == 0
-  } except [visit]
-
-  if time.is_less_than(@now) { fail TimeInPast { now: @now, requested: time } }
-  var kept = List<Event<Id>>()
-  spec var lineup_before = @lineup
-  spec var agenda_before = @agenda
-  spec var events = List<Event<Id>>()
-  proof history_starts(events, old self, time)
-
-  while next_event(edit @lineup, edit @agenda, time) is some(event) {
-    invariant identical(lineup_before, @lineup) and identical(agenda_before, @agenda)
-    invariant events == events_handed_over<Id>()
-    invariant if keeps_list { kept == events } else { kept.is_empty() }
-    invariant is_history_partway(events, old self, lineup_before, agenda_before, time)
-    decreases (agenda_before.steps_left(), turns_left(lineup_before), swaps_left(lineup_before))
-
-    proof history_goes_on(
-      events,
-      event,
-      old self,
-      lineup_before,
-      agenda_before,
-      @lineup,
-      @agenda,
-      time,
-    )
-    spec events = events + [event]
-    _ = hand_over_event(event, visit)
-    if keeps_list { kept.push(event) }
-    spec lineup_before = @lineup
-    spec agenda_before = @agenda
-  }
-
-  proof history_ends(events, old self, @lineup, @agenda, time)
-  @lineup.move_to(time)
-  @now = time
-  proof history_is_complete(events, old self, self)
-  kept
 }
 
 // Returns when the order will next change if nothing is edited, which is always later than now.
@@ -663,85 +486,4 @@ fn MovingMap.entry_of(self, track: Track<Id>) -> Entry<Id> {
 
   line = track.motion.line_at(@now)
   Entry { id: track.id, value: line.value_at(@now), rate: line.rate }
-}
-
-// Swaps the neighbors that cross first, unless that's later than `until`.
-fn cross_next<Id: Key + Ordered + Copy + Owned>(
-  edit lineup: Lineup<Id>,
-  until: Fraction,
-) -> Crossing<Id>? {
-  claim if result is none {
-    order.is_clear_until(lineup, until) and identical(lineup, old lineup)
-  }
-
-  claim if result is some(crossing) {
-    makes_swap(crossing, old lineup, lineup)
-      and not until.is_below(crossing.time)
-      and (old lineup).soonest()?.time == crossing.time
-  }
-
-  next = try lineup.soonest()
-  if until.is_less_than(next.time) { return none }
-  overtaker = lineup.get(next.rank)
-  crossing = Crossing {
-    time: next.time,
-    value: overtaker.value_at(next.time),
-    overtaker: overtaker.id,
-    overtaken: lineup.get(next.rank + 1).id,
-    rank: next.rank,
-  }
-
-  lineup.move_to(crossing.time)
-  lineup.swap(crossing.rank)
-  crossing
-}
-
-// Takes the step or makes the swap that's due first, unless that's later than `until`.
-fn next_event<Id: Key + Ordered + Copy + Owned>(
-  edit lineup: Lineup<Id>,
-  edit agenda: Agenda<Id>,
-  until: Fraction,
-) -> Event<Id>? {
-  claim if result is some(event) {
-    is_next_event(event, old lineup, old agenda, lineup, agenda)
-      and not until.is_below(event.time())
-  } else {
-    order.is_clear_until(lineup, until)
-      and agenda.is_clear_until(until)
-      and identical(lineup, old lineup)
-      and identical(agenda, old agenda)
-  }
-
-  // A step goes ahead of a crossing at the same moment.
-  limit = if lineup.soonest() is some(next) and not until.is_less_than(next.time) {
-    next.time
-  } else {
-    until
-  }
-
-  if agenda.take_next(limit) is some(step) {
-    proof order_is_transitive(step.time, limit, until)
-    proof if lineup.soonest() is some(next) { order_is_transitive(step.time, limit, next.time) }
-    return :step(step)
-  }
-
-  :crossing(try cross_next(edit lineup, until))
-}
-
-// A claim can't name the calls of a callback, but it can name this function's, and read
-// their results.
-fn hand_over<Id: Key + Ordered + Copy + Owned>(
-  crossing: Crossing<Id>,
-  visit: fn(Crossing<Id>),
-) -> ProofOnly<Crossing<Id>> {
-  visit(crossing)
-  proof_only(crossing)
-}
-
-fn hand_over_event<Id: Key + Ordered + Copy + Owned>(
-  event: Event<Id>,
-  visit: fn(Event<Id>),
-) -> ProofOnly<Event<Id>> {
-  visit(event)
-  proof_only(event)
 }
