@@ -280,7 +280,13 @@ pub fn MovingMap.advance_to(edit self, time: Fraction) -> List<Crossing<Id>> fai
   claim terminates
   claim never panics except ["deep recursion"]
 
-  @advance(time, keeps_list: true, _ => {})
+  var crossings = List<Crossing<Id>>()
+  reported = @advance(time, reports_steps: false, event => if take event is :crossing(crossing) {
+    crossings.push(crossing)
+  })
+
+  prove crossings == crossings_in(reported)
+  crossings
 }
 
 // Does what `advance_to` does, but hands each crossing to `visit` and keeps none, since n entries
@@ -290,14 +296,16 @@ pub fn MovingMap.advance_each(edit self, time: Fraction, visit: fn(Crossing<Id>)
   claim if fails refusal { refusal.now == @now and refusal.requested == time }
   claim if succeeds { @is_advanced_from(old self, time) } else { identical(self, old self) }
   claim if succeeds {
-    @is_report_since(handed_over<Id>(), old self)
+    @is_report_since(crossings_in(handed_over<Id>()), old self)
   } else {
     handed_over<Id>().size == 0
   } except [visit]
 
   claim terminates
 
-  _ = @advance(time, keeps_list: false, visit)
+  _ = @advance(time, reports_steps: false, event => if event is :crossing(crossing) {
+    visit(crossing)
+  })
 }
 
 // Does what `advance_to` does, but returns the steps that are taken too. At each moment the steps
@@ -310,7 +318,10 @@ pub fn MovingMap.advance_with_steps(edit self, time: Fraction) -> List<Event<Id>
   claim terminates
   claim never panics except ["deep recursion"]
 
-  @advance_by_events(time, keeps_list: true, _ => {})
+  var events = List<Event<Id>>()
+  reported = @advance(time, reports_steps: true, event => events.push(event))
+  prove events == reported
+  events
 }
 
 // Does what `advance_with_steps` does, but hands each event to `visit` and keeps none.
@@ -320,14 +331,14 @@ pub fn MovingMap.advance_each_with_steps(edit self, time: Fraction, visit: fn(Ev
   claim if fails refusal { refusal.now == @now and refusal.requested == time }
   claim if succeeds { @is_advanced_from(old self, time) } else { identical(self, old self) }
   claim if succeeds {
-    @is_history_since(events_handed_over<Id>(), old self)
+    @is_history_since(handed_over<Id>(), old self)
   } else {
-    events_handed_over<Id>().size == 0
+    handed_over<Id>().size == 0
   } except [visit]
 
   claim terminates
 
-  _ = @advance_by_events(time, keeps_list: false, visit)
+  _ = @advance(time, reports_steps: true, event => visit(event))
 }
 
 // Returns when the order will next change if nothing is edited, which is always later than now.

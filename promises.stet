@@ -40,12 +40,9 @@ internal spec fn MovingMap.is_advanced_from(self, before: MovingMap<Id>, time: F
   @now == time and identical(@tracks, before.tracks)
 }
 
-internal spec fn handed_over<Id: Key + Ordered + Copy + Owned>() -> [Crossing<Id>] {
+// The events that an advance has given to its `visit`.
+internal spec fn handed_over<Id: Key + Ordered + Copy + Owned>() -> [Event<Id>] {
   hand_over<Id>.calls.filter_map(call => call.result)
-}
-
-internal spec fn events_handed_over<Id: Key + Ordered + Copy + Owned>() -> [Event<Id>] {
-  hand_over_event<Id>.calls.filter_map(call => call.result)
 }
 
 // All that's promised of an advance's crossings.

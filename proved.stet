@@ -1,9 +1,9 @@
 // This file is only here for its proofs, and the package's users can't import it.
 
 import ./moving_keys {
-  Crossing, Event, Fraction, MovingMap, Step, crossings_in, empty_history, events_handed_over,
-  handed_over, histories_join, history_is_unique, is_sequence, sequence_is_report,
-  sequence_is_unique, sequences_join,
+  Crossing, Event, Fraction, MovingMap, Step, crossings_in, empty_history, handed_over,
+  histories_join, history_is_unique, is_sequence, sequence_is_report, sequence_is_unique,
+  sequences_join,
 }
 
 // One long advance returns the very list that many short ones add up to, and leaves the same order.
@@ -149,7 +149,7 @@ fn collect_visits<Id: Key + Ordered + Copy + Owned>(
   edit map: MovingMap<Id>,
   time: Fraction,
 ) -> List<Crossing<Id>> {
-  claim if succeeds { result == handed_over<Id>() }
+  claim if succeeds { result == crossings_in(handed_over<Id>()) }
   claim never panics except ["deep recursion"]
 
   var visited = List<Crossing<Id>>()
@@ -162,7 +162,7 @@ fn collect_events<Id: Key + Ordered + Copy + Owned>(
   edit map: MovingMap<Id>,
   time: Fraction,
 ) -> List<Event<Id>> {
-  claim if succeeds { result == events_handed_over<Id>() }
+  claim if succeeds { result == handed_over<Id>() }
   claim never panics except ["deep recursion"]
 
   var visited = List<Event<Id>>()
