@@ -28,44 +28,25 @@ fn MovingMap.advance(
   ]
 
   if time.is_less_than(@now) { fail TimeInPast { now: @now, requested: time } }
-  spec var lineup_before = @lineup
-  spec var agenda_before = @agenda
   spec var events = List<Event<Id>>()
-  proof history_starts(events, old self, time)
-  proof advance_starts(crossings_in(events), old self, time)
+  spec var stage = Stage { lineup: @lineup, agenda: @agenda, time: @now }
+  proof advance_starts(events, old self, stage, time, reports_steps)
 
-  while next_event(edit @lineup, edit @agenda, time, reports_steps) is some(event) {
-    invariant identical(lineup_before, @lineup) and identical(agenda_before, @agenda)
+  while next_event(edit @lineup, edit @agenda, time, reports_steps, proof_only(stage.time))
+      is some(event) {
+    invariant identical(stage.lineup, @lineup) and identical(stage.agenda, @agenda)
     invariant events == handed_over<Id>()
-    invariant if reports_steps {
-      is_history_partway(events, old self, lineup_before, agenda_before, time)
-    } else {
-      is_partway(crossings_in(events), old self, lineup_before, time)
-        and identical(agenda_before, old @agenda)
-    }
+    invariant is_partway(events, old self, stage, time, reports_steps)
+    decreases (stage.agenda.steps_left(), turns_left(stage), swaps_left(stage))
 
-    decreases (agenda_before.steps_left(), turns_left(lineup_before), swaps_left(lineup_before))
-
-    proof if reports_steps {
-      history_goes_on(events, event, old self, lineup_before, agenda_before, @lineup, @agenda, time)
-    } else if event is :crossing(crossing) {
-      advance_goes_on(crossings_in(events), crossing, old self, lineup_before, @lineup, time)
-    }
-
+    spec next = stage.after(event, @lineup, @agenda)
+    proof advance_goes_on(events, event, old self, stage, next, time, reports_steps)
     spec events = events + [event]
+    spec stage = next
     _ = hand_over(event, visit)
-    spec lineup_before = @lineup
-    spec agenda_before = @agenda
   }
 
-  proof if reports_steps {
-    history_ends(events, old self, @lineup, @agenda, time)
-  } else {
-    advance_ends(crossings_in(events), old self, @lineup, time)
-    agenda.sets_off(@agenda, @now, time)
-  }
-
-  @lineup.move_to(time)
+  proof advance_ends(events, old self, stage, time, reports_steps)
   if not reports_steps { @agenda.take_all(time) }
   @now = time
   proof if reports_steps {
@@ -77,31 +58,26 @@ fn MovingMap.advance(
   proof_only(events)
 }
 
-// Takes the step or makes the swap that's due first, unless that's later than `until`.
+// Takes the step or makes the swap that's to be reported next, unless that's later than `until`.
 fn next_event<Id: Key + Ordered + Copy + Owned>(
   edit lineup: Lineup<Id>,
   edit agenda: Agenda<Id>,
   until: Fraction,
   reports_steps: Bool,
+  since: ProofOnly<Fraction>,
 ) -> Event<Id>? {
+  spec before = Stage { lineup: old lineup, agenda: old agenda, time: since }
+  proved require lineup.is_at(since)
   claim if result is some(event) {
-    not until.is_below(event.time())
-      and if reports_steps {
-        is_next_event(event, old lineup, old agenda, lineup, agenda)
-      } else {
-        event is :crossing(crossing)
-          and makes_swap(crossing, old lineup, lineup)
-          and identical(agenda, old agenda)
-      }
+    comes_next(event, before, before.after(event, lineup, agenda), until, reports_steps)
   } else {
-    order.is_clear_until(lineup, until)
-      and (if reports_steps { agenda.is_clear_until(until) })
+    before.is_done(until, reports_steps)
       and identical(lineup, old lineup)
       and identical(agenda, old agenda)
   }
 
   if reports_steps and step_next(lineup, edit agenda, until) is some(step) { return :step(step) }
-  :crossing(try cross_next(edit lineup, until))
+  :crossing(try cross_next(edit lineup, until, since))
 }
 
 // Takes the step that's due first, unless that's later than `until` or than the next crossing. So a
@@ -127,19 +103,23 @@ fn step_next<Id: Key + Ordered + Copy + Owned>(
 fn cross_next<Id: Key + Ordered + Copy + Owned>(
   edit lineup: Lineup<Id>,
   until: Fraction,
+  since: ProofOnly<Fraction>,
 ) -> Crossing<Id>? {
+  proved require lineup.is_at(since)
   claim if result is none {
     order.is_clear_until(lineup, until) and identical(lineup, old lineup)
   }
 
   claim if result is some(crossing) {
-    makes_swap(crossing, old lineup, lineup)
+    makes_swap(crossing, old lineup, since, lineup)
       and not until.is_below(crossing.time)
       and (old lineup).soonest()?.time == crossing.time
   }
 
   next = try lineup.soonest()
   if until.is_less_than(next.time) { return none }
+  proof lineup.soonest_comes_first(since)
+  proof lineup.is_still_at(since, next.time)
   overtaker = lineup.get(next.rank)
   crossing = Crossing {
     time: next.time,
@@ -149,8 +129,7 @@ fn cross_next<Id: Key + Ordered + Copy + Owned>(
     rank: next.rank,
   }
 
-  lineup.move_to(crossing.time)
-  lineup.swap(crossing.rank)
+  lineup.swap(crossing.rank, crossing.time)
   crossing
 }
 

@@ -29,9 +29,9 @@ fn MovingMap.replace_track(
   spec (old_track, new_track) = (previous, track)
   @agenda.remove(previous)
   @agenda.insert(track, @now)
-  from = order.remove(edit @lineup, previous)
+  from = order.remove(edit @lineup, previous, @now)
   spec others = @lineup.tracks()
-  to = order.insert(edit @lineup, track)
+  to = order.insert(edit @lineup, track, @now)
   if id != old_id { _ = @tracks.swap_remove(old_id) }
   @tracks[id] = track
 

@@ -6,19 +6,15 @@ import ./line { gap_is_opposite }
 import ./track { Track, gaps_add_up, trails_split }
 import ./tree { Boundary, Slot, Soonest, Tree }
 
-pub type Lineup<Id: Key + Ordered + Copy + Owned> {
-  // Two tracks may cross several times, so a prediction is of their first crossing from this time
-  // on.
-  pub readonly now: Fraction,
-  tree: Tree<Track<Id>>,
-}
-  claim every rank in 0..@tree.size { is_predicted(@tree.slots(), rank, @now) }
+// Two tracks may cross several times, so a prediction is of their first crossing from some time on.
+// A lineup keeps no time of its own, and each edit is given the map's.
+pub type Lineup<Id: Key + Ordered + Copy + Owned> { tree: Tree<Track<Id>> }
   claim @tree.has_balance()
 
-pub fn Lineup.new(now: Fraction) -> Lineup<Id> {
-  claim result.now == now and result.tracks().size == 0
+pub fn Lineup.new() -> Lineup<Id> {
+  claim result.tracks().size == 0 and every time: Fraction { result.is_at(time) }
 
-  Lineup { now, tree: Tree.new() }
+  Lineup { tree: Tree.new() }
 }
 
 pub fn Lineup.size(self) -> Size {
@@ -52,63 +48,44 @@ pub fn Lineup.count_before(self, boundary: any Boundary<Track<Id>>) -> Size {
 }
 
 // Returns the first overtaking to come, with the rank of the track that overtakes.
-pub fn Lineup.soonest(self) -> Soonest? {
-  claim if result is some(next) {
-    is_first_crossing(@tracks(), next.rank, @now, next.time)
-  } else {
-    stays_in_order(@tracks(), @now, none)
-  }
+pub fn Lineup.soonest(self) -> Soonest? { @tree.soonest }
 
-  proof if @tree.soonest is some(next) { is_predicted_from(@tree, @now, next.time) }
-  @tree.soonest
-}
-
-// Moves the time forward, but not past the soonest crossing.
-pub fn Lineup.move_to(edit self, time: Fraction) {
-  proved require not time.is_below(@now)
-  proved require if @soonest() is some(next) { not next.time.is_below(time) }
-  claim @now == time and identical(@tracks(), (old self).tracks())
-  claim @soonest() == (old self).soonest()
-
-  proof is_predicted_from(@tree, @now, time)
-  @now = time
-}
-
-pub fn Lineup.insert(edit self, rank: Int, take track: Track<Id>) {
+pub fn Lineup.insert(edit self, rank: Int, take track: Track<Id>, now: Fraction) {
   spec before = (old self).tracks()
-  proved require 0 <= rank <= @size()
-  proved require rank == 0 or @tracks()[rank - 1].gap_to(track, @now) >= 0
-  proved require rank == @size() or track.gap_to(@tracks()[rank], @now) >= 0
-  claim @now == old @now and identical(@tracks(), before[..rank] + [old track] + before[rank..])
+  proved require @is_at(now), 0 <= rank <= @size()
+  proved require rank == 0 or @tracks()[rank - 1].gap_to(track, now) >= 0
+  proved require rank == @size() or track.gap_to(@tracks()[rank], now) >= 0
+  claim @is_at(now) and identical(@tracks(), before[..rank] + [old track] + before[rank..])
 
-  @tree.insert(rank, slot_behind(@tree, track, rank, @now))
-  predict_behind(edit @tree, rank, @now)
+  @tree.insert(rank, slot_behind(@tree, track, rank, now))
+  predict_behind(edit @tree, rank, now)
 }
 
-pub fn Lineup.remove(edit self, rank: Int) {
-  proved require 0 <= rank < @size()
-  claim @now == old @now and identical(@tracks(), (old self).tracks().without(rank))
+pub fn Lineup.remove(edit self, rank: Int, now: Fraction) {
+  proved require @is_at(now), 0 <= rank < @size()
+  claim @is_at(now) and identical(@tracks(), (old self).tracks().without(rank))
 
-  proof if 0 < rank < @size() - 1 { gap_spans_track(self, rank) }
+  proof if 0 < rank < @size() - 1 { gap_spans_track(self, rank, now) }
   _ = @tree.remove(rank)
-  predict_behind(edit @tree, rank, @now)
+  predict_behind(edit @tree, rank, now)
 }
 
 // Swaps the track at this rank with the one after it, which is level with it.
-pub fn Lineup.swap(edit self, rank: Int) {
+pub fn Lineup.swap(edit self, rank: Int, now: Fraction) {
   spec before = (old self).tracks()
-  proved require 0 <= rank < @size() - 1, @tracks()[rank].meets(@tracks()[rank + 1], @now)
-  claim @now == old @now
-  claim identical(@tracks(), swapped(before, rank))
+  proved require @is_at(now),
+    0 <= rank < @size() - 1,
+    @tracks()[rank].meets(@tracks()[rank + 1], now)
+  claim @is_at(now) and identical(@tracks(), swapped(before, rank))
 
-  proof if rank > 0 { gap_spans_track(self, rank) }
-  proof if rank + 2 < @size() { gap_spans_track(self, rank + 1) }
-  proof gap_is_opposite(before[rank].motion.line(@now), before[rank + 1].motion.line(@now), @now)
+  proof if rank > 0 { gap_spans_track(self, rank, now) }
+  proof if rank + 2 < @size() { gap_spans_track(self, rank + 1, now) }
+  proof gap_is_opposite(before[rank].motion.line(now), before[rank + 1].motion.line(now), now)
   first = copy @tree.get(rank)
   second = copy @tree.get(rank + 1)
-  @tree.set(rank + 1, slot_behind(@tree, first, rank + 2, @now))
-  @tree.set(rank, slot_behind(@tree, second, rank + 1, @now))
-  predict_behind(edit @tree, rank, @now)
+  @tree.set(rank + 1, slot_behind(@tree, first, rank + 2, now))
+  @tree.set(rank, slot_behind(@tree, second, rank + 1, now))
+  predict_behind(edit @tree, rank, now)
 }
 
 // Makes a slot for a track that will be just behind the one that has this rank, if there is one.
@@ -158,6 +135,12 @@ fn predict_behind<Id: Key + Ordered + Copy + Owned>(
 
 pub spec fn Lineup.tracks(self) -> [Track<Id>] { @tree.slots().map(slot => slot.item) }
 
+// Each prediction is of the first crossing from this time on.
+pub spec fn Lineup.is_at(self, time: Fraction) -> Bool {
+  opaque
+  every rank in 0..@tree.size { is_predicted(@tree.slots(), rank, time) }
+}
+
 // Each track trails the next from `start` until just before `end`, or forever if there's no end.
 pub spec fn stays_in_order<Id: Key + Ordered + Copy + Owned>(
   tracks: [Track<Id>],
@@ -206,6 +189,27 @@ spec fn is_predicted<Id: Key + Ordered + Copy + Owned>(
   }
 }
 
+// The soonest prediction is of the first overtaking to come.
+pub proof fn Lineup.soonest_comes_first(self, now: Fraction) {
+  require @is_at(now)
+  claim if @soonest() is some(next) {
+    is_first_crossing(@tracks(), next.rank, now, next.time)
+  } else {
+    stays_in_order(@tracks(), now, none)
+  }
+
+  if @tree.soonest is some(next) { is_predicted_from(@tree, now, next.time) }
+}
+
+// Time can move on as far as the soonest crossing, with no change to the lineup.
+pub proof fn Lineup.is_still_at(self, now: Fraction, time: Fraction) {
+  require @is_at(now), not time.is_below(now)
+  require if @soonest() is some(next) { not next.time.is_below(time) }
+  claim @is_at(time)
+
+  is_predicted_from(@tree, now, time)
+}
+
 // Every prediction still holds at any time up to the soonest one.
 proof fn is_predicted_from<Id: Key + Ordered + Copy + Owned>(
   tree: Tree<Track<Id>>,
@@ -239,26 +243,31 @@ proof fn is_predicted_from<Id: Key + Ordered + Copy + Owned>(
 }
 
 // A track's two neighbors are in order of value too.
-proof fn gap_spans_track<Id: Key + Ordered + Copy + Owned>(lineup: Lineup<Id>, rank: Int) {
+proof fn gap_spans_track<Id: Key + Ordered + Copy + Owned>(
+  lineup: Lineup<Id>,
+  rank: Int,
+  now: Fraction,
+) {
   spec tracks = lineup.tracks()
 
-  require 0 < rank < tracks.size - 1
+  require lineup.is_at(now), 0 < rank < tracks.size - 1
 
-  claim tracks[rank - 1].gap_to(tracks[rank + 1], lineup.now) >= 0
+  claim tracks[rank - 1].gap_to(tracks[rank + 1], now) >= 0
 
-  prove is_predicted(lineup.tree.slots(), rank - 1, lineup.now)
-    and is_predicted(lineup.tree.slots(), rank, lineup.now)
-  gaps_add_up(tracks[rank - 1], tracks[rank], tracks[rank + 1], lineup.now)
+  prove is_predicted(lineup.tree.slots(), rank - 1, now)
+    and is_predicted(lineup.tree.slots(), rank, now)
+  gaps_add_up(tracks[rank - 1], tracks[rank], tracks[rank + 1], now)
 }
 
-pub proof fn Lineup.has_rising_values(self) {
+pub proof fn Lineup.has_rising_values(self, now: Fraction) {
+  require @is_at(now)
   claim every rank in 0..@tracks().size - 1 {
-    @tracks()[rank].gap_to(@tracks()[rank + 1], @now) >= 0
+    @tracks()[rank].gap_to(@tracks()[rank + 1], now) >= 0
   }
 
   prove every rank in 0..@tracks().size - 1 {
-    @tracks()[rank].gap_to(@tracks()[rank + 1], @now) >= 0
+    @tracks()[rank].gap_to(@tracks()[rank + 1], now) >= 0
   } by {
-    prove is_predicted(@tree.slots(), rank, @now)
+    prove is_predicted(@tree.slots(), rank, now)
   }
 }

@@ -8,6 +8,7 @@ pub module
 
 part advance, edit, promises
 part proofs/advance, proofs/crossings, proofs/events, proofs/history, proofs/rate, proofs/sequence
+part proofs/swaps
 
 import ./agenda { Agenda, is_next_step }
 import ./fraction
@@ -68,7 +69,7 @@ pub type MovingMap<Id: Key + Ordered + Copy + Owned> {
   agenda: Agenda<Id>,
 }
   // The order is always that of a fresh sort, and has each entry once.
-  claim is_sorted(@lineup.tracks(), @now) and @lineup.now == @now
+  claim is_sorted(@lineup.tracks(), @now) and @lineup.is_at(@now)
   claim every track in @lineup.tracks() { @tracks.get(track.id) == track }
   claim every id, track in @tracks { track.id == id and @lineup.tracks().has(track) }
 
@@ -83,7 +84,7 @@ pub type MovingMap<Id: Key + Ordered + Copy + Owned> {
 pub fn MovingMap.new(start: Fraction = Fraction(0)) -> MovingMap<Id> {
   claim result.now == start and result.order().size == 0
 
-  MovingMap { now: start, tracks: Map(), lineup: Lineup.new(start), agenda: Agenda.new() }
+  MovingMap { now: start, tracks: Map(), lineup: Lineup.new(), agenda: Agenda.new() }
 }
 
 // Adds an entry that has this value now.
@@ -102,7 +103,7 @@ pub fn MovingMap.insert(edit self, id: Id, value: Fraction, rate: Fraction) fail
 
   if @tracks.has(id) { fail DuplicateId {} }
   track = Track { id, motion: Motion.through(@now, value, rate, []) }
-  _ = order.insert(edit @lineup, track)
+  _ = order.insert(edit @lineup, track, @now)
   @tracks[id] = track
 }
 
@@ -120,7 +121,7 @@ pub fn MovingMap.remove(edit self, id: Id) -> Entry<Id>? {
 
   track = try @tracks.get(id)
   entry = @entry_of(track)
-  _ = order.remove(edit @lineup, track)
+  _ = order.remove(edit @lineup, track, @now)
   @agenda.remove(track)
   _ = @tracks.swap_remove(id)
   entry
@@ -356,6 +357,7 @@ pub fn MovingMap.next_change(self) -> Fraction? {
   }
 
   next = @lineup.soonest()
+  proof @lineup.soonest_comes_first(@now)
   proof if next is some(first) {
     order.crossing_unsorts(@order(), first.rank, @now, first.time)
   }

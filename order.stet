@@ -1,4 +1,5 @@
-// Finds, adds and removes tracks in a lineup that's sorted as of some time.
+// Finds, adds and removes tracks in a lineup that's sorted as of some time, which each call is
+// given.
 
 part proofs/order
 
@@ -70,38 +71,48 @@ pub fn count_before<Id: Key + Ordered + Copy + Owned>(
 }
 
 // Adds a track where it belongs, and returns its rank.
-pub fn insert<Id: Key + Ordered + Copy + Owned>(edit lineup: Lineup<Id>, track: Track<Id>) -> Size {
+pub fn insert<Id: Key + Ordered + Copy + Owned>(
+  edit lineup: Lineup<Id>,
+  track: Track<Id>,
+  time: Fraction,
+) -> Size {
   spec before = (old lineup).tracks()
-  proved require is_sorted(before, lineup.now), every other in before { other.id != track.id }
+  proved require lineup.is_at(time),
+    is_sorted(before, time),
+    every other in before { other.id != track.id }
   claim result <= before.size
     and identical(lineup.tracks(), before[..result] + [track] + before[result..])
-  claim lineup.now == old lineup.now and is_sorted(lineup.tracks(), lineup.now)
+  claim lineup.is_at(time) and is_sorted(lineup.tracks(), time)
   claim every other: Track<Id> {
     lineup.tracks().has(other) == (before.has(other) or other == track)
   }
 
-  rank = rank_of(lineup, track, lineup.now)
-  prove every i in rank..before.size { track.is_before(before[i], lineup.now) } by {
-    order_is_total(track, before[i], lineup.now)
+  rank = rank_of(lineup, track, time)
+  prove every i in rank..before.size { track.is_before(before[i], time) } by {
+    order_is_total(track, before[i], time)
   }
 
-  lineup.insert(rank, track)
+  lineup.insert(rank, track, time)
   rank
 }
 
 // Removes a track, and returns the rank that it had.
-pub fn remove<Id: Key + Ordered + Copy + Owned>(edit lineup: Lineup<Id>, track: Track<Id>) -> Size {
+pub fn remove<Id: Key + Ordered + Copy + Owned>(
+  edit lineup: Lineup<Id>,
+  track: Track<Id>,
+  time: Fraction,
+) -> Size {
   spec before = (old lineup).tracks()
-  proved require is_sorted(before, lineup.now), before.has(track)
+  proved require lineup.is_at(time), is_sorted(before, time), before.has(track)
   claim result < before.size and before[result] == track
   claim identical(lineup.tracks(), before.without(result))
-  claim lineup.now == old lineup.now and is_sorted(lineup.tracks(), lineup.now)
+  claim lineup.is_at(time) and is_sorted(lineup.tracks(), time)
   claim every other: Track<Id> {
     lineup.tracks().has(other) == (before.has(other) and other.id != track.id)
   }
 
-  rank = rank_of(lineup, track, lineup.now)
-  lineup.remove(rank)
+  rank = rank_of(lineup, track, time)
+  lineup.remove(rank, time)
   rank
 }
 

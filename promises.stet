@@ -189,16 +189,6 @@ spec fn is_next_swap<Id: Key + Ordered + Copy + Owned>(
     and tracks[crossing.rank].has_value(crossing.time, crossing.value)
 }
 
-spec fn makes_swap<Id: Key + Ordered + Copy + Owned>(
-  crossing: Crossing<Id>,
-  before: Lineup<Id>,
-  after: Lineup<Id>,
-) -> Bool {
-  is_next_swap(crossing, before.tracks(), before.now)
-    and after.tracks() == swapped(before.tracks(), crossing.rank)
-    and after.now == crossing.time
-}
-
 // A caller who swaps the items at `rank` and `rank + 1` for each crossing finds the two that it
 // names there, and ends up with the new order.
 spec fn keeps_in_step<Id: Key + Ordered + Copy + Owned>(

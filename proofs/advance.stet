@@ -1,203 +1,119 @@
-// What holds between one swap of an advance and the next, and why the swaps come to an end.
+// What holds between one event of an advance and the next. It rests on swaps.stet for the
+// crossings, and on events.stet for the steps, if those are reported.
 
 part of moving_keys
 
-import ../motion { taken_by_grows }
-
-// The advance began with this map, and has reported these crossings and reached this lineup.
-spec fn is_partway<Id: Key + Ordered + Copy + Owned>(
-  crossings: [Crossing<Id>],
-  start: MovingMap<Id>,
+// Where an advance has got to. The time is the one that the lineup's predictions count from, which
+// is that of the latest crossing, or else the start.
+spec data Stage<Id: Key + Ordered + Copy + Owned> {
   lineup: Lineup<Id>,
+  agenda: Agenda<Id>,
+  time: Fraction,
+}
+
+spec fn Stage.after(self, event: Event<Id>, lineup: Lineup<Id>, queue: Agenda<Id>) -> Stage<Id> {
+  Stage {
+    lineup,
+    agenda: queue,
+    time: if event is :crossing(crossing) { crossing.time } else { @time },
+  }
+}
+
+// Nothing is left to report, up to and including the end.
+spec fn Stage.is_done(self, end: Fraction, reports_steps: Bool) -> Bool {
+  order.is_clear_until(@lineup, end) and if reports_steps { @agenda.is_clear_until(end) }
+}
+
+// The event is the first that was left to report, and takes the advance from one stage to the next.
+spec fn comes_next<Id: Key + Ordered + Copy + Owned>(
+  event: Event<Id>,
+  before: Stage<Id>,
+  after: Stage<Id>,
   end: Fraction,
+  reports_steps: Bool,
 ) -> Bool {
-  opaque
-  is_sequence(crossings, start.order(), start.now, lineup.tracks(), lineup.now)
-    and not end.is_below(lineup.now)
+  not end.is_below(event.time())
+    and if reports_steps {
+      is_next_event(event, before, after)
+    } else {
+      event is :crossing(crossing) and is_next_crossing(crossing, before, after)
+    }
+}
+
+// The advance began with this map, and has reported these events and reached this stage.
+spec fn is_partway<Id: Key + Ordered + Copy + Owned>(
+  events: [Event<Id>],
+  start: MovingMap<Id>,
+  stage: Stage<Id>,
+  end: Fraction,
+  reports_steps: Bool,
+) -> Bool {
+  stage.lineup.is_at(stage.time)
+    and if reports_steps {
+      is_history_partway(events, start, stage, end)
+    } else {
+      swaps_are_partway(crossings_in(events), start, stage, end)
+        and identical(stage.agenda, start.agenda)
+    }
 }
 
 proof fn advance_starts<Id: Key + Ordered + Copy + Owned>(
-  crossings: [Crossing<Id>],
+  events: [Event<Id>],
   start: MovingMap<Id>,
+  stage: Stage<Id>,
   end: Fraction,
+  reports_steps: Bool,
 ) {
-  require crossings.size == 0, not end.is_below(start.now)
-  claim is_partway(crossings, start, start.lineup, end)
+  require events.size == 0, not end.is_below(start.now)
+  require identical(stage, Stage { lineup: start.lineup, agenda: start.agenda, time: start.now })
+  claim is_partway(events, start, stage, end, reports_steps)
+
+  start.lineup.has_rising_values(start.now)
+  empty_sequence(crossings_in(events), start.order(), start.now)
+  agenda.sets_off(start.agenda, start.now, end)
 }
 
 proof fn advance_goes_on<Id: Key + Ordered + Copy + Owned>(
-  earlier: [Crossing<Id>],
-  crossing: Crossing<Id>,
+  earlier: [Event<Id>],
+  event: Event<Id>,
   start: MovingMap<Id>,
-  before: Lineup<Id>,
-  after: Lineup<Id>,
+  before: Stage<Id>,
+  after: Stage<Id>,
   end: Fraction,
+  reports_steps: Bool,
 ) {
-  spec tracks = before.tracks()
+  require is_partway(earlier, start, before, end, reports_steps)
+  require comes_next(event, before, after, end, reports_steps)
+  claim is_partway(earlier + [event], start, after, end, reports_steps)
+  claim event is :step(_) or has_less_left(after, before)
 
-  require is_partway(earlier, start, before, end),
-    makes_swap(crossing, before, after),
-    not end.is_below(crossing.time)
-
-  claim is_partway(earlier + [crossing], start, after, end)
-  claim has_less_left(after, before)
-
-  unfold is_partway(earlier, start, before, end)
-  after.has_rising_values()
-  empty_sequence([crossing][1..], after.tracks(), after.now)
-  sequences_join(
-    earlier,
-    [crossing],
-    start.order(),
-    start.now,
-    tracks,
-    before.now,
-    after.tracks(),
-    after.now,
-  )
-
-  sequence_keeps_tracks(earlier, start.order(), start.now, tracks, before.now)
-  swap_leaves_less(crossing, before, after)
+  if reports_steps {
+    history_goes_on(earlier, event, start, before, after, end)
+  } else if event is :crossing(crossing) {
+    swaps_go_on(crossings_in(earlier), crossing, start, before, after, end)
+  }
 }
 
 proof fn advance_ends<Id: Key + Ordered + Copy + Owned>(
-  crossings: [Crossing<Id>],
+  events: [Event<Id>],
   start: MovingMap<Id>,
-  lineup: Lineup<Id>,
+  stage: Stage<Id>,
   end: Fraction,
+  reports_steps: Bool,
 ) {
-  spec tracks = lineup.tracks()
+  spec (tracks, queue) = (stage.lineup.tracks(), stage.agenda)
 
-  require is_partway(crossings, start, lineup, end), order.is_clear_until(lineup, end)
+  require is_partway(events, start, stage, end, reports_steps), stage.is_done(end, reports_steps)
+  require not end.is_below(start.now)
 
-  claim is_sequence(crossings, start.order(), start.now, tracks, end)
+  claim is_sequence(crossings_in(events), start.order(), start.now, tracks, end)
   claim is_sorted(tracks, end) and is_permutation(tracks, start.order())
-  claim not end.is_below(lineup.now)
-    and every _, track in start.tracks { track.motion.has_begun(end) }
-
-  sequence_keeps_tracks(crossings, start.order(), start.now, tracks, lineup.now)
-  order.stays_sorted(tracks, lineup.now, lineup.soonest()?.time, end)
-  sequences_join(
-    crossings,
-    crossings[..0],
-    start.order(),
-    start.now,
-    tracks,
-    lineup.now,
-    tracks,
-    end,
-  )
-  sequence_is_chronological(crossings, start.order(), start.now, tracks, end)
-}
-
-// Each swap either comes after another step, or leaves fewer pairs in which the one behind is bound
-// to pass. So an advance can't go on forever.
-
-spec fn has_less_left<Id: Key + Ordered + Copy + Owned>(
-  after: Lineup<Id>,
-  before: Lineup<Id>,
-) -> Bool {
-  turns_left(after) < turns_left(before)
-    or (turns_left(after) == turns_left(before) and swaps_left(after) < swaps_left(before))
-}
-
-spec fn turns_left<Id: Key + Ordered + Copy + Owned>(lineup: Lineup<Id>) -> Int {
-  claim result >= 0
-
-  turns_after(lineup.tracks(), lineup.now)
-}
-
-spec fn swaps_left<Id: Key + Ordered + Copy + Owned>(lineup: Lineup<Id>) -> Int {
-  claim result >= 0
-
-  closing_pairs(paces(lineup.tracks(), lineup.now))
-}
-
-spec fn turns_after<Id: Key + Ordered + Copy + Owned>(tracks: [Track<Id>], time: Fraction) -> Int {
-  claim result >= 0
-
-  tracks.sum(track => track.steps_to_come(time))
-}
-
-// What settles a tie.
-data Pace<Id: Key + Ordered + Copy + Owned> { rate: Fraction, id: Id }
-
-spec fn paces<Id: Key + Ordered + Copy + Owned>(tracks: [Track<Id>], time: Fraction) -> [Pace<Id>] {
-  tracks.map(track => Pace { rate: track.rate(time), id: track.id })
-}
-
-spec fn Pace.outruns(self, other: Pace<Id>) -> Bool {
-  other.rate.is_below(@rate) or (not @rate.is_below(other.rate) and other.id < @id)
-}
-
-// Counts the pairs, neighbors or not, in which the one that would win a tie is still behind.
-spec fn closing_pairs<Id: Key + Ordered + Copy + Owned>(row: [Pace<Id>]) -> Int {
-  claim result >= 0
-
-  first = row.first() else return 0
-  row[1..].count(other => first.outruns(other)) + closing_pairs(row[1..])
-}
-
-spec fn exchanged<Id: Key + Ordered + Copy + Owned>(row: [Pace<Id>], rank: Int) -> [Pace<Id>] {
-  require 0 <= rank < row.size - 1
-
-  row.with_item_at(rank, row[rank + 1]).with_item_at(rank + 1, row[rank])
-}
-
-proof fn swap_settles_a_pair<Id: Key + Ordered + Copy + Owned>(row: [Pace<Id>], rank: Int) {
-  require 0 <= rank < row.size - 1, row[rank].outruns(row[rank + 1])
-  decreases rank
-  claim closing_pairs(exchanged(row, rank)) == closing_pairs(row) - 1
-
-  after = exchanged(row, rank)
-  if rank > 0 {
-    swap_settles_a_pair(row[1..], rank - 1)
-    prove after[1..] == exchanged(row[1..], rank - 1)
-  } else {
-    prove after[1..] == [row[0]] + row[2..] and row[1..] == [row[1]] + row[2..]
+  claim stage.lineup.is_at(end) and every _, track in start.tracks { track.motion.has_begun(end) }
+  claim queue.tracks() == start.agenda.tracks() and queue.is_short_of(end)
+  claim if reports_steps {
+    queue.is_at(end) and steps_are_partway(events, start, queue, end) and are_in_turn(events)
   }
-}
 
-// Rates only change at steps.
-proof fn time_takes_turns<Id: Key + Ordered + Copy + Owned>(
-  tracks: [Track<Id>],
-  start: Fraction,
-  end: Fraction,
-) {
-  require not end.is_below(start)
-  decreases tracks.size
-  claim turns_after(tracks, end) <= turns_after(tracks, start)
-  claim turns_after(tracks, end) < turns_after(tracks, start)
-    or paces(tracks, end) == paces(tracks, start)
-
-  if tracks.first() is some(first) {
-    time_takes_turns(tracks[1..], start, end)
-    taken_by_grows(first.motion, start, end)
-  }
-}
-
-proof fn swap_keeps_turns<Id: Key + Ordered + Copy + Owned>(
-  tracks: [Track<Id>],
-  rank: Int,
-  time: Fraction,
-) {
-  require 0 <= rank < tracks.size - 1
-  claim turns_after(swapped(tracks, rank), time) == turns_after(tracks, time)
-  claim paces(swapped(tracks, rank), time) == exchanged(paces(tracks, time), rank)
-}
-
-proof fn swap_leaves_less<Id: Key + Ordered + Copy + Owned>(
-  crossing: Crossing<Id>,
-  before: Lineup<Id>,
-  after: Lineup<Id>,
-) {
-  spec tracks = before.tracks()
-
-  require makes_swap(crossing, before, after), has_distinct_ids(tracks)
-
-  claim has_less_left(after, before)
-
-  time_takes_turns(tracks, before.now, after.now)
-  swap_keeps_turns(tracks, crossing.rank, after.now)
-  swap_settles_a_pair(paces(tracks, after.now), crossing.rank)
+  swaps_end(crossings_in(events), start, stage, end)
+  agenda.sets_off(start.agenda, start.now, end)
 }

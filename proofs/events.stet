@@ -1,44 +1,40 @@
-// What holds between one event of an advance and the next.
+// What holds between one event and the next, in an advance that reports steps too.
 
 part of moving_keys
 
 import ../motion { steps_are_in_order }
 
-// The event is the first that was due, and takes the lineup and the agenda from before to after.
+// The event is the first that was due, and takes the advance from one stage to the next.
 spec fn is_next_event<Id: Key + Ordered + Copy + Owned>(
   event: Event<Id>,
-  lineup_before: Lineup<Id>,
-  agenda_before: Agenda<Id>,
-  lineup_after: Lineup<Id>,
-  agenda_after: Agenda<Id>,
+  before: Stage<Id>,
+  after: Stage<Id>,
 ) -> Bool {
   match event {
-    :step(step) => is_next_step(step, agenda_before.rows(), agenda_after.rows())
-      and agenda_after.tracks() == agenda_before.tracks()
-      and agenda_after.steps_left() < agenda_before.steps_left()
-      and is_no_later(step.time, lineup_before.soonest()?.time)
-      and identical(lineup_after, lineup_before)
-    :crossing(crossing) => makes_swap(crossing, lineup_before, lineup_after)
-      and lineup_before.soonest()?.time == crossing.time
-      and agenda_before.is_clear_until(crossing.time)
-      and identical(agenda_after, agenda_before)
+    :step(step) => is_next_step(step, before.agenda.rows(), after.agenda.rows())
+      and after.agenda.tracks() == before.agenda.tracks()
+      and after.agenda.steps_left() < before.agenda.steps_left()
+      and is_no_later(step.time, before.lineup.soonest()?.time)
+      and identical(after.lineup, before.lineup)
+      and after.time == before.time
+    :crossing(crossing) => is_next_crossing(crossing, before, after)
+      and before.lineup.soonest()?.time == crossing.time
+      and before.agenda.is_clear_until(crossing.time)
   }
 }
 
-// The advance began with this map, and has reported these events and reached this lineup and
-// agenda.
+// The advance began with this map, and has reported these events and reached this stage.
 spec fn is_history_partway<Id: Key + Ordered + Copy + Owned>(
   events: [Event<Id>],
   start: MovingMap<Id>,
-  lineup: Lineup<Id>,
-  queue: Agenda<Id>,
+  stage: Stage<Id>,
   end: Fraction,
 ) -> Bool {
   opaque
-  is_partway(crossings_in(events), start, lineup, end)
-    and steps_are_partway(events, start, queue, end)
+  swaps_are_partway(crossings_in(events), start, stage, end)
+    and steps_are_partway(events, start, stage.agenda, end)
     and are_in_turn(events)
-    and every event in events { precedes_the_rest(event, lineup, queue) }
+    and every event in events { precedes_the_rest(event, stage) }
 }
 
 spec fn steps_are_partway<Id: Key + Ordered + Copy + Owned>(
@@ -70,59 +66,42 @@ spec fn steps_are_partway<Id: Key + Ordered + Copy + Owned>(
 
 spec fn precedes_the_rest<Id: Key + Ordered + Copy + Owned>(
   event: Event<Id>,
-  lineup: Lineup<Id>,
-  queue: Agenda<Id>,
+  stage: Stage<Id>,
 ) -> Bool {
   opaque
-  is_no_later(event.time(), lineup.soonest()?.time) and every row in queue.rows() {
+  is_no_later(event.time(), stage.lineup.soonest()?.time) and every row in stage.agenda.rows() {
     if row.due() is some(due) { may_precede_step(event, due, row.track.id) }
   }
-}
-
-proof fn history_starts<Id: Key + Ordered + Copy + Owned>(
-  events: [Event<Id>],
-  start: MovingMap<Id>,
-  end: Fraction,
-) {
-  require events.size == 0, not end.is_below(start.now)
-  claim is_history_partway(events, start, start.lineup, start.agenda, end)
-
-  agenda.sets_off(start.agenda, start.now, end)
 }
 
 proof fn history_goes_on<Id: Key + Ordered + Copy + Owned>(
   earlier: [Event<Id>],
   event: Event<Id>,
   start: MovingMap<Id>,
-  lineup_before: Lineup<Id>,
-  agenda_before: Agenda<Id>,
-  lineup_after: Lineup<Id>,
-  agenda_after: Agenda<Id>,
+  before: Stage<Id>,
+  after: Stage<Id>,
   end: Fraction,
 ) {
-  require is_history_partway(earlier, start, lineup_before, agenda_before, end)
-  require is_next_event(event, lineup_before, agenda_before, lineup_after, agenda_after),
-    not end.is_below(event.time())
-  claim is_history_partway(earlier + [event], start, lineup_after, agenda_after, end)
-  claim event is :step(_) or has_less_left(lineup_after, lineup_before)
+  require is_history_partway(earlier, start, before, end)
+  require is_next_event(event, before, after), not end.is_below(event.time())
+  claim is_history_partway(earlier + [event], start, after, end)
+  claim event is :step(_) or has_less_left(after, before)
 
   match event {
     :step(step) => {
-      step_is_counted(earlier, step, start, agenda_before, agenda_after, end)
+      step_is_counted(earlier, step, start, before.agenda, after.agenda, end)
     }
     :crossing(crossing) => {
-      advance_goes_on(crossings_in(earlier), crossing, start, lineup_before, lineup_after, end)
-      crossing_takes_no_step(earlier, crossing, start, agenda_before, end)
+      swaps_go_on(crossings_in(earlier), crossing, start, before, after, end)
+      crossing_takes_no_step(earlier, crossing, start, before.agenda, end)
     }
   }
 
-  event_precedes_the_rest(event, lineup_before, agenda_before, lineup_after, agenda_after)
+  event_precedes_the_rest(event, before, after)
   prove every other in earlier {
-    may_precede(other, event) and precedes_the_rest(other, lineup_after, agenda_after)
+    may_precede(other, event) and precedes_the_rest(other, after)
   } by {
-    earlier_precedes_the_rest(
-      other, event, lineup_before, agenda_before, lineup_after, agenda_after,
-    )
+    earlier_precedes_the_rest(other, event, before, after)
   }
 }
 
@@ -171,19 +150,17 @@ proof fn crossing_takes_no_step<Id: Key + Ordered + Copy + Owned>(
 
 proof fn event_precedes_the_rest<Id: Key + Ordered + Copy + Owned>(
   event: Event<Id>,
-  lineup_before: Lineup<Id>,
-  agenda_before: Agenda<Id>,
-  lineup_after: Lineup<Id>,
-  agenda_after: Agenda<Id>,
+  before: Stage<Id>,
+  after: Stage<Id>,
 ) {
-  require is_next_event(event, lineup_before, agenda_before, lineup_after, agenda_after)
-  claim precedes_the_rest(event, lineup_after, agenda_after)
+  require is_next_event(event, before, after)
+  claim precedes_the_rest(event, after)
 
   if event is :step(step) {
-    prove every at, row in agenda_after.rows() {
+    prove every at, row in after.agenda.rows() {
       if row.due() is some(due) { goes_first(step, due, row.track.id) }
     } by {
-      steps_are_in_order(row.track.motion, agenda_before.rows()[at].taken)
+      steps_are_in_order(row.track.motion, before.agenda.rows()[at].taken)
     }
   }
 }
@@ -191,44 +168,19 @@ proof fn event_precedes_the_rest<Id: Key + Ordered + Copy + Owned>(
 proof fn earlier_precedes_the_rest<Id: Key + Ordered + Copy + Owned>(
   earlier: Event<Id>,
   event: Event<Id>,
-  lineup_before: Lineup<Id>,
-  agenda_before: Agenda<Id>,
-  lineup_after: Lineup<Id>,
-  agenda_after: Agenda<Id>,
+  before: Stage<Id>,
+  after: Stage<Id>,
 ) {
-  require is_next_event(event, lineup_before, agenda_before, lineup_after, agenda_after)
-  require precedes_the_rest(earlier, lineup_before, agenda_before),
-    precedes_the_rest(event, lineup_after, agenda_after)
-  claim may_precede(earlier, event) and precedes_the_rest(earlier, lineup_after, agenda_after)
+  require is_next_event(event, before, after)
+  require precedes_the_rest(earlier, before), precedes_the_rest(event, after)
+  claim may_precede(earlier, event) and precedes_the_rest(earlier, after)
 
-  unfold precedes_the_rest(event, lineup_after, agenda_after)
+  unfold precedes_the_rest(event, after)
   prove may_precede(earlier, event)
 
-  prove every row in agenda_after.rows() {
+  prove every row in after.agenda.rows() {
     if row.due() is some(due) { may_precede_step(earlier, due, row.track.id) }
   }
-}
-
-proof fn history_ends<Id: Key + Ordered + Copy + Owned>(
-  events: [Event<Id>],
-  start: MovingMap<Id>,
-  lineup: Lineup<Id>,
-  queue: Agenda<Id>,
-  end: Fraction,
-) {
-  spec tracks = lineup.tracks()
-
-  require is_history_partway(events, start, lineup, queue, end)
-  require order.is_clear_until(lineup, end), queue.is_clear_until(end)
-
-  claim is_sequence(crossings_in(events), start.order(), start.now, tracks, end)
-  claim is_sorted(tracks, end) and is_permutation(tracks, start.order())
-  claim not end.is_below(lineup.now)
-    and every _, track in start.tracks { track.motion.has_begun(end) }
-  claim queue.tracks() == start.agenda.tracks() and queue.is_at(end)
-  claim steps_are_partway(events, start, queue, end) and are_in_turn(events)
-
-  advance_ends(crossings_in(events), start, lineup, end)
 }
 
 proof fn history_is_complete<Id: Key + Ordered + Copy + Owned>(
