@@ -23,49 +23,71 @@ fn MovingMap.replace_track(
     result.is_empty()
   }
 
-  id = track.id
+  spec old_track = @tracks.get(old_id) else track
+  proof gap_compares_values(track, old_track, @now, value, value)
+  (from, to) = @move_entry(old_id, track)
+  crossings = @report_slide(track.id, from, to, value)
+
+  spec others = (old self).order().without(from)
+  proof slide_is_report(crossings, old self, self, others, old_track, track, from, to, value)
+  proof untied_keeps_rank(old self, others, old_track, track, from, to)
+  proof slide_keeps_in_step(crossings, others, old_track, track, from, to, @now, value)
+  proof if (old self).get(old_id) is some(before) and @get(track.id) is some(after) {
+    gap_compares_values(track, old_track, @now, after.value, before.value)
+    fraction.equality_is_by_value(after.value, before.value)
+  }
+
+  crossings
+}
+
+// Takes an entry's old track out and puts its new one in. Returns its old rank and its new one.
+fn MovingMap.move_entry(edit self, old_id: Id, track: Track<Id>) -> (Size, Size) {
+  proved require @tracks.has(old_id), track.id == old_id or not @tracks.has(track.id)
+  proved require track.motion.has_begun(@now)
+  claim @tracks.get(track.id) == track and @replaces_only(old_id, track.id, old self)
+  claim result.0 < (old self).order().size
+    and (old @tracks).get(old_id) == (old self).order()[result.0]
+  claim result.1 < (old self).order().size
+    and @order() == placed((old self).order().without(result.0), result.1, track)
+
   previous = @tracks.get(old_id) else panic("the entry is in the map")
-  proof gap_compares_values(track, previous, @now, value, value)
-  spec (old_track, new_track) = (previous, track)
   @agenda.remove(previous)
   @agenda.insert(track, @now)
   from = order.remove(edit @lineup, previous, @now)
-  spec others = @lineup.tracks()
   to = order.insert(edit @lineup, track, @now)
-  if id != old_id { _ = @tracks.swap_remove(old_id) }
-  @tracks[id] = track
+  if track.id != old_id { _ = @tracks.swap_remove(old_id) }
+  @tracks[track.id] = track
+  (from, to)
+}
 
-  var crossings = List<Crossing<Id>>()
-  for rank in from..to {
-    invariant is_slide(crossings, id, others, from, rank, @now, value)
+// Returns the crossings of an entry that has just moved between these ranks, as if it had gone one
+// rank at a time. Each rank that it left on the way now has the entry that it changed places with.
+fn MovingMap.report_slide(
+  self,
+  id: Id,
+  from: Size,
+  to: Size,
+  value: Fraction,
+) -> List<Crossing<Id>> {
+  spec others = @order().without(to)
+  proved require from < @size(), to < @size()
+  claim is_slide(result, id, others, from, to, @now, value)
 
-    crossings.push(Crossing {
-      time: @now,
-      value,
-      overtaker: id,
-      overtaken: @lineup.get(rank).id,
-      rank,
-    })
-  }
+  var crossings = List<Crossing<Id>>(), rank = from
+  while rank != to {
+    invariant min(from, to) <= rank <= max(from, to)
+      and is_slide(crossings, id, others, from, rank, @now, value)
+    decreases max(to - rank, rank - to)
 
-  for rank in reverse to..from {
-    invariant is_slide(crossings, id, others, from, if from < to { to } else { rank }, @now, value)
+    other = @lineup.get(rank).id
+    (overtaker, overtaken, next) = if rank < to {
+      (id, other, rank + 1)
+    } else {
+      (other, id, rank - 1)
+    }
 
-    crossings.push(Crossing {
-      time: @now,
-      value,
-      overtaker: @lineup.get(rank + 1).id,
-      overtaken: id,
-      rank,
-    })
-  }
-
-  proof slide_is_report(crossings, old self, self, others, old_track, new_track, from, to, value)
-  proof untied_keeps_rank(old self, others, old_track, new_track, from, to)
-  proof slide_keeps_in_step(crossings, others, old_track, new_track, from, to, @now, value)
-  proof if (old self).get(old_id) is some(before) and @get(id) is some(after) {
-    gap_compares_values(new_track, old_track, @now, after.value, before.value)
-    fraction.equality_is_by_value(after.value, before.value)
+    crossings.push(Crossing { time: @now, value, overtaker, overtaken, rank: min(rank, next) })
+    rank = next
   }
 
   crossings

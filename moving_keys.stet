@@ -7,7 +7,7 @@
 pub module
 
 part advance, edit, promises
-part proofs/advance, proofs/crossings, proofs/events, proofs/history, proofs/rate, proofs/sequence
+part proofs/advance, proofs/crossings, proofs/events, proofs/history, proofs/edit, proofs/sequence
 part proofs/swaps
 
 import ./agenda { Agenda, is_next_step }
@@ -97,7 +97,7 @@ pub fn MovingMap.insert(edit self, id: Id, value: Fraction, rate: Fraction) fail
       and track.motion is :steady(_)
   }
 
-  claim if succeeds { @differs_only_in(id, old self) } else { identical(self, old self) }
+  claim if succeeds { @replaces_only(id, id, old self) } else { identical(self, old self) }
   claim terminates
   claim never panics except ["deep recursion", tree.too_many_slots]
 
@@ -115,7 +115,7 @@ pub fn MovingMap.remove(edit self, id: Id) -> Entry<Id>? {
     result is none
   }
 
-  claim not @has(id) and @differs_only_in(id, old self)
+  claim not @has(id) and @replaces_only(id, id, old self)
   claim terminates
   claim never panics except ["deep recursion", tree.too_many_slots]
 
@@ -146,7 +146,7 @@ pub fn MovingMap.set_rate(edit self, id: Id, rate: Fraction) -> List<Crossing<Id
       and after.motion.taken_by(@now) == 0
   }
 
-  claim if succeeds { @differs_only_in(id, old self) } else { identical(self, old self) }
+  claim if succeeds { @replaces_only(id, id, old self) } else { identical(self, old self) }
   claim if succeeds { @is_report_of_edit(result, id, id, old self) }
   claim if succeeds {
     keeps_in_step(result, ids_of((old self).order()), ids_of(@order()))
@@ -185,7 +185,7 @@ pub fn MovingMap.set_plan(edit self, id: Id, steps: [Step]) -> List<Event<Id>>
   // No caller sees the value jump.
   claim @get(id)?.value == (old self).get(id)?.value
 
-  claim if succeeds { @differs_only_in(id, old self) } else { identical(self, old self) }
+  claim if succeeds { @replaces_only(id, id, old self) } else { identical(self, old self) }
   claim if succeeds { @is_report_of_edit(crossings_in(result), id, id, old self) }
   claim if succeeds {
     keeps_in_step(crossings_in(result), ids_of((old self).order()), ids_of(@order()))

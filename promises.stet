@@ -16,13 +16,8 @@ spec fn MovingMap.is_within(self, track: Track<Id>, low: Fraction, high: Fractio
   track.height_over(low, @now) >= 0 and track.height_over(high, @now) <= 0
 }
 
-spec fn MovingMap.differs_only_in(self, id: Id, before: MovingMap<Id>) -> Bool {
-  @now == before.now and every other: Id {
-    other == id or @tracks.get(other) == before.tracks.get(other)
-  }
-}
-
-// The old identifier is free, unless it's the new one too, and no other entry has changed.
+// No other entry has changed, and the old identifier is free unless it's the new one too. An edit
+// that renames nothing gives the same identifier twice.
 spec fn MovingMap.replaces_only(self, old_id: Id, id: Id, before: MovingMap<Id>) -> Bool {
   @now == before.now and (old_id == id or not @tracks.has(old_id)) and every other: Id {
     other == old_id or other == id or @tracks.get(other) == before.tracks.get(other)
