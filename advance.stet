@@ -37,7 +37,7 @@ fn MovingMap.advance(
     invariant identical(stage.lineup, @lineup) and identical(stage.agenda, @agenda)
     invariant events == handed_over<Id>()
     invariant is_partway(events, old self, stage, time, reports_steps)
-    decreases (stage.agenda.steps_left(), turns_left(stage), swaps_left(stage))
+    decreases (stage.agenda.pending_count(), stage.steps_to_come(), stage.swaps_to_come())
 
     spec next = stage.after(event, @lineup, @agenda)
     proof advance_goes_on(events, event, old self, stage, next, time, reports_steps)

@@ -41,7 +41,7 @@ pub fn Agenda.insert(edit self, track: Track<Id>, now: Fraction) {
 
   if track.motion is :steady(_) { return }
   rank = @tree.count_before(Place { id: track.id })
-  @tree.insert(rank, slot_for(track, track.motion.count_taken(now)))
+  @tree.insert(rank, slot_for(track, track.motion.count_taken_by(now)))
 }
 
 // Removes a track that was given to `insert`.
@@ -73,7 +73,7 @@ pub fn Agenda.take_next(edit self, until: Fraction) -> TakenStep<Id>? {
   claim if result is some(step) {
     not until.is_below(step.time)
       and is_next_step(step, (old self).rows(), @rows())
-      and @steps_left() < (old self).steps_left()
+      and @pending_count() < (old self).pending_count()
   } else {
     @is_clear_until(until) and identical(self, old self)
   }
@@ -98,7 +98,7 @@ pub fn Agenda.take_all(edit self, until: Fraction) {
   claim @tracks() == (old self).tracks() and @is_at(until)
 
   loop {
-    decreases @steps_left()
+    decreases @pending_count()
 
     spec before = self
     step = @take_next(until) else break
@@ -107,7 +107,7 @@ pub fn Agenda.take_all(edit self, until: Fraction) {
 }
 
 fn slot_for<Id: Key + Ordered + Copy + Owned>(track: Track<Id>, taken: Size) -> Slot<Progress<Id>> {
-  Slot { item: Progress { track, taken }, due: track.motion.due(taken) }
+  Slot { item: Progress { track, taken }, due: track.motion.find_due(taken) }
 }
 
 // The claims are written in terms of these definitions.
@@ -116,7 +116,7 @@ pub spec fn Agenda.rows(self) -> [Progress<Id>] { @tree.slots().map(slot => slot
 
 pub spec fn Agenda.tracks(self) -> [Track<Id>] { @rows().map(row => row.track) }
 
-pub spec fn Progress.due(self) -> Fraction? { @track.motion.time_of(@taken) }
+pub spec fn Progress.due(self) -> Fraction? { @track.motion.due(@taken) }
 
 // The steps that have been taken are just those that are due by this time.
 pub spec fn Agenda.is_at(self, time: Fraction) -> Bool {
@@ -135,7 +135,8 @@ pub spec fn Agenda.is_clear_until(self, time: Fraction) -> Bool {
   }
 }
 
-pub spec fn Agenda.steps_left(self) -> Int {
+// Counts the steps that have yet to be taken.
+pub spec fn Agenda.pending_count(self) -> Int {
   claim result >= 0
 
   @rows().sum(row => max(row.track.motion.step_count() - row.taken, 0))

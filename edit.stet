@@ -18,7 +18,7 @@ fn MovingMap.replace_track(
   claim @get(track.id)?.value == (old self).get(old_id)?.value
   claim @order().size == (old self).order().size
   claim @is_report_of_edit(result, old_id, track.id, old self)
-  claim keeps_in_step(result, renamed_ids((old self).order(), old_id, track.id), ids_of(@order()))
+  claim can_be_mirrored(result, renamed_ids((old self).order(), old_id, track.id), ids_of(@order()))
   claim if (old @tracks).get(old_id)?.motion == track.motion and not (old self).is_tied(old_id) {
     result.is_empty()
   }
@@ -31,7 +31,7 @@ fn MovingMap.replace_track(
   spec others = (old self).order().without(from)
   proof slide_is_report(crossings, old self, self, others, old_track, track, from, to, value)
   proof untied_keeps_rank(old self, others, old_track, track, from, to)
-  proof slide_keeps_in_step(crossings, others, old_track, track, from, to, @now, value)
+  proof slide_can_be_mirrored(crossings, others, old_track, track, from, to, @now, value)
   proof if (old self).get(old_id) is some(before) and @get(track.id) is some(after) {
     gap_compares_values(track, old_track, @now, after.value, before.value)
     fraction.equality_is_by_value(after.value, before.value)

@@ -1,6 +1,9 @@
 // A value at every time to come, with or without a plan.
 //
 // A motion doesn't change as time passes. Which steps have been taken follows from the time.
+//
+// A function such as `find_due` or `count_taken_by` works out what the spec function without the
+// verb defines.
 
 part proofs/motion
 
@@ -26,42 +29,42 @@ pub fn Motion.through(time: Fraction, value: Fraction, rate: Fraction, steps: [S
 }
 
 // Returns the line that's followed from this time on, after any steps that are due then.
-pub fn Motion.line_at(self, time: Fraction) -> read Line {
+pub fn Motion.find_line(self, time: Fraction) -> read Line {
   from self
   claim result == @line(time)
 
   match self {
     :steady(line) => line
-    :planned(plan) => plan.legs[plan.count_taken(time)].line
+    :planned(plan) => plan.legs[plan.count_taken_by(time)].line
   }
 }
 
 // Counts the steps that are taken up to and including this time.
-pub fn Motion.count_taken(self, time: Fraction) -> Size {
+pub fn Motion.count_taken_by(self, time: Fraction) -> Size {
   claim result == @taken_by(time)
 
-  if self is :planned(plan) { plan.count_taken(time) } else { 0 }
+  if self is :planned(plan) { plan.count_taken_by(time) } else { 0 }
 }
 
 // Returns when the step at this position in the plan is taken, if it ever is.
-pub fn Motion.due(self, position: Size) -> Fraction? {
-  claim result == @time_of(position)
+pub fn Motion.find_due(self, position: Size) -> Fraction? {
+  claim result == @due(position)
 
   :planned(plan) = self else return none
   plan.legs.get(position + 1)?.start
 }
 
 // Returns when the first step that's later than this time is taken, if one ever is.
-pub fn Motion.step_after(self, time: Fraction) -> Fraction? {
-  claim result == @turn_after(time)
+pub fn Motion.find_step_after(self, time: Fraction) -> Fraction? {
+  claim result == @step_after(time)
 
-  @due(@count_taken(time))
+  @find_due(@count_taken_by(time))
 }
 
-pub fn Motion.steps_left(self, time: Fraction) -> List<Step> {
-  claim result == @left_at(time) and has_no_negative_wait(result)
+pub fn Motion.find_steps_left(self, time: Fraction) -> List<Step> {
+  claim result == @steps_left(time) and has_no_negative_wait(result)
 
-  if self is :planned(plan) { plan.steps_left(time) } else { [] }
+  if self is :planned(plan) { plan.find_steps_left(time) } else { [] }
 }
 
 // Returns the stretch that has this time, at this level of a long plan's outline.
@@ -85,9 +88,9 @@ pub fn Motion.straight_stretch(self, start: Fraction, end: Fraction) -> Stretch?
     stretch.start == start and stretch.end == end and @keeps_within(stretch)
   }
 
-  if @step_after(start) is some(turn) and turn.is_less_than(end) { return none }
+  if @find_step_after(start) is some(next_step) and next_step.is_less_than(end) { return none }
   proof is_straight_between(self, start, end)
-  line = @line_at(start)
+  line = @find_line(start)
   stretch = Stretch.straight(line, start, line.value_at(start), end, line.value_at(end))
   proof never_jumps(self, start, end)
   proof meeting_shares_bounds(stretch, @line(end), line, end)
@@ -151,7 +154,7 @@ pub spec fn Motion.taken_by(self, time: Fraction) -> Int {
   if self is :planned(plan) { plan.taken_by(time) } else { 0 }
 }
 
-pub spec fn Motion.time_of(self, position: Int) -> Fraction? {
+pub spec fn Motion.due(self, position: Int) -> Fraction? {
   claim (result is not none) == (0 <= position < @step_count())
 
   if self is :planned(plan) and 0 <= position < @step_count() {
@@ -161,8 +164,8 @@ pub spec fn Motion.time_of(self, position: Int) -> Fraction? {
   }
 }
 
-pub spec fn Motion.turn_after(self, time: Fraction) -> Fraction? { @time_of(@taken_by(time)) }
+pub spec fn Motion.step_after(self, time: Fraction) -> Fraction? { @due(@taken_by(time)) }
 
-pub spec fn Motion.left_at(self, time: Fraction) -> [Step] {
-  if self is :planned(plan) { plan.left_at(time) } else { [] }
+pub spec fn Motion.steps_left(self, time: Fraction) -> [Step] {
+  if self is :planned(plan) { plan.steps_left(time) } else { [] }
 }

@@ -149,7 +149,7 @@ pub fn MovingMap.set_rate(edit self, id: Id, rate: Fraction) -> List<Crossing<Id
   claim if succeeds { @replaces_only(id, id, old self) } else { identical(self, old self) }
   claim if succeeds { @is_report_of_edit(result, id, id, old self) }
   claim if succeeds {
-    keeps_in_step(result, ids_of((old self).order()), ids_of(@order()))
+    can_be_mirrored(result, ids_of((old self).order()), ids_of(@order()))
   }
 
   claim terminates
@@ -157,7 +157,11 @@ pub fn MovingMap.set_rate(edit self, id: Id, rate: Fraction) -> List<Crossing<Id
 
   previous = @tracks.get(id) else fail UnknownId {}
   value = previous.value_at(@now)
-  track = Track { id, motion: Motion.through(@now, value, rate, previous.motion.steps_left(@now)) }
+  track = Track {
+    id,
+    motion: Motion.through(@now, value, rate, previous.motion.find_steps_left(@now)),
+  }
+
   proof resumes(previous.motion, track.motion, @now, value, rate)
   @replace_track(id, track, value)
 }
@@ -188,7 +192,7 @@ pub fn MovingMap.set_plan(edit self, id: Id, steps: [Step]) -> List<Event<Id>>
   claim if succeeds { @replaces_only(id, id, old self) } else { identical(self, old self) }
   claim if succeeds { @is_report_of_edit(crossings_in(result), id, id, old self) }
   claim if succeeds {
-    keeps_in_step(crossings_in(result), ids_of((old self).order()), ids_of(@order()))
+    can_be_mirrored(crossings_in(result), ids_of((old self).order()), ids_of(@order()))
   }
 
   claim terminates
@@ -201,7 +205,7 @@ pub fn MovingMap.set_plan(edit self, id: Id, steps: [Step]) -> List<Event<Id>>
 
   track = Track { id, motion: Motion.through(@now, entry.value, entry.rate, steps) }
   var events = List<Event<Id>>()
-  taken = track.motion.count_taken(@now)
+  taken = track.motion.count_taken_by(@now)
   for position in 0..taken {
     invariant events.size == position
       and starts_with_steps(events, track, position)
@@ -256,7 +260,7 @@ pub fn MovingMap.rename(edit self, id: Id, new_id: Id) -> List<Crossing<Id>>
 
   claim if succeeds { @is_report_of_edit(result, id, new_id, old self) }
   claim if succeeds {
-    keeps_in_step(result, renamed_ids((old self).order(), id, new_id), ids_of(@order()))
+    can_be_mirrored(result, renamed_ids((old self).order(), id, new_id), ids_of(@order()))
   }
 
   claim terminates
@@ -374,9 +378,9 @@ pub fn MovingMap.next_change(self) -> Fraction? {
 // Returns when any entry will next take a step if nothing is edited, which is always later than
 // now. Returns none if none ever will.
 pub fn MovingMap.next_step(self) -> Fraction? {
-  claim every _, track in @tracks { is_no_later(result, track.motion.turn_after(@now)) }
+  claim every _, track in @tracks { is_no_later(result, track.motion.step_after(@now)) }
   claim if result is some(time) {
-    @now.is_below(time) and any _, track in @tracks { track.motion.turn_after(@now) == time }
+    @now.is_below(time) and any _, track in @tracks { track.motion.step_after(@now) == time }
   }
 
   @agenda.soonest()
@@ -386,12 +390,12 @@ pub fn MovingMap.next_step(self) -> Fraction? {
 // running reads back as a step at the time when it ends.
 pub fn MovingMap.plan(self, id: Id) -> List<Step>? {
   claim if @tracks.get(id) is some(track) {
-    result is some(steps) and steps == track.motion.left_at(@now)
+    result is some(steps) and steps == track.motion.steps_left(@now)
   } else {
     result is none
   }
 
-  (try @tracks.get(id)).motion.steps_left(@now)
+  (try @tracks.get(id)).motion.find_steps_left(@now)
 }
 
 pub fn MovingMap.size(self) -> Size {
@@ -497,6 +501,6 @@ fn MovingMap.ranks_between(self, low: Fraction, high: Fraction) -> (Size, Size) 
 fn MovingMap.entry_of(self, track: Track<Id>) -> Entry<Id> {
   claim @shows(result, track)
 
-  line = track.motion.line_at(@now)
+  line = track.motion.find_line(@now)
   Entry { id: track.id, value: line.value_at(@now), rate: line.rate }
 }

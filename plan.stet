@@ -54,7 +54,7 @@ pub fn Timetable.new(first: Leg, first_value: Fraction, steps: [Step]) -> Timeta
 }
 
 // Counts the steps that are taken up to and including this time.
-pub fn Timetable.count_taken(self, time: Fraction) -> Size {
+pub fn Timetable.count_taken_by(self, time: Fraction) -> Size {
   claim result == @taken_by(time)
 
   count = @legs[1..].partition_point(leg => not time.is_less_than(leg.start))
@@ -64,10 +64,10 @@ pub fn Timetable.count_taken(self, time: Fraction) -> Size {
 
 // Returns the steps that are left at this time. A wait that's running becomes the time when it
 // ends, so they mean the same as a plan that's given afresh.
-pub fn Timetable.steps_left(self, time: Fraction) -> List<Step> {
-  claim result == @left_at(time) and has_no_negative_wait(result)
+pub fn Timetable.find_steps_left(self, time: Fraction) -> List<Step> {
+  claim result == @steps_left(time) and has_no_negative_wait(result)
 
-  taken = @count_taken(time)
+  taken = @count_taken_by(time)
   var left = copy @steps[taken..]
   if left.first() is some(live) and live.trigger is :after_wait(_) {
     left[0].trigger = :at_time(@legs[taken + 1].start)
@@ -125,7 +125,7 @@ pub spec fn Timetable.taken_by(self, time: Fraction) -> Int {
   @legs[1..].find_where(leg => time.is_below(leg.start)) else (@legs.size - 1)
 }
 
-pub spec fn Timetable.left_at(self, time: Fraction) -> [Step] {
+pub spec fn Timetable.steps_left(self, time: Fraction) -> [Step] {
   taken = @taken_by(time)
   if taken + 1 < @legs.size and @steps[taken].trigger is :after_wait(_) {
     [Step { ..@steps[taken], trigger: :at_time(@legs[taken + 1].start) }] + @steps[taken + 1..]

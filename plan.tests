@@ -19,21 +19,22 @@ test "a value is reached from either direction, or at once" {
 
 test "a value that's never reached holds up the rest of the plan" {
   plan = timetable(each(0, 3), [(:at_value(Fraction(9)), 1), (:at_time(Fraction(2)), 0)])
-  expect plan.stops() == "" and plan.steps_left(Fraction(99)) == plan.steps
+  expect plan.stops() == "" and plan.find_steps_left(Fraction(99)) == plan.steps
 }
 
 test "a time that has passed is due at once" {
   plan = timetable(2, [(:at_time(Fraction(3)), 1), (:at_time(Fraction(2)), 0)])
   expect plan.stops() == "14 at 3, 14 at 3"
-  expect [2, 3, 4].map(time => plan.count_taken(Fraction(time))) == [0, 2, 2]
+  expect [2, 3, 4].map(time => plan.count_taken_by(Fraction(time))) == [0, 2, 2]
 }
 
 test "a wait counts from the step before, and only a running one reads back as a time" {
   plan = timetable(2, [(:after_wait(Fraction(1, 2)), -1), (:after_wait(Fraction(2)), 0)])
   expect plan.stops() == "11 at 3/2, 9 at 7/2"
 
-  expect plan.steps_left(Fraction(1)).map(step => step.trigger)
+  expect plan.find_steps_left(Fraction(1)).map(step => step.trigger)
     == [:at_time(Fraction(3, 2)), :after_wait(Fraction(2))]
-  expect plan.steps_left(Fraction(3, 2)).map(step => step.trigger) == [:at_time(Fraction(7, 2))]
-  expect plan.steps_left(Fraction(7, 2)).is_empty()
+  expect plan.find_steps_left(Fraction(3, 2)).map(step => step.trigger)
+    == [:at_time(Fraction(7, 2))]
+  expect plan.find_steps_left(Fraction(7, 2)).is_empty()
 }

@@ -46,7 +46,7 @@ spec fn MovingMap.is_report_since(self, crossings: [Crossing<Id>], before: Movin
   @is_full_report(crossings, before.now)
     and is_chronological(crossings)
     and is_sequence(crossings, before.order(), before.now, @order(), @now)
-    and keeps_in_step(crossings, ids_of(before.order()), ids_of(@order()))
+    and can_be_mirrored(crossings, ids_of(before.order()), ids_of(@order()))
 }
 
 // Each crossing is real, and each overtaking since the start is reported once.
@@ -186,7 +186,7 @@ spec fn is_next_swap<Id: Key + Ordered + Copy + Owned>(
 
 // A caller who swaps the items at `rank` and `rank + 1` for each crossing finds the two that it
 // names there, and ends up with the new order.
-spec fn keeps_in_step<Id: Key + Ordered + Copy + Owned>(
+spec fn can_be_mirrored<Id: Key + Ordered + Copy + Owned>(
   crossings: [Crossing<Id>],
   before: [Id],
   after: [Id],
@@ -196,7 +196,7 @@ spec fn keeps_in_step<Id: Key + Ordered + Copy + Owned>(
   rank + 1 < before.size
     and before[rank] == first.overtaker
     and before[rank + 1] == first.overtaken
-    and keeps_in_step(
+    and can_be_mirrored(
       crossings[1..],
       before.with_item_at(rank, first.overtaken).with_item_at(rank + 1, first.overtaker),
       after,
@@ -249,7 +249,7 @@ internal spec fn MovingMap.is_history_since(
   opaque
   @is_report_since(crossings_in(events), before)
     and @reports_steps(events, before.now)
-    and are_in_turn(events)
+    and are_in_event_order(events)
 }
 
 // Each entry's steps are just those that came due since the start, once each and in plan order.
@@ -285,7 +285,7 @@ spec fn are_steps_of<Id: Key + Ordered + Copy + Owned>(
 }
 
 // The events are in order of time. At one moment the steps come first, by identifier.
-spec fn are_in_turn<Id: Key + Ordered + Copy + Owned>(events: [Event<Id>]) -> Bool {
+spec fn are_in_event_order<Id: Key + Ordered + Copy + Owned>(events: [Event<Id>]) -> Bool {
   every j in 0..events.size {
     every i in 0..j { may_precede(events[i], events[j]) }
   }

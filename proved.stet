@@ -7,26 +7,26 @@ import ./moving_keys {
 }
 
 // One long advance returns the very list that many short ones add up to, and leaves the same order.
-fn leap_agrees_with_steps<Id: Key + Ordered + Copy + Owned>(
+fn long_advance_has_same_crossings<Id: Key + Ordered + Copy + Owned>(
   map: MovingMap<Id>,
   stops: [Fraction],
 ) -> ProofOnly<Bool> {
   claim if succeeds { result }
   claim fails == not is_rising(map.now, stops)
 
-  var stepped = copy map, leaped = copy map
-  in_steps = advance_in_steps(edit stepped, stops)
-  at_once = leaped.advance_to(stepped.now)
+  var stopped = copy map, direct = copy map
+  in_parts = crossings_in_parts(edit stopped, stops)
+  at_once = direct.advance_to(stopped.now)
   proof sequence_is_unique(
-    in_steps,
+    in_parts,
     at_once,
     map.order(),
     map.now,
-    stepped.order(),
-    leaped.order(),
-    stepped.now,
+    stopped.order(),
+    direct.order(),
+    stopped.now,
   )
-  proof_only(at_once == in_steps and leaped.order() == stepped.order())
+  proof_only(at_once == in_parts and direct.order() == stopped.order())
 }
 
 spec fn is_rising(start: Fraction, stops: [Fraction]) -> Bool {
@@ -37,7 +37,7 @@ spec fn is_rising(start: Fraction, stops: [Fraction]) -> Bool {
 
 // However an advance is cut into short ones, their crossings add up to a full report, which is what
 // `advance_to` claims of one long advance.
-fn advance_in_steps<Id: Key + Ordered + Copy + Owned>(
+fn crossings_in_parts<Id: Key + Ordered + Copy + Owned>(
   edit map: MovingMap<Id>,
   stops: [Fraction],
 ) -> List<Crossing<Id>> {
@@ -75,18 +75,18 @@ fn advance_in_steps<Id: Key + Ordered + Copy + Owned>(
 }
 
 // The same goes for steps and crossings together.
-fn leap_has_same_events<Id: Key + Ordered + Copy + Owned>(
+fn long_advance_has_same_events<Id: Key + Ordered + Copy + Owned>(
   map: MovingMap<Id>,
   stops: [Fraction],
 ) -> ProofOnly<Bool> {
   claim if succeeds { result }
   claim fails == not is_rising(map.now, stops)
 
-  var stopped = copy map, leaped = copy map
+  var stopped = copy map, direct = copy map
   in_parts = events_in_parts(edit stopped, stops)
-  at_once = leaped.advance_with_steps(stopped.now)
-  proof history_is_unique(map, in_parts, stopped, at_once, leaped)
-  proof_only(at_once == in_parts and leaped.order() == stopped.order())
+  at_once = direct.advance_with_steps(stopped.now)
+  proof history_is_unique(map, in_parts, stopped, at_once, direct)
+  proof_only(at_once == in_parts and direct.order() == stopped.order())
 }
 
 fn events_in_parts<Id: Key + Ordered + Copy + Owned>(
@@ -236,8 +236,8 @@ fn use_all<Id: Key + Ordered + Copy + Owned>(
   map.insert(id, number, number)
   _ = map.set_rate(id, number)
   _ = map.set_plan(id, steps)
-  _ = leap_agrees_with_steps(map, stops)
-  _ = leap_has_same_events(map, stops)
+  _ = long_advance_has_same_crossings(map, stops)
+  _ = long_advance_has_same_events(map, stops)
   _ = advances_agree(map, number)
   _ = collect_visits(edit map, number)
   _ = collect_events(edit map, number)

@@ -21,7 +21,7 @@ pub data TakenStep<Id> {
 pub fn Track.value_at(self, time: Fraction) -> Fraction {
   claim @has_value(time, result)
 
-  @motion.line_at(time).value_at(time)
+  @motion.find_line(time).value_at(time)
 }
 
 // Returns the report of the step at this position in the plan.
@@ -45,8 +45,8 @@ pub fn Track.report(self, position: Size) -> TakenStep<Id> {
 pub fn Track.precedes(self, other: Track<Id>, time: Fraction) -> Bool {
   claim result == @is_before(other, time)
 
-  own_line = @motion.line_at(time)
-  other_line = other.motion.line_at(time)
+  own_line = @motion.find_line(time)
+  other_line = other.motion.find_line(time)
   value = own_line.value_at(time)
   other_value = other_line.value_at(time)
   proof gap_compares_values(self, other, time, value, other_value)
@@ -79,22 +79,22 @@ pub fn Track.overtakes_at(self, ahead: Track<Id>, start: Fraction) -> Fraction? 
     invariant @trails(ahead, start, time)
     decreases @steps_with(ahead, time)
 
-    own_line = @motion.line_at(time)
-    line_ahead = ahead.motion.line_at(time)
+    own_line = @motion.find_line(time)
+    line_ahead = ahead.motion.find_line(time)
     if own_line == line_ahead and not (@id < ahead.id) { return time }
 
     meeting = own_line.catches_at(line_ahead)
-    next_step = earlier(@motion.step_after(time), ahead.motion.step_after(time))
+    next_step = earlier(@motion.find_step_after(time), ahead.motion.find_step_after(time))
     proof trails_while_straight(self, ahead, start, time, meeting, next_step)
-    turn = next_step else return meeting
+    step_time = next_step else return meeting
 
     // If they meet just as one takes a step, its new rate decides.
-    if meeting is some(moment) and moment.is_less_than(turn) { return moment }
+    if meeting is some(moment) and moment.is_less_than(step_time) { return moment }
 
     // Most searches end within a few steps, and those needn't pay for an attempt to skip.
     walked = (walked + 1) % shortest_stretch
-    time = if walked == 0 { @skip_behind(ahead, turn) } else { turn }
-    proof if walked == 0 { trails_join(self, ahead, start, turn, time) }
+    time = if walked == 0 { @skip_behind(ahead, step_time) } else { step_time }
+    proof if walked == 0 { trails_join(self, ahead, start, step_time, time) }
   }
 }
 

@@ -8,7 +8,7 @@ fn Tree.is_balanced(self) -> Bool {
 
 // With so few times, several slots are often due together.
 type Time = Int where 0 <= it <= 3
-type Step = insert(u8, Time?) | set(u8, Time?) | remove(u8)
+type Edit = insert(u8, Time?) | set(u8, Time?) | remove(u8)
 
 fn slot_of(item: Int, due: Time?) -> Slot<Int> {
   Slot { item, due: due.map(time => Fraction(time)) }
@@ -24,10 +24,10 @@ fn first_due(slots: [Slot<Int>]) -> Soonest? {
   none
 }
 
-test "a tree agrees with a plain list, and stays balanced" (start: List<Time?>, steps: List<Step>) {
+test "a tree agrees with a plain list, and stays balanced" (start: List<Time?>, edits: List<Edit>) {
   var tree = Tree<Int>.new(), model = List<Slot<Int>>()
-  for item, step in start.map(due => Step.insert(0, due)) + steps {
-    match step {
+  for item, change in start.map(due => Edit.insert(0, due)) + edits {
+    match change {
       :insert(pick, due) => {
         rank = Int(pick) % (model.size + 1)
         tree.insert(rank, slot_of(item, due))

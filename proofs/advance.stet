@@ -111,7 +111,7 @@ proof fn advance_ends<Id: Key + Ordered + Copy + Owned>(
   claim stage.lineup.is_at(end) and every _, track in start.tracks { track.motion.has_begun(end) }
   claim queue.tracks() == start.agenda.tracks() and queue.is_short_of(end)
   claim if reports_steps {
-    queue.is_at(end) and steps_are_partway(events, start, queue, end) and are_in_turn(events)
+    queue.is_at(end) and steps_are_partway(events, start, queue, end) and are_in_event_order(events)
   }
 
   swaps_end(crossings_in(events), start, stage, end)

@@ -234,7 +234,7 @@ internal proof fn sequence_is_report<Id: Key + Ordered + Copy + Owned>(
 
   crossings_are_real(crossings, start, map)
   sequence_is_chronological(crossings, start.order(), start.now, map.order(), map.now)
-  sequence_keeps_in_step(crossings, start.order(), start.now, map.order(), map.now)
+  sequence_can_be_mirrored(crossings, start.order(), start.now, map.order(), map.now)
   prove every _, a in map.tracks {
     every _, b in map.tracks { reports_pair(crossings, a, b, start.now, map.now) }
   } by {

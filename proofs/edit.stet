@@ -42,7 +42,7 @@ spec fn placed<Id: Key + Ordered + Copy + Owned>(
   others[..rank] + [track] + others[rank..]
 }
 
-proof fn slide_keeps_in_step<Id: Key + Ordered + Copy + Owned>(
+proof fn slide_can_be_mirrored<Id: Key + Ordered + Copy + Owned>(
   crossings: [Crossing<Id>],
   others: [Track<Id>],
   previous: Track<Id>,
@@ -55,7 +55,7 @@ proof fn slide_keeps_in_step<Id: Key + Ordered + Copy + Owned>(
   require is_slide(crossings, track.id, others, from, to, time, value)
   require every other in others { other.id != previous.id }
   decreases crossings.size
-  claim keeps_in_step(
+  claim can_be_mirrored(
     crossings,
     renamed_ids(placed(others, from, previous), previous.id, track.id),
     ids_of(placed(others, to, track)),
@@ -63,7 +63,7 @@ proof fn slide_keeps_in_step<Id: Key + Ordered + Copy + Owned>(
 
   if crossings.first() is some(first) {
     next = if from < to { from + 1 } else { from - 1 }
-    slide_keeps_in_step(crossings[1..], others, previous, track, next, to, time, value)
+    slide_can_be_mirrored(crossings[1..], others, previous, track, next, to, time, value)
   }
 }
 

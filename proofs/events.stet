@@ -13,7 +13,7 @@ spec fn is_next_event<Id: Key + Ordered + Copy + Owned>(
   match event {
     :step(step) => is_next_step(step, before.agenda.rows(), after.agenda.rows())
       and after.agenda.tracks() == before.agenda.tracks()
-      and after.agenda.steps_left() < before.agenda.steps_left()
+      and after.agenda.pending_count() < before.agenda.pending_count()
       and is_no_later(step.time, before.lineup.soonest()?.time)
       and identical(after.lineup, before.lineup)
       and after.time == before.time
@@ -33,7 +33,7 @@ spec fn is_history_partway<Id: Key + Ordered + Copy + Owned>(
   opaque
   swaps_are_partway(crossings_in(events), start, stage, end)
     and steps_are_partway(events, start, stage.agenda, end)
-    and are_in_turn(events)
+    and are_in_event_order(events)
     and every event in events { precedes_the_rest(event, stage) }
 }
 
@@ -188,7 +188,7 @@ proof fn history_is_complete<Id: Key + Ordered + Copy + Owned>(
   start: MovingMap<Id>,
   map: MovingMap<Id>,
 ) {
-  require start.leads_to(crossings_in(events), map), are_in_turn(events)
+  require start.leads_to(crossings_in(events), map), are_in_event_order(events)
   require steps_are_partway(events, start, map.agenda, map.now)
   claim map.is_history_since(events, start)
 

@@ -56,7 +56,7 @@ internal proof fn histories_join<Id: Key + Ordered + Copy + Owned>(
     order_is_transitive(event.time(), midway.now, later.time())
   }
 
-  prove are_in_turn(both)
+  prove are_in_event_order(both)
   prove every _, track in map.tracks {
     are_steps_of(
       steps_by(both, track.id),
@@ -116,7 +116,7 @@ proof fn first_is_in_both<Id: Key + Ordered + Copy + Owned>(a: [Event<Id>], b: [
 
 // The crossings, and each entry's steps, can be merged in just one way.
 proof fn merge_is_unique<Id: Key + Ordered + Copy + Owned>(a: [Event<Id>], b: [Event<Id>]) {
-  require have_same_parts(a, b), are_in_turn(a), are_in_turn(b)
+  require have_same_parts(a, b), are_in_event_order(a), are_in_event_order(b)
   decreases a.size
   claim a == b
 

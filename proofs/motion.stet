@@ -22,7 +22,7 @@ proof fn starts_with_no_jump(plan: Timetable, value: Fraction) {
 
 // A step has been taken by some time exactly if it's due by then.
 pub proof fn is_taken_when_due(motion: Motion, position: Int, time: Fraction) {
-  claim if motion.time_of(position) is some(due) {
+  claim if motion.due(position) is some(due) {
     (position < motion.taken_by(time)) == not time.is_below(due)
   }
 
@@ -30,7 +30,7 @@ pub proof fn is_taken_when_due(motion: Motion, position: Int, time: Fraction) {
 }
 
 pub proof fn steps_are_in_order(motion: Motion, position: Int) {
-  claim if motion.time_of(position) is some(due) and motion.time_of(position + 1) is some(next) {
+  claim if motion.due(position) is some(due) and motion.due(position + 1) is some(next) {
     not next.is_below(due)
   }
 }
@@ -39,7 +39,7 @@ pub proof fn taken_by_grows(motion: Motion, start: Fraction, end: Fraction) {
   require not end.is_below(start)
   claim motion.taken_by(start) <= motion.taken_by(end)
   claim (motion.taken_by(start) == motion.taken_by(end))
-    == end.is_in_span(start, motion.turn_after(start))
+    == end.is_in_span(start, motion.step_after(start))
   claim if motion.taken_by(start) == motion.taken_by(end) { motion.line(start) == motion.line(end) }
   claim if motion.has_begun(start) { motion.has_begun(end) }
 
@@ -49,7 +49,7 @@ pub proof fn taken_by_grows(motion: Motion, start: Fraction, end: Fraction) {
 // Up to and including the moment of the next step, the value is that of the line at the start.
 pub proof fn never_jumps(motion: Motion, start: Fraction, end: Fraction) {
   require not end.is_below(start),
-    if motion.turn_after(start) is some(turn) { not turn.is_below(end) }
+    if motion.step_after(start) is some(next_step) { not next_step.is_below(end) }
   claim motion.line(end).meets(motion.line(start), end)
 
   taken_by_grows(motion, start, end)
@@ -67,9 +67,9 @@ pub proof fn resumes(
   rate: Fraction,
 ) {
   require before.has_begun(time), before.line(time).has_value(time, value)
-  require after.sets_out(time, value, rate, before.left_at(time))
+  require after.sets_out(time, value, rate, before.steps_left(time))
   claim after.taken_by(time) == 0 and after.line(time).rate == rate
-  claim after.left_at(time) == before.left_at(time)
+  claim after.steps_left(time) == before.steps_left(time)
 
   if before is :planned(plan) { live_step_waits(plan, time, value) }
   if after is :planned(plan) { first_step_waits(plan, value) }
@@ -105,7 +105,7 @@ proof fn keeps_within_cover(motion: Motion, plan: Timetable, stretch: Stretch, s
 }
 
 proof fn is_straight_between(motion: Motion, start: Fraction, end: Fraction) {
-  require if motion.turn_after(start) is some(turn) { not turn.is_below(end) }
+  require if motion.step_after(start) is some(next_step) { not next_step.is_below(end) }
   claim every time: Fraction {
     if time.is_in_span(start, end) { motion.line(time) == motion.line(start) }
   }

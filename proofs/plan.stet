@@ -95,7 +95,7 @@ pub proof fn live_step_waits(plan: Timetable, time: Fraction, value: Fraction) {
 
   require not time.is_below(plan.legs[0].start), plan.legs[taken].line.has_value(time, value)
 
-  claim if plan.left_at(time).first() is some(live) {
+  claim if plan.steps_left(time).first() is some(live) {
     not live.is_due(time, value) and live.trigger is not :after_wait(_)
   }
 

@@ -82,7 +82,7 @@ proof fn sequence_is_chronological<Id: Key + Ordered + Copy + Owned>(
   }
 }
 
-proof fn sequence_keeps_in_step<Id: Key + Ordered + Copy + Owned>(
+proof fn sequence_can_be_mirrored<Id: Key + Ordered + Copy + Owned>(
   crossings: [Crossing<Id>],
   before: [Track<Id>],
   start: Fraction,
@@ -91,10 +91,10 @@ proof fn sequence_keeps_in_step<Id: Key + Ordered + Copy + Owned>(
 ) {
   require is_sequence(crossings, before, start, after, end)
   decreases crossings.size
-  claim keeps_in_step(crossings, ids_of(before), ids_of(after))
+  claim can_be_mirrored(crossings, ids_of(before), ids_of(after))
 
   if crossings.first() is some(first) {
-    sequence_keeps_in_step(crossings[1..], swapped(before, first.rank), first.time, after, end)
+    sequence_can_be_mirrored(crossings[1..], swapped(before, first.rank), first.time, after, end)
   }
 }
 

@@ -112,23 +112,27 @@ spec fn has_less_left<Id: Key + Ordered + Copy + Owned>(
   after: Stage<Id>,
   before: Stage<Id>,
 ) -> Bool {
-  turns_left(after) < turns_left(before)
-    or (turns_left(after) == turns_left(before) and swaps_left(after) < swaps_left(before))
+  after.steps_to_come() < before.steps_to_come()
+    or (after.steps_to_come() == before.steps_to_come()
+      and after.swaps_to_come() < before.swaps_to_come())
 }
 
-spec fn turns_left<Id: Key + Ordered + Copy + Owned>(stage: Stage<Id>) -> Int {
+spec fn Stage.steps_to_come(self) -> Int {
   claim result >= 0
 
-  turns_after(stage.lineup.tracks(), stage.time)
+  steps_to_come(@lineup.tracks(), @time)
 }
 
-spec fn swaps_left<Id: Key + Ordered + Copy + Owned>(stage: Stage<Id>) -> Int {
+spec fn Stage.swaps_to_come(self) -> Int {
   claim result >= 0
 
-  closing_pairs(paces(stage.lineup.tracks(), stage.time))
+  closing_pairs(paces(@lineup.tracks(), @time))
 }
 
-spec fn turns_after<Id: Key + Ordered + Copy + Owned>(tracks: [Track<Id>], time: Fraction) -> Int {
+spec fn steps_to_come<Id: Key + Ordered + Copy + Owned>(
+  tracks: [Track<Id>],
+  time: Fraction,
+) -> Int {
   claim result >= 0
 
   tracks.sum(track => track.steps_to_come(time))
@@ -145,7 +149,8 @@ spec fn Pace.outruns(self, other: Pace<Id>) -> Bool {
   other.rate.is_below(@rate) or (not @rate.is_below(other.rate) and other.id < @id)
 }
 
-// Counts the pairs, neighbors or not, in which the one that would win a tie is still behind.
+// Counts the pairs, neighbors or not, that would swap if they were level: the one behind has the
+// greater rate, or the same rate and the greater identifier.
 spec fn closing_pairs<Id: Key + Ordered + Copy + Owned>(row: [Pace<Id>]) -> Int {
   claim result >= 0
 
@@ -174,30 +179,30 @@ proof fn swap_settles_a_pair<Id: Key + Ordered + Copy + Owned>(row: [Pace<Id>], 
 }
 
 // Rates only change at steps.
-proof fn time_takes_turns<Id: Key + Ordered + Copy + Owned>(
+proof fn time_takes_steps<Id: Key + Ordered + Copy + Owned>(
   tracks: [Track<Id>],
   start: Fraction,
   end: Fraction,
 ) {
   require not end.is_below(start)
   decreases tracks.size
-  claim turns_after(tracks, end) <= turns_after(tracks, start)
-  claim turns_after(tracks, end) < turns_after(tracks, start)
+  claim steps_to_come(tracks, end) <= steps_to_come(tracks, start)
+  claim steps_to_come(tracks, end) < steps_to_come(tracks, start)
     or paces(tracks, end) == paces(tracks, start)
 
   if tracks.first() is some(first) {
-    time_takes_turns(tracks[1..], start, end)
+    time_takes_steps(tracks[1..], start, end)
     taken_by_grows(first.motion, start, end)
   }
 }
 
-proof fn swap_keeps_turns<Id: Key + Ordered + Copy + Owned>(
+proof fn swap_keeps_steps<Id: Key + Ordered + Copy + Owned>(
   tracks: [Track<Id>],
   rank: Int,
   time: Fraction,
 ) {
   require 0 <= rank < tracks.size - 1
-  claim turns_after(swapped(tracks, rank), time) == turns_after(tracks, time)
+  claim steps_to_come(swapped(tracks, rank), time) == steps_to_come(tracks, time)
   claim paces(swapped(tracks, rank), time) == exchanged(paces(tracks, time), rank)
 }
 
@@ -212,7 +217,7 @@ proof fn swap_leaves_less<Id: Key + Ordered + Copy + Owned>(
 
   claim has_less_left(after, before)
 
-  time_takes_turns(tracks, before.time, after.time)
-  swap_keeps_turns(tracks, crossing.rank, after.time)
+  time_takes_steps(tracks, before.time, after.time)
+  swap_keeps_steps(tracks, crossing.rank, after.time)
   swap_settles_a_pair(paces(tracks, after.time), crossing.rank)
 }

@@ -136,16 +136,16 @@ proof fn is_straight_until<Id: Key + Ordered + Copy + Owned>(
   meeting: Fraction?,
 ) {
   spec (own, ahead) = (a.motion.line(start), b.motion.line(start))
-  spec (own_turn, turn_ahead) = (a.motion.turn_after(start), b.motion.turn_after(start))
+  spec (own_step, step_ahead) = (a.motion.step_after(start), b.motion.step_after(start))
 
   require a.gap_to(b, start) >= 0, own != ahead or a.id < b.id, is_meeting(own, ahead, meeting)
   require not time.is_below(start),
     is_no_later(time, meeting),
-    is_no_later(time, own_turn),
-    is_no_later(time, turn_ahead)
+    is_no_later(time, own_step),
+    is_no_later(time, step_ahead)
 
   claim a.gap_to(b, time) >= 0
-  claim if time.is_in_span(start, own_turn) and time.is_in_span(start, turn_ahead) {
+  claim if time.is_in_span(start, own_step) and time.is_in_span(start, step_ahead) {
     a.is_before(b, time) == time.is_in_span(start, meeting)
   }
 
@@ -177,15 +177,15 @@ proof fn trails_while_straight<Id: Key + Ordered + Copy + Owned>(
   start: Fraction,
   time: Fraction,
   meeting: Fraction?,
-  turn: Fraction?,
+  next_step: Fraction?,
 ) {
   spec (own, ahead) = (a.motion.line(time), b.motion.line(time))
-  spec (own_turn, turn_ahead) = (a.motion.turn_after(time), b.motion.turn_after(time))
-  spec meets_first = turn is none or not is_no_later(turn, meeting)
-  spec end = if meets_first { meeting } else { turn }
+  spec (own_step, step_ahead) = (a.motion.step_after(time), b.motion.step_after(time))
+  spec meets_first = next_step is none or not is_no_later(next_step, meeting)
+  spec end = if meets_first { meeting } else { next_step }
 
   require a.trails(b, start, time), own != ahead or a.id < b.id, is_meeting(own, ahead, meeting)
-  require is_earlier_of(turn, own_turn, turn_ahead)
+  require is_earlier_of(next_step, own_step, step_ahead)
 
   claim a.trails(b, start, end)
   claim if end is some(last) {
@@ -199,8 +199,14 @@ proof fn trails_while_straight<Id: Key + Ordered + Copy + Owned>(
   prove a.gap_to(b, time) >= 0
   if meeting is some(moment) { line.passes_when_they_meet(own, ahead, moment, time) }
   if end is some(last) {
-    if turn is some(first) and own_turn is some(limit) { order_is_transitive(last, first, limit) }
-    if turn is some(first) and turn_ahead is some(limit) { order_is_transitive(last, first, limit) }
+    if next_step is some(first) and own_step is some(limit) {
+      order_is_transitive(last, first, limit)
+    }
+
+    if next_step is some(first) and step_ahead is some(limit) {
+      order_is_transitive(last, first, limit)
+    }
+
     is_straight_until(a, b, time, last, meeting)
     taken_by_grows(a.motion, time, last)
     taken_by_grows(b.motion, time, last)
@@ -210,8 +216,8 @@ proof fn trails_while_straight<Id: Key + Ordered + Copy + Owned>(
     if moment.is_in_span(time, end) { a.is_before(b, moment) }
   } by {
     if end is some(last) and meeting is some(limit) { order_is_transitive(moment, last, limit) }
-    if end is some(last) and own_turn is some(limit) { order_is_transitive(moment, last, limit) }
-    if end is some(last) and turn_ahead is some(limit) { order_is_transitive(moment, last, limit) }
+    if end is some(last) and own_step is some(limit) { order_is_transitive(moment, last, limit) }
+    if end is some(last) and step_ahead is some(limit) { order_is_transitive(moment, last, limit) }
     is_straight_until(a, b, time, moment, meeting)
   }
 
@@ -309,14 +315,14 @@ proof fn trails_while_slower<Id: Key + Ordered + Copy + Owned>(
   decreases a.steps_to_come(time) + b.steps_to_come(time)
   claim a.trails(b, start, end)
 
-  (own_turn, turn_ahead) = (a.motion.turn_after(time), b.motion.turn_after(time))
-  turn = if is_no_later(own_turn, turn_ahead) { own_turn } else { turn_ahead }
-  trails_while_straight(a, b, start, time, none, turn)
-  if turn is some(next) and next.is_below(end) {
+  (own_step, step_ahead) = (a.motion.step_after(time), b.motion.step_after(time))
+  next_step = if is_no_later(own_step, step_ahead) { own_step } else { step_ahead }
+  trails_while_straight(a, b, start, time, none, next_step)
+  if next_step is some(next) and next.is_below(end) {
     lines_stay_apart(a, b, time, next)
     trails_while_slower(a, b, start, next, end)
   } else {
-    trails_split(a, b, start, end, turn)
+    trails_split(a, b, start, end, next_step)
   }
 }
 
@@ -325,19 +331,19 @@ proof fn lines_stay_apart<Id: Key + Ordered + Copy + Owned>(
   a: Track<Id>,
   b: Track<Id>,
   start: Fraction,
-  turn: Fraction,
+  next_step: Fraction,
 ) {
   spec (own, ahead) = (a.motion.line(start), b.motion.line(start))
 
-  require is_earlier_of(turn, a.motion.turn_after(start), b.motion.turn_after(start))
+  require is_earlier_of(next_step, a.motion.step_after(start), b.motion.step_after(start))
   require a.gap_to(b, start) >= 0, not ahead.rate.is_below(own.rate)
 
-  claim own == ahead or a.motion.line(turn) != b.motion.line(turn)
+  claim own == ahead or a.motion.line(next_step) != b.motion.line(next_step)
 
-  never_jumps(a.motion, start, turn)
-  never_jumps(b.motion, start, turn)
-  line.meets_later_only_if_same(own, ahead, start, turn)
-  line.gaps_add_up(own, a.motion.line(turn), ahead, turn)
+  never_jumps(a.motion, start, next_step)
+  never_jumps(b.motion, start, next_step)
+  line.meets_later_only_if_same(own, ahead, start, next_step)
+  line.gaps_add_up(own, a.motion.line(next_step), ahead, next_step)
 }
 
 proof fn trails_within_bounds<Id: Key + Ordered + Copy + Owned>(
