@@ -67,8 +67,8 @@ pub fn Motion.find_steps_left(self, time: Fraction) -> List<Step> {
   if self is :planned(plan) { plan.find_steps_left(time) } else { [] }
 }
 
-// Returns the stretch that has this time, at this level of a long plan's outline.
-pub fn Motion.stretch_at(self, time: Fraction, level: Size) -> Stretch? {
+// Returns the stretch that has this time, in this tier of a long plan's outline.
+pub fn Motion.stretch_at(self, time: Fraction, tier: Size) -> Stretch? {
   claim if result is some(stretch) {
     time.is_in_span(stretch.start, stretch.end)
       and @keeps_within(stretch)
@@ -76,7 +76,7 @@ pub fn Motion.stretch_at(self, time: Fraction, level: Size) -> Stretch? {
   }
 
   :planned(plan) = self else return none
-  stretch = try plan.outline.stretch_at(time, level)
+  stretch = try plan.outline.stretch_at(time, tier)
   proof keeps_within_cover(self, plan, stretch, time)
   stretch
 }

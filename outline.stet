@@ -1,4 +1,4 @@
-// The stretches of a long plan, at several levels of detail. Each level cuts the plan into about
+// The stretches of a long plan, in tiers from fine to coarse. Each tier cuts the plan into about
 // half as many stretches as the one below, and the top one has a single stretch.
 
 part proofs/outline
@@ -7,11 +7,11 @@ import ./fraction { Fraction, equality_is_by_value }
 import ./plan { Leg }
 import ./stretch { Stretch }
 
-// How many legs a stretch of the lowest level has. It's as quick to walk fewer, so a plan that's no
-// longer than this has no levels.
+// How many legs a stretch of the lowest tier has. It's as quick to walk fewer, so a plan that's no
+// longer than this has no tiers.
 pub const shortest_stretch = 16
 
-pub type Outline { levels: List<List<Stretch>> }
+pub type Outline { tiers: List<List<Stretch>> }
 
 // Takes the legs of a plan, and the values that they start at.
 pub fn Outline.new(legs: [Leg], values: [Fraction]) -> Outline {
@@ -19,45 +19,43 @@ pub fn Outline.new(legs: [Leg], values: [Fraction]) -> Outline {
   claim result.is_of(legs)
   claim terminates
 
-  var levels = List<List<Stretch>>()
-  if legs.size <= shortest_stretch { return Outline { levels } }
+  var tiers = List<List<Stretch>>()
+  if legs.size <= shortest_stretch { return Outline { tiers } }
 
-  var level = join_legs(legs, values)
-  while level.size > 1 {
-    decreases level.size
+  var tier = join_legs(legs, values)
+  while tier.size > 1 {
+    decreases tier.size
 
-    above = join_pairs(level, proof_only(legs))
-    levels.push(level)
-    level = above
+    above = join_pairs(tier, proof_only(legs))
+    tiers.push(tier)
+    tier = above
   }
 
-  levels.push(level)
-  Outline { levels }
+  tiers.push(tier)
+  Outline { tiers }
 }
 
-// Returns the stretch of this level that has this time, if there is one. The last leg has no end,
+// Returns the stretch of this tier that has this time, if there is one. The last leg has no end,
 // so it isn't in any.
-pub fn Outline.stretch_at(self, time: Fraction, level: Size) -> Stretch? {
+pub fn Outline.stretch_at(self, time: Fraction, tier: Size) -> Stretch? {
   claim if result is some(stretch) {
-    time.is_in_span(stretch.start, stretch.end)
-      and level < @levels.size
-      and @levels[level].has(stretch)
+    time.is_in_span(stretch.start, stretch.end) and tier < @tiers.size and @tiers[tier].has(stretch)
   }
 
-  stretches = try @levels.get(level)
+  stretches = try @tiers.get(tier)
   begun = stretches.partition_point(stretch => not time.is_less_than(stretch.start))
   latest = try stretches.get(begun - 1)
   if latest.start.compare(time) <= 0 and time.is_less_than(latest.end) { latest } else { none }
 }
 
-// Makes the lowest level. A leg that lasts no time is left out, since the entry never has its rate.
+// Makes the lowest tier. A leg that lasts no time is left out, since the entry never has its rate.
 fn join_legs(legs: [Leg], values: [Fraction]) -> List<Stretch> {
   proved require are_values_of(values, legs)
-  claim is_level(result, legs)
+  claim is_tier(result, legs)
 
   var stretches = List<Stretch>(), count = 0
   for at in 1..legs.size {
-    invariant is_level(stretches, legs) and (count == 0) == stretches.is_empty() and 0 <= count < at
+    invariant is_tier(stretches, legs) and (count == 0) == stretches.is_empty() and 0 <= count < at
     invariant if stretches.last() is some(last) { last.end == legs[at - 1].start }
 
     (leg, end) = (legs[at - 1], legs[at].start)
@@ -78,15 +76,15 @@ fn join_legs(legs: [Leg], values: [Fraction]) -> List<Stretch> {
   stretches
 }
 
-// Makes the level above this one.
-fn join_pairs(level: [Stretch], legs: ProofOnly<[Leg]>) -> List<Stretch> {
-  proved require is_level(level, legs)
-  claim is_level(result, legs) and result.size == (level.size + 1) / 2
+// Makes the tier above this one.
+fn join_pairs(tier: [Stretch], legs: ProofOnly<[Leg]>) -> List<Stretch> {
+  proved require is_tier(tier, legs)
+  claim is_tier(result, legs) and result.size == (tier.size + 1) / 2
 
   var pairs = List<Stretch>()
-  for at, stretch in level {
-    invariant is_level(pairs, legs) and pairs.size == (at + 1) / 2
-    invariant if pairs.last() is some(last) { last.end == level[at - 1].end }
+  for at, stretch in tier {
+    invariant is_tier(pairs, legs) and pairs.size == (at + 1) / 2
+    invariant if pairs.last() is some(last) { last.end == tier[at - 1].end }
 
     if at % 2 == 0 {
       pairs.push(stretch)
@@ -104,8 +102,8 @@ fn join_pairs(level: [Stretch], legs: ProofOnly<[Leg]>) -> List<Stretch> {
 
 pub spec fn Outline.is_of(self, legs: [Leg]) -> Bool {
   opaque
-  every level in @levels {
-    every stretch in level { covers(stretch, legs) }
+  every tier in @tiers {
+    every stretch in tier { covers(stretch, legs) }
   }
 }
 

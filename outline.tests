@@ -15,14 +15,12 @@ fn outline_of(steps: [(Int, Int)]) -> Outline {
   plan.outline
 }
 
-test "a short plan has no stretches" {
-  expect outline_of(List.filled(10, (1, 1))).levels.is_empty()
-}
+test "a short plan has no stretches" { expect outline_of(List.filled(10, (1, 1))).tiers.is_empty() }
 
-test "each level doubles the length of a stretch, until one has the whole plan" {
+test "each tier doubles the length of a stretch, until one has the whole plan" {
   outline = outline_of(List.filled(100, (1, 1)))
   spans = [0, 1, 2, 3, 4].map(
-    level => outline.stretch_at(Fraction(48), level)
+    tier => outline.stretch_at(Fraction(48), tier)
         .map(stretch => "{stretch.start} to {stretch.end}")
       else "none"
   )
@@ -33,7 +31,7 @@ test "each level doubles the length of a stretch, until one has the whole plan" 
 test "an edge is closed only if the entry halts there, and a rate that lasts no time is left out" {
   lap: List<(Int, Int)> = [(1, 3), (1, 99), (0, 0), (0, -1), (3, 0)]
   outline = outline_of(List.filled(20, lap).flat_map(steps => steps))
-  expect outline.stretch_at(Fraction(0), outline.levels.size - 1) == Stretch {
+  expect outline.stretch_at(Fraction(0), outline.tiers.size - 1) == Stretch {
     start: Fraction(0),
     end: Fraction(100),
     low: Edge { value: Fraction(0), is_closed: true },

@@ -79,11 +79,12 @@ fn Edge.widen(edit self, other: Edge, side: Int) {
 }
 
 // Whether the values show that an entry within this stretch comes before one within the other.
-pub fn Stretch.lies_under(self, other: Stretch, wins_ties: Bool) -> Bool {
-  claim result == @is_under(other, wins_ties)
+// If both can stand still at one value, it only does with the lower identifier.
+pub fn Stretch.lies_under(self, other: Stretch, has_lower_id: Bool) -> Bool {
+  claim result == @is_under(other, has_lower_id)
 
   order = @high.value.compare(other.low.value)
-  order < 0 or (order == 0 and (wins_ties or not @high.is_closed or not other.low.is_closed))
+  order < 0 or (order == 0 and (has_lower_id or not @high.is_closed or not other.low.is_closed))
 }
 
 // Whether an entry within this stretch is never faster than one within the other.
@@ -111,10 +112,10 @@ pub spec fn Stretch.bounds_value(self, line: Line, time: Fraction) -> Bool {
   line.height_over(@low.value, time) >= 0 and line.height_over(@high.value, time) <= 0
 }
 
-pub spec fn Stretch.is_under(self, other: Stretch, wins_ties: Bool) -> Bool {
+pub spec fn Stretch.is_under(self, other: Stretch, has_lower_id: Bool) -> Bool {
   @high.value.is_below(other.low.value)
     or (@high.value.excess_over(other.low.value) == 0
-      and (wins_ties or not @high.is_closed or not other.low.is_closed))
+      and (has_lower_id or not @high.is_closed or not other.low.is_closed))
 }
 
 // Whatever is within the other's bounds is within these.

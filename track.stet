@@ -106,38 +106,38 @@ fn Track.skip_behind(self, ahead: Track<Id>, start: Fraction) -> Fraction {
   claim @trails(ahead, start, result)
   claim @steps_with(ahead, result) <= @steps_with(ahead, start)
 
-  var time = copy start, level: Size = 0
+  var time = copy start, tier: Size = 0
   loop {
     // No skip has passed a crossing.
     invariant @trails(ahead, start, time)
-    decreases (@steps_with(ahead, time), level)
+    decreases (@steps_with(ahead, time), tier)
 
-    if @clears_stretch(ahead, time, level) is some(end) {
+    if @clears_stretch(ahead, time, tier) is some(end) {
       proof trails_join(self, ahead, start, time, end)
       time = end
-      level += 1
-    } else if level > 0 {
-      level -= 1
+      tier += 1
+    } else if tier > 0 {
+      tier -= 1
     } else {
       return time
     }
   }
 }
 
-// Looks as far as the first end of a stretch of this level, on either track. Returns that time if
+// Looks as far as the first end of a stretch of this tier, on either track. Returns that time if
 // the bounds show that this track stays behind the other until then.
-fn Track.clears_stretch(self, ahead: Track<Id>, start: Fraction, level: Size) -> Fraction? {
+fn Track.clears_stretch(self, ahead: Track<Id>, start: Fraction, tier: Size) -> Fraction? {
   proved require @gap_to(ahead, start) >= 0
   claim if result is some(end) {
     @trails(ahead, start, end) and @steps_with(ahead, end) < @steps_with(ahead, start)
   }
 
-  own_stretch = @motion.stretch_at(start, level)
-  stretch_ahead = ahead.motion.stretch_at(start, level)
+  own_stretch = @motion.stretch_at(start, tier)
+  stretch_ahead = ahead.motion.stretch_at(start, tier)
   end = try earlier(own_stretch?.end, stretch_ahead?.end)
   own = try (@motion.straight_stretch(start, end) else own_stretch)
   other = try (ahead.motion.straight_stretch(start, end) else stretch_ahead)
-  is_clear = own.lies_under(other, wins_ties: @id < ahead.id)
+  is_clear = own.lies_under(other, has_lower_id: @id < ahead.id)
     or (own.never_gains_on(other) and @precedes(ahead, start))
   if not is_clear { return none }
   proof trails_within_bounds(self, ahead, own, other, start, end)

@@ -3,7 +3,7 @@
 part of outline
 
 // Each stretch is right, and starts where the one before it ends.
-spec fn is_level(stretches: [Stretch], legs: [Leg]) -> Bool {
+spec fn is_tier(stretches: [Stretch], legs: [Leg]) -> Bool {
   (every stretch in stretches { covers(stretch, legs) })
     and every at in 1..stretches.size { stretches[at - 1].end == stretches[at].start }
 }

@@ -26,15 +26,15 @@ spec fn Edge.is_as_closed_as(self, other: Edge) -> Bool {
 pub proof fn under_comes_first(
   a: Stretch,
   b: Stretch,
-  wins_ties: Bool,
+  has_lower_id: Bool,
   own: Line,
   other: Line,
   time: Fraction,
 ) {
-  require a.is_under(b, wins_ties), a.bounds(own, time), b.bounds(other, time)
+  require a.is_under(b, has_lower_id), a.bounds(own, time), b.bounds(other, time)
   claim own.gap_to(other, time) > 0
     or (own.meets(other, time)
-      and (own.rate.is_below(other.rate) or (wins_ties and not other.rate.is_below(own.rate))))
+      and (own.rate.is_below(other.rate) or (has_lower_id and not other.rate.is_below(own.rate))))
 
   levels_keep_order(other, time, a.high.value, b.low.value)
   level_parts_lines(own, other, a.high.value, time)
