@@ -81,14 +81,24 @@ pub fn Motion.stretch_at(self, time: Fraction, tier: Size) -> Stretch? {
   stretch
 }
 
-// Returns the bounds from `start` until just before `end`, unless a step comes between the two.
-pub fn Motion.straight_stretch(self, start: Fraction, end: Fraction) -> Stretch? {
+// Returns the best bounds that are known from `start` until just before `end`. If no step comes
+// between the two, those are the line's own. They're exact, where an outline's stretch may reach
+// far past either time, and a motion with no outline has no others. Otherwise they're the
+// outline's.
+pub fn Motion.tightest_bounds(
+  self,
+  start: Fraction,
+  end: Fraction,
+  take outlined: Stretch?,
+) -> Stretch? {
   proved require start.is_below(end)
-  claim if result is some(stretch) {
-    stretch.start == start and stretch.end == end and @keeps_within(stretch)
-  }
+  claim result == old outlined
+    or (result is some(stretch)
+      and stretch.start == start
+      and stretch.end == end
+      and @keeps_within(stretch))
 
-  if @find_step_after(start) is some(next_step) and next_step.is_less_than(end) { return none }
+  if @find_step_after(start) is some(next_step) and next_step.is_less_than(end) { return outlined }
   proof is_straight_between(self, start, end)
   line = @find_line(start)
   stretch = Stretch.straight(line, start, line.value_at(start), end, line.value_at(end))

@@ -64,18 +64,24 @@ pub fn Stretch.extend(edit self, next: Stretch) {
   claim @includes(old self) and @includes(next)
 
   @end = next.end
-  @low.widen(next.low, side: -1)
-  @high.widen(next.high, side: 1)
+  @low.lower_to(next.low)
+  @high.raise_to(next.high)
   if next.slowest.is_less_than(@slowest) { @slowest = next.slowest }
   if @fastest.is_less_than(next.fastest) { @fastest = next.fastest }
   proof wider_includes(self, old self)
   proof wider_includes(self, next)
 }
 
-// Keeps the lower of two edges if the side is -1, or the higher if it's 1.
-fn Edge.widen(edit self, other: Edge, side: Int) {
+// Of two edges with one value, a closed one allows more, so these two keep that.
+
+fn Edge.lower_to(edit self, other: Edge) {
   order = other.value.compare(@value)
-  if order == side or (order == 0 and other.is_closed) { self = other }
+  if order < 0 or (order == 0 and other.is_closed) { self = other }
+}
+
+fn Edge.raise_to(edit self, other: Edge) {
+  order = other.value.compare(@value)
+  if order > 0 or (order == 0 and other.is_closed) { self = other }
 }
 
 // Whether the values show that an entry within this stretch comes before one within the other.

@@ -6,6 +6,7 @@ import ./fraction { Fraction }
 import ./line
 import ./motion { Motion }
 import ./outline { shortest_stretch }
+import ./stretch { Stretch }
 
 pub data Track<Id: Key + Ordered + Copy + Owned> { id: Id, motion: Motion }
 
@@ -72,29 +73,35 @@ pub fn Track.overtakes_at(self, ahead: Track<Id>, start: Fraction) -> Fraction? 
   proved require @gap_to(ahead, start) >= 0
   claim @trails_just_until(ahead, start, result)
 
-  var time = copy start, walked = 0
+  // Most searches end within a few steps, and those needn't pay for an attempt to skip. So this
+  // walks for the length of a short stretch, skips what it can, and then walks again.
+  var time = copy start
   loop {
-    // There's no crossing before `time`, and from there both are straight until either takes a
-    // step.
+    // There's no crossing before `time`.
     invariant @trails(ahead, start, time)
     decreases @steps_with(ahead, time)
 
-    own_line = @motion.find_line(time)
-    line_ahead = ahead.motion.find_line(time)
-    if own_line == line_ahead and not (@id < ahead.id) { return time }
+    spec steps_before = @steps_with(ahead, time)
+    for walked in 0..shortest_stretch {
+      invariant @trails(ahead, start, time) and @steps_with(ahead, time) <= steps_before - walked
 
-    meeting = own_line.catches_at(line_ahead)
-    next_step = earlier(@motion.find_step_after(time), ahead.motion.find_step_after(time))
-    proof trails_while_straight(self, ahead, start, time, meeting, next_step)
-    step_time = next_step else return meeting
+      // Both tracks are straight until either takes a step.
+      own_line = @motion.find_line(time)
+      line_ahead = ahead.motion.find_line(time)
+      if own_line == line_ahead and not (@id < ahead.id) { return time }
 
-    // If they meet just as one takes a step, its new rate decides.
-    if meeting is some(moment) and moment.is_less_than(step_time) { return moment }
+      meeting = own_line.catches_at(line_ahead)
+      next_step = earlier(@motion.find_step_after(time), ahead.motion.find_step_after(time))
+      proof trails_while_straight(self, ahead, start, time, meeting, next_step)
+      time = next_step else return meeting
 
-    // Most searches end within a few steps, and those needn't pay for an attempt to skip.
-    walked = (walked + 1) % shortest_stretch
-    time = if walked == 0 { @skip_behind(ahead, step_time) } else { step_time }
-    proof if walked == 0 { trails_join(self, ahead, start, step_time, time) }
+      // If they meet just as one takes a step, its new rate decides.
+      if meeting is some(moment) and moment.is_less_than(time) { return moment }
+    }
+
+    spec walked_to = time
+    time = @skip_behind(ahead, time)
+    proof trails_join(self, ahead, start, walked_to, time)
   }
 }
 
@@ -124,19 +131,17 @@ fn Track.skip_behind(self, ahead: Track<Id>, start: Fraction) -> Fraction {
   }
 }
 
-// Looks as far as the first end of a stretch of this tier, on either track. Returns that time if
-// the bounds show that this track stays behind the other until then.
+// Looks ahead by one stretch of this tier. Returns the time when that ends, if the bounds show that
+// this track stays behind the other until then.
 fn Track.clears_stretch(self, ahead: Track<Id>, start: Fraction, tier: Size) -> Fraction? {
   proved require @gap_to(ahead, start) >= 0
   claim if result is some(end) {
     @trails(ahead, start, end) and @steps_with(ahead, end) < @steps_with(ahead, start)
   }
 
-  own_stretch = @motion.stretch_at(start, tier)
-  stretch_ahead = ahead.motion.stretch_at(start, tier)
-  end = try earlier(own_stretch?.end, stretch_ahead?.end)
-  own = try (@motion.straight_stretch(start, end) else own_stretch)
-  other = try (ahead.motion.straight_stretch(start, end) else stretch_ahead)
+  (own, other, end) = try shared_bounds(@motion, ahead.motion, start, tier)
+
+  // Its values are all under the other's, or it starts behind and is never the faster.
   is_clear = own.lies_under(other, has_lower_id: @id < ahead.id)
     or (own.never_gains_on(other) and @precedes(ahead, start))
   if not is_clear { return none }
@@ -144,6 +149,19 @@ fn Track.clears_stretch(self, ahead: Track<Id>, start: Fraction, tier: Size) -> 
   proof taken_by_grows(@motion, start, end)
   proof taken_by_grows(ahead.motion, start, end)
   end
+}
+
+// Returns bounds on each of two motions, and the time until which both hold. That's the first end
+// of a stretch of this tier, since two plans' stretches seldom line up.
+fn shared_bounds(
+  a: Motion,
+  b: Motion,
+  start: Fraction,
+  tier: Size,
+) -> (Stretch, Stretch, Fraction)? {
+  (of_a, of_b) = (a.stretch_at(start, tier), b.stretch_at(start, tier))
+  end = try earlier(of_a?.end, of_b?.end)
+  (try a.tightest_bounds(start, end, of_a), try b.tightest_bounds(start, end, of_b), end)
 }
 
 fn earlier(take a: Fraction?, take b: Fraction?) -> Fraction? {

@@ -5,7 +5,7 @@ part of track
 import ../fraction { equality_is_by_value, order_is_transitive }
 import ../line { Line }
 import ../motion { keeps_within_part, never_jumps, taken_by_grows }
-import ../stretch { Stretch, slower_never_gains, under_comes_first, under_is_not_above }
+import ../stretch { slower_never_gains, under_comes_first, under_is_not_above }
 
 pub proof fn gaps_add_up<Id: Key + Ordered + Copy + Owned>(
   a: Track<Id>,
