@@ -40,16 +40,14 @@ pub fn Line.catches_at(self, ahead: Line) -> Fraction? {
   time
 }
 
-// Returns the first moment, no earlier than `start`, at which the line has this value.
-pub fn Line.reaches(self, value: Fraction, start: Fraction, first_value: Fraction) -> Fraction? {
-  proved require @has_value(start, first_value)
+// Returns the first moment after `start` at which the line has this value, which it doesn't have
+// then.
+pub fn Line.reaches(self, value: Fraction, start: Fraction) -> Fraction? {
+  proved require not @has_value(start, value)
   claim if result is some(time) { @has_value(time, value) and not time.is_below(start) }
   claim every time: Fraction {
     if time.is_in_span(start, result) { not @has_value(time, value) }
   }
-
-  proof value_is_unique(self, start, first_value, value)
-  if first_value == value { return start }
 
   travel = value.sub(@origin)
   arrival = travel.div(@rate)

@@ -9,7 +9,7 @@ part proofs/motion
 
 import ./fraction { Fraction }
 import ./line { Line }
-import ./plan { Leg, Step, Timetable, has_no_negative_wait }
+import ./plan { Step, Timetable, has_no_negative_wait }
 import ./stretch { Stretch }
 
 // A timetable is shared, since a track is copied at each of its crossings.
@@ -21,9 +21,8 @@ pub fn Motion.through(time: Fraction, value: Fraction, rate: Fraction, steps: [S
   claim result.sets_out(time, value, rate, steps)
   claim result.line(time).has_value(time, value)
 
-  line = Line.through(time, value, rate)
-  if steps.is_empty() { return :steady(line) }
-  plan = Timetable.new(Leg { start: time, line }, value, steps)
+  if steps.is_empty() { return :steady(Line.through(time, value, rate)) }
+  plan = Timetable.new(time, value, rate, steps)
   proof starts_with_no_jump(plan, value)
   :planned(Frozen.of(plan))
 }

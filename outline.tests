@@ -1,13 +1,13 @@
-import ./line { Line }
 import ./plan { Step, Timetable }
 import ./stretch { Edge }
 
 // The entry starts at value 0 and rate 0. Each step is a wait, and the rate from then on.
 fn outline_of(steps: [(Int, Int)]) -> Outline {
   plan = Timetable.new(
-    Leg { start: Fraction(0), line: Line { origin: Fraction(0), rate: Fraction(0) } },
-    Fraction(0),
-    steps.map(((wait, rate)) => Step {
+    time: Fraction(0),
+    value: Fraction(0),
+    rate: Fraction(0),
+    steps: steps.map(((wait, rate)) => Step {
       trigger: :after_wait(Fraction(wait)),
       rate: Fraction(rate),
     }),

@@ -6,7 +6,7 @@
 part proofs/plan
 
 import ./fraction { Fraction }
-import ./line { Line, meeting_shares_value }
+import ./line { Line, meeting_shares_value, value_is_unique }
 import ./outline { Outline, are_values_of }
 
 // A step is taken at the first moment, from when it became live, at which its trigger holds.
@@ -33,20 +33,25 @@ pub type Timetable {
   claim @legs.size > @steps.size or is_held_up(@steps[@legs.size - 1], @legs[@legs.size - 1])
   claim @outline.is_of(@legs)
 
-pub fn Timetable.new(first: Leg, first_value: Fraction, steps: [Step]) -> Timetable {
-  proved require has_no_negative_wait(steps), first.line.has_value(first.start, first_value)
-  claim result.steps == steps and result.legs[0] == first
+// Works out the plan of an entry that has this value and rate at this time.
+pub fn Timetable.new(time: Fraction, value: Fraction, rate: Fraction, steps: [Step]) -> Timetable {
+  proved require has_no_negative_wait(steps)
+  claim result.steps == steps and result.legs[0].start == time
+  claim result.legs[0].line.rate == rate and result.legs[0].line.has_value(time, value)
 
-  // These are the values that the legs start at. They aren't kept, to save memory.
-  var legs: List<Leg> = [first], values: List<Fraction> = [first_value]
+  // Each step gives the value that its leg starts at, which the next step and the outline need. The
+  // leg's line would give it again, but at the cost of a product and a sum of numbers that may be
+  // long. So the values are kept until the plan is worked out, and then dropped to save memory.
+  var legs: List<Leg> = [Leg { start: time, line: Line.through(time, value, rate) }]
+  var values: List<Fraction> = [value]
   legs.reserve(steps.size)
   values.reserve(steps.size)
   for position, step in steps {
     invariant legs.size == position + 1 and are_values_of(values, legs)
 
-    (leg, value) = step.next_leg(legs[position], values[position]) else break
+    (leg, start_value) = step.next_leg(legs[position], values[position]) else break
     legs.push(leg)
-    values.push(value)
+    values.push(start_value)
   }
 
   outline = Outline.new(legs, values)
@@ -83,8 +88,9 @@ internal fn Step.has_negative_wait(self) -> Bool {
 }
 
 // Returns the leg that starts when this step is taken and the value then, or none if it never is.
-fn Step.next_leg(self, leg: Leg, first_value: Fraction) -> (Leg, Fraction)? {
-  proved require leg.line.has_value(leg.start, first_value)
+// It's given the leg in which the step is live, and the value at its start.
+fn Step.next_leg(self, leg: Leg, start_value: Fraction) -> (Leg, Fraction)? {
+  proved require leg.line.has_value(leg.start, start_value)
   proved require if @trigger is :after_wait(wait) { wait.top() >= 0 }
   claim if result is some((next, value)) {
     takes(self, leg, next)
@@ -94,8 +100,13 @@ fn Step.next_leg(self, leg: Leg, first_value: Fraction) -> (Leg, Fraction)? {
     is_held_up(self, leg)
   }
 
+  proof if @trigger is :at_value(target) {
+    value_is_unique(leg.line, leg.start, start_value, target)
+  }
+
   start = match @trigger {
-    :at_value(value) => try leg.line.reaches(value, leg.start, first_value)
+    :at_value(target) if target == start_value => leg.start
+    :at_value(target) => try leg.line.reaches(target, leg.start)
     :at_time(time) => if time.is_less_than(leg.start) { leg.start } else { time }
     :after_wait(wait) => leg.start.add(wait)
   }

@@ -1,9 +1,10 @@
 // Works out a plan for an entry that has the value 10 at time 1.
 fn timetable(rate: Int, steps: [(Trigger, Int)]) -> Timetable {
   Timetable.new(
-    Leg { start: Fraction(1), line: Line.through(Fraction(1), Fraction(10), Fraction(rate)) },
-    Fraction(10),
-    steps.map(((trigger, new_rate)) => Step { trigger, rate: Fraction(new_rate) }),
+    time: Fraction(1),
+    value: Fraction(10),
+    rate: Fraction(rate),
+    steps: steps.map(((trigger, new_rate)) => Step { trigger, rate: Fraction(new_rate) }),
   )
 }
 

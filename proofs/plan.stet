@@ -3,7 +3,7 @@
 part of plan
 
 import ../fraction { equality_is_by_value }
-import ../line { gaps_add_up, value_is_unique }
+import ../line { gaps_add_up }
 import ./algebra
 
 proof fn wait_ends_at_sum(leg: Leg, wait: Fraction, end: Fraction) {
