@@ -105,6 +105,14 @@ fn Fraction.compare_large(self, other: Fraction) -> Int {
   @numerator().mul(other.denominator()).compare(other.numerator().mul(@denominator()))
 }
 
+// With a shorter denominator than this, it's as quick to multiply all the bits.
+const long_denominator_bits = 512
+
+// How many bits of the shorter denominator a quick comparison keeps. Any number gives right
+// answers. Two limbs are quick to multiply, and tell apart fractions that differ in their first 35
+// digits.
+const kept_bits = 128
+
 // Returns the order of two long fractions, if the bits that it drops can't change that.
 fn compare_leading_bits(x: Large, y: Large) -> Int? {
   claim if result is some(order) {
@@ -113,11 +121,10 @@ fn compare_leading_bits(x: Large, y: Large) -> Int? {
     (order == -1 and left < right) or (order == 1 and left > right)
   }
 
-  // With fewer bits than this, it's as quick to multiply them all.
   length = min(x.denominator.magnitude.bit_length(), y.denominator.magnitude.bit_length())
-  if length < 512 { return none }
+  if length < long_denominator_bits { return none }
 
-  dropped = length - 128
+  dropped = length - kept_bits
   (a, b) = (x.numerator.shr(dropped), x.denominator.shr(dropped))
   (c, d) = (y.numerator.shr(dropped), y.denominator.shr(dropped))
   proof leading_parts_decide(
@@ -130,6 +137,9 @@ fn compare_leading_bits(x: Large, y: Large) -> Int? {
     big.power(2, dropped),
   )
   excess = a.mul(d).sub(c.mul(b))
+
+  // Dropping bits rounds each of the four down by less than 1. So a * d is off by at most
+  // |a| + d + 1, and c * b by at most |c| + b + 1. An excess beyond both has the true sign.
   margin = a.abs().add(b).add(c.abs()).add(d).add_int(2)
   if excess.abs().compare(margin) > 0 { excess.sign() } else { none }
 }
