@@ -2,7 +2,11 @@
 
 part of moving_keys
 
-// The loop of all four advances, which hands each event that's reported to `visit`.
+import ./fraction { order_is_transitive }
+
+// The loop of all four advances. It gives each event that's reported to `visit`, which may keep it
+// without a copy. The result lists those events for proofs alone, since a claim that's drawn from
+// the calls of `hand_over` is of no use to a caller's proofs.
 //
 // Steps that aren't reported are taken in a pass of their own, which is faster than merging them
 // with the crossings. The lineup doesn't wait for them, since a track holds all of its plan.
@@ -23,9 +27,7 @@ fn MovingMap.advance(
     }
   }
 
-  claim if succeeds { handed_over<Id>() == result } else { handed_over<Id>().size == 0 } except [
-    visit,
-  ]
+  claim handed_over<Id>() == if succeeds { result } else { [] } except [visit]
 
   if time.is_less_than(@now) { fail TimeInPast { now: @now, requested: time } }
   spec var events = List<Event<Id>>()
@@ -59,6 +61,7 @@ fn MovingMap.advance(
 }
 
 // Takes the step or makes the swap that's to be reported next, unless that's later than `until`.
+// The lineup's predictions count from `since`, which only the proofs need.
 fn next_event<Id: Key + Ordered + Copy + Owned>(
   edit lineup: Lineup<Id>,
   edit agenda: Agenda<Id>,

@@ -109,8 +109,8 @@ fn Fraction.compare_large(self, other: Fraction) -> Int {
 const long_denominator_bits = 512
 
 // How many bits of the shorter denominator a quick comparison keeps. Any number gives right
-// answers. Two limbs are quick to multiply, and tell apart fractions that differ in their first 35
-// digits.
+// answers. Two limbs are quick to multiply, and decide unless the fractions agree to some 35 digits
+// or decimal places.
 const kept_bits = 128
 
 // Returns the order of two long fractions, if the bits that it drops can't change that.
@@ -389,7 +389,8 @@ spec fn is_canonical(form: Form) -> Bool {
 
 spec fn is_coprime(a: Int, b: Int) -> Bool { divisor.gcd(max(a, -a), max(b, -b)) == 1 }
 
-// No number above 1 divides both the numerator and the denominator.
+// No number above 1 divides both the numerator and the denominator. No other proof needs this. It's
+// here to state README.md's promise of lowest terms, in words that don't rest on our own `gcd`.
 pub proof fn has_no_common_factor(fraction: Fraction, common: Int) {
   require common > 1
   claim fraction.top() % common != 0 or fraction.bottom() % common != 0

@@ -80,10 +80,9 @@ pub fn Motion.stretch_at(self, time: Fraction, tier: Size) -> Stretch? {
   stretch
 }
 
-// Returns the best bounds that are known from `start` until just before `end`. If no step comes
-// between the two, those are the line's own. They're exact, where an outline's stretch may reach
-// far past either time, and a motion with no outline has no others. Otherwise they're the
-// outline's.
+// Returns the best bounds that are known from `start` until just before `end`. Those are the
+// outline's, unless no step comes between the two times. Then the line's own are exact, while an
+// outline's stretch may reach far past either time, and a motion with no outline has no others.
 pub fn Motion.tightest_bounds(
   self,
   start: Fraction,

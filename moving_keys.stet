@@ -6,14 +6,16 @@
 
 pub module
 
+// This file has the public calls. Their machinery is in advance.stet and edit.stet, and the terms
+// of their claims are defined in promises.stet.
 part advance, edit, promises
-part proofs/advance, proofs/crossings, proofs/events, proofs/history, proofs/edit, proofs/sequence
-part proofs/swaps
+part proofs/advance, proofs/crossings, proofs/edit, proofs/events, proofs/history
+part proofs/sequence, proofs/swaps
 
-import ./agenda { Agenda, is_next_step }
+import ./agenda { Agenda }
 import ./fraction
 import ./lineup { Lineup }
-import ./motion { Motion, is_taken_when_due, resumes }
+import ./motion { Motion, resumes }
 import ./order { Level, is_sorted }
 import ./plan { has_no_negative_wait }
 import ./track { Track, gap_compares_values, is_no_later }

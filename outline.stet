@@ -118,7 +118,7 @@ pub spec fn covers(stretch: Stretch, legs: [Leg]) -> Bool {
     }
 }
 
-pub spec fn bounds_a_leg(stretch: Stretch, legs: [Leg], time: Fraction) -> Bool {
+spec fn bounds_a_leg(stretch: Stretch, legs: [Leg], time: Fraction) -> Bool {
   any at in 1..legs.size {
     time.is_in_span(legs[at - 1].start, legs[at].start) and stretch.bounds(legs[at - 1].line, time)
   }

@@ -1,5 +1,6 @@
 // A list of slots that's read and edited by rank in logarithmic time, and always knows which slot
-// is due first. So it serves as both the order and the queue of crossings.
+// is due first. So it serves as the lineup, which is both the order and the queue of crossings, and
+// as the agenda, which is the queue of steps.
 //
 // It's a weight-balanced tree, since ranks need each subtree's size anyway.
 

@@ -2,7 +2,8 @@
 
 part of moving_keys
 
-import ../motion { steps_are_in_order }
+import ../agenda { is_next_step }
+import ../motion { is_taken_when_due, steps_are_in_order }
 
 // The event is the first that was due, and takes the advance from one stage to the next.
 spec fn is_next_event<Id: Key + Ordered + Copy + Owned>(

@@ -1,4 +1,5 @@
-// Why dividing by the greatest common divisor gives each value just one form.
+// Why dividing by the greatest common divisor gives each value just one form, why canceling before
+// multiplying gives lowest terms, and why the leading bits of two long fractions can compare them.
 
 part of fraction
 

@@ -69,7 +69,7 @@ internal proof fn histories_join<Id: Key + Ordered + Copy + Owned>(
   }
 }
 
-internal proof fn history_has_sequence<Id: Key + Ordered + Copy + Owned>(
+proof fn history_has_sequence<Id: Key + Ordered + Copy + Owned>(
   events: [Event<Id>],
   start: MovingMap<Id>,
   map: MovingMap<Id>,

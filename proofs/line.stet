@@ -126,7 +126,7 @@ pub proof fn gaps_add_up(a: Line, b: Line, c: Line, time: Fraction) {
 }
 
 // Whether the gap grows or shrinks from one time to another depends only on which line is faster.
-pub proof fn gap_moves_steadily(a: Line, b: Line, start: Fraction, end: Fraction) {
+proof fn gap_moves_steadily(a: Line, b: Line, start: Fraction, end: Fraction) {
   claim a.gap_to(b, end) * start.bottom() - a.gap_to(b, start) * end.bottom()
     == b.rate.excess_over(a.rate) * end.excess_over(start) * (a.origin.bottom() * b.origin.bottom())
 }

@@ -4,7 +4,7 @@ part of motion
 
 import ../fraction { equality_is_by_value, order_is_transitive }
 import ../line { meeting_shares_value }
-import ../outline { bounds_a_leg, covers }
+import ../outline { covers }
 import ../plan { first_step_waits, legs_meet, live_step_waits, taken_by_splits }
 import ../stretch { meeting_shares_bounds }
 

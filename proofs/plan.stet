@@ -35,7 +35,7 @@ proof fn wait_ends_at_sum(leg: Leg, wait: Fraction, end: Fraction) {
   }
 }
 
-pub proof fn legs_are_in_order(plan: Timetable, i: Int, j: Int) {
+proof fn legs_are_in_order(plan: Timetable, i: Int, j: Int) {
   require 0 <= i <= j < plan.legs.size
   decreases j
   claim not plan.legs[j].start.is_below(plan.legs[i].start)

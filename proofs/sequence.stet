@@ -2,7 +2,7 @@
 
 part of moving_keys
 
-import ../fraction { equality_is_by_value, order_is_transitive }
+import ../fraction { equality_is_by_value }
 import ../line { value_is_unique }
 import ../order { has_distinct_ids }
 
@@ -37,7 +37,7 @@ internal proof fn sequences_join<Id: Key + Ordered + Copy + Owned>(
   }
 }
 
-internal proof fn empty_sequence<Id: Key + Ordered + Copy + Owned>(
+proof fn empty_sequence<Id: Key + Ordered + Copy + Owned>(
   crossings: [Crossing<Id>],
   tracks: [Track<Id>],
   time: Fraction,

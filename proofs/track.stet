@@ -83,7 +83,7 @@ pub proof fn heights_keep_order<Id: Key + Ordered + Copy + Owned>(
   line.heights_keep_order(a.motion.line(time), b.motion.line(time), level, time)
 }
 
-pub proof fn trails_join<Id: Key + Ordered + Copy + Owned>(
+proof fn trails_join<Id: Key + Ordered + Copy + Owned>(
   a: Track<Id>,
   b: Track<Id>,
   start: Fraction,
