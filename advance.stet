@@ -98,7 +98,6 @@ fn step_next<Id: Key + Ordered + Copy + Owned>(
 
   step = try agenda.take_next(limit)
   proof order_is_transitive(step.time, limit, until)
-  proof if lineup.soonest() is some(next) { order_is_transitive(step.time, limit, next.time) }
   step
 }
 

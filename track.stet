@@ -99,9 +99,7 @@ pub fn Track.overtakes_at(self, ahead: Track<Id>, start: Fraction) -> Fraction? 
       if meeting is some(moment) and moment.is_less_than(time) { return moment }
     }
 
-    spec walked_to = time
     time = @skip_behind(ahead, time)
-    proof trails_join(self, ahead, start, walked_to, time)
   }
 }
 

@@ -69,7 +69,6 @@ proof fn advance_starts<Id: Key + Ordered + Copy + Owned>(
   claim is_partway(events, start, stage, end, reports_steps)
 
   start.lineup.has_rising_values(start.now)
-  empty_sequence(crossings_in(events), start.order(), start.now)
   agenda.sets_off(start.agenda, start.now, end)
 }
 

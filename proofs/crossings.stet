@@ -39,6 +39,8 @@ proof fn moment_is_counted<Id: Key + Ordered + Copy + Owned>(
     (next_i, next_j) = (rank_after_swap(i, first.rank), rank_after_swap(j, first.rank))
     moment_is_counted(crossings[1..], next, until, after, end, next_i, next_j, moment)
     sequence_is_chronological(crossings, before, start, after, end)
+
+    // The first swap counts only if it's of these two, at this moment.
     prove next[next_i] == a and next[next_j] == b
     prove times_passed_at(crossings, a.id, b.id, moment)
       == times_passed_at(crossings[1..], a.id, b.id, moment)
@@ -214,6 +216,8 @@ proof fn steady_pair_is_counted<Id: Key + Ordered + Copy + Owned>(
 
   order_is_total(a, b, start.now)
   order_is_total(a, b, map.now)
+
+  // Both are in the order, so the two `find`s succeed.
   rank_exists(start, a)
   rank_exists(start, b)
   if start.order().find(a) is some(i) and start.order().find(b) is some(j) {

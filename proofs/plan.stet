@@ -99,6 +99,7 @@ pub proof fn live_step_waits(plan: Timetable, time: Fraction, value: Fraction) {
     not live.is_due(time, value) and live.trigger is not :after_wait(_)
   }
 
+  // If its trigger held, the step would have been taken.
   if taken + 1 < plan.legs.size {
     prove not plan.steps[taken].trigger.holds(plan.legs[taken], time)
   }

@@ -37,16 +37,6 @@ internal proof fn sequences_join<Id: Key + Ordered + Copy + Owned>(
   }
 }
 
-proof fn empty_sequence<Id: Key + Ordered + Copy + Owned>(
-  crossings: [Crossing<Id>],
-  tracks: [Track<Id>],
-  time: Fraction,
-) {
-  require crossings.size == 0,
-    every rank in 0..tracks.size - 1 { tracks[rank].gap_to(tracks[rank + 1], time) >= 0 }
-  claim is_sequence(crossings, tracks, time, tracks, time)
-}
-
 proof fn sequence_keeps_tracks<Id: Key + Ordered + Copy + Owned>(
   crossings: [Crossing<Id>],
   before: [Track<Id>],

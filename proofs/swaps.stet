@@ -55,9 +55,7 @@ proof fn swaps_go_on<Id: Key + Ordered + Copy + Owned>(
   claim swaps_are_partway(earlier + [crossing], start, after, end)
   claim has_less_left(after, before)
 
-  unfold swaps_are_partway(earlier, start, before, end)
   after.lineup.has_rising_values(after.time)
-  empty_sequence([crossing][1..], after.lineup.tracks(), after.time)
   sequences_join(
     earlier,
     [crossing],

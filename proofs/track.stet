@@ -215,12 +215,14 @@ proof fn trails_while_straight<Id: Key + Ordered + Copy + Owned>(
   prove every moment: Fraction {
     if moment.is_in_span(time, end) { a.is_before(b, moment) }
   } by {
+    // The moment comes before the meeting, and before each track's next step.
     if end is some(last) and meeting is some(limit) { order_is_transitive(moment, last, limit) }
     if end is some(last) and own_step is some(limit) { order_is_transitive(moment, last, limit) }
     if end is some(last) and step_ahead is some(limit) { order_is_transitive(moment, last, limit) }
     is_straight_until(a, b, time, moment, meeting)
   }
 
+  // That span follows on from the one before it.
   prove a.trails(b, time, end)
   trails_join(a, b, start, time, end)
 }
